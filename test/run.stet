@@ -1,0 +1,28 @@
+// A short check of the built server, on real sockets.
+import exec
+import net
+import settings
+import unix
+
+fn main() {
+  program = Env.get("PROGRAM") else panic("PROGRAM isn't set")
+  port = settings.port("PORT") else panic("PORT isn't set")
+  command = exec.any_program(program, ["--listen", "127.0.0.1:{port}"])
+  :started(server) = exec.start(command, exec.Start { output: :pipe, error: :inherit })
+    else panic("the server didn't start")
+  if Exec.stream(server, :output)?.next() is none { panic("the server didn't start") }
+
+  var clients = List<net.Conn>(), replies = Set<Text>()
+  for _ in 0..100 { clients.push(net.connect("127.0.0.1", port)) }
+  for client in clients { client.add("STEP 1\n".bytes) }
+  for client in clients { replies.add((client.next() else []).utf8_lossy()) }
+  for time in 1..=100 {
+    if not replies.has("OK time={time} clock=paused\n") { panic("a step was lost") }
+  }
+
+  // On Windows, :term is a kill.
+  stopped = exec.stop(server, :term, 10s)
+  if stopped is not :exited(0) and Process.system() is not :windows {
+    panic("the server didn't stop cleanly")
+  }
+}
