@@ -1,0 +1,39 @@
+// The account that's given of a cue, once nothing can change what happens to it.
+import ./jet { Cue, CueId, Jet }
+
+// What kept a figure from going any higher.
+pub type Cause =
+  | reach  // A nozzle can't throw that high.
+  | late   // There wasn't time to get there.
+  | busy   // A nozzle was needed for another cue.
+  | wind   // Spray would have landed on a walkway.
+  | pump   // A pump had no more flow to give.
+  | basin  // The basin had no more water to give.
+
+pub type Report = performed(Jet) | reduced(Jet, Cause) | skipped(Cue, Cause)
+
+pub fn Report.cue(self) -> read Cue {
+  match self {
+    :performed(jet) | :reduced(jet, _) => jet.cue
+    :skipped(cue, _) => cue
+  }
+}
+
+pub spec fn times_reported(reports: [Report], id: CueId) -> Int {
+  reports.count(report => report.cue().id == id)
+}
+
+pub Report is Shown {
+  fn text(self) -> Text {
+    Cue { id, nozzle, height_mm, peak_at } = @cue()
+    asked = "cue={Int(id)} nozzle={nozzle.name} peak_at={peak_at} asked_mm={height_mm}"
+    match self {
+      :performed(jet) => "performed {asked} fired_at={jet.fires_at()}"
+      :reduced(jet, cause) => {
+        given = "height_mm={jet.height_mm} percent={jet.scale}"
+        "reduced {asked} fired_at={jet.fires_at()} {given} cause={cause.name}"
+      }
+      :skipped(_, cause) => "skipped {asked} cause={cause.name}"
+    }
+  }
+}
