@@ -3,6 +3,7 @@
 import json { Json }
 
 const max_nozzles = 64
+const max_pumps = 64
 const max_walkways = 64
 
 pub type Name = Text
@@ -64,6 +65,7 @@ pub type Layout {
 
 pub type Flaw =
   | too_many_nozzles
+  | too_many_pumps
   | too_many_walkways
   | repeated_name(Name)
   | unknown_pump(Name)
@@ -73,6 +75,7 @@ pub Flaw is Shown {
   fn text(self) -> LogLine {
     match self {
       :too_many_nozzles => "a layout can have at most {max_nozzles} nozzles"
+      :too_many_pumps => "a layout can have at most {max_pumps} pumps"
       :too_many_walkways => "a layout can have at most {max_walkways} walkways"
       :repeated_name(name) => "the name {name} is used twice"
       :unknown_pump(name) => "there's no pump named {name}"
@@ -84,6 +87,7 @@ pub Flaw is Shown {
 pub fn Layout.new(drawing: Drawing) -> Layout {
   Drawing { basin, walkways, pumps, nozzles } = drawing
   if nozzles.size > max_nozzles { fail Flaw.too_many_nozzles }
+  if pumps.size > max_pumps { fail Flaw.too_many_pumps }
   if walkways.size > max_walkways { fail Flaw.too_many_walkways }
 
   var pump_names = Set<Name>()

@@ -32,6 +32,9 @@ test "a layout's size is limited" {
   nozzles = List.filled(65, atrium().nozzles[0])
   expect Layout(Drawing { ..atrium(), nozzles }) fails :too_many_nozzles
 
+  pumps = List.filled(65, atrium().pumps[0])
+  expect Layout(Drawing { ..atrium(), pumps }) fails :too_many_pumps
+
   walkways = List.filled(65, atrium().walkways[0])
   expect Layout(Drawing { ..atrium(), walkways }) fails :too_many_walkways
 }
