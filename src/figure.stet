@@ -78,13 +78,21 @@ pub fn Figure.first_obstacle(self, obstacle: pure fn(Jet) -> Cause?) -> Cause? {
   none
 }
 
-// Gives up on the jets that haven't been fired.
-pub fn Figure.skip(edit self, cause: Cause) -> List<Report> {
-  claim @pending.is_empty() and @fired == old @fired
-  claim every id: CueId { times_reported(result, id) == (old self).owed(id) }
+// The reports to make if the jets that haven't been fired are given up.
+pub fn Figure.skipped(self, cause: Cause) -> List<Report> {
+  claim every id: CueId { times_reported(result, id) == @owed(id) }
   claim every report in result { report is :skipped(_, _) }
 
-  replace(edit @pending, []).map(jet => :skipped(jet.cue, cause))
+  @pending.map(jet => :skipped(jet.cue, cause))
+}
+
+fn Figure.skip(edit self, cause: Cause) -> List<Report> {
+  claim @pending.is_empty() and @fired == old @fired
+  claim every id: CueId { times_reported(result, id) == (old self).owed(id) }
+
+  reports = @skipped(cause)
+  @pending.clear()
+  reports
 }
 
 // Fires the jets whose time has come. The wind may have changed since the figure was planned, so
