@@ -79,21 +79,23 @@ fn Stage.obstacle(self, jet: Jet, booked: [Jet]) -> Cause? {
 
 // ## Playing
 
-// The next moment at which a jet is fired or a figure ends.
-pub fn Stage.next_event_at(self) -> Int? { @figures.map(figure => next_event_of(figure)).min() }
-
+// When the figure's next jet is fired, or else when it ends.
 fn next_event_of(figure: Figure) -> Int {
   figure.pending.map(jet => jet.fires_at()).min()
     else figure.fired.map(shot => shot.jet.lands_at()).max()
     else panic("a figure leaves the stage once it has no jets")
 }
 
-// Moves the time on, but not past an event, or a jet would miss its cue.
-pub fn Stage.wait_until(edit self, time: Int) {
-  require @now <= time <= (@next_event_at() else time)
+// Moves the time on to `limit`, or to the next event if that's sooner, so that no jet misses its
+// cue. Returns whether an event is now due.
+pub fn Stage.wait_until(edit self, limit: Int) -> Bool {
+  require @now <= limit
 
+  event_at = @figures.map(figure => next_event_of(figure)).min()
+  time = min(event_at else limit, limit)
   @water.refill(time - @now)
   @now = time
+  event_at == time
 }
 
 // Runs one of the events that are due now, and returns the reports that it gives rise to.

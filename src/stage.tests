@@ -7,12 +7,7 @@ fn Stage.book_one(edit self, cues: [Cue]) -> List<Text> {
 
 fn Stage.play_until(edit self, time: Int) -> List<Text> {
   var reports = List<Report>()
-  while @next_event_at() is some(due) and due < time {
-    @wait_until(due)
-    reports.append(@run_event())
-  }
-
-  @wait_until(time)
+  while @wait_until(time) and @now < time { reports.append(@run_event()) }
   reports.map(report => "{report}")
 }
 
@@ -32,7 +27,7 @@ test "a jet borrows water from the basin, and the mains make up for its mist" {
   expect stage.level().volume_ml == 42_000_000 - 99 + 20
 
   expect stage.play_until(60_000) == []
-  expect stage.level().volume_ml == 42_000_000 and stage.next_event_at() is none
+  expect stage.level().volume_ml == 42_000_000 and stage.figures.is_empty()
 }
 
 test "a cue that's out of a nozzle's reach is lowered to it" {
@@ -66,7 +61,7 @@ test "a figure leaves the stage if a gust skips it after it was booked" {
   stage.wind = Wind { north: 30_000 }
   expect stage.play_until(3373)
     == ["skipped cue=1 nozzle=geyser peak_at=5000 asked_mm=10000 cause=wind"]
-  expect stage.next_event_at() is none
+  expect stage.figures.is_empty()
 }
 
 test "a figure that was skipped in part ends when the rest has landed" {
@@ -80,5 +75,5 @@ test "a figure that was skipped in part ends when the rest has landed" {
   stage.wind = Wind { east: 30_000 }
   expect stage.play_until(9000)
     == ["skipped cue=1 nozzle=wing-e peak_at=5000 asked_mm=1000 cause=wind"]
-  expect stage.next_event_at() is none
+  expect stage.figures.is_empty()
 }

@@ -1,0 +1,123 @@
+// Takes cues, holds each until its moment has to be planned, and keeps the reports. Time moves from
+// one event to the next, so the show is the same however often it's looked at.
+import shared_state { PriorityQueue, Queue, Table, Visitor }
+import ./clock { ShowTime }
+import ./figure { Figure }
+import ./jet { Cue, CueId, Jet }
+import ./layout { Height, Layout, Name, Nozzle }
+import ./report { Cause, Report }
+import ./spray { Wind }
+import ./stage { Stage }
+
+// The cues that peak at one moment.
+type Beat {
+  waiting: List<Cue> = [],
+  plan_at: Int? = none,  // When the first waiting cue would be fired at its full height.
+  planned_groups: List<Name> = [],
+}
+
+pub type Show {
+  pub readonly stage: Stage,
+  pub readonly cue_count: Size = 0,
+  beats: Table<Int, Beat> = Table(),
+
+  // When to look at each beat, as (time, peak). A beat is listed for each plan_at that it has had,
+  // and for its peak, when it's forgotten.
+  agenda: PriorityQueue<(Int, Int)> = PriorityQueue(),
+  reports: Queue<Report> = Queue(),
+}
+
+pub fn Show.new(layout: Layout) -> Show { Show { stage: Stage(layout) } }
+
+pub fn Show.visit_tables(edit self, edit visitor: Visitor) {
+  @beats.visit(edit visitor)
+  @agenda.visit(edit visitor)
+  @reports.visit(edit visitor)
+}
+
+pub fn Show.set_wind(edit self, wind: Wind) { @stage.wind = wind }
+
+// ## Cues
+
+pub fn Show.add_cue(
+  edit self,
+  nozzle: Frozen<Nozzle>,
+  height_mm: Height,
+  peak_at: ShowTime,
+) -> CueId {
+  @cue_count += 1
+  cue = Cue { id: CueId(@cue_count), nozzle, height_mm, peak_at }
+  if @reason_to_skip(cue) is some(cause) {
+    @reports.push_back(:skipped(cue, cause))
+  } else {
+    @hold(cue)
+  }
+
+  cue.id
+}
+
+fn Show.reason_to_skip(self, cue: Cue) -> Cause? {
+  if cue.peak_at <= @stage.now { return :late }
+  beat = try @beats.get(cue.peak_at)
+
+  // Planned by itself, a straggler could get a different scale from the rest of its figure.
+  if beat.planned_groups.has(cue.nozzle.group_name()) { return :late }
+  if beat.waiting.any(other => other.nozzle.name == cue.nozzle.name) { return :busy }
+
+  none
+}
+
+fn Show.hold(edit self, cue: Cue) {
+  if not @beats.has(cue.peak_at) { @agenda.push((cue.peak_at, cue.peak_at)) }
+  edit beat = @beats.get_or_insert(cue.peak_at, Beat {})
+  beat.waiting.push(cue)
+
+  plan_at = max(Jet(cue, 100).fires_at(), @stage.now)
+  if beat.plan_at is some(earlier) and earlier <= plan_at { return }
+  beat.plan_at = plan_at
+  @agenda.push((plan_at, cue.peak_at))
+}
+
+// ## Time
+
+// Runs the next event before `time` and returns true. If there's none, it moves the show on to
+// `time` and returns false. What's due at `time` itself is left, so that all the cues that arrive
+// in one millisecond, or while the clock is paused, are planned together.
+pub fn Show.step_toward(edit self, time: Int) -> Bool {
+  is_stage_due = @stage.wait_until(min(@agenda.first()?.0 else time, time))
+  if @stage.now == time { return false }
+
+  if is_stage_due {
+    @record(@stage.run_event())
+  } else {
+    (_, peak_at) = @agenda.pop() else panic("only the agenda can have stopped the wait")
+    @visit_beat(peak_at)
+  }
+
+  true
+}
+
+fn Show.visit_beat(edit self, peak_at: Int) {
+  if @stage.now == peak_at { return @beats.remove(peak_at) }
+  edit beat = @beats.at_to_edit(peak_at)
+  if beat.plan_at != @stage.now { return }
+
+  groups = beat.waiting.group_by(cue => cue.nozzle.group_name())
+  beat = Beat { planned_groups: beat.planned_groups + groups.keys() }
+  @record(@stage.book(groups.map((_, cues) => Figure(cues))))
+}
+
+// ## Reports
+
+fn Show.record(edit self, take reports: List<Report>) {
+  for report in take reports { @reports.push_back(report) }
+}
+
+pub fn Show.report_count(self) -> Size { @reports.size() }
+
+// Returns up to `limit` reports, leaving out the first `after`.
+pub fn Show.reports_after(self, after: Size, limit: Size) -> List<Report> {
+  List.filled_by(min(max(@reports.size() - after, 0), limit), index => {
+    @reports.get(after + index) else panic("that's within the queue")
+  })
+}
