@@ -6,6 +6,7 @@ import cli
 import net
 import tasks
 import server/listener
+import ./layout { Layout }
 import ./rehearsal { Shared }
 import ./talk
 
@@ -16,7 +17,7 @@ data Options is cli.Cli {
 // The exit code is 2 for a bad option, and 1 for any other failure.
 fn main() {
   Options { listen: address } = cli.read<Options>("fountain")
-  with Shared = rehearsal.new() {
+  with Shared = rehearsal.new(Layout(layout.atrium())) {
     has_listened = listener.serve(
       address.host,
       address.port,

@@ -1,5 +1,6 @@
 // These tests run the real main on a simulated network and clock, so a wait takes no time and a
 // race can be repeated.
+import tasks
 import server/scenarios { checkpoint, send_sigterm, wait, write_bytes }
 
 fn with_server(scenario: fn()) {
@@ -9,6 +10,87 @@ fn with_server(scenario: fn()) {
 // Sends text on the named connection, which stays open, and returns what arrives within a second.
 fn send(connection: Str, text: Str) -> Text {
   write_bytes(connection, text, 1s).bytes().utf8_lossy()
+}
+
+fn lines(texts: [Str]) -> Text { texts.join("\n") + "\n" }
+
+test "a rehearsal: cue, step, poll and read the account" with scenarios {
+  with_server(() => {
+    sheet = [
+      "CUE geyser 10000 5000",
+      "CUE ring 5000 5000",
+      "CUE wings 3000 8000",
+      "CUE geyser 9000 12000",
+    ]
+    expect send("designer", lines(sheet))
+      == lines(["OK cue=1", "OK cue=2,3,4,5", "OK cue=6,7", "OK cue=8"])
+
+    expect send("designer", "STEP 5000\n") == "OK time=5000 clock=paused\n"
+    expect send("viewer", "JETS\nBASIN\n") == lines([
+      "OK time=5000 geyser=6500 ring-n=3250 ring-e=3250 ring-s=3250 ring-w=3250 wing-e=0 wing-w=0",
+      "OK time=5000 depth_mm=299.916 volume_ml=41988379",
+    ])
+
+    _ = send("designer", lines(["WIND 5000 0", "STEP 4000", "WIND 0 -25000", "STEP 4000"]))
+    expect send("viewer", "STATUS\nREPORTS 4\nREPORTS 8\nREPORTS 9\n") == lines([
+      "OK time=13000 clock=paused wind=0,-25000 cues=8 reported=8",
+      "OK lines=4 next=8",
+      "reduced cue=5 nozzle=ring-w peak_at=5000 asked_mm=5000 fired_at=4106 height_mm=3250 percent=65 cause=pump",
+      "reduced cue=7 nozzle=wing-w peak_at=8000 asked_mm=3000 fired_at=7216 height_mm=2160 percent=72 cause=wind",
+      "reduced cue=6 nozzle=wing-e peak_at=8000 asked_mm=3000 fired_at=7286 height_mm=2160 percent=72 cause=wind",
+      "skipped cue=8 nozzle=geyser peak_at=12000 asked_mm=9000 cause=wind",
+      "OK lines=0 next=8",
+      "ERR out_of_range",
+    ])
+  })
+}
+
+test "a playing show goes on while nobody is connected, in the wind that it had" with scenarios {
+  with_server(() => {
+    var sheet = ""
+    for beat in 1..=150 { sheet.add("CUE wing-e 3000 {beat * 2000}\n") }
+    _ = send("designer", sheet + "PLAY\n")
+    wait(10m)
+
+    _ = send("viewer", "WIND 50000 0\n")
+    first = send("viewer", "REPORTS 0\n")
+    second = send("viewer", "REPORTS 100\n")
+    expect first.starts_with("OK lines=100 next=100\n") and first.count("performed") == 100
+    expect second.starts_with("OK lines=50 next=150\n") and second.count("performed") == 50
+  })
+}
+
+test "callers who cue and step at once each get their own cue, reported once" with scenarios {
+  with_server(() => {
+    nozzles = ["ring-n", "ring-e", "ring-s", "ring-w"]
+    replies = simulate(only: [], () => tasks.map(nozzles, nozzle => {
+      send(nozzle, "CUE {nozzle} 9000 3000\nSTEP 1000\n")
+    }))
+
+    reports = send("viewer", "REPORTS 0\n")
+    expect reports.starts_with("OK lines=4 ")
+    for index, reply in replies {
+      id = reply.lines()[0].trim_prefix("OK ")
+      expect reports.count(" {id} ") == 1 and reports.contains(" {id} nozzle={nozzles[index]} ")
+    }
+
+    // Any that came too late for the figure are skipped, and the rest are lowered alike.
+    expect reports.count("percent=66 cause=reach") + reports.count("cause=late") == 4
+  })
+}
+
+test "a rejected cue isn't counted" with scenarios {
+  with_server(() => {
+    expect send("a", "CUE main 1000 5000\n") == "ERR unknown_nozzle\n"
+    expect send("a", "CUE ring 1000\nCUE ring 1.5 5000\n") == "ERR bad_arguments\n".repeat(2)
+    expect send("a", lines([
+      "CUE ring 99 5000",
+      "CUE ring 50001 5000",
+      "CUE ring 100 -1",
+      "WIND 0 50001",
+    ])) == "ERR out_of_range\n".repeat(4)
+    expect send("a", "STATUS\n") == "OK time=0 clock=paused wind=0,0 cues=0 reported=0\n"
+  })
 }
 
 test "the clock only moves when it's played or stepped, and callers share it" with scenarios {

@@ -1,26 +1,54 @@
 // Parses a line into a request. README.md lists the commands.
 import ./clock { ShowTime }
+import ./layout { Height }
+import ./spray { Wind, WindSpeed }
 
-pub type Request = play | pause | step(ms: ShowTime) | status
+pub type Request =
+  | cue(target: Text, height_mm: Height, peak_at: ShowTime)
+  | wind(Wind)
+  | play
+  | pause
+  | step(ms: ShowTime)
+  | status
+  | jets
+  | basin
+  | reports(after: Size)
 
 // Why a request was rejected. The caller gets "ERR" and the case's name.
-pub type Rejection = unknown_command | bad_arguments | out_of_range
+pub type Rejection = unknown_command | bad_arguments | out_of_range | unknown_nozzle | too_many_cues
 
 pub fn parse(line: [u8]) -> Request {
   text = line.utf8() else fail Rejection.unknown_command
   match text.words().list() {
+    ["CUE", target, height, peak_at] => :cue(target, parse_height(height), parse_time(peak_at))
+    ["WIND", east, north] => :wind(Wind { east: parse_speed(east), north: parse_speed(north) })
     ["PLAY"] => :play
     ["PAUSE"] => :pause
     ["STEP", ms] => :step(parse_time(ms))
     ["STATUS"] => :status
+    ["JETS"] => :jets
+    ["BASIN"] => :basin
+    ["REPORTS", after] => :reports(parse_count(after))
     [word, ..] if is_command(word) => fail Rejection.bad_arguments
     else => fail Rejection.unknown_command
   }
 }
 
-fn is_command(word: Str) -> Bool { word is "PLAY" | "PAUSE" | "STEP" | "STATUS" }
+fn is_command(word: Str) -> Bool {
+  word is "CUE" | "WIND" | "PLAY" | "PAUSE" | "STEP" | "STATUS" | "JETS" | "BASIN" | "REPORTS"
+}
 
 fn parse_number(word: Str) -> Int { word.to_int() else fail Rejection.bad_arguments }
+
+fn parse_count(word: Str) -> Size { Size.of(parse_number(word)) else fail Rejection.out_of_range }
+
+fn parse_height(word: Str) -> Height {
+  Height.of(parse_number(word)) else fail Rejection.out_of_range
+}
+
+fn parse_speed(word: Str) -> WindSpeed {
+  WindSpeed.of(parse_number(word)) else fail Rejection.out_of_range
+}
 
 fn parse_time(word: Str) -> ShowTime {
   ShowTime.of(parse_number(word)) else fail Rejection.out_of_range

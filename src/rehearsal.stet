@@ -1,27 +1,110 @@
 // The state that all connections share, and what each request does to it. A request runs on a
 // draft, so one that's rejected changes nothing.
-import shared_state { SharedState }
-import ./clock { ShowClock }
+import shared_state { SharedState, Visitor }
+import tasks
+import server/config
+import ./clock { ShowClock, ShowTime }
+import ./layout { Height, Layout }
 import ./protocol { Rejection, Request }
+import ./show { Show }
+
+const max_cues = 1_000_000  // Every cue's report is kept until the server stops.
+const reports_per_page = 100
+const events_per_change = 8  // Other connections have to wait while these run.
 
 pub shared port Shared = SharedState<Rehearsal>
 
-pub type Rehearsal { clock: ShowClock = ShowClock() }
+pub type Rehearsal { clock: ShowClock = ShowClock(), show: Show }
 
-pub fn new() -> SharedState<Rehearsal> { shared_state.new(Rehearsal {}) }
+fn Rehearsal.visit_tables(edit self, edit visitor: Visitor) { @show.visit_tables(edit visitor) }
 
-// Carries out a request, and returns its reply.
-pub fn answer(request: Request) -> Text {
-  shared_state.change(Shared, (rehearsal, _) => rehearsal.run(request, Clock.monotonic()))
+pub fn new(layout: Layout) -> SharedState<Rehearsal> {
+  shared_state.new(Rehearsal { show: Show(layout) }, Rehearsal.visit_tables)
+}
+
+// Carries out a request, and returns its reply, or none if the task was canceled first. The show
+// has no timer of its own. Instead, each request begins by playing it up to the clock.
+pub fn answer(request: Request) -> Text? {
+  if request is :cue(_, _, _) and not config.has_memory_for_growth() {
+    fail Rejection.too_many_cues
+  }
+
+  loop {
+    reply = shared_state.change(Shared, (rehearsal, _) => {
+      now = Clock.monotonic()
+      if rehearsal.catch_up(now) { some(rehearsal.run(request, now)) } else { none }
+    })
+
+    if reply is not none or not tasks.yield_now() { return reply }
+  }
+}
+
+// Returns false if the show is still behind the clock.
+fn Rehearsal.catch_up(edit self, now: MonotonicTime) -> Bool {
+  for _ in 0..events_per_change {
+    if not @show.step_toward(@clock.time(now)) { return true }
+  }
+
+  false
 }
 
 fn Rehearsal.run(edit self, request: Request, now: MonotonicTime) -> Text {
   match request {
-    :play => @clock.play(now)
-    :pause => @clock.pause(now)
-    :step(ms) => @clock.step(ms, now) catch _ { fail Rejection.out_of_range }
-    :status => {}
+    :cue(target, height_mm, peak_at) => @add_cues(target, height_mm, peak_at)
+    :wind(wind) => {
+      @show.set_wind(wind)
+      "OK time={@show.stage.now}"
+    }
+    :play => {
+      @clock.play(now)
+      @clock_reply(now)
+    }
+    :pause => {
+      @clock.pause(now)
+      @clock_reply(now)
+    }
+    :step(ms) => {
+      @clock.step(ms, now) catch _ { fail Rejection.out_of_range }
+      @clock_reply(now)
+    }
+    :status => {
+      wind = "wind={@show.stage.wind.east},{@show.stage.wind.north}"
+      "{@clock_reply(now)} {wind} cues={@show.cue_count} reported={@show.report_count()}"
+    }
+    :jets => @jets_reply()
+    :basin => {
+      level = @show.stage.level()
+      "OK time={@show.stage.now} depth_mm={level.depth_mm} volume_ml={level.volume_ml}"
+    }
+    :reports(after) => @reports_reply(after)
   }
+}
 
+// A group's name stands for one cue for each of its nozzles.
+fn Rehearsal.add_cues(edit self, target: Str, height_mm: Height, peak_at: ShowTime) -> Text {
+  nozzles = @show.stage.layout.nozzles_named(target)
+  if nozzles.is_empty() { fail Rejection.unknown_nozzle }
+  if @show.cue_count + nozzles.size > max_cues { fail Rejection.too_many_cues }
+
+  ids = nozzles.map(nozzle => "{Int(@show.add_cue(nozzle, height_mm, peak_at))}")
+  "OK cue={ids.join(",")}"
+}
+
+fn Rehearsal.clock_reply(self, now: MonotonicTime) -> Text {
   "OK time={@clock.time(now)} clock={if @clock.is_playing() { "playing" } else { "paused" }}"
+}
+
+fn Rehearsal.jets_reply(self) -> Text {
+  stage = @show.stage
+  var reply = "OK time={stage.now}"
+  for nozzle in stage.layout.nozzles { reply.add(" {nozzle.name}={stage.height_mm(nozzle.value)}") }
+  reply
+}
+
+fn Rehearsal.reports_reply(self, after: Size) -> Text {
+  if after > @show.report_count() { fail Rejection.out_of_range }
+  reports = @show.reports_after(after, reports_per_page)
+  var reply = "OK lines={reports.size} next={after + reports.size}"
+  for report in reports { reply.add("\n{report}") }
+  reply
 }

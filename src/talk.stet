@@ -27,7 +27,7 @@ pub fn handle_connection(edit connection: listener.Connection) {
       continue
     }
 
-    connection.send("{reply}\n")
+    connection.send("{reply else return}\n")
   }
 }
 
