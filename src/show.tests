@@ -1,3 +1,6 @@
+import math { pi }
+import random { Rng }
+import ./layout { Area }
 import ./samples { atrium }
 
 fn Show.cue(edit self, target: Str, height_mm: Height, peak_at: ShowTime) {
@@ -58,4 +61,231 @@ test "a repeated cue is skipped, and so is one whose moment has come" {
   expect show.play_until(5000) == ["geyser skipped busy", "geyser 100%"]
   show.cue("wing-e", 1000, each(0, 5000))
   expect show.play_until(5000)[2..] == ["wing-e skipped late"]
+}
+
+// ## Random shows
+// These hold whole shows to the rules in NOTES.md. They judge by what callers are told, with
+// physics of their own in floating point.
+
+type Action = cue(Frozen<Nozzle>, Height, ShowTime) | wind(Wind)
+data Timed { at: Int, action: Action }
+
+const show_length = 14_000
+
+// The atrium, with weak or strong pumps, little or plenty of water, and mismatched valves.
+fn random_layout(edit rng: Rng) -> Layout {
+  var drawing = layout.atrium()
+  for edit pump in drawing.pumps { pump.capacity_ml_per_s = 500 + rng.below(12_000) }
+  for edit nozzle in drawing.nozzles {
+    nozzle.valve_delay_ms = rng.below(3) * rng.below(501)
+    if rng.below(4) == 0 { nozzle.pump = "outer" }
+  }
+
+  if rng.below(3) == 0 {
+    for edit nozzle in drawing.nozzles {
+      nozzle.x /= 5
+      nozzle.y /= 5
+    }
+
+    drawing.basin.area = Area { west: -1500, east: 1500, south: -1500, north: 1500 }
+    drawing.basin.min_depth_mm = 299
+  }
+
+  drawing.walkways.push(Area { west: 3000, east: 3500, south: 3000, north: 3500 })
+  Layout(drawing)
+}
+
+// Cues come early, late and out of order, on few enough beats that they often meet.
+fn random_script(edit rng: Rng, fountain: Layout) -> List<Timed> {
+  targets = ["geyser", "ring", "wings", "ring-n", "ring-e", "wing-e", "wing-w"]
+  var script = List<Timed>()
+  for _ in 0..rng.below(50) {
+    peak_at = 600 * rng.below(16)
+    at = max(peak_at - rng.below(4000) + 200, 0)
+    for nozzle in fountain.nozzles_named(targets[rng.below(targets.size)]) {
+      tallest = if rng.below(30) == 0 { 49_900 } else { nozzle.max_height_mm }
+      height_mm = 100 + rng.below(tallest)
+      script.push(Timed { at, action: :cue(nozzle, height_mm, peak_at) })
+    }
+  }
+
+  for _ in 0..rng.below(2) * rng.below(30) {
+    wind = Wind { east: rng.below(24_000) - 12_000, north: rng.below(24_000) - 12_000 }
+    script.push(Timed { at: rng.below(9000), action: :wind(wind) })
+  }
+
+  script.sorted_by(timed => timed.at)
+}
+
+// Plays a script, and calls `look` every `poll_ms`.
+fn perform(fountain: Layout, script: [Timed], poll_ms: Int, look: fn(Stage)) -> Show {
+  var show = Show(fountain), next = 0
+  for time in 0..=show_length by poll_ms {
+    while script.get(next) is some(timed) and timed.at <= time {
+      while show.step_toward(timed.at) {}
+      match timed.action {
+        :cue(nozzle, height_mm, peak_at) => _ = show.add_cue(nozzle, height_mm, peak_at)
+        :wind(wind) => show.set_wind(wind)
+      }
+
+      next += 1
+    }
+
+    while show.step_toward(time) {}
+    look(show.stage)
+  }
+
+  show
+}
+
+fn Show.all_reports(self) -> List<Report> { @reports_after(0, @report_count()) }
+
+fn Show.fired_jets(self) -> List<Jet> {
+  @all_reports().filter_map(report => match report {
+    :performed(jet) | :reduced(jet, _) => jet
+    :skipped(_, _) => none
+  })
+}
+
+fn rise_seconds(height_mm: Int) -> F64 { (2.0 * F64(height_mm) / 9810.0).sqrt() }
+
+fn wind_at(script: [Timed], time: Int) -> Wind {
+  var wind = Wind {}
+  for timed in script {
+    if timed.at <= time and timed.action is :wind(latest) { wind = latest }
+  }
+
+  wind
+}
+
+fn some_drop_lands_on(walkway: Area, nozzle: Nozzle, height_mm: Int, wind: Wind) -> Bool {
+  scatter = F64(height_mm * nozzle.spread_percent) / 100.0
+  for tenth in 0..=10 {
+    seconds = 2.0 * rise_seconds(height_mm) * F64(tenth) / 10.0
+    x = F64(nozzle.x) + F64(wind.east * nozzle.drift_percent) / 100.0 * seconds
+    y = F64(nozzle.y) + F64(wind.north * nozzle.drift_percent) / 100.0 * seconds
+    if F64(walkway.west) - scatter <= x <= F64(walkway.east) + scatter
+        and F64(walkway.south) - scatter <= y <= F64(walkway.north) + scatter {
+      return true
+    }
+  }
+
+  false
+}
+
+fn flow_ml_per_s(jet: Jet, time: Int) -> F64 {
+  nozzle = jet.cue.nozzle
+  if time < jet.fires_at() + nozzle.valve_delay_ms or time >= jet.cue.peak_at { return 0.0 }
+  pi / 4.0 * F64(nozzle.bore_mm).powi(2) * 9.81 * rise_seconds(jet.height_mm)
+}
+
+fn is_same_figure(a: Cue, b: Cue) -> Bool {
+  a.peak_at == b.peak_at and a.nozzle.group is not none and a.nozzle.group == b.nozzle.group
+}
+
+test "every cue is reported once, and every jet is dry, on time and in step with its figure" (
+  seed: u64,
+) {
+  var rng = random.new(seed)
+  fountain = random_layout(edit rng)
+  script = random_script(edit rng, fountain)
+  show = perform(fountain, script, show_length, _ => {})
+  arrivals = script.filter(timed => timed.action is :cue(_, _, _)).map(timed => timed.at)
+  expect show.all_reports().map(report => Int(report.cue().id)).sorted()
+    == List.filled_by(arrivals.size, index => index + 1)
+
+  jets = show.fired_jets()
+  for jet in jets {
+    nozzle = jet.cue.nozzle.value
+    wind = wind_at(script, jet.fires_at())
+    expect not fountain.walkways.any(area => some_drop_lands_on(area, nozzle, jet.height_mm, wind))
+    expect jet.fires_at() >= arrivals[Int(jet.cue.id) - 1]
+    expect jet.height_mm <= min(jet.cue.height_mm, nozzle.max_height_mm)
+    expect jets.all(other => other.scale == jet.scale or not is_same_figure(jet.cue, other.cue))
+  }
+}
+
+test "in a steady wind, a figure that's cued at once is fired whole or not at all" (seed: u64) {
+  var rng = random.new(seed)
+  fountain = random_layout(edit rng)
+  var script: List<Timed> = [Timed { at: 0, action: :wind(Wind { east: rng.below(12_000) }) }]
+  for beat in 0..16 {
+    for nozzle in fountain.nozzles {
+      script.push(Timed { at: 0, action: :cue(nozzle, 100 + rng.below(6000), beat * 600) })
+    }
+  }
+
+  show = perform(fountain, script, show_length, _ => {})
+  jets = show.fired_jets()
+  for report in show.all_reports() {
+    if report is :skipped(cue, _) { expect not jets.any(jet => is_same_figure(jet.cue, cue)) }
+  }
+}
+
+test "no pump, nozzle or basin is overdrawn" (seed: u64) {
+  var rng = random.new(seed)
+  fountain = random_layout(edit rng)
+  show = perform(fountain, random_script(edit rng, fountain), 50, stage => {
+    depth = stage.level().depth_mm.units
+    expect fountain.basin.min_depth_mm * 1000 <= depth <= fountain.basin.full_depth_mm * 1000
+  })
+
+  // A pump's load only goes up as a jet starts.
+  jets = show.fired_jets()
+  for jet in jets {
+    nozzle = jet.cue.nozzle
+    starts_at = jet.fires_at() + nozzle.valve_delay_ms
+    pump = fountain.pumps.first_where(pump => pump.name == nozzle.pump) else panic("no pump")
+    var load = 0.0
+    for other in jets {
+      if other.cue.nozzle.pump == pump.name { load += flow_ml_per_s(other, starts_at) }
+      if other.cue.nozzle.name == nozzle.name and other.cue.id != jet.cue.id {
+        gap = F64((jet.cue.peak_at - other.cue.peak_at).abs()) / 1000.0
+        expect gap >= rise_seconds(jet.height_mm) + rise_seconds(other.height_mm)
+      }
+    }
+
+    expect load <= F64(pump.capacity_ml_per_s)
+  }
+}
+
+test "polling doesn't change the show, and sees on each beat just what was reported" (seed: u64) {
+  var rng = random.new(seed)
+  fountain = random_layout(edit rng)
+  script = random_script(edit rng, fountain)
+  unwatched = perform(fountain, script, show_length, _ => {})
+  jets = unwatched.fired_jets()
+  watched = perform(fountain, script, 40, stage => {
+    for nozzle in fountain.nozzles {
+      own = jets.filter(jet => jet.cue.nozzle.name == nozzle.name)
+      if own.first_where(jet => jet.cue.peak_at == stage.now) is some(jet) {
+        expect stage.height_mm(nozzle.value) == jet.height_mm
+      } else if own.all(
+        jet => F64((jet.cue.peak_at - stage.now).abs() - 1) > 1000.0 * rise_seconds(jet.height_mm)
+      ) {
+        expect stage.height_mm(nozzle.value) == 0
+      }
+    }
+  })
+
+  expect watched.all_reports() == unwatched.all_reports()
+  expect watched.stage.level() == unwatched.stage.level()
+}
+
+test "random shows meet every outcome and every cause" {
+  var seen = Set<Text>()
+  for seed in 0..200 {
+    var rng = random.new(u64(seed))
+    fountain = random_layout(edit rng)
+    show = perform(fountain, random_script(edit rng, fountain), show_length, _ => {})
+    seen.extend(show.all_reports().map(report => match report {
+      :performed(_) => "performed"
+      :reduced(_, cause) => "reduced {cause.name}"
+      :skipped(_, cause) => "skipped {cause.name}"
+    }))
+  }
+
+  expect seen.has("performed")
+  expect Cause.all.filter(cause => not seen.has("reduced {cause.name}")) == []
+  expect Cause.all.filter(cause => not seen.has("skipped {cause.name}")) == []
 }
