@@ -1,23 +1,36 @@
-// fountain --listen HOST:PORT
+// fountain --listen HOST:PORT [--layout FILE]
 //
 // A simulated show fountain that takes its cues over TCP. README.md lists the commands.
 
 import cli
 import net
+import settings
 import tasks
+import server/config
 import server/listener
-import ./layout { Layout }
+import ./layout { Drawing, Layout }
 import ./rehearsal { Shared }
 import ./talk
 
 data Options is cli.Cli {
   listen: net.Address,  // where callers connect
+  layout: cli.File?,    // a JSON file that describes the fountain (the built-in atrium by default)
 }
 
-// The exit code is 2 for a bad option, and 1 for any other failure.
+fn load_layout(file: cli.File?) -> Layout {
+  drawing = if file is some(given) {
+    settings.json_file<Drawing>(given.path())
+  } else {
+    layout.atrium()
+  }
+
+  Layout(drawing) catch flaw { fail config.exit_error(2, "bad layout: {flaw}") }
+}
+
+// The exit code is 2 for a bad option or layout, and 1 for any other failure.
 fn main() {
-  Options { listen: address } = cli.read<Options>("fountain")
-  with Shared = rehearsal.new(Layout(layout.atrium())) {
+  Options { listen: address, layout: file } = cli.read<Options>("fountain")
+  with Shared = rehearsal.new(load_layout(file)) {
     has_listened = listener.serve(
       address.host,
       address.port,

@@ -140,3 +140,40 @@ test "a shutdown doesn't wait for an idle caller" with scenarios {
     expect elapsed_ms < 1000
   })
 }
+
+const pond = """
+  \{
+    "basin": \{
+      "area": \{"west": -1000, "east": 1000, "south": -1000, "north": 1000},
+      "full_depth_mm": 200, "min_depth_mm": 100, "refill_ml_per_s": 0
+    },
+    "walkways": [\{"west": 1001, "east": 3000, "south": -1000, "north": 1000}],
+    "pumps": [\{"name": "only", "capacity_ml_per_s": 5000}],
+    "nozzles": [\{
+      "name": "spout", "pump": "only", "x": 0, "y": 0,
+      "bore_mm": 10, "max_height_mm": 5000, "valve_delay_ms": 0, "spread_percent": 50
+    }]
+  }
+  """
+
+test "a designer can rehearse on a layout of their own" with scenarios {
+  settings = ["--listen", "127.0.0.1:8090", "--layout", "pond.json"]
+  scenarios.run(main, settings: settings, files: [("pond.json", pond)], () => {
+    expect send("a", "CUE spout 4000 1000\nSTEP 1000\nJETS\n")
+      == lines(["OK cue=1", "OK time=1000 clock=paused", "OK time=1000 spout=2000"])
+  })
+}
+
+// A misspelled "walkways" mustn't be taken for a fountain that has none.
+test "the server doesn't start with a bad layout" with scenarios {
+  (good, bad, blamed) = each(
+    (`"walkways"`, `"walkway"`, "walkway"),
+    (`"spread_percent"`, `"spread"`, "spread"),
+    (`"east": 3000`, `"east": 0`, "west < east"),
+    (`"pump": "only"`, `"pump": "other"`, "no pump named"),
+  )
+  scenarios.run(main, autostart: false, files: [("pond.json", pond.replace(good, bad))], () => {
+    result = scenarios.run_command("--listen 127.0.0.1:8090 --layout pond.json")
+    expect result.exit_code == 2 and result.stderr.contains(blamed)
+  })
+}
