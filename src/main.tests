@@ -60,6 +60,29 @@ test "a playing show goes on while nobody is connected, in the wind that it had"
   })
 }
 
+test "a watcher is sent each report once, and can pick up where it left off" with scenarios {
+  with_server(() => {
+    first = "performed cue=1 nozzle=geyser peak_at=5000 asked_mm=10000 fired_at=3372"
+    second = "performed cue=2 nozzle=geyser peak_at=300000 asked_mm=2500 fired_at=299086"
+    expect send("watcher", "WATCH 1\nWATCH 0\n") == "ERR out_of_range\nOK next=0\n"
+    _ = send("designer", "CUE geyser 10000 5000\nCUE geyser 2500 300000\nPLAY\n")
+    expect send("watcher", "") == ""
+    wait(3s)
+    expect send("watcher", "") == lines([first])
+
+    // The next command ends the watch.
+    expect send("watcher", "WIND 0 0\n").starts_with("OK time=")
+    expect send("other", "WATCH 1\n") == "OK next=1\n"
+    expect send("idle", "WATCH 1\nWATCH 0\nREPORTS 1\n")
+      == lines(["OK next=1", "OK next=0", first, "OK lines=0 next=1"])
+
+    // A watcher isn't closed for being silent.
+    wait(5m)
+    expect send("other", "") == lines([second])
+    expect send("watcher", "") == ""
+  })
+}
+
 test "callers who cue and step at once each get their own cue, reported once" with scenarios {
   with_server(() => {
     nozzles = ["ring-n", "ring-e", "ring-s", "ring-w"]
@@ -130,8 +153,9 @@ test "a line that isn't a command closes the connection" with scenarios {
   })
 }
 
-test "a shutdown doesn't wait for an idle caller" with scenarios {
+test "a shutdown doesn't wait for an idle caller or a watcher" with scenarios {
   with_server(() => {
+    expect send("watcher", "WATCH 0\n") == "OK next=0\n"
     expect send("a", "PLAY\n") == "OK time=0 clock=playing\n"
     since = checkpoint()
     send_sigterm()

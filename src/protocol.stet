@@ -13,6 +13,7 @@ pub type Request =
   | jets
   | basin
   | reports(after: Size)
+  | watch(after: Size)
 
 // Why a request was rejected. The caller gets "ERR" and the case's name.
 pub type Rejection = unknown_command | bad_arguments | out_of_range | unknown_nozzle | too_many_cues
@@ -29,6 +30,7 @@ pub fn parse(line: [u8]) -> Request {
     ["JETS"] => :jets
     ["BASIN"] => :basin
     ["REPORTS", after] => :reports(parse_count(after))
+    ["WATCH", after] => :watch(parse_count(after))
     [word, ..] if is_command(word) => fail Rejection.bad_arguments
     else => fail Rejection.unknown_command
   }
@@ -36,6 +38,7 @@ pub fn parse(line: [u8]) -> Request {
 
 fn is_command(word: Str) -> Bool {
   word is "CUE" | "WIND" | "PLAY" | "PAUSE" | "STEP" | "STATUS" | "JETS" | "BASIN" | "REPORTS"
+    | "WATCH"
 }
 
 fn parse_number(word: Str) -> Int { word.to_int() else fail Rejection.bad_arguments }

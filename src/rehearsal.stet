@@ -6,6 +6,7 @@ import server/config
 import ./clock { ShowClock, ShowTime }
 import ./layout { Height, Layout }
 import ./protocol { Rejection, Request }
+import ./report { Report }
 import ./show { Show }
 
 const max_cues = 1_000_000  // Every cue's report is kept until the server stops.
@@ -22,20 +23,31 @@ pub fn new(layout: Layout) -> SharedState<Rehearsal> {
   shared_state.new(Rehearsal { show: Show(layout) }, Rehearsal.visit_tables)
 }
 
-// Carries out a request, and returns its reply, or none if the task was canceled first. The show
-// has no timer of its own. Instead, each request begins by playing it up to the clock.
+// Carries out a request, and returns its reply, or none if the task was canceled first.
 pub fn answer(request: Request) -> Text? {
   if request is :cue(_, _, _) and not config.has_memory_for_growth() {
     fail Rejection.too_many_cues
   }
 
+  once_caught_up((rehearsal, now) => rehearsal.run(request, now))
+}
+
+// Returns a page of the reports that follow the first `after`, or none if the task was canceled.
+pub fn next_reports(after: Size) -> List<Report>? {
+  once_caught_up((rehearsal, _) => rehearsal.show.reports_after(after, reports_per_page))
+}
+
+// The show has no timer of its own. Instead, it's played up to the clock before anything looks at
+// it or changes it.
+fn once_caught_up<R: Owned, E>(action: pure fn(edit Rehearsal, MonotonicTime) -> R fails E) -> R?
+    fails E {
   loop {
-    reply = shared_state.change(Shared, (rehearsal, _) => {
+    result = shared_state.change(Shared, (rehearsal, _) => {
       now = Clock.monotonic()
-      if rehearsal.catch_up(now) { some(rehearsal.run(request, now)) } else { none }
+      if rehearsal.catch_up(now) { some(action(edit rehearsal, now)) } else { none }
     })
 
-    if reply is not none or not tasks.yield_now() { return reply }
+    if result is not none or not tasks.yield_now() { return result }
   }
 }
 
@@ -77,6 +89,10 @@ fn Rehearsal.run(edit self, request: Request, now: MonotonicTime) -> Text {
       "OK time={@show.stage.now} depth_mm={level.depth_mm} volume_ml={level.volume_ml}"
     }
     :reports(after) => @reports_reply(after)
+    :watch(after) => {
+      @check_position(after)
+      "OK next={after}"
+    }
   }
 }
 
@@ -101,8 +117,13 @@ fn Rehearsal.jets_reply(self) -> Text {
   reply
 }
 
-fn Rehearsal.reports_reply(self, after: Size) -> Text {
+// A caller who is ahead of the reports has kept its place from an earlier run, and would miss some.
+fn Rehearsal.check_position(self, after: Size) {
   if after > @show.report_count() { fail Rejection.out_of_range }
+}
+
+fn Rehearsal.reports_reply(self, after: Size) -> Text {
+  @check_position(after)
   reports = @show.reports_after(after, reports_per_page)
   var reply = "OK lines={reports.size} next={after + reports.size}"
   for report in reports { reply.add("\n{report}") }
