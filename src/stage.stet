@@ -81,9 +81,10 @@ fn Stage.obstacle(self, jet: Jet, booked: [Jet]) -> Cause? {
 
 // When the figure's next jet is fired, or else when it ends.
 fn next_event_of(figure: Figure) -> Int {
-  figure.pending.map(jet => jet.fires_at()).min()
-    else figure.fired.map(shot => shot.jet.lands_at()).max()
+  if figure.pending.min_by(jet => jet.fires_at()) is some(first) { return first.fires_at() }
+  last = figure.fired.max_by(shot => shot.jet.lands_at())
     else panic("a figure leaves the stage once it has no jets")
+  last.jet.lands_at()
 }
 
 // Moves the time on to `limit`, or to the next event if that's sooner, so that no jet misses its

@@ -1,0 +1,121 @@
+#!/usr/bin/env python3
+"""Runs the built server at its limits: the largest layout, with a million cues waiting at once."""
+import collections
+import contextlib
+import json
+import os
+import socket
+import subprocess
+import threading
+import time
+
+NOZZLES = 64
+MAX_CUES = 1_000_000
+
+
+def largest_layout():
+    """Two of the pumps do all the work, and can't run their nozzles at much more than 4 m."""
+    return {
+        "basin": {
+            "area": {"west": -100_000, "east": 100_000, "south": -100_000, "north": 100_000},
+            "full_depth_mm": 5000,
+            "min_depth_mm": 0,
+            "refill_ml_per_s": 1_000_000,
+        },
+        "walkways": [
+            {"west": 90_000 + i, "east": 100_000, "south": -100_000, "north": 100_000}
+            for i in range(64)
+        ],
+        "pumps": [{"name": f"pump-{i}", "capacity_ml_per_s": 23_000} for i in range(64)],
+        "nozzles": [
+            {
+                "name": f"nozzle-{i}",
+                "pump": f"pump-{i % 2}",
+                "x": 1000 * i,
+                "y": 0,
+                "bore_mm": 10,
+                "max_height_mm": 50_000,
+                "valve_delay_ms": 1000 - i,
+            }
+            for i in range(NOZZLES)
+        ],
+    }
+
+
+class Caller:
+    def __init__(self):
+        self.socket = socket.create_connection(("127.0.0.1", int(os.environ["PORT"])), timeout=300)
+        self.replies = self.socket.makefile()
+
+    def read(self):
+        return self.replies.readline().rstrip("\n")
+
+    def ask_all(self, lines):
+        data = "".join(line + "\n" for line in lines).encode()
+        sender = threading.Thread(target=self.socket.sendall, args=(data,), daemon=True)
+        sender.start()
+        replies = [self.read() for _ in lines]
+        sender.join()
+        return replies
+
+    def ask(self, line):
+        return self.ask_all([line])[0]
+
+
+@contextlib.contextmanager
+def server():
+    with open("layout.json", "w") as file:
+        json.dump(largest_layout(), file)
+    address = f"127.0.0.1:{os.environ['PORT']}"
+    command = [os.environ["PROGRAM"], "--listen", address, "--layout", "layout.json"]
+    with subprocess.Popen(command, stdout=subprocess.PIPE) as process:
+        try:
+            assert process.stdout.readline().startswith(b"listening")
+            yield Caller()
+        finally:
+            process.terminate()
+    assert process.returncode == 0
+
+
+def rehearse(caller, title, cues):
+    """Plays all the cues in one step, and checks that each is reported once."""
+    began = time.monotonic()
+    replies = caller.ask_all([f"CUE nozzle-{nozzle} {height} {at}" for nozzle, height, at in cues])
+    assert replies == [f"OK cue={i + 1}" for i in range(len(cues))]
+    loaded = time.monotonic()
+
+    assert caller.ask("STEP 1000000000000").startswith("OK")
+    assert caller.ask("STATUS").endswith(f"cues={len(cues)} reported={len(cues)}")
+    played = time.monotonic()
+
+    assert caller.ask("WATCH 0") == "OK next=0"
+    outcomes, ids = collections.Counter(), set()
+    for _ in cues:
+        outcome, cue, _ = caller.read().split(" ", 2)
+        outcomes[outcome] += 1
+        ids.add(cue)
+    assert ids == {f"cue={i + 1}" for i in range(len(cues))}
+    assert caller.ask("JETS").count("=0") == NOZZLES
+    assert " depth_mm=5000.000 " in caller.ask("BASIN")
+    print(f"{title}: loaded in {loaded - began:.1f} s, played in {played - loaded:.1f} s, {outcomes}")
+    return outcomes
+
+
+with server() as caller:
+    # Every nozzle is cued on every beat, and on one beat in 50 the pumps can't keep up.
+    beats = range(MAX_CUES // NOZZLES)
+    cues = [(n, 3000 if b % 50 else 8000, 5000 * (b + 1)) for b in beats for n in range(NOZZLES)]
+    outcomes = rehearse(caller, "a long show", cues)
+    assert outcomes["reduced"] == NOZZLES * len(beats[::50]) and outcomes["skipped"] == 0
+    assert caller.ask("CUE nozzle-0 1000 5000") == "ERR too_many_cues"
+
+with server() as caller:
+    # A tall cue has each beat planned seconds ahead, which crowds the stage with tiny jets.
+    cues = [
+        (n, 100 if n else 50_000, 5000 + 130 * beat) for beat in range(150) for n in range(NOZZLES)
+    ]
+    rehearse(caller, "a crowded stage", cues)
+
+with server() as caller:
+    cues = [(i % NOZZLES, 1000, 5000 + 40 * i) for i in range(MAX_CUES)]
+    assert rehearse(caller, "a beat for each cue", cues) == {"performed": MAX_CUES}
