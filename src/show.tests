@@ -118,7 +118,7 @@ fn random_script(edit rng: Rng, fountain: Layout) -> List<Timed> {
 }
 
 // Plays a script, and calls `look` every `poll_ms`.
-fn perform(fountain: Layout, script: [Timed], poll_ms: Int, look: fn(Stage)) -> Show {
+fn perform(fountain: Layout, script: [Timed], poll_ms: Int, look: fn(Show)) -> Show {
   var show = Show(fountain), next = 0
   for time in 0..=show_length by poll_ms {
     while script.get(next) is some(timed) and timed.at <= time {
@@ -132,7 +132,7 @@ fn perform(fountain: Layout, script: [Timed], poll_ms: Int, look: fn(Stage)) -> 
     }
 
     while show.step_toward(time) {}
-    look(show.stage)
+    look(show)
   }
 
   show
@@ -225,8 +225,8 @@ test "in a steady wind, a figure that's cued at once is fired whole or not at al
 test "no pump, nozzle or basin is overdrawn" (seed: u64) {
   var rng = random.new(seed)
   fountain = random_layout(edit rng)
-  show = perform(fountain, random_script(edit rng, fountain), 50, stage => {
-    depth = stage.level().depth_mm.units
+  show = perform(fountain, random_script(edit rng, fountain), 50, so_far => {
+    depth = so_far.stage.level().depth_mm.units
     expect fountain.basin.min_depth_mm * 1000 <= depth <= fountain.basin.full_depth_mm * 1000
   })
 
@@ -255,7 +255,9 @@ test "polling doesn't change the show, and sees on each beat just what was repor
   script = random_script(edit rng, fountain)
   unwatched = perform(fountain, script, show_length, _ => {})
   jets = unwatched.fired_jets()
-  watched = perform(fountain, script, 40, stage => {
+  watched = perform(fountain, script, 40, so_far => {
+    stage = so_far.stage
+    expect so_far.fired_jets() == jets.filter(jet => jet.fires_at() < stage.now)
     for nozzle in fountain.nozzles {
       own = jets.filter(jet => jet.cue.nozzle.name == nozzle.name)
       if own.first_where(jet => jet.cue.peak_at == stage.now) is some(jet) {
