@@ -12,3 +12,16 @@
 4. A jet that's fired peaks on its cue, and never higher than was asked.
 5. No pump is asked for more than it can give, no nozzle runs two jets at once, and the basin never falls below its minimum depth.
 6. Polling doesn't change the show.
+
+## Other rules
+- A moment's cues are planned together, in the wind of the time when the first of them would be fired at full height. A later wind can lower or skip them, but a lull doesn't raise them again.
+- A valve that has been fired can't be called back, even if the wind changes before its water leaves.
+- Figures are lowered in steps of 1%. A report's cause is what ruled out the next step up, or for a skipped figure, what ruled out 20%.
+- A cue that's too late for its full height is lowered so that it peaks on time, and its figure is lowered with it.
+- A cue for a figure that has already been planned is skipped as `late`, and the rest of the figure goes ahead. Cueing a group by its name avoids that.
+- A second cue for the same nozzle and moment is skipped, and the first one stands.
+- A nozzle is busy from when its water leaves until it lands. Of two cues that overlap there, the one that was planned first keeps its height.
+- If a pump or the basin can't give all of a moment's figures 20%, those that were cued first get it.
+- What's due at a millisecond happens as the clock moves past it, so a cue or a wind that's sent at that very time still counts.
+- The clock can't be stepped, and a cue can't be set, past 10¹² ms.
+- Blank lines are ignored. `REPORTS` and `WATCH` reject an n that's above the number of reports.
