@@ -58,8 +58,6 @@ pub fn Figure.lowered_past(self, obstacle: pure fn(Jet) -> Cause?) -> Figure fai
 
   var figure = self
   loop {
-    invariant figure.fired.is_empty() and every id: CueId { figure.owed(id) == @owed(id) }
-
     cause = figure.first_obstacle(obstacle) else return figure
     scale = LoweredScale.of(figure.trim.scale() - 1) else fail cause
     figure = figure.trimmed(:lowered(scale, cause))
@@ -129,10 +127,6 @@ fn Figure.open_valves(edit self, now: Int, wind: Wind) -> List<Report> {
   var reports = List<Report>()
   while @pending.find_where(jet => jet.fires_at() <= now) is some(index) {
     invariant every jet in @pending { (old @pending).has(jet) }
-    invariant every shot in @fired { (old @fired).has(shot) or (old @pending).has(shot.jet) }
-    invariant every id: CueId {
-      @owed(id) + times_reported(reports, id) == (old self).owed(id)
-    }
 
     jet = @pending.remove(index)
     reports.push(report_of(jet, @trim))

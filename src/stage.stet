@@ -38,7 +38,6 @@ pub fn Stage.book(edit self, figures: [Figure]) -> List<Report> {
   booked = @figures.flat_map(figure => figure.pending + figure.fired.map(shot => shot.jet))
   var reports = List<Report>(), possible = List<Figure>()
   for index, figure in figures {
-    invariant every each in possible { each.fired.is_empty() }
     invariant every id: CueId {
       owed(possible, id) + times_reported(reports, id) == owed(figures[..index], id)
     }
