@@ -1,6 +1,7 @@
 import math { pi }
-import random { Rng }
+import random
 import ./layout { Area }
+import ./random_shows { Timed, Venue, random_layout, random_script, show_length }
 import ./samples { atrium }
 
 fn Show.cue(edit self, target: Str, height_mm: Height, peak_at: ShowTime) {
@@ -66,56 +67,6 @@ test "a repeated cue is skipped, and so is one whose moment has come" {
 // ## Random shows
 // These hold whole shows to the rules in NOTES.md. They judge by what callers are told, with
 // physics of their own in floating point.
-
-type Action = cue(Frozen<Nozzle>, Height, ShowTime) | wind(Wind)
-data Timed { at: Int, action: Action }
-
-const show_length = 14_000
-
-// The atrium, with weak or strong pumps, little or plenty of water, and mismatched valves.
-fn random_layout(edit rng: Rng) -> Layout {
-  var drawing = layout.atrium()
-  for edit pump in drawing.pumps { pump.capacity_ml_per_s = 500 + rng.below(12_000) }
-  for edit nozzle in drawing.nozzles {
-    nozzle.valve_delay_ms = rng.below(3) * rng.below(501)
-    if rng.below(4) == 0 { nozzle.pump = "outer" }
-  }
-
-  if rng.below(3) == 0 {
-    for edit nozzle in drawing.nozzles {
-      nozzle.x /= 5
-      nozzle.y /= 5
-    }
-
-    drawing.basin.area = Area { west: -1500, east: 1500, south: -1500, north: 1500 }
-    drawing.basin.min_depth_mm = 299
-  }
-
-  drawing.walkways.push(Area { west: 3000, east: 3500, south: 3000, north: 3500 })
-  Layout(drawing)
-}
-
-// Cues come early, late and out of order, on few enough beats that they often meet.
-fn random_script(edit rng: Rng, fountain: Layout) -> List<Timed> {
-  targets = ["geyser", "ring", "wings", "ring-n", "ring-e", "wing-e", "wing-w"]
-  var script = List<Timed>()
-  for _ in 0..rng.below(50) {
-    peak_at = 600 * rng.below(16)
-    at = max(peak_at - rng.below(4000) + 200, 0)
-    for nozzle in fountain.nozzles_named(targets[rng.below(targets.size)]) {
-      tallest = if rng.below(30) == 0 { 49_900 } else { nozzle.max_height_mm }
-      height_mm = 100 + rng.below(tallest)
-      script.push(Timed { at, action: :cue(nozzle, height_mm, peak_at) })
-    }
-  }
-
-  for _ in 0..rng.below(2) * rng.below(30) {
-    wind = Wind { east: rng.below(24_000) - 12_000, north: rng.below(24_000) - 12_000 }
-    script.push(Timed { at: rng.below(9000), action: :wind(wind) })
-  }
-
-  script.sorted_by(timed => timed.at)
-}
 
 // Plays a script, and calls `look` every `poll_ms`.
 fn perform(fountain: Layout, script: [Timed], poll_ms: Int, look: fn(Show)) -> Show {
@@ -187,7 +138,7 @@ test "every cue is reported once, and every jet is dry, on time and in step with
   seed: u64,
 ) {
   var rng = random.new(seed)
-  fountain = random_layout(edit rng)
+  fountain = random_layout(edit rng, each(Venue.all))
   script = random_script(edit rng, fountain)
   show = perform(fountain, script, show_length, _ => {})
   arrivals = script.filter(timed => timed.action is :cue(_, _, _)).map(timed => timed.at)
@@ -207,7 +158,7 @@ test "every cue is reported once, and every jet is dry, on time and in step with
 
 test "in a steady wind, a figure that's cued at once is fired whole or not at all" (seed: u64) {
   var rng = random.new(seed)
-  fountain = random_layout(edit rng)
+  fountain = random_layout(edit rng, each(Venue.all))
   var script: List<Timed> = [Timed { at: 0, action: :wind(Wind { east: rng.below(12_000) }) }]
   for beat in 0..16 {
     for nozzle in fountain.nozzles {
@@ -224,7 +175,7 @@ test "in a steady wind, a figure that's cued at once is fired whole or not at al
 
 test "no pump, nozzle or basin is overdrawn" (seed: u64) {
   var rng = random.new(seed)
-  fountain = random_layout(edit rng)
+  fountain = random_layout(edit rng, each(Venue.all))
   show = perform(fountain, random_script(edit rng, fountain), 50, so_far => {
     depth = so_far.stage.level().depth_mm.units
     expect fountain.basin.min_depth_mm * 1000 <= depth <= fountain.basin.full_depth_mm * 1000
@@ -251,7 +202,7 @@ test "no pump, nozzle or basin is overdrawn" (seed: u64) {
 
 test "polling doesn't change the show, and sees on each beat just what was reported" (seed: u64) {
   var rng = random.new(seed)
-  fountain = random_layout(edit rng)
+  fountain = random_layout(edit rng, each(Venue.all))
   script = random_script(edit rng, fountain)
   unwatched = perform(fountain, script, show_length, _ => {})
   jets = unwatched.fired_jets()
@@ -275,10 +226,11 @@ test "polling doesn't change the show, and sees on each beat just what was repor
 }
 
 test "random shows meet every outcome and every cause" {
+  venue = each(Venue.all)
   var seen = Set<Text>()
   for seed in 0..200 {
     var rng = random.new(u64(seed))
-    fountain = random_layout(edit rng)
+    fountain = random_layout(edit rng, venue)
     show = perform(fountain, random_script(edit rng, fountain), show_length, _ => {})
     seen.extend(show.all_reports().map(report => match report {
       :performed(_) => "performed"

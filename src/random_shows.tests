@@ -1,0 +1,116 @@
+// Random fountains, and scripts of cues and winds to play on them, for other tests to use.
+import random { Rng }
+import ./clock { ShowTime }
+import ./layout { Area, Basin, Drawing, Height, Layout, Name, Nozzle, Pump }
+import ./spray { Wind }
+
+pub type Action = cue(Frozen<Nozzle>, Height, ShowTime) | wind(Wind)
+pub data Timed { at: Int, action: Action }
+
+// By this time, every jet of a script has landed.
+pub const show_length = 14_000
+
+pub type Venue = atrium | anywhere
+
+pub fn random_layout(edit rng: Rng, venue: Venue) -> Layout {
+  match venue {
+    :atrium => Layout(random_atrium(edit rng))
+    :anywhere => Layout(random_drawing(edit rng))
+  }
+}
+
+// The atrium, with weak or strong pumps, little or plenty of water, and mismatched valves.
+fn random_atrium(edit rng: Rng) -> Drawing {
+  var drawing = layout.atrium()
+  for edit pump in drawing.pumps { pump.capacity_ml_per_s = 500 + rng.below(12_000) }
+  for edit nozzle in drawing.nozzles {
+    nozzle.valve_delay_ms = rng.below(3) * rng.below(501)
+    if rng.below(4) == 0 { nozzle.pump = "outer" }
+  }
+
+  if rng.below(3) == 0 {
+    for edit nozzle in drawing.nozzles {
+      nozzle.x /= 5
+      nozzle.y /= 5
+    }
+
+    drawing.basin.area = Area { west: -1500, east: 1500, south: -1500, north: 1500 }
+    drawing.basin.min_depth_mm = 299
+  }
+
+  drawing.walkways.push(Area { west: 3000, east: 3500, south: 3000, north: 3500 })
+  drawing
+}
+
+// Up to 12 nozzles that have nothing in common, in a basin that may be anywhere.
+fn random_drawing(edit rng: Rng) -> Drawing {
+  area = random_area(edit rng, rng.below(100_000) - 50_000, rng.below(100_000) - 50_000)
+  full_depth_mm = 5 + rng.below(500)
+  basin = Basin {
+    area,
+    full_depth_mm,
+    min_depth_mm: full_depth_mm - 1 - rng.below(if rng.below(2) == 0 { 2 } else { full_depth_mm }),
+    refill_ml_per_s: rng.below(3) * rng.below(2000),
+  }
+
+  // A walkway may lie on any side of the basin, or cross it.
+  var walkways = List<Area>()
+  for _ in 0..rng.below(6) {
+    west = area.west + rng.below(20_000) - 10_000
+    south = area.south + rng.below(20_000) - 10_000
+    walkways.push(random_area(edit rng, west, south))
+  }
+
+  var pumps = List<Pump>()
+  for index in 0..=rng.below(3) {
+    capacity_ml_per_s = if rng.below(10) == 0 { 0 } else { rng.below(30_000) }
+    pumps.push(Pump { name: "pump-{index}", capacity_ml_per_s })
+  }
+
+  var nozzles = List<Nozzle>()
+  for index in 0..=rng.below(12) {
+    group: Name? = if rng.below(3) == 0 { none } else { "group-{rng.below(3)}" }
+    nozzles.push(Nozzle {
+      name: "nozzle-{index}",
+      group,
+      pump: pumps[rng.below(pumps.size)].name,
+      x: area.west + rng.below(area.east - area.west + 1),
+      y: area.south + rng.below(area.north - area.south + 1),
+      bore_mm: 1 + rng.below(if rng.below(10) == 0 { 200 } else { 30 }),
+      max_height_mm: 100 + rng.below(12_000),
+      valve_delay_ms: rng.below(3) * rng.below(501),
+      spread_percent: random_percent(edit rng),
+      drift_percent: random_percent(edit rng),
+    })
+  }
+
+  Drawing { basin, walkways, pumps, nozzles }
+}
+
+fn random_area(edit rng: Rng, west: Int, south: Int) -> Area {
+  Area { west, east: west + 1 + rng.below(5000), south, north: south + 1 + rng.below(5000) }
+}
+
+fn random_percent(edit rng: Rng) -> Int { [0, 100, rng.below(30), rng.below(101)][rng.below(4)] }
+
+// Cues come early, late and out of order, on few enough beats that they often meet.
+pub fn random_script(edit rng: Rng, fountain: Layout) -> List<Timed> {
+  targets = fountain.nozzles.flat_map(nozzle => [nozzle.name, nozzle.group_name()])
+  var script = List<Timed>()
+  for _ in 0..rng.below(50) {
+    peak_at = 600 * rng.below(16)
+    at = max(peak_at - rng.below(4000) + 200, 0)
+    for nozzle in fountain.nozzles_named(targets[rng.below(targets.size)]) {
+      tallest = if rng.below(30) == 0 { 49_900 } else { nozzle.max_height_mm }
+      height_mm = 100 + rng.below(tallest)
+      script.push(Timed { at, action: :cue(nozzle, height_mm, peak_at) })
+    }
+  }
+
+  for _ in 0..rng.below(2) * rng.below(30) {
+    wind = Wind { east: rng.below(24_000) - 12_000, north: rng.below(24_000) - 12_000 }
+    script.push(Timed { at: rng.below(9000), action: :wind(wind) })
+  }
+
+  script.sorted_by(timed => timed.at)
+}
