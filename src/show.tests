@@ -1,6 +1,7 @@
 import math { pi }
 import random
 import ./layout { Area }
+import ./model { Model, volume_at }
 import ./random_shows { Timed, Venue, random_layout, random_script, show_length }
 import ./samples { atrium }
 
@@ -223,6 +224,33 @@ test "polling doesn't change the show, and sees on each beat just what was repor
 
   expect watched.all_reports() == unwatched.all_reports()
   expect watched.stage.level() == unwatched.stage.level()
+}
+
+// The model decides each cue's percentage and cause, and follows the water by the microliter.
+test "every report, height and basin level is the same as the plain model's" (seed: u64) {
+  var rng = random.new(seed)
+  fountain = random_layout(edit rng, each(Venue.all))
+  script = random_script(edit rng, fountain)
+  var model = Model(fountain), next = 0
+  _ = perform(fountain, script, 125, show => {
+    while script.get(next) is some(timed) and timed.at <= show.stage.now {
+      model.live_until(timed.at)
+      match timed.action {
+        :cue(nozzle, height_mm, peak_at) => model.cue(nozzle.value, height_mm, peak_at)
+        :wind(wind) => model.wind = wind
+      }
+
+      next += 1
+    }
+
+    model.live_until(show.stage.now)
+    expect show.all_reports().sorted_by(report => Int(report.cue().id)).map(report => "{report}")
+      == model.reports.filter(report => report != "")
+    expect fountain.nozzles.map(nozzle => show.stage.height_mm(nozzle.value))
+      == fountain.nozzles.map(nozzle => model.height_mm(nozzle.value))
+    expect show.stage.level().volume_ml == model.basin_ul / 1000
+    expect show.stage.level().depth_mm.units == 1000 * model.basin_ul / volume_at(fountain, 1)
+  })
 }
 
 test "random shows meet every outcome and every cause" {
