@@ -1,6 +1,6 @@
 // A figure is the jets of one symmetrical group that peak at the same moment. They have one scale
 // between them. This is the only module that can fire a jet.
-import ./jet { Cue, CueId, Jet, Scale }
+import ./jet { Cue, Jet, Scale, lower_is_smaller }
 import ./layout { Area }
 import ./report { Cause, Report, times_reported }
 import ./spray { Wind, stays_dry, wets_walkway }
@@ -28,12 +28,24 @@ pub type Figure {
   claim every shot in @fired { shot.jet.scale == @trim.scale() }
 
 // How many reports of this cue the figure has yet to make.
-pub spec fn Figure.owed(self, id: CueId) -> Int { @pending.count(jet => jet.cue.id == id) }
+pub spec fn Figure.owed(self, cue: Cue) -> Int { @pending.count(jet => jet.cue == cue) }
+
+pub spec fn Figure.times_fired(self, jet: Jet) -> Int { @fired.count(shot => shot.jet == jet) }
+
+// None of the jets that are waiting should have been fired before `now`.
+pub spec fn Figure.is_in_time(self, now: Int) -> Bool {
+  every jet in @pending { jet.fires_at() >= now }
+}
+
+// If the report is of a jet, then that's a jet to be fired at this very time, and it's dry.
+pub spec fn is_timely_and_dry(report: Report, now: Int, wind: Wind, walkways: [Area]) -> Bool {
+  if report.jet() is some(jet) { jet.fires_at() == now and stays_dry(jet, wind, walkways) }
+}
 
 // Returns the figure at its cues' full heights.
 pub fn Figure.new(cues: [Cue]) -> Figure {
   claim result.fired.is_empty()
-  claim every id: CueId { result.owed(id) == cues.count(cue => cue.id == id) }
+  claim every cue: Cue { result.owed(cue) == cues.count_of(cue) }
 
   Figure { trim: :full, pending: cues.map(cue => Jet(cue, 100)) }
 }
@@ -41,7 +53,16 @@ pub fn Figure.new(cues: [Cue]) -> Figure {
 pub fn Figure.trimmed(self, trim: Trim) -> Figure {
   require @fired.is_empty()
   claim result.trim == trim and result.fired.is_empty()
-  claim every id: CueId { result.owed(id) == @owed(id) }
+  claim every cue: Cue { result.owed(cue) == @owed(cue) }
+  claim every now: Int {
+    if trim.scale() <= @trim.scale() and @is_in_time(now) { result.is_in_time(now) }
+  }
+
+  prove every jet in @pending {
+    if trim.scale() <= jet.scale { Jet(jet.cue, trim.scale()).rise_ms <= jet.rise_ms }
+  } by {
+    lower_is_smaller(Jet(jet.cue, trim.scale()), jet)
+  }
 
   Figure { trim, pending: @pending.map(jet => Jet(jet.cue, trim.scale())) }
 }
@@ -53,7 +74,10 @@ pub fn Figure.lowered_past(self, obstacle: pure fn(Jet) -> Cause?) -> Figure fai
   claim if succeeds {
     result.fired.is_empty()
       and every jet in result.pending { obstacle(jet) is none }
-      and every id: CueId { result.owed(id) == @owed(id) }
+      and every cue: Cue { result.owed(cue) == @owed(cue) }
+      and every now: Int {
+        if @is_in_time(now) { result.is_in_time(now) }
+      }
   }
 
   var figure = self
@@ -78,7 +102,7 @@ pub fn Figure.first_obstacle(self, obstacle: pure fn(Jet) -> Cause?) -> Cause? {
 
 // The reports to make if the jets that haven't been fired are given up.
 pub fn Figure.skipped(self, cause: Cause) -> List<Report> {
-  claim every id: CueId { times_reported(result, id) == @owed(id) }
+  claim every cue: Cue { times_reported(result, cue) == @owed(cue) }
   claim every report in result { report is :skipped(_, _) }
 
   @pending.map(jet => :skipped(jet.cue, cause))
@@ -86,7 +110,7 @@ pub fn Figure.skipped(self, cause: Cause) -> List<Report> {
 
 fn Figure.skip(edit self, cause: Cause) -> List<Report> {
   claim @pending.is_empty() and @fired == old @fired
-  claim every id: CueId { times_reported(result, id) == (old self).owed(id) }
+  claim every cue: Cue { times_reported(result, cue) == (old self).owed(cue) }
 
   reports = @skipped(cause)
   @pending.clear()
@@ -97,14 +121,23 @@ fn Figure.skip(edit self, cause: Cause) -> List<Report> {
 // this checks it again. A lower jet is fired later, so there's still time to lower a figure that
 // hasn't begun.
 pub fn Figure.fire(edit self, now: Int, wind: Wind, walkways: [Area]) -> List<Report> {
+  proved require @is_in_time(now)
+
+  // **On time.** No jet is left behind, and the ones that are reported are just those fired now.
+  claim @is_in_time(now + 1)
+  claim every report in result { is_timely_and_dry(report, now, wind, walkways) }
+  claim every jet: Jet {
+    @times_fired(jet) == (old self).times_fired(jet) + result.count(report => report.jet() == jet)
+  }
+
   // **Dry walkways.** A jet is only fired if its spray misses every walkway in this wind.
   claim every shot in @fired {
     (old @fired).has(shot) or stays_dry(shot.jet, wind, walkways)
   }
 
   // **Reports.** A cue stops being pending exactly when it's reported.
-  claim every id: CueId {
-    @owed(id) + times_reported(result, id) == (old self).owed(id)
+  claim every cue: Cue {
+    @owed(cue) + times_reported(result, cue) == (old self).owed(cue)
   }
 
   if @fired.is_empty() {
@@ -119,9 +152,18 @@ pub fn Figure.fire(edit self, now: Int, wind: Wind, walkways: [Area]) -> List<Re
 }
 
 fn Figure.open_valves(edit self, now: Int, wind: Wind) -> List<Report> {
+  claim @is_in_time(now + 1)
+  claim every report in result {
+    report.jet() is some(jet) and (old @pending).has(jet) and jet.fires_at() <= now
+  }
+
+  claim every jet: Jet {
+    @times_fired(jet) == (old self).times_fired(jet) + result.count(report => report.jet() == jet)
+  }
+
   claim every shot in @fired { (old @fired).has(shot) or (old @pending).has(shot.jet) }
-  claim every id: CueId {
-    @owed(id) + times_reported(result, id) == (old self).owed(id)
+  claim every cue: Cue {
+    @owed(cue) + times_reported(result, cue) == (old self).owed(cue)
   }
 
   var reports = List<Report>()

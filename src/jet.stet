@@ -55,6 +55,12 @@ pub fn Jet.fires_at(self) -> Int {
   @leaves_at() - @cue.nozzle.valve_delay_ms
 }
 
+// A lower jet is fired no sooner.
+pub proof fn lower_is_smaller(low: Jet, high: Jet) {
+  require low.cue == high.cue and low.scale <= high.scale
+  claim low.height_mm <= high.height_mm and low.rise_ms <= high.rise_ms
+}
+
 pub fn Jet.leaves_at(self) -> Int { @cue.peak_at - @rise_ms }
 
 pub fn Jet.lands_at(self) -> Int { @cue.peak_at + @rise_ms }

@@ -1,5 +1,5 @@
 // The account that's given of a cue, once nothing can change what happens to it.
-import ./jet { Cue, CueId, Jet }
+import ./jet { Cue, Jet }
 
 // What kept a figure from going any higher.
 pub type Cause =
@@ -19,8 +19,16 @@ pub fn Report.cue(self) -> read Cue {
   }
 }
 
-pub spec fn times_reported(reports: [Report], id: CueId) -> Int {
-  reports.count(report => report.cue().id == id)
+// The jet that the report says was fired.
+pub spec fn Report.jet(self) -> Jet? {
+  match self {
+    :performed(jet) | :reduced(jet, _) => jet
+    :skipped(_, _) => none
+  }
+}
+
+pub spec fn times_reported(reports: [Report], cue: Cue) -> Int {
+  reports.count(report => report.cue() == cue)
 }
 
 pub Report is Shown {

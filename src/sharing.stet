@@ -17,6 +17,9 @@ pub type Share = granted(Trim) | denied(Cause)
 // Returns each figure's share, which is never above the trim that it came with.
 pub fn share(supply: Supply, figures: [Figure]) -> List<Share> {
   claim result.size == figures.size
+  claim every index, given in result {
+    if given is :granted(trim) { trim.scale() <= figures[index].trim.scale() }
+  }
 
   if supply.shortage(figures.flat_map(figure => figure.pending)).is_none() {
     return figures.map(figure => :granted(figure.trim))
@@ -24,6 +27,8 @@ pub fn share(supply: Supply, figures: [Figure]) -> List<Share> {
 
   var bids = List<Bid>()
   for index, figure in figures {
+    invariant bids.size == index and every at, bid in bids { bid.wanted == figures[at] }
+
     bids.push(Bid { wanted: figure })
     if supply.shortage_for(bids).holds_back(bids[index]) is some(cause) {
       bids[index].share = :denied(cause)
@@ -31,6 +36,8 @@ pub fn share(supply: Supply, figures: [Figure]) -> List<Share> {
   }
 
   while bids.any(bid => bid.share is none) {
+    invariant bids.size == figures.size and every at, bid in bids { bid.wanted == figures[at] }
+
     for edit bid in bids { bid.raise() }
     shortage = supply.shortage_for(bids)
     for edit bid in bids {
@@ -42,7 +49,9 @@ pub fn share(supply: Supply, figures: [Figure]) -> List<Share> {
 }
 
 // How far a figure has risen. It has no share until it stops.
-data Bid { wanted: Figure, scale: Scale = min_scale, share: Share? = none }
+type Bid { wanted: Figure, scale: Scale = min_scale, share: Share? = none }
+  claim @scale <= @wanted.trim.scale()
+  claim if @share is some(:granted(trim)) { trim.scale() == @scale }
 
 fn Bid.jets(self) -> List<Jet> {
   if @share is some(:denied(_)) { return [] }

@@ -1,8 +1,8 @@
 // The fountain at one moment: the wind, the water, and the figures that are about to be fired or
 // are in the air.
 import ./basin { Level, Water }
-import ./figure { Figure, Shot, wind_obstacle }
-import ./jet { CueId, Jet }
+import ./figure { Figure, Shot, is_timely_and_dry, wind_obstacle }
+import ./jet { Cue, Jet }
 import ./layout { Layout, Nozzle }
 import ./report { Cause, Report, times_reported }
 import ./sharing { Supply }
@@ -15,9 +15,15 @@ pub type Stage {
   water: Water,
   figures: List<Figure> = [],
 }
+  // **On time.** The stage never gets past the time at which a jet has to be fired.
+  claim every figure in @figures { figure.is_in_time(@now) }
 
 // How many reports of this cue the figures have yet to make.
-spec fn owed(figures: [Figure], id: CueId) -> Int { figures.sum(figure => figure.owed(id)) }
+spec fn owed(figures: [Figure], cue: Cue) -> Int { figures.sum(figure => figure.owed(cue)) }
+
+spec fn times_fired(figures: [Figure], jet: Jet) -> Int {
+  figures.sum(figure => figure.times_fired(jet))
+}
 
 pub fn Stage.new(layout: Layout) -> Stage {
   Stage { layout: Frozen.of(layout), water: Water(layout.basin) }
@@ -29,17 +35,20 @@ pub fn Stage.new(layout: Layout) -> Stage {
 // cues that had to be skipped.
 pub fn Stage.book(edit self, figures: [Figure]) -> List<Report> {
   require every figure in figures { figure.fired.is_empty() }
+  claim every report in result { report is :skipped(_, _) }
 
   // **Reports.** Each cue is either booked or reported, and no earlier booking is lost.
-  claim every id: CueId {
-    owed(@figures, id) + times_reported(result, id) == owed(old @figures, id) + owed(figures, id)
+  claim every cue: Cue {
+    owed(@figures, cue) + times_reported(result, cue)
+      == owed(old @figures, cue) + owed(figures, cue)
   }
 
   booked = @figures.flat_map(figure => figure.pending + figure.fired.map(shot => shot.jet))
   var reports = List<Report>(), possible = List<Figure>()
   for index, figure in figures {
-    invariant every id: CueId {
-      owed(possible, id) + times_reported(reports, id) == owed(figures[..index], id)
+    invariant every other in possible { other.is_in_time(@now) }
+    invariant every cue: Cue {
+      owed(possible, cue) + times_reported(reports, cue) == owed(figures[..index], cue)
     }
 
     lowered = figure.lowered_past(jet => @obstacle(jet, booked)) catch cause {
@@ -53,9 +62,10 @@ pub fn Stage.book(edit self, figures: [Figure]) -> List<Report> {
   spare_ul = @water.usable_ul() - booked.sum(jet => jet.volume_ul())
   shares = sharing.share(Supply { pumps: @layout.pumps, booked, spare_ul }, possible)
   for index, figure in possible {
-    invariant every id: CueId {
-      owed(@figures, id) + times_reported(reports, id) + owed(possible[index..], id)
-        == owed(old @figures, id) + owed(figures, id)
+    invariant every other in @figures { other.is_in_time(@now) }
+    invariant every cue: Cue {
+      owed(@figures, cue) + times_reported(reports, cue) + owed(possible[index..], cue)
+        == owed(old @figures, cue) + owed(figures, cue)
     }
 
     match shares[index] {
@@ -80,6 +90,11 @@ fn Stage.obstacle(self, jet: Jet, booked: [Jet]) -> Cause? {
 
 // When the figure's next jet is fired, or else when it ends.
 fn next_event_of(figure: Figure) -> Int {
+  claim figure.is_in_time(result)
+  claim if figure.pending.is_empty() {
+    every shot in figure.fired { shot.jet.lands_at() <= result }
+  }
+
   if figure.pending.min_by(jet => jet.fires_at()) is some(first) { return first.fires_at() }
   last = figure.fired.max_by(shot => shot.jet.lands_at())
     else panic("a figure leaves the stage once it has no jets")
@@ -100,6 +115,17 @@ pub fn Stage.wait_until(edit self, limit: Int) -> Bool {
 
 // Runs one of the events that are due now, and returns the reports that it gives rise to.
 pub fn Stage.run_event(edit self) -> List<Report> {
+  // **On time.** Each jet that's reported is fired at the time that its report gives, and is dry.
+  claim every report in result { is_timely_and_dry(report, @now, @wind, @layout.walkways) }
+
+  // Those are just the jets that go up, and none leaves the stage before it has landed.
+  claim every jet: Jet {
+    if jet.lands_at() > @now {
+      times_fired(@figures, jet)
+        == times_fired(old @figures, jet) + result.count(report => report.jet() == jet)
+    }
+  }
+
   // **Dry walkways.** Each new shot misses this fountain's walkways in the current wind.
   claim every figure in @figures {
     every shot in figure.fired {
@@ -108,8 +134,8 @@ pub fn Stage.run_event(edit self) -> List<Report> {
   }
 
   // **Reports.** A booked cue only stops being owed a report by getting one.
-  claim every id: CueId {
-    owed(@figures, id) + times_reported(result, id) == owed(old @figures, id)
+  claim every cue: Cue {
+    owed(@figures, cue) + times_reported(result, cue) == owed(old @figures, cue)
   }
 
   index = @figures.find_where(figure => next_event_of(figure) <= @now) else return []
