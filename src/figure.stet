@@ -1,9 +1,9 @@
 // A figure is the jets of one symmetrical group that peak at the same moment. They have one scale
 // between them. This is the only module that can fire a jet.
-import ./jet { Cue, Jet, Scale, lower_is_smaller }
+import ./jet { Cue, Jet, Scale, is_made_anew, lower_is_smaller, min_scale }
 import ./layout { Area }
 import ./report { Cause, Report, times_reported }
-import ./spray { Wind, stays_dry, wets_walkway }
+import ./spray { Wind, comes_near, stays_dry, wets_walkway }
 
 pub type LoweredScale = Scale where it < 100
 pub type Trim = full | lowered(LoweredScale, Cause)
@@ -12,6 +12,15 @@ pub fn Trim.scale(self) -> Scale {
   match self {
     :full => 100
     :lowered(scale, _) => scale
+  }
+}
+
+// The report is of a jet that has this trim, and gives its cause.
+pub spec fn Trim.explains(self, report: Report) -> Bool {
+  match report {
+    :performed(jet) => self == :full and jet.scale == 100
+    :reduced(jet, given) => self is :lowered(scale, cause) and jet.scale == scale and given == cause
+    :skipped(_, _) => false
   }
 }
 
@@ -29,6 +38,11 @@ pub type Figure {
 
 // How many reports of this cue the figure has yet to make.
 pub spec fn Figure.owed(self, cue: Cue) -> Int { @pending.count(jet => jet.cue == cue) }
+
+pub spec fn Figure.has_cues_of(self, other: Figure) -> Bool {
+  @pending.size == other.pending.size
+    and every index, jet in @pending { jet.cue == other.pending[index].cue }
+}
 
 pub spec fn Figure.times_fired(self, jet: Jet) -> Int { @fired.count(shot => shot.jet == jet) }
 
@@ -52,7 +66,7 @@ pub fn Figure.new(cues: [Cue]) -> Figure {
 
 pub fn Figure.trimmed(self, trim: Trim) -> Figure {
   require @fired.is_empty()
-  claim result.trim == trim and result.fired.is_empty()
+  claim result.trim == trim and result.fired.is_empty() and result.has_cues_of(self)
   claim every cue: Cue { result.owed(cue) == @owed(cue) }
   claim every now: Int {
     if trim.scale() <= @trim.scale() and @is_in_time(now) { result.is_in_time(now) }
@@ -67,12 +81,18 @@ pub fn Figure.trimmed(self, trim: Trim) -> Figure {
   Figure { trim, pending: @pending.map(jet => Jet(jet.cue, trim.scale())) }
 }
 
+// At this scale, the obstacle would stop one of the jets that are waiting, for this cause.
+pub spec fn Figure.meets(self, obstacle: fn(Jet) -> Cause?, scale: Scale, cause: Cause) -> Bool {
+  any jet in @pending { obstacle(Jet(jet.cue, scale)) == cause }
+}
+
 // Lowers the figure until none of its jets meets an obstacle. If it runs out of room, it fails with
 // the last one.
 pub fn Figure.lowered_past(self, obstacle: pure fn(Jet) -> Cause?) -> Figure fails Cause {
   require @fired.is_empty()
   claim if succeeds {
     result.fired.is_empty()
+      and result.has_cues_of(self)
       and every jet in result.pending { obstacle(jet) is none }
       and every cue: Cue { result.owed(cue) == @owed(cue) }
       and every now: Int {
@@ -80,9 +100,42 @@ pub fn Figure.lowered_past(self, obstacle: pure fn(Jet) -> Cause?) -> Figure fai
       }
   }
 
+  // **No lower than it has to be.** Every scale that it passes over is ruled out, and the cause
+  // that it gives is what ruled out the last of them.
+  claim every scale: Scale {
+    if scale <= @trim.scale() and (fails or scale > result.trim.scale()) {
+      any cause: Cause { @meets(obstacle, scale, cause) }
+    }
+  }
+
+  claim if fails cause { @meets(obstacle, min_scale, cause) }
+  claim if succeeds {
+    result == self
+      or (result.trim is :lowered(scale, cause)
+        and scale < @trim.scale()
+        and @meets(obstacle, scale + 1, cause))
+  }
+
   var figure = self
   loop {
+    invariant figure.has_cues_of(self) and figure.trim.scale() <= @trim.scale()
+    invariant every scale: Scale {
+      if figure.trim.scale() < scale <= @trim.scale() {
+        any cause: Cause { @meets(obstacle, scale, cause) }
+      }
+    }
+
+    invariant figure == self
+      or (figure.trim is :lowered(scale, cause)
+        and scale < @trim.scale()
+        and @meets(obstacle, scale + 1, cause))
+
     cause = figure.first_obstacle(obstacle) else return figure
+    prove every jet in figure.pending { Jet(jet.cue, figure.trim.scale()) == jet } by {
+      is_made_anew(jet)
+    }
+
+    prove @meets(obstacle, figure.trim.scale(), cause)
     scale = LoweredScale.of(figure.trim.scale() - 1) else fail cause
     figure = figure.trimmed(:lowered(scale, cause))
   }
@@ -91,6 +144,10 @@ pub fn Figure.lowered_past(self, obstacle: pure fn(Jet) -> Cause?) -> Figure fai
 pub fn Figure.first_obstacle(self, obstacle: pure fn(Jet) -> Cause?) -> Cause? {
   claim if result is none {
     every jet in @pending { obstacle(jet) is none }
+  }
+
+  claim if result is some(cause) {
+    any jet in @pending { obstacle(jet) == cause }
   }
 
   for jet in @pending {
@@ -103,7 +160,9 @@ pub fn Figure.first_obstacle(self, obstacle: pure fn(Jet) -> Cause?) -> Cause? {
 // The reports to make if the jets that haven't been fired are given up.
 pub fn Figure.skipped(self, cause: Cause) -> List<Report> {
   claim every cue: Cue { times_reported(result, cue) == @owed(cue) }
-  claim every report in result { report is :skipped(_, _) }
+  claim every report in result {
+    report is :skipped(cue, given) and given == cause and @owed(cue) > 0
+  }
 
   @pending.map(jet => :skipped(jet.cue, cause))
 }
@@ -115,6 +174,11 @@ fn Figure.skip(edit self, cause: Cause) -> List<Report> {
   reports = @skipped(cause)
   @pending.clear()
   reports
+}
+
+// At this scale, one of the jets that are waiting would spray a walkway, or very nearly.
+pub spec fn Figure.is_wet_at(self, scale: Scale, wind: Wind, walkways: [Area]) -> Bool {
+  any jet in @pending { comes_near(Jet(jet.cue, scale), wind, walkways) }
 }
 
 // Fires the jets whose time has come. The wind may have changed since the figure was planned, so
@@ -140,6 +204,23 @@ pub fn Figure.fire(edit self, now: Int, wind: Wind, walkways: [Area]) -> List<Re
     @owed(cue) + times_reported(result, cue) == (old self).owed(cue)
   }
 
+  // **No lower than it has to be.** It only changes course for a wind that rules out the next step
+  // up, and it's only skipped for one that rules out the lowest scale that it could still have.
+  claim @trim == old @trim
+    or ((old @fired).is_empty()
+      and @trim is :lowered(scale, :wind)
+      and scale < (old @trim).scale()
+      and (old self).is_wet_at(scale + 1, wind, walkways))
+  spec lowest = if (old @fired).is_empty() { min_scale } else { (old @trim).scale() }
+  claim every report in result {
+    if report is :skipped(_, cause) {
+      cause == :wind and (old self).is_wet_at(lowest, wind, walkways)
+    } else {
+      @trim.explains(report)
+    }
+  }
+
+  prove every jet in @pending { Jet(jet.cue, @trim.scale()) == jet } by { is_made_anew(jet) }
   if @fired.is_empty() {
     self = @lowered_past(jet => wind_obstacle(jet, wind, walkways)) catch cause {
       return @skip(cause)
@@ -156,6 +237,8 @@ fn Figure.open_valves(edit self, now: Int, wind: Wind) -> List<Report> {
   claim every report in result {
     report.jet() is some(jet) and (old @pending).has(jet) and jet.fires_at() <= now
   }
+
+  claim @trim == old @trim and every report in result { @trim.explains(report) }
 
   claim every jet: Jet {
     @times_fired(jet) == (old self).times_fired(jet) + result.count(report => report.jet() == jet)
@@ -180,13 +263,14 @@ fn Figure.open_valves(edit self, now: Int, wind: Wind) -> List<Report> {
 
 pub fn wind_obstacle(jet: Jet, wind: Wind, walkways: [Area]) -> Cause? {
   claim result is not none or stays_dry(jet, wind, walkways)
+  claim result is none or (result == :wind and comes_near(jet, wind, walkways))
 
   if wets_walkway(jet, wind, walkways) { :wind } else { none }
 }
 
 fn report_of(jet: Jet, trim: Trim) -> Report {
   proved require jet.scale == trim.scale()
-  claim result.cue() == jet.cue
+  claim result.cue() == jet.cue and trim.explains(result)
 
   // A jet is called performed only at its full height, and reduced only below it.
   claim result == :performed(jet) or (result is :reduced(given, _) and given == jet)

@@ -27,6 +27,10 @@ pub type Jet {
   claim @height_mm == @cue.height_mm * @scale / 100
   claim is_rise_time(@rise_ms, @height_mm)
 
+  // Its flow is its bore's area times its launch speed, rounded up.
+  claim @flow_ml_per_s
+    == (7854 * @cue.nozzle.bore_mm * @cue.nozzle.bore_mm * 9810 * @rise_ms).ceil_div(10_000_000_000)
+
 // Water that rises for t seconds gets to a height of g·t²/2. This says that it takes `ms` to get to
 // `height_mm`, or up to a millisecond less.
 spec fn is_rise_time(ms: Int, height_mm: Int) -> Bool {
@@ -55,10 +59,19 @@ pub fn Jet.fires_at(self) -> Int {
   @leaves_at() - @cue.nozzle.valve_delay_ms
 }
 
-// A lower jet is fired no sooner.
+// A lower jet is fired no sooner, and takes no more from its pump.
 pub proof fn lower_is_smaller(low: Jet, high: Jet) {
   require low.cue == high.cue and low.scale <= high.scale
   claim low.height_mm <= high.height_mm and low.rise_ms <= high.rise_ms
+  claim 0 < low.flow_ml_per_s <= high.flow_ml_per_s
+}
+
+// A cue and a scale are all that there is to a jet.
+pub proof fn is_made_anew(jet: Jet) {
+  claim Jet(jet.cue, jet.scale) == jet
+
+  lower_is_smaller(jet, Jet(jet.cue, jet.scale))
+  lower_is_smaller(Jet(jet.cue, jet.scale), jet)
 }
 
 pub fn Jet.leaves_at(self) -> Int { @cue.peak_at - @rise_ms }

@@ -26,6 +26,9 @@ fn span(jet: Jet, origin: Int, wind: WindSpeed) -> Span {
       and center(jet, origin, wind, ms) + scatter(jet) <= 100_000 * result.high
   }
 
+  claim 100_000 * result.low > lowest(jet, origin, wind) - margin
+  claim 100_000 * result.high < highest(jet, origin, wind) + margin
+
   nozzle = jet.cue.nozzle
   spread = (jet.height_mm * nozzle.spread_percent).ceil_div(100)
   drift = (wind.abs() * nozzle.drift_percent * 2 * jet.rise_ms).ceil_div(100_000)
@@ -49,7 +52,7 @@ fn Footprint.touches(self, area: Area) -> Bool {
 }
 
 pub fn wets_walkway(jet: Jet, wind: Wind, walkways: [Area]) -> Bool {
-  claim result or stays_dry(jet, wind, walkways)
+  claim if result { comes_near(jet, wind, walkways) } else { stays_dry(jet, wind, walkways) }
 
   wet = footprint(jet, wind)
   walkways.any(walkway => wet.touches(walkway))
@@ -83,6 +86,28 @@ pub spec fn stays_dry(jet: Jet, wind: Wind, walkways: [Area]) -> Bool {
         )
     }
   }
+}
+
+// The rectangle around all of the drops is less than 2 mm from a walkway, which allows for
+// rounding.
+pub spec fn comes_near(jet: Jet, wind: Wind, walkways: [Area]) -> Bool {
+  nozzle = jet.cue.nozzle
+  any walkway in walkways {
+    lowest(jet, nozzle.x, wind.east) - margin < 100_000 * walkway.east
+      and highest(jet, nozzle.x, wind.east) + margin > 100_000 * walkway.west
+      and lowest(jet, nozzle.y, wind.north) - margin < 100_000 * walkway.north
+      and highest(jet, nozzle.y, wind.north) + margin > 100_000 * walkway.south
+  }
+}
+
+const margin = 200_000
+
+spec fn lowest(jet: Jet, origin: Int, wind: Int) -> Int {
+  min(center(jet, origin, wind, 0), center(jet, origin, wind, 2 * jet.rise_ms)) - scatter(jet)
+}
+
+spec fn highest(jet: Jet, origin: Int, wind: Int) -> Int {
+  max(center(jet, origin, wind, 0), center(jet, origin, wind, 2 * jet.rise_ms)) + scatter(jet)
 }
 
 // Where drops land on average, along one axis, if the wind carries them for `ms`.
