@@ -3,7 +3,8 @@
 // needs runs out. So it doesn't help to be cued first, unless there's too little for all to start.
 import ./figure { Figure, LoweredScale, Trim }
 import ./jet { Jet, Scale, min_scale }
-import ./layout { Name, Pump }
+import ./layout { Pump }
+import ./overload { Overload, overloads }
 import ./report { Cause }
 
 pub data Supply {
@@ -69,9 +70,6 @@ fn Bid.step_back(edit self, cause: Cause) {
   @share = :granted(:lowered(scale, cause))
 }
 
-// A moment at which a pump is asked for more than it can give.
-data Overload { pump: Name, time: Int }
-
 data Shortage { overloads: List<Overload>, drains_basin: Bool }
 
 fn Shortage.is_none(self) -> Bool { @overloads.is_empty() and not @drains_basin }
@@ -94,26 +92,4 @@ fn Supply.shortage(self, jets: [Jet]) -> Shortage {
     overloads: @pumps.flat_map(pump => overloads(pump, all_jets)),
     drains_basin: jets.sum(jet => jet.volume_ul()) > @spare_ul,
   }
-}
-
-fn overloads(pump: Pump, jets: [Jet]) -> List<Overload> {
-  var changes = List<(Int, Int)>()
-  for jet in jets {
-    if jet.cue.nozzle.pump != pump.name { continue }
-    changes.push((jet.leaves_at(), jet.flow_ml_per_s))
-    changes.push((jet.cue.peak_at, -jet.flow_ml_per_s))
-  }
-
-  // At the same moment, a jet that stops sorts before one that starts, and hands over its flow.
-  changes.sort()
-
-  var found = List<Overload>(), flow = 0
-  for (time, change) in changes {
-    flow += change
-    if change > 0 and flow > pump.capacity_ml_per_s {
-      found.push(Overload { pump: pump.name, time })
-    }
-  }
-
-  found
 }
