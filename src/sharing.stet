@@ -39,6 +39,36 @@ pub spec fn shared_out(figures: [Figure], shares: [Share], resource: Resource) -
   range_list(0, figures.size).sum(index => shares[index].demand(figures[index], resource))
 }
 
+// What the figure would take if it had one step more than this share, but no more than `level`.
+pub spec fn Share.demand_one_up(self, figure: Figure, level: Scale, resource: Resource) -> Int {
+  if self is :granted(trim) {
+    demand_at(figure.pending, min(trim.scale() + 1, level), resource)
+  } else {
+    0
+  }
+}
+
+pub spec fn shared_one_up(
+  figures: [Figure],
+  shares: [Share],
+  level: Scale,
+  resource: Resource,
+) -> Int {
+  require shares.size == figures.size
+
+  range_list(0, figures.size)
+    .sum(index => shares[index].demand_one_up(figures[index], level, resource))
+}
+
+// The resource is of the kind that the cause names, and the figure would draw on it at this scale.
+pub spec fn is_blamed(resource: Resource, cause: Cause, figure: Figure, scale: Scale) -> Bool {
+  match resource {
+    :flow(_, _) => cause == :pump and demand_at(figure.pending, scale, resource) > 0
+    :nozzle(_, _) => false
+    :water => cause == :basin
+  }
+}
+
 // Returns each figure's share.
 pub fn share(supply: Supply, figures: [Figure]) -> List<Share> {
   claim result.size == figures.size
@@ -54,6 +84,30 @@ pub fn share(supply: Supply, figures: [Figure]) -> List<Share> {
     amount == 0 or not supply.lacks(resource, amount)
   }
 
+  // **No lower than it has to be.** If there's enough for all, each gets what it came with.
+  claim if every resource: Resource {
+    not supply.lacks(resource, total_demand(figures.flat_map(figure => figure.pending), resource))
+  } {
+    every index, given in result { given == :granted(figures[index].trim) }
+  }
+
+  // A figure is only held down by something that would run out if it took the next step, along with
+  // the others that are no higher. It's only denied if there isn't room for it at the lowest scale.
+  claim every index, figure in figures {
+    match result[index] {
+      :granted(trim) => trim == figure.trim
+        or (trim is :lowered(scale, cause) and any resource: Resource {
+          is_blamed(resource, cause, figure, scale + 1)
+            and supply.lacks(resource, shared_one_up(figures, result, scale + 1, resource))
+        })
+      :denied(cause) => any resource: Resource {
+        own = demand_at(figure.pending, min_scale, resource)
+        is_blamed(resource, cause, figure, min_scale)
+          and supply.lacks(resource, own + shared_one_up(figures, result, min_scale, resource))
+      }
+    }
+  }
+
   jets = figures.flat_map(figure => figure.pending)
   if supply.shortage(jets).is_none() {
     shares: List<Share> = figures.map(figure => :granted(figure.trim))
@@ -66,9 +120,20 @@ pub fn share(supply: Supply, figures: [Figure]) -> List<Share> {
     return shares
   }
 
+  prove any resource: Resource { supply.lacks(resource, total_demand(jets, resource)) } by {
+    if supply.shortage(jets).overloads.first() is some(found) {
+      prove any pump in supply.pumps {
+        supply.lacks(:flow(pump, found.time), total_demand(jets, :flow(pump, found.time)))
+      }
+    } else {
+      prove supply.lacks(:water, total_demand(jets, :water))
+    }
+  }
+
   var bids = supply.open_bids(figures)
   while bids.any(bid => bid.share is none) {
     invariant are_for(bids, figures) and supply.covers(bids)
+    invariant are_in_step(bids) and every bid in bids { supply.justifies(bid, bids) }
 
     supply.raise(edit bids)
   }
@@ -80,21 +145,54 @@ pub fn share(supply: Supply, figures: [Figure]) -> List<Share> {
     shares_match_bids(figures, shares, bids, resource)
   }
 
+  prove every level: Scale {
+    every resource: Resource {
+      shared_one_up(figures, shares, level, resource) == bid_one_up(bids, level, resource)
+    }
+  } by {
+    steps_match_bids(figures, shares, bids, level, resource)
+  }
+
   shares
 }
 
 // Starts each figure at the lowest scale, if there's enough left for it.
 fn Supply.open_bids(self, figures: [Figure]) -> List<Bid> {
   claim are_for(result, figures) and @covers(result)
+  claim every bid in result { bid.scale == min_scale and @justifies(bid, result) }
 
   var bids = List<Bid>()
   for index, figure in figures {
     invariant are_for(bids, figures[..index]) and @covers(bids)
+    invariant every bid in bids { bid.scale == min_scale and @justifies(bid, bids) }
 
+    spec earlier = bids
     bids.push(Bid { wanted: figure })
+    prove every resource: Resource {
+      bid_for(bids, resource)
+        == bid_one_up(earlier, min_scale, resource) + demand_at(figure.pending, min_scale, resource)
+    } by {
+      prove every bid in earlier {
+        bid.demand(resource) == bid.demand_one_up(min_scale, resource)
+      }
+    }
+
     if @shortage_for(bids).holds_back(bids[index]) is some(cause) {
       bids[index].share = :denied(cause)
     }
+
+    prove bids == earlier + [bids[index]]
+    prove every level: Scale {
+      every resource: Resource {
+        bid_one_up(earlier, level, resource) <= bid_one_up(bids, level, resource)
+      }
+    }
+
+    prove every bid in earlier { @justifies(bid, bids) } by {
+      stays_justified(self, bid, earlier, bids)
+    }
+
+    prove @justifies(bids[index], bids)
   }
 
   bids
@@ -102,10 +200,10 @@ fn Supply.open_bids(self, figures: [Figure]) -> List<Bid> {
 
 // Takes every bid that's still rising up one step, or settles it.
 fn Supply.raise(self, edit bids: List<Bid>) {
-  proved require @covers(bids)
+  proved require @covers(bids) and are_in_step(bids) and every bid in bids { @justifies(bid, bids) }
   claim bids.size == (old bids).size
     and every index, bid in bids { bid.wanted == (old bids)[index].wanted }
-  claim @covers(bids)
+  claim @covers(bids) and are_in_step(bids) and every bid in bids { @justifies(bid, bids) }
 
   for edit bid in bids { bid.raise() }
   spec raised = bids
@@ -117,26 +215,17 @@ fn Supply.raise(self, edit bids: List<Bid>) {
   }
 
   prove bids.size == raised.size and every index, bid in bids {
-    was = (old bids)[index]
-    bid.wanted == was.wanted
-      and bid.is_denied() == was.is_denied()
-      and if bid.share is none {
-        bid == raised[index] and shortage.holds_back(raised[index]) is none
-      } else {
-        bid.scale == was.scale
-      }
-  }
-
-  prove every resource: Resource {
-    bid_for(bids, resource) == 0 or not @lacks(resource, bid_for(bids, resource))
-  } by {
-    if any bid in bids { bid.share is none and bid.demand(resource) > 0 } {
-      prove not @lacks(resource, bid_for(raised, resource))
-      lower_bids_take_less(bids, raised, resource)
+    was = raised[index]
+    if was.share is none and shortage.holds_back(was) is some(cause) {
+      bid.has_stepped_back(was, cause)
     } else {
-      smaller_bids_take_less(bids, old bids, resource)
+      bid == was
     }
   }
+
+  prove every index, bid in bids { @decides(raised[index], bid, raised) }
+  proof round_is_covered(self, old bids, raised, bids)
+  proof round_is_justified(self, old bids, raised, bids)
 }
 
 // How far a figure has risen. It has no share until it stops.
@@ -159,6 +248,8 @@ fn Bid.raise(edit self) {
 }
 
 fn Bid.step_back(edit self, cause: Cause) {
+  claim @has_stepped_back(old self, cause)
+
   scale = LoweredScale.of(@scale - 1) else panic("the bid has just been raised")
   @scale = scale
   @share = :granted(:lowered(scale, cause))
@@ -180,11 +271,7 @@ fn Shortage.holds_back(self, bid: Bid) -> Cause? {
 
 fn Supply.shortage_for(self, bids: [Bid]) -> Shortage {
   claim every bid in bids {
-    if result.holds_back(bid) is none {
-      every resource: Resource {
-        bid.demand(resource) == 0 or not @lacks(resource, bid_for(bids, resource))
-      }
-    }
+    bid.is_denied() or @rules_on(bid, bids, result.holds_back(bid))
   }
 
   jets = bids.flat_map(bid => bid.jets())
@@ -208,6 +295,25 @@ fn Supply.shortage_for(self, bids: [Bid]) -> Shortage {
     }
   }
 
+  prove every bid in bids {
+    if not bid.is_denied() and shortage.holds_back(bid) is some(cause) { @stops(bid, bids, cause) }
+  } by {
+    if bid.jets().first_where(jet => shortage.starves(jet)) is some(jet) {
+      prove any resource: Resource {
+        resource is :flow(_, _)
+          and demand(jet, resource) > 0
+          and @lacks(resource, total_demand(jets, resource))
+      }
+
+      prove every resource: Resource {
+        if demand(jet, resource) > 0 { total_demand(bid.jets(), resource) > 0 }
+      }
+    } else {
+      prove is_blamed(:water, :basin, bid.wanted, bid.scale)
+        and @lacks(:water, bid_for(bids, :water))
+    }
+  }
+
   shortage
 }
 
@@ -218,6 +324,23 @@ fn Supply.shortage(self, jets: [Jet]) -> Shortage {
       if @lacks(:flow(pump, time), total_demand(jets, :flow(pump, time))) {
         not result.overloads.is_empty()
           and every jet in jets { demand(jet, :flow(pump, time)) == 0 or result.starves(jet) }
+      }
+    }
+  }
+
+  claim every found in result.overloads {
+    any pump in @pumps {
+      pump.name == found.pump
+        and @lacks(:flow(pump, found.time), total_demand(jets, :flow(pump, found.time)))
+    }
+  }
+
+  claim every jet: Jet {
+    if result.starves(jet) {
+      any resource: Resource {
+        resource is :flow(_, _)
+          and demand(jet, resource) > 0
+          and @lacks(resource, total_demand(jets, resource))
       }
     }
   }
