@@ -1,8 +1,9 @@
 // A figure is the jets of one symmetrical group that peak at the same moment. They have one scale
 // between them. This is the only module that can fire a jet.
+import ./demand { Resource, demand, demand_at, demand_at_own_scale, lower_takes_less, total_demand }
 import ./jet { Cue, Jet, Scale, is_made_anew, lower_is_smaller, min_scale }
 import ./layout { Area }
-import ./report { Cause, Report, times_reported }
+import ./report { Cause, Report, reported_demand, times_reported }
 import ./spray { Wind, comes_near, stays_dry, wets_walkway }
 
 pub type LoweredScale = Scale where it < 100
@@ -44,6 +45,18 @@ pub spec fn Figure.has_cues_of(self, other: Figure) -> Bool {
     and every index, jet in @pending { jet.cue == other.pending[index].cue }
 }
 
+pub spec fn Figure.pending_demand(self, resource: Resource) -> Int {
+  claim result >= 0
+
+  total_demand(@pending, resource)
+}
+
+pub spec fn Figure.fired_demand(self, resource: Resource) -> Int {
+  claim result >= 0
+
+  @fired.sum(shot => demand(shot.jet, resource))
+}
+
 pub spec fn Figure.times_fired(self, jet: Jet) -> Int { @fired.count(shot => shot.jet == jet) }
 
 // None of the jets that are waiting should have been fired before `now`.
@@ -60,6 +73,11 @@ pub spec fn is_timely_and_dry(report: Report, now: Int, wind: Wind, walkways: [A
 pub fn Figure.new(cues: [Cue]) -> Figure {
   claim result.fired.is_empty()
   claim every cue: Cue { result.owed(cue) == cues.count_of(cue) }
+  claim every resource: Resource {
+    if resource is :nozzle(name, _) {
+      result.pending_demand(resource) <= cues.count(cue => cue.nozzle.name == name)
+    }
+  }
 
   Figure { trim: :full, pending: cues.map(cue => Jet(cue, 100)) }
 }
@@ -68,6 +86,22 @@ pub fn Figure.trimmed(self, trim: Trim) -> Figure {
   require @fired.is_empty()
   claim result.trim == trim and result.fired.is_empty() and result.has_cues_of(self)
   claim every cue: Cue { result.owed(cue) == @owed(cue) }
+  claim every resource: Resource {
+    result.pending_demand(resource) == demand_at(@pending, trim.scale(), resource)
+  }
+
+  claim every resource: Resource {
+    if trim.scale() <= @trim.scale() {
+      result.pending_demand(resource) <= @pending_demand(resource)
+    }
+  } by {
+    if trim.scale() <= @trim.scale() {
+      lower_takes_less(@pending, trim.scale(), @trim.scale(), resource)
+    }
+
+    demand_at_own_scale(@pending, @trim.scale(), resource)
+  }
+
   claim every now: Int {
     if trim.scale() <= @trim.scale() and @is_in_time(now) { result.is_in_time(now) }
   }
@@ -93,6 +127,7 @@ pub fn Figure.lowered_past(self, obstacle: pure fn(Jet) -> Cause?) -> Figure fai
   claim if succeeds {
     result.fired.is_empty()
       and result.has_cues_of(self)
+      and every resource: Resource { result.pending_demand(resource) <= @pending_demand(resource) }
       and every jet in result.pending { obstacle(jet) is none }
       and every cue: Cue { result.owed(cue) == @owed(cue) }
       and every now: Int {
@@ -169,6 +204,7 @@ pub fn Figure.skipped(self, cause: Cause) -> List<Report> {
 
 fn Figure.skip(edit self, cause: Cause) -> List<Report> {
   claim @pending.is_empty() and @fired == old @fired
+  claim every resource: Resource { reported_demand(result, resource) == 0 }
   claim every cue: Cue { times_reported(result, cue) == (old self).owed(cue) }
 
   reports = @skipped(cause)
@@ -204,6 +240,13 @@ pub fn Figure.fire(edit self, now: Int, wind: Wind, walkways: [Area]) -> List<Re
     @owed(cue) + times_reported(result, cue) == (old self).owed(cue)
   }
 
+  // **Limits.** Firing takes no more than was booked.
+  claim every resource: Resource {
+    @fired_demand(resource) == (old self).fired_demand(resource) + reported_demand(result, resource)
+      and @pending_demand(resource) + reported_demand(result, resource)
+        <= (old self).pending_demand(resource)
+  }
+
   // **No lower than it has to be.** It only changes course for a wind that rules out the next step
   // up, and it's only skipped for one that rules out the lowest scale that it could still have.
   claim @trim == old @trim
@@ -236,6 +279,12 @@ fn Figure.open_valves(edit self, now: Int, wind: Wind) -> List<Report> {
   claim @is_in_time(now + 1)
   claim every report in result {
     report.jet() is some(jet) and (old @pending).has(jet) and jet.fires_at() <= now
+  }
+
+  claim every resource: Resource {
+    @fired_demand(resource) == (old self).fired_demand(resource) + reported_demand(result, resource)
+      and @pending_demand(resource) + reported_demand(result, resource)
+        == (old self).pending_demand(resource)
   }
 
   claim @trim == old @trim and every report in result { @trim.explains(report) }

@@ -1,4 +1,5 @@
 // The account that's given of a cue, once nothing can change what happens to it.
+import ./demand { Resource, demand }
 import ./jet { Cue, Jet }
 
 // What kept a figure from going any higher.
@@ -29,6 +30,11 @@ pub spec fn Report.jet(self) -> Jet? {
 
 pub spec fn times_reported(reports: [Report], cue: Cue) -> Int {
   reports.count(report => report.cue() == cue)
+}
+
+// What the jets that were reported as fired have taken, or will take.
+pub spec fn reported_demand(reports: [Report], resource: Resource) -> Int {
+  reports.sum(report => if report.jet() is some(jet) { demand(jet, resource) } else { 0 })
 }
 
 pub Report is Shown {

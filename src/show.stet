@@ -2,12 +2,13 @@
 // one event to the next, so the show is the same however often it's looked at.
 import shared_state { PriorityQueue, Queue, Table, Visitor }
 import ./clock { ShowTime }
+import ./demand { Resource }
 import ./figure { Figure }
 import ./jet { Cue, CueId, Jet }
 import ./layout { Height, Layout, Name, Nozzle }
 import ./report { Cause, Report }
 import ./spray { Wind }
-import ./stage { Stage }
+import ./stage { Stage, owed, pending_demand }
 
 // The cues that peak at one moment.
 type Beat {
@@ -15,6 +16,7 @@ type Beat {
   plan_at: Int? = none,  // When the first waiting cue would be fired at its full height.
   planned_groups: List<Name> = [],
 }
+  claim every name: Name { @waiting.count(cue => cue.nozzle.name == name) <= 1 }
 
 pub type Show {
   pub readonly stage: Stage,
@@ -68,6 +70,8 @@ fn Show.reason_to_skip(self, cue: Cue) -> Cause? {
 }
 
 fn Show.hold(edit self, cue: Cue) {
+  proved require @reason_to_skip(cue) is none
+
   if not @beats.has(cue.peak_at) { @agenda.push((cue.peak_at, cue.peak_at)) }
   edit beat = @beats.get_or_insert(cue.peak_at, Beat {})
   beat.waiting.push(cue)
@@ -102,9 +106,51 @@ fn Show.visit_beat(edit self, peak_at: Int) {
   edit beat = @beats.at_to_edit(peak_at)
   if beat.plan_at != @stage.now { return }
 
-  groups = beat.waiting.group_by(cue => cue.nozzle.group_name())
-  beat = Beat { planned_groups: beat.planned_groups + groups.keys() }
-  @record(@stage.book(groups.map((_, cues) => Figure(cues))))
+  figures = gather(beat.waiting)
+  groups = beat.waiting.map(cue => cue.nozzle.group_name())
+  beat = Beat { planned_groups: beat.planned_groups + groups }
+  @record(@stage.book(figures))
+}
+
+// Makes a figure of each group's cues.
+fn gather(cues: [Cue]) -> List<Figure> {
+  claim every figure in result { figure.fired.is_empty() }
+  claim every resource: Resource {
+    if resource is :nozzle(name, _) {
+      pending_demand(result, resource) <= cues.count(cue => cue.nozzle.name == name)
+    }
+  }
+
+  groups = cues.group_by(cue => cue.nozzle.group_name())
+  figures = groups.map((_, members) => Figure(members))
+  spec entries = groups.entry_list()
+  prove figures.size == entries.size
+    and every index, figure in figures { figure == Figure(entries[index].value) }
+  prove every resource: Resource {
+    if resource is :nozzle(name, _) {
+      pending_demand(figures, resource) <= cues.count(cue => cue.nozzle.name == name)
+    }
+  } by {
+    if resource is :nozzle(name, _) {
+      sum_by_groups(
+        cues,
+        cue => cue.nozzle.group_name(),
+        groups,
+        cue => Int(cue.nozzle.name == name),
+      )
+      prove pending_demand(figures, resource)
+        <= entries.sum(entry => entry.value.count(cue => cue.nozzle.name == name))
+      prove every entry in entries {
+        entry.value.count(cue => cue.nozzle.name == name)
+          == entry.value.sum(cue => Int(cue.nozzle.name == name))
+      }
+
+      prove cues.count(cue => cue.nozzle.name == name)
+        == cues.sum(cue => Int(cue.nozzle.name == name))
+    }
+  }
+
+  figures
 }
 
 // ## Reports

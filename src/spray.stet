@@ -61,6 +61,8 @@ pub fn wets_walkway(jet: Jet, wind: Wind, walkways: [Area]) -> Bool {
 // How much of the jet's water never gets back to the basin, in microliters. The spray is taken to
 // fall evenly on its footprint.
 pub fn lost_ul(jet: Jet, wind: Wind, basin: Area) -> Int {
+  claim 0 <= result <= jet.volume_ul()
+
   Footprint { x, y } = footprint(jet, wind)
   inside = x.size_within(basin.west, basin.east) * y.size_within(basin.south, basin.north)
   fallen = jet.volume_ul() * (100 - mist_percent) / 100

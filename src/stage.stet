@@ -1,11 +1,12 @@
 // The fountain at one moment: the wind, the water, and the figures that are about to be fired or
 // are in the air.
 import ./basin { Level, Water }
+import ./demand { Resource, demand, total_demand }
 import ./figure { Figure, Shot, is_timely_and_dry, wind_obstacle }
 import ./jet { Cue, Jet }
 import ./layout { Layout, Nozzle }
-import ./report { Cause, Report, times_reported }
-import ./sharing { Supply }
+import ./report { Cause, Report, reported_demand, times_reported }
+import ./sharing { Share, Supply, shared_out }
 import ./spray { Wind, stays_dry }
 
 pub type Stage {
@@ -18,8 +19,38 @@ pub type Stage {
   // **On time.** The stage never gets past the time at which a jet has to be fired.
   claim every figure in @figures { figure.is_in_time(@now) }
 
+  // **Limits.** There's enough of everything for all that's booked, at every moment.
+  claim @water.basin == @layout.basin
+  claim every resource: Resource {
+    is_enough(@layout.value, @water, resource, booked_demand(@figures, resource))
+  }
+
+spec fn is_enough(layout: Layout, water: Water, resource: Resource, amount: Int) -> Bool {
+  match resource {
+    :flow(pump, _) => not layout.pumps.has(pump) or amount <= pump.capacity_ml_per_s
+    :nozzle(_, _) => amount <= 1
+    :water => amount <= water.usable_ul()
+  }
+}
+
+pub spec fn pending_demand(figures: [Figure], resource: Resource) -> Int {
+  claim result >= 0
+
+  figures.sum(figure => figure.pending_demand(resource))
+}
+
+spec fn fired_demand(figures: [Figure], resource: Resource) -> Int {
+  claim result >= 0
+
+  figures.sum(figure => figure.fired_demand(resource))
+}
+
+spec fn booked_demand(figures: [Figure], resource: Resource) -> Int {
+  pending_demand(figures, resource) + fired_demand(figures, resource)
+}
+
 // How many reports of this cue the figures have yet to make.
-spec fn owed(figures: [Figure], cue: Cue) -> Int { figures.sum(figure => figure.owed(cue)) }
+pub spec fn owed(figures: [Figure], cue: Cue) -> Int { figures.sum(figure => figure.owed(cue)) }
 
 spec fn times_fired(figures: [Figure], jet: Jet) -> Int {
   figures.sum(figure => figure.times_fired(jet))
@@ -35,6 +66,10 @@ pub fn Stage.new(layout: Layout) -> Stage {
 // cues that had to be skipped.
 pub fn Stage.book(edit self, figures: [Figure]) -> List<Report> {
   require every figure in figures { figure.fired.is_empty() }
+  proved require every resource: Resource {
+    if resource is :nozzle(_, _) { pending_demand(figures, resource) <= 1 }
+  }
+
   claim every report in result { report is :skipped(_, _) }
 
   // **Reports.** Each cue is either booked or reported, and no earlier booking is lost.
@@ -43,12 +78,70 @@ pub fn Stage.book(edit self, figures: [Figure]) -> List<Report> {
       == owed(old @figures, cue) + owed(figures, cue)
   }
 
-  booked = @figures.flat_map(figure => figure.pending + figure.fired.map(shot => shot.jet))
-  var reports = List<Report>(), possible = List<Figure>()
+  booked = @booked_jets()
+  (possible, impossible) = @lower_each(figures, booked)
+  prove every resource: Resource {
+    if resource is :nozzle(_, _) {
+      booked_demand(@figures, resource) + pending_demand(possible, resource) <= 1
+    }
+  } by {
+    nozzle_is_free(possible, booked, resource)
+  }
+
+  spare_ul = @water.usable_ul() - booked.sum(jet => jet.volume_ul())
+  prove spare_ul == @water.usable_ul() - total_demand(booked, :water)
+  supply = Supply { pumps: @layout.pumps, booked, spare_ul }
+  (granted, denied) = grant(possible, sharing.share(supply, possible))
+  prove every resource: Resource { fired_demand(granted, resource) == 0 }
+  prove every resource: Resource {
+    is_enough(
+      @layout.value,
+      @water,
+      resource,
+      booked_demand(@figures, resource) + pending_demand(granted, resource),
+    )
+  }
+
+  @figures.append(granted)
+  impossible + denied
+}
+
+fn Stage.booked_jets(self) -> List<Jet> {
+  claim every resource: Resource {
+    total_demand(result, resource) == booked_demand(@figures, resource)
+  }
+
+  @figures.flat_map(figure => figure.pending + figure.fired.map(shot => shot.jet))
+}
+
+// Lowers each figure as if it had the pumps and the basin to itself, or else reports it as skipped.
+fn Stage.lower_each(self, figures: [Figure], booked: [Jet]) -> (List<Figure>, List<Report>) {
+  require every figure in figures { figure.fired.is_empty() }
+  claim every report in result.1 { report is :skipped(_, _) }
+  claim every cue: Cue {
+    owed(result.0, cue) + times_reported(result.1, cue) == owed(figures, cue)
+  }
+
+  claim every resource: Resource {
+    pending_demand(result.0, resource) <= pending_demand(figures, resource)
+  }
+
+  claim every figure in result.0 {
+    figure.fired.is_empty() and figure.is_in_time(@now) and is_clear_of(figure, booked)
+  }
+
+  var possible = List<Figure>(), reports = List<Report>()
   for index, figure in figures {
-    invariant every other in possible { other.is_in_time(@now) }
+    invariant every other in possible {
+      other.fired.is_empty() and other.is_in_time(@now) and is_clear_of(other, booked)
+    }
+
     invariant every cue: Cue {
       owed(possible, cue) + times_reported(reports, cue) == owed(figures[..index], cue)
+    }
+
+    invariant every resource: Resource {
+      pending_demand(possible, resource) <= pending_demand(figures[..index], resource)
     }
 
     lowered = figure.lowered_past(jet => @obstacle(jet, booked)) catch cause {
@@ -59,22 +152,79 @@ pub fn Stage.book(edit self, figures: [Figure]) -> List<Report> {
     possible.push(lowered)
   }
 
-  spare_ul = @water.usable_ul() - booked.sum(jet => jet.volume_ul())
-  shares = sharing.share(Supply { pumps: @layout.pumps, booked, spare_ul }, possible)
-  for index, figure in possible {
-    invariant every other in @figures { other.is_in_time(@now) }
+  (possible, reports)
+}
+
+// Trims each figure to its share, or else reports it as skipped.
+fn grant(figures: [Figure], shares: [Share]) -> (List<Figure>, List<Report>) {
+  require every figure in figures { figure.fired.is_empty() }
+  proved require shares.size == figures.size and every index, given in shares {
+    if given is :granted(trim) { trim.scale() <= figures[index].trim.scale() }
+  }
+
+  claim every report in result.1 { report is :skipped(_, _) }
+  claim every cue: Cue {
+    owed(result.0, cue) + times_reported(result.1, cue) == owed(figures, cue)
+  }
+
+  claim every resource: Resource {
+    pending_demand(result.0, resource) == shared_out(figures, shares, resource)
+  }
+
+  claim every resource: Resource {
+    pending_demand(result.0, resource) <= pending_demand(figures, resource)
+  }
+
+  claim every figure in result.0 { figure.fired.is_empty() }
+  claim every now: Int {
+    if every figure in figures { figure.is_in_time(now) } {
+      every figure in result.0 { figure.is_in_time(now) }
+    }
+  }
+
+  var granted = List<Figure>(), reports = List<Report>()
+  for index, figure in figures {
     invariant every cue: Cue {
-      owed(@figures, cue) + times_reported(reports, cue) + owed(possible[index..], cue)
-        == owed(old @figures, cue) + owed(figures, cue)
+      owed(granted, cue) + times_reported(reports, cue) == owed(figures[..index], cue)
+    }
+
+    invariant every resource: Resource {
+      pending_demand(granted, resource)
+        == range_list(0, index).sum(at => shares[at].demand(figures[at], resource))
+    }
+
+    invariant every resource: Resource {
+      pending_demand(granted, resource) <= pending_demand(figures[..index], resource)
     }
 
     match shares[index] {
-      :granted(trim) => @figures.push(figure.trimmed(trim))
+      :granted(trim) => granted.push(figure.trimmed(trim))
       :denied(cause) => reports.append(figure.skipped(cause))
     }
   }
 
-  reports
+  (granted, reports)
+}
+
+spec fn is_clear_of(figure: Figure, booked: [Jet]) -> Bool {
+  every jet in figure.pending {
+    every other in booked { not jet.collides_with(other) }
+  }
+}
+
+proof fn nozzle_is_free(figures: [Figure], booked: [Jet], resource: Resource) {
+  require every figure in figures { is_clear_of(figure, booked) }
+  claim if resource is :nozzle(_, _) {
+    pending_demand(figures, resource) == 0 or total_demand(booked, resource) == 0
+  }
+
+  if resource is :nozzle(_, _) and booked.any(jet => demand(jet, resource) > 0) {
+    prove every figure in figures {
+      every jet in figure.pending { demand(jet, resource) == 0 }
+    }
+
+    prove every figure in figures { figure.pending_demand(resource) == 0 }
+  }
 }
 
 // What would stop a jet even if it had the pumps to itself. A lower jet leaves later, lands sooner
@@ -138,10 +288,24 @@ pub fn Stage.run_event(edit self) -> List<Report> {
     owed(@figures, cue) + times_reported(result, cue) == owed(old @figures, cue)
   }
 
+  // **Limits.** The jets that are reported take no more than was booked for them.
+  claim every resource: Resource {
+    pending_demand(@figures, resource) + reported_demand(result, resource)
+      <= pending_demand(old @figures, resource)
+  }
+
   index = @figures.find_where(figure => next_event_of(figure) <= @now) else return []
   if @figures[index].pending.is_empty() {
     ended = @figures.remove(index)
-    @water.lose(ended.fired.sum(shot => @lost_ul(shot)))
+    lost_ul = ended.fired.sum(shot => @lost_ul(shot))
+    prove lost_ul <= ended.fired_demand(:water)
+    prove every resource: Resource {
+      booked_demand(@figures, resource) + ended.fired_demand(resource)
+        == booked_demand(old @figures, resource)
+    }
+
+    prove booked_demand(old @figures, :water) <= @water.usable_ul()
+    @water.lose(lost_ul)
     return []
   }
 
@@ -168,11 +332,24 @@ pub fn Stage.height_mm(self, nozzle: Nozzle) -> Int {
 }
 
 pub fn Stage.level(self) -> Level {
-  @water.level(@figures.sum(figure => figure.fired.sum(shot => @away_ul(shot))))
+  // **Limits.** The basin is never under its minimum depth, or over its full one.
+  claim result.is_within(@layout.basin)
+
+  away_ul = @figures.sum(figure => @figure_away_ul(figure))
+  prove 0 <= away_ul <= fired_demand(@figures, :water) <= @water.usable_ul()
+  @water.level(away_ul)
+}
+
+fn Stage.figure_away_ul(self, figure: Figure) -> Int {
+  claim 0 <= result <= figure.fired_demand(:water)
+
+  figure.fired.sum(shot => @away_ul(shot))
 }
 
 // How much of a shot's water is out of the basin. All that returns does so as the jet lands.
 fn Stage.away_ul(self, shot: Shot) -> Int {
+  claim 0 <= result <= demand(shot.jet, :water)
+
   jet = shot.jet
   if @now >= jet.lands_at() { return @lost_ul(shot) }
   jet.flow_ml_per_s * (@now - jet.leaves_at()).clamp(0, jet.rise_ms)
