@@ -71,7 +71,7 @@ pub spec fn is_timely_and_dry(report: Report, now: Int, wind: Wind, walkways: [A
 
 // Returns the figure at its cues' full heights.
 pub fn Figure.new(cues: [Cue]) -> Figure {
-  claim result.fired.is_empty()
+  claim result.fired.is_empty() and result.trim == :full
   claim every cue: Cue { result.owed(cue) == cues.count_of(cue) }
   claim every resource: Resource {
     if resource is :nozzle(name, _) {
@@ -86,6 +86,12 @@ pub fn Figure.trimmed(self, trim: Trim) -> Figure {
   require @fired.is_empty()
   claim result.trim == trim and result.fired.is_empty() and result.has_cues_of(self)
   claim every cue: Cue { result.owed(cue) == @owed(cue) }
+  claim every scale: Scale {
+    every resource: Resource {
+      demand_at(result.pending, scale, resource) == demand_at(@pending, scale, resource)
+    }
+  }
+
   claim every resource: Resource {
     result.pending_demand(resource) == demand_at(@pending, trim.scale(), resource)
   }

@@ -69,6 +69,26 @@ pub spec fn is_blamed(resource: Resource, cause: Cause, figure: Figure, scale: S
   }
 }
 
+// A figure is only held down by something that would run out if it took the next step, along with
+// the others that are no higher. It's only denied if there isn't room for it at the lowest scale.
+pub spec fn Supply.accounts_for(self, figures: [Figure], shares: [Share], index: Int) -> Bool {
+  require shares.size == figures.size and 0 <= index < figures.size
+
+  figure = figures[index]
+  match shares[index] {
+    :granted(trim) => trim == figure.trim
+      or (trim is :lowered(scale, cause) and any resource: Resource {
+        is_blamed(resource, cause, figure, scale + 1)
+          and @lacks(resource, shared_one_up(figures, shares, scale + 1, resource))
+      })
+    :denied(cause) => any resource: Resource {
+      own = demand_at(figure.pending, min_scale, resource)
+      is_blamed(resource, cause, figure, min_scale)
+        and @lacks(resource, own + shared_one_up(figures, shares, min_scale, resource))
+    }
+  }
+}
+
 // Returns each figure's share.
 pub fn share(supply: Supply, figures: [Figure]) -> List<Share> {
   claim result.size == figures.size
@@ -91,22 +111,7 @@ pub fn share(supply: Supply, figures: [Figure]) -> List<Share> {
     every index, given in result { given == :granted(figures[index].trim) }
   }
 
-  // A figure is only held down by something that would run out if it took the next step, along with
-  // the others that are no higher. It's only denied if there isn't room for it at the lowest scale.
-  claim every index, figure in figures {
-    match result[index] {
-      :granted(trim) => trim == figure.trim
-        or (trim is :lowered(scale, cause) and any resource: Resource {
-          is_blamed(resource, cause, figure, scale + 1)
-            and supply.lacks(resource, shared_one_up(figures, result, scale + 1, resource))
-        })
-      :denied(cause) => any resource: Resource {
-        own = demand_at(figure.pending, min_scale, resource)
-        is_blamed(resource, cause, figure, min_scale)
-          and supply.lacks(resource, own + shared_one_up(figures, result, min_scale, resource))
-      }
-    }
-  }
+  claim every index in 0..figures.size { supply.accounts_for(figures, result, index) }
 
   jets = figures.flat_map(figure => figure.pending)
   if supply.shortage(jets).is_none() {

@@ -114,7 +114,7 @@ fn Show.visit_beat(edit self, peak_at: Int) {
 
 // Makes a figure of each group's cues.
 fn gather(cues: [Cue]) -> List<Figure> {
-  claim every figure in result { figure.fired.is_empty() }
+  claim every figure in result { figure.fired.is_empty() and figure.trim == :full }
   claim every resource: Resource {
     if resource is :nozzle(name, _) {
       pending_demand(result, resource) <= cues.count(cue => cue.nozzle.name == name)

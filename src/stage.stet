@@ -1,13 +1,15 @@
 // The fountain at one moment: the wind, the water, and the figures that are about to be fired or
 // are in the air.
+part proofs/stage
+
 import ./basin { Level, Water }
-import ./demand { Resource, demand, total_demand }
+import ./demand { Resource, demand, demand_at, total_demand }
 import ./figure { Figure, Shot, is_timely_and_dry, wind_obstacle }
-import ./jet { Cue, Jet }
+import ./jet { Cue, Jet, Scale, min_scale }
 import ./layout { Layout, Nozzle }
 import ./report { Cause, Report, reported_demand, times_reported }
-import ./sharing { Share, Supply, shared_out }
-import ./spray { Wind, stays_dry }
+import ./sharing { Share, Supply, is_blamed, shared_one_up, shared_out }
+import ./spray { Wind, comes_near, stays_dry }
 
 pub type Stage {
   pub readonly layout: Frozen<Layout>,
@@ -66,6 +68,7 @@ pub fn Stage.new(layout: Layout) -> Stage {
 // cues that had to be skipped.
 pub fn Stage.book(edit self, figures: [Figure]) -> List<Report> {
   require every figure in figures { figure.fired.is_empty() }
+  proved require every figure in figures { figure.trim == :full }
   proved require every resource: Resource {
     if resource is :nozzle(_, _) { pending_demand(figures, resource) <= 1 }
   }
@@ -76,6 +79,17 @@ pub fn Stage.book(edit self, figures: [Figure]) -> List<Report> {
   claim every cue: Cue {
     owed(@figures, cue) + times_reported(result, cue)
       == owed(old @figures, cue) + owed(figures, cue)
+  }
+
+  // **No lower than it has to be.** A figure is booked at full height, or else its cause rules out
+  // the next step up. It's only skipped if its cause rules out the lowest scale.
+  claim (old @figures).is_prefix_of(@figures)
+  claim every figure in @added_since(old self) {
+    (old self).accounts_for_trim(figure, @added_since(old self))
+  }
+
+  claim every report in result {
+    (old self).accounts_for_skip(report, figures, @added_since(old self))
   }
 
   booked = @booked_jets()
@@ -91,7 +105,17 @@ pub fn Stage.book(edit self, figures: [Figure]) -> List<Report> {
   spare_ul = @water.usable_ul() - booked.sum(jet => jet.volume_ul())
   prove spare_ul == @water.usable_ul() - total_demand(booked, :water)
   supply = Supply { pumps: @layout.pumps, booked, spare_ul }
-  (granted, denied) = grant(possible, sharing.share(supply, possible))
+  shares = sharing.share(supply, possible)
+  (granted, denied) = grant(possible, shares)
+  prove every figure in granted { @accounts_for_trim(figure, granted) } by {
+    trim_is_accounted_for(self, supply, possible, shares, granted, figure)
+  }
+
+  prove every report in denied { @accounts_for_skip(report, figures, granted) } by {
+    denial_is_accounted_for(self, supply, figures, possible, shares, granted, report)
+  }
+
+  prove every report in impossible { @accounts_for_skip(report, figures, granted) }
   prove every resource: Resource { fired_demand(granted, resource) == 0 }
   prove every resource: Resource {
     is_enough(
@@ -102,14 +126,14 @@ pub fn Stage.book(edit self, figures: [Figure]) -> List<Report> {
     )
   }
 
+  spec added = granted
   @figures.append(granted)
+  prove @added_since(old self) == added
   impossible + denied
 }
 
 fn Stage.booked_jets(self) -> List<Jet> {
-  claim every resource: Resource {
-    total_demand(result, resource) == booked_demand(@figures, resource)
-  }
+  claim @has_booked(result)
 
   @figures.flat_map(figure => figure.pending + figure.fired.map(shot => shot.jet))
 }
@@ -117,6 +141,7 @@ fn Stage.booked_jets(self) -> List<Jet> {
 // Lowers each figure as if it had the pumps and the basin to itself, or else reports it as skipped.
 fn Stage.lower_each(self, figures: [Figure], booked: [Jet]) -> (List<Figure>, List<Report>) {
   require every figure in figures { figure.fired.is_empty() }
+  proved require @has_booked(booked) and every figure in figures { figure.trim == :full }
   claim every report in result.1 { report is :skipped(_, _) }
   claim every cue: Cue {
     owed(result.0, cue) + times_reported(result.1, cue) == owed(figures, cue)
@@ -130,8 +155,28 @@ fn Stage.lower_each(self, figures: [Figure], booked: [Jet]) -> (List<Figure>, Li
     figure.fired.is_empty() and figure.is_in_time(@now) and is_clear_of(figure, booked)
   }
 
+  claim every figure in result.0 {
+    @is_lowered_alone(figure) and any original in figures { figure.has_cues_of(original) }
+  }
+
+  claim every report in result.1 {
+    report is :skipped(cue, cause) and any figure in figures {
+      figure.owed(cue) > 0 and @blocks_figure(figure, min_scale, cause)
+    }
+  }
+
   var possible = List<Figure>(), reports = List<Report>()
   for index, figure in figures {
+    invariant every other in possible {
+      @is_lowered_alone(other) and any original in figures { other.has_cues_of(original) }
+    }
+
+    invariant every report in reports {
+      report is :skipped(cue, cause) and any other in figures {
+        other.owed(cue) > 0 and @blocks_figure(other, min_scale, cause)
+      }
+    }
+
     invariant every other in possible {
       other.fired.is_empty() and other.is_in_time(@now) and is_clear_of(other, booked)
     }
@@ -145,10 +190,12 @@ fn Stage.lower_each(self, figures: [Figure], booked: [Jet]) -> (List<Figure>, Li
     }
 
     lowered = figure.lowered_past(jet => @obstacle(jet, booked)) catch cause {
+      prove @blocks_figure(figure, min_scale, cause)
       reports.append(figure.skipped(cause))
       continue
     }
 
+    prove @is_lowered_alone(lowered) by { same_cues(self, lowered, figure) }
     possible.push(lowered)
   }
 
@@ -182,8 +229,25 @@ fn grant(figures: [Figure], shares: [Share]) -> (List<Figure>, List<Report>) {
     }
   }
 
+  claim are_granted(result.0, figures, shares)
+  claim every report in result.1 { is_denied(report, figures, shares) }
+
   var granted = List<Figure>(), reports = List<Report>()
   for index, figure in figures {
+    invariant every given in granted {
+      any at, other in figures {
+        shares[at] == :granted(given.trim) and given.has_cues_of(other)
+      }
+    }
+
+    invariant every report in reports { is_denied(report, figures, shares) }
+    invariant every level: Scale {
+      every resource: Resource {
+        demand_one_up(granted, level, resource)
+          == range_list(0, index).sum(at => shares[at].demand_one_up(figures[at], level, resource))
+      }
+    }
+
     invariant every cue: Cue {
       owed(granted, cue) + times_reported(reports, cue) == owed(figures[..index], cue)
     }
@@ -206,34 +270,85 @@ fn grant(figures: [Figure], shares: [Share]) -> (List<Figure>, List<Report>) {
   (granted, reports)
 }
 
-spec fn is_clear_of(figure: Figure, booked: [Jet]) -> Bool {
-  every jet in figure.pending {
-    every other in booked { not jet.collides_with(other) }
-  }
-}
-
-proof fn nozzle_is_free(figures: [Figure], booked: [Jet], resource: Resource) {
-  require every figure in figures { is_clear_of(figure, booked) }
-  claim if resource is :nozzle(_, _) {
-    pending_demand(figures, resource) == 0 or total_demand(booked, resource) == 0
-  }
-
-  if resource is :nozzle(_, _) and booked.any(jet => demand(jet, resource) > 0) {
-    prove every figure in figures {
-      every jet in figure.pending { demand(jet, resource) == 0 }
-    }
-
-    prove every figure in figures { figure.pending_demand(resource) == 0 }
-  }
-}
-
 // What would stop a jet even if it had the pumps to itself. A lower jet leaves later, lands sooner
 // and sprays less far, so lowering one never runs it into a new obstacle.
 fn Stage.obstacle(self, jet: Jet, booked: [Jet]) -> Cause? {
+  claim if @has_booked(booked) and result is some(cause) { @blocks(jet, cause) }
+  claim if result is none {
+    jet.height_mm <= jet.cue.nozzle.max_height_mm
+      and jet.fires_at() >= @now
+      and every other in booked { not jet.collides_with(other) }
+  }
+
+  prove every other in booked {
+    if @has_booked(booked) and jet.collides_with(other) { @blocks(jet, :busy) }
+  } by {
+    spec resource = Resource.nozzle(jet.cue.nozzle.name, max(jet.leaves_at(), other.leaves_at()))
+    prove demand(jet, resource) > 0 and demand(other, resource) > 0
+    prove total_demand(booked, resource) > 0
+  }
+
   if jet.height_mm > jet.cue.nozzle.max_height_mm { return :reach }
   if jet.fires_at() < @now { return :late }
   if booked.any(other => jet.collides_with(other)) { return :busy }
   wind_obstacle(jet, @wind, @layout.walkways)
+}
+
+// ## What it means to be lowered for good reason
+
+spec fn Stage.added_since(self, earlier: Stage) -> [Figure] {
+  @figures[min(earlier.figures.size, @figures.size)..]
+}
+
+// The figure, which is one of those that are `added` to this stage, couldn't have had one step
+// more.
+spec fn Stage.accounts_for_trim(self, figure: Figure, added: [Figure]) -> Bool {
+  :lowered(scale, cause) = figure.trim else return true
+  @blocks_figure(figure, scale + 1, cause) or any resource: Resource {
+    is_blamed(resource, cause, figure, scale + 1)
+      and not @has_spare(resource, demand_one_up(added, scale + 1, resource))
+  }
+}
+
+// The report is of a cue whose figure couldn't have had the lowest scale, beside those that are
+// `added`.
+spec fn Stage.accounts_for_skip(self, report: Report, asked: [Figure], added: [Figure]) -> Bool {
+  :skipped(cue, cause) = report else return false
+  any figure in asked {
+    figure.owed(cue) > 0
+      and (@blocks_figure(figure, min_scale, cause) or any resource: Resource {
+        own = demand_at(figure.pending, min_scale, resource)
+        is_blamed(resource, cause, figure, min_scale)
+          and not @has_spare(resource, own + demand_one_up(added, min_scale, resource))
+      })
+  }
+}
+
+spec fn Stage.blocks_figure(self, figure: Figure, scale: Scale, cause: Cause) -> Bool {
+  any jet in figure.pending { @blocks(Jet(jet.cue, scale), cause) }
+}
+
+// The cause would stop this jet even if no other was being planned.
+spec fn Stage.blocks(self, jet: Jet, cause: Cause) -> Bool {
+  Cue { nozzle, peak_at, .. } = jet.cue
+  match cause {
+    :reach => jet.height_mm > nozzle.max_height_mm
+    :late => @now + nozzle.valve_delay_ms + jet.rise_ms > peak_at
+    :busy => any time: Int {
+      demand(jet, :nozzle(nozzle.name, time)) > 0 and not @has_spare(:nozzle(nozzle.name, time), 1)
+    }
+    :wind => comes_near(jet, @wind, @layout.walkways)
+    :pump | :basin => false
+  }
+}
+
+spec fn Stage.has_spare(self, resource: Resource, amount: Int) -> Bool {
+  is_enough(@layout.value, @water, resource, booked_demand(@figures, resource) + amount)
+}
+
+// What the figures would take if each had one step more, but none had more than `level`.
+spec fn demand_one_up(figures: [Figure], level: Scale, resource: Resource) -> Int {
+  figures.sum(figure => demand_at(figure.pending, min(figure.trim.scale() + 1, level), resource))
 }
 
 // ## Playing
