@@ -1,7 +1,9 @@
 // Takes cues, holds each until its moment has to be planned, and keeps the reports. Time moves from
 // one event to the next, so the show is the same however often it's looked at.
-import shared_state { PriorityQueue, Queue, Table, Visitor }
+import shared_state { Table, Visitor }
+import ./agenda { Agenda, Entry }
 import ./clock { ShowTime }
+import ./column { Column }
 import ./demand { Resource }
 import ./figure { Figure }
 import ./jet { Cue, CueId, Jet }
@@ -23,10 +25,10 @@ pub type Show {
   pub readonly cue_count: Size = 0,
   beats: Table<Int, Beat> = Table(),
 
-  // When to look at each beat, as (time, peak). A beat is listed for each plan_at that it has had,
+  // When to look at each beat. A beat is listed for each plan_at that it has had,
   // and for its peak, when it's forgotten.
-  agenda: PriorityQueue<(Int, Int)> = PriorityQueue(),
-  reports: Queue<Report> = Queue(),
+  agenda: Agenda = Agenda(),
+  reports: Column<Report> = Column(),
 }
 
 pub fn Show.new(layout: Layout) -> Show { Show { stage: Stage(layout) } }
@@ -49,11 +51,7 @@ pub fn Show.add_cue(
 ) -> CueId {
   @cue_count += 1
   cue = Cue { id: CueId(@cue_count), nozzle, height_mm, peak_at }
-  if @reason_to_skip(cue) is some(cause) {
-    @reports.push_back(:skipped(cue, cause))
-  } else {
-    @hold(cue)
-  }
+  if @reason_to_skip(cue) is some(cause) { @reports.push(:skipped(cue, cause)) } else { @hold(cue) }
 
   cue.id
 }
@@ -72,14 +70,17 @@ fn Show.reason_to_skip(self, cue: Cue) -> Cause? {
 fn Show.hold(edit self, cue: Cue) {
   proved require @reason_to_skip(cue) is none
 
-  if not @beats.has(cue.peak_at) { @agenda.push((cue.peak_at, cue.peak_at)) }
+  if not @beats.has(cue.peak_at) {
+    @agenda.push(Entry { time: cue.peak_at, peak_at: cue.peak_at })
+  }
+
   edit beat = @beats.get_or_insert(cue.peak_at, Beat {})
   beat.waiting.push(cue)
 
   plan_at = max(Jet(cue, 100).fires_at(), @stage.now)
   if beat.plan_at is some(earlier) and earlier <= plan_at { return }
   beat.plan_at = plan_at
-  @agenda.push((plan_at, cue.peak_at))
+  @agenda.push(Entry { time: plan_at, peak_at: cue.peak_at })
 }
 
 // ## Time
@@ -88,14 +89,14 @@ fn Show.hold(edit self, cue: Cue) {
 // `time` and returns false. What's due at `time` itself is left, so that all the cues that arrive
 // in one millisecond, or while the clock is paused, are planned together.
 pub fn Show.step_toward(edit self, time: Int) -> Bool {
-  is_stage_due = @stage.wait_until(min(@agenda.first()?.0 else time, time))
+  is_stage_due = @stage.wait_until(min(@agenda.first()?.time else time, time))
   if @stage.now == time { return false }
 
   if is_stage_due {
     @record(@stage.run_event())
   } else {
-    (_, peak_at) = @agenda.pop() else panic("only the agenda can have stopped the wait")
-    @visit_beat(peak_at)
+    entry = @agenda.pop() else panic("only the agenda can have stopped the wait")
+    @visit_beat(entry.peak_at)
   }
 
   true
@@ -156,14 +157,19 @@ fn gather(cues: [Cue]) -> List<Figure> {
 // ## Reports
 
 fn Show.record(edit self, take reports: List<Report>) {
-  for report in take reports { @reports.push_back(report) }
+  for report in take reports { @reports.push(report) }
 }
 
-pub fn Show.report_count(self) -> Size { @reports.size() }
+pub fn Show.report_count(self) -> Size { @reports.size }
 
 // Returns up to `limit` reports, leaving out the first `after`.
 pub fn Show.reports_after(self, after: Size, limit: Size) -> List<Report> {
-  List.filled_by(min(max(@reports.size() - after, 0), limit), index => {
-    @reports.get(after + index) else panic("that's within the queue")
-  })
+  claim result == @reports.items[min(after, @reports.size)..min(after + limit, @reports.size)]
+
+  var page = List<Report>()
+  for index in after..after + min(max(@reports.size - after, 0), limit) {
+    page.push(@reports.at(index))
+  }
+
+  page
 }

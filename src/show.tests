@@ -25,7 +25,7 @@ test "cues are performed in order of time, and then forgotten" {
   show.cue("geyser", 8000, 5000)
   expect show.play_until(6000) == ["geyser 100%"]
   expect show.play_until(10_000) == ["geyser 100%", "wing-e 100%"]
-  expect show.beats.is_empty() and show.agenda.is_empty()
+  expect show.beats.is_empty() and show.agenda.first() is none
 }
 
 test "a group's separate cues make one figure, whatever their heights" {
