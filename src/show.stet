@@ -1,41 +1,82 @@
-// Takes cues, holds each until its moment has to be planned, and keeps the reports. Time moves from
-// one event to the next, so the show is the same however often it's looked at.
-import shared_state { Table, Visitor }
-import ./agenda { Agenda, Entry }
+// Takes cues, has them planned and played when their time comes, and keeps the reports. Time moves
+// from one event to the next, so the show is the same however often it's looked at.
+import shared_state { Visitor }
+import ./backlog { Backlog, holds_nothing_overdue }
 import ./clock { ShowTime }
 import ./column { Column }
 import ./demand { Resource }
-import ./figure { Figure }
-import ./jet { Cue, CueId, Jet }
-import ./layout { Height, Layout, Name, Nozzle }
-import ./report { Cause, Report }
+import ./figure { Figure, is_timely_and_dry }
+import ./jet { Cue, CueId }
+import ./layout { Height, Layout, Nozzle }
+import ./report { Report, times_reported }
 import ./spray { Wind }
-import ./stage { Stage, owed, pending_demand }
-
-// The cues that peak at one moment.
-type Beat {
-  waiting: List<Cue> = [],
-  plan_at: Int? = none,  // When the first waiting cue would be fired at its full height.
-  planned_groups: List<Name> = [],
-}
-  claim every name: Name { @waiting.count(cue => cue.nozzle.name == name) <= 1 }
+import ./stage { Stage, owed, owes_nothing_overdue, pending_demand }
 
 pub type Show {
   pub readonly stage: Stage,
   pub readonly cue_count: Size = 0,
-  beats: Table<Int, Beat> = Table(),
+  pub readonly cues: ProofOnly<List<Cue>> = proof_only([]),  // All that have been taken.
+  pub readonly reports: Column<Report> = Column(),
+  backlog: Backlog = Backlog(),
+}
+  claim @cues.size == @cue_count and every index, cue in @cues { Int(cue.id) == index + 1 }
+  claim @backlog.is_in_time(@stage.now)
 
-  // When to look at each beat. A beat is listed for each plan_at that it has had,
-  // and for its peak, when it's forgotten.
-  agenda: Agenda = Agenda(),
-  reports: Column<Report> = Column(),
+  // **Reports.** Each cue that has been taken is held, booked or reported, and no other cue is.
+  claim every cue: Cue {
+    @backlog.owed(cue) + owed(@stage.figures, cue) + times_reported(@reports.items, cue)
+      == @cues.count_of(cue)
+  }
+
+  // A report is never changed or withdrawn. If it's of a jet, it's made at the time that it gives
+  // for the firing, and the jet is dry in the wind of that time.
+  claim every pub method {
+    (old @reports.items).is_prefix_of(@reports.items)
+      and every report in @reports.items[old @reports.size..] {
+        is_timely_and_dry(report, @stage.now, @stage.wind, @stage.layout.walkways)
+      }
+  }
+
+  claim every pub method { @stage.layout == old @stage.layout }
+
+// **Exactly once.** No cue has two reports, none is without one once its moment has come, and there
+// are no other reports.
+pub proof fn each_cue_is_reported_once(show: Show) {
+  claim every cue in show.cues {
+    times = show.reports.items.count(report => report.cue().id == cue.id)
+    times == 1 or (times == 0 and cue.peak_at > show.stage.now)
+  }
+
+  claim every report in show.reports.items { show.cues.has(report.cue()) }
+
+  prove every report in show.reports.items { show.cues.has(report.cue()) } by {
+    prove times_reported(show.reports.items, report.cue()) > 0
+    prove owed(show.stage.figures, report.cue()) >= 0
+  }
+
+  prove every cue in show.cues {
+    times = show.reports.items.count(report => report.cue().id == cue.id)
+    times == 1 or (times == 0 and cue.peak_at > show.stage.now)
+  } by {
+    prove every report in show.reports.items {
+      (report.cue().id == cue.id) == (report.cue() == cue)
+    }
+
+    prove show.reports.items.count(report => report.cue().id == cue.id)
+      == times_reported(show.reports.items, cue)
+    prove show.cues.count_of(cue) == 1
+    prove owed(show.stage.figures, cue) >= 0
+    if cue.peak_at <= show.stage.now {
+      holds_nothing_overdue(show.backlog, show.stage.now, cue)
+      owes_nothing_overdue(show.stage, cue)
+    }
+  }
 }
 
 pub fn Show.new(layout: Layout) -> Show { Show { stage: Stage(layout) } }
 
 pub fn Show.visit_tables(edit self, edit visitor: Visitor) {
-  @beats.visit(edit visitor)
-  @agenda.visit(edit visitor)
+  @backlog.visit_tables(edit visitor)
   @reports.visit(edit visitor)
 }
 
@@ -49,38 +90,25 @@ pub fn Show.add_cue(
   height_mm: Height,
   peak_at: ShowTime,
 ) -> CueId {
+  claim @cues == old @cues + [Cue { id: result, nozzle, height_mm, peak_at }]
+
+  // It's only skipped at once if its moment has come, its figure has been planned, or it's a
+  // repeat.
+  claim @reports.size == old @reports.size
+    or peak_at <= @stage.now
+    or (old @backlog).has_planned(@cues[old @cue_count])
+    or (old @backlog).holds_rival_of(@cues[old @cue_count])
+
   @cue_count += 1
   cue = Cue { id: CueId(@cue_count), nozzle, height_mm, peak_at }
-  if @reason_to_skip(cue) is some(cause) { @reports.push(:skipped(cue, cause)) } else { @hold(cue) }
-
-  cue.id
-}
-
-fn Show.reason_to_skip(self, cue: Cue) -> Cause? {
-  if cue.peak_at <= @stage.now { return :late }
-  beat = try @beats.get(cue.peak_at)
-
-  // Planned by itself, a straggler could get a different scale from the rest of its figure.
-  if beat.planned_groups.has(cue.nozzle.group_name()) { return :late }
-  if beat.waiting.any(other => other.nozzle.name == cue.nozzle.name) { return :busy }
-
-  none
-}
-
-fn Show.hold(edit self, cue: Cue) {
-  proved require @reason_to_skip(cue) is none
-
-  if not @beats.has(cue.peak_at) {
-    @agenda.push(Entry { time: cue.peak_at, peak_at: cue.peak_at })
+  @cues = proof_only(@cues + [cue])
+  if @backlog.refusal(cue, @stage.now) is some(cause) {
+    @reports.push(:skipped(cue, cause))
+  } else {
+    @backlog.hold(cue, @stage.now)
   }
 
-  edit beat = @beats.get_or_insert(cue.peak_at, Beat {})
-  beat.waiting.push(cue)
-
-  plan_at = max(Jet(cue, 100).fires_at(), @stage.now)
-  if beat.plan_at is some(earlier) and earlier <= plan_at { return }
-  beat.plan_at = plan_at
-  @agenda.push(Entry { time: plan_at, peak_at: cue.peak_at })
+  cue.id
 }
 
 // ## Time
@@ -89,28 +117,23 @@ fn Show.hold(edit self, cue: Cue) {
 // `time` and returns false. What's due at `time` itself is left, so that all the cues that arrive
 // in one millisecond, or while the clock is paused, are planned together.
 pub fn Show.step_toward(edit self, time: Int) -> Bool {
-  is_stage_due = @stage.wait_until(min(@agenda.first()?.time else time, time))
+  claim old @stage.now <= @stage.now <= time and result == (@stage.now < time)
+  claim @stage.wind == old @stage.wind and @cues == old @cues
+
+  is_stage_due = @stage.wait_until(min(@backlog.next_time() else time, time))
   if @stage.now == time { return false }
 
-  if is_stage_due {
-    @record(@stage.run_event())
-  } else {
-    entry = @agenda.pop() else panic("only the agenda can have stopped the wait")
-    @visit_beat(entry.peak_at)
-  }
-
+  if is_stage_due { @play_event() } else { @plan_beat() }
   true
 }
 
-fn Show.visit_beat(edit self, peak_at: Int) {
-  if @stage.now == peak_at { return @beats.remove(peak_at) }
-  edit beat = @beats.at_to_edit(peak_at)
-  if beat.plan_at != @stage.now { return }
+fn Show.play_event(edit self) { @reports.append(@stage.run_event()) }
 
-  figures = gather(beat.waiting)
-  groups = beat.waiting.map(cue => cue.nozzle.group_name())
-  beat = Beat { planned_groups: beat.planned_groups + groups }
-  @record(@stage.book(figures))
+fn Show.plan_beat(edit self) {
+  proved require @backlog.next_time() == @stage.now
+
+  due = @backlog.take_due(@stage.now)
+  if not due.is_empty() { @reports.append(@stage.book(gather(due))) }
 }
 
 // Makes a figure of each group's cues.
@@ -121,6 +144,8 @@ fn gather(cues: [Cue]) -> List<Figure> {
       pending_demand(result, resource) <= cues.count(cue => cue.nozzle.name == name)
     }
   }
+
+  claim every cue: Cue { owed(result, cue) == cues.count_of(cue) }
 
   groups = cues.group_by(cue => cue.nozzle.group_name())
   figures = groups.map((_, members) => Figure(members))
@@ -151,14 +176,20 @@ fn gather(cues: [Cue]) -> List<Figure> {
     }
   }
 
+  prove every cue: Cue { owed(figures, cue) == cues.count_of(cue) } by {
+    sum_by_groups(cues, each => each.nozzle.group_name(), groups, each => Int(each == cue))
+    prove owed(figures, cue) == entries.sum(entry => entry.value.count_of(cue))
+    prove every entry in entries {
+      entry.value.count_of(cue) == entry.value.sum(each => Int(each == cue))
+    }
+
+    prove cues.count_of(cue) == cues.sum(each => Int(each == cue))
+  }
+
   figures
 }
 
 // ## Reports
-
-fn Show.record(edit self, take reports: List<Report>) {
-  for report in take reports { @reports.push(report) }
-}
 
 pub fn Show.report_count(self) -> Size { @reports.size }
 

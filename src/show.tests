@@ -1,8 +1,10 @@
 import math { pi }
 import random
+import ./jet { Jet }
 import ./layout { Area }
 import ./model { Model, volume_at }
 import ./random_shows { Timed, Venue, random_layout, random_script, show_length }
+import ./report { Cause }
 import ./samples { atrium }
 
 fn Show.cue(edit self, target: Str, height_mm: Height, peak_at: ShowTime) {
@@ -25,7 +27,7 @@ test "cues are performed in order of time, and then forgotten" {
   show.cue("geyser", 8000, 5000)
   expect show.play_until(6000) == ["geyser 100%"]
   expect show.play_until(10_000) == ["geyser 100%", "wing-e 100%"]
-  expect show.beats.is_empty() and show.agenda.first() is none
+  expect show.backlog.next_time() is none
 }
 
 test "a group's separate cues make one figure, whatever their heights" {

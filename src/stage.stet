@@ -16,7 +16,7 @@ pub type Stage {
   pub readonly now: Int = 0,
   pub wind: Wind = Wind {},
   water: Water,
-  figures: List<Figure> = [],
+  pub readonly figures: List<Figure> = [],
 }
   // **On time.** The stage never gets past the time at which a jet has to be fired.
   claim every figure in @figures { figure.is_in_time(@now) }
@@ -56,6 +56,13 @@ pub spec fn owed(figures: [Figure], cue: Cue) -> Int { figures.sum(figure => fig
 
 spec fn times_fired(figures: [Figure], jet: Jet) -> Int {
   figures.sum(figure => figure.times_fired(jet))
+}
+
+pub proof fn owes_nothing_overdue(stage: Stage, cue: Cue) {
+  require cue.peak_at <= stage.now
+  claim owed(stage.figures, cue) == 0
+
+  prove every figure in stage.figures { figure.owed(cue) == 0 }
 }
 
 pub fn Stage.new(layout: Layout) -> Stage {
@@ -370,6 +377,7 @@ fn next_event_of(figure: Figure) -> Int {
 // cue. Returns whether an event is now due.
 pub fn Stage.wait_until(edit self, limit: Int) -> Bool {
   require @now <= limit
+  claim old @now <= @now <= limit and (result or @now == limit)
 
   event_at = @figures.map(figure => next_event_of(figure)).min()
   time = min(event_at else limit, limit)

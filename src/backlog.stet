@@ -1,0 +1,145 @@
+// Holds each cue until its moment has to be planned.
+import shared_state { Table, Visitor }
+import ./agenda { Agenda, Entry }
+import ./jet { Cue, Jet }
+import ./layout { Name }
+import ./report { Cause }
+
+// The cues that peak at one moment.
+type Beat {
+  waiting: List<Cue> = [],
+  plan_at: Int? = none,  // When the first waiting cue would be fired at its full height.
+  planned_groups: List<Name> = [],
+}
+  claim has_no_nozzle_twice(@waiting)
+  claim @waiting.is_empty() == (@plan_at is none)
+
+pub spec fn has_no_nozzle_twice(cues: [Cue]) -> Bool {
+  every name: Name { cues.count(cue => cue.nozzle.name == name) <= 1 }
+}
+
+pub type Backlog {
+  beats: Table<Int, Beat> = Table(),
+
+  // When to look at each beat. A beat is listed for each plan_at that it has had, and for its peak,
+  // when it's forgotten.
+  agenda: Agenda = Agenda(),
+}
+  // A cue waits in its own beat, which is on the agenda for some time before it peaks.
+  claim every peak_at: Int {
+    if @beats.get(peak_at) is some(beat) and not beat.waiting.is_empty() {
+      beat.plan_at is some(time)
+        and time < peak_at
+        and @agenda.count_of(Entry { time, peak_at }) > 0
+        and every cue in beat.waiting { cue.peak_at == peak_at }
+    }
+  }
+
+// How many times this cue is being held.
+pub spec fn Backlog.owed(self, cue: Cue) -> Int {
+  claim result >= 0
+
+  beat = @beats.get(cue.peak_at) else return 0
+  beat.waiting.count_of(cue)
+}
+
+// Whether this cue's figure has been handed over for planning, and hasn't been forgotten.
+pub spec fn Backlog.has_planned(self, cue: Cue) -> Bool {
+  @beats.get(cue.peak_at) is some(beat) and beat.planned_groups.has(cue.nozzle.group_name())
+}
+
+// Nothing should have been looked at before `now`.
+pub spec fn Backlog.is_in_time(self, now: Int) -> Bool {
+  every entry: Entry { @agenda.count_of(entry) == 0 or entry.time >= now }
+}
+
+pub proof fn holds_nothing_overdue(backlog: Backlog, now: Int, cue: Cue) {
+  require backlog.is_in_time(now) and cue.peak_at <= now
+  claim backlog.owed(cue) == 0
+}
+
+pub fn Backlog.new() -> Backlog {
+  claim result.is_in_time(0) and every cue: Cue { result.owed(cue) == 0 }
+
+  Backlog {}
+}
+
+pub fn Backlog.visit_tables(edit self, edit visitor: Visitor) {
+  claim every cue: Cue {
+    @owed(cue) == (old self).owed(cue) and @has_planned(cue) == (old self).has_planned(cue)
+  }
+
+  claim every now: Int { @is_in_time(now) == (old self).is_in_time(now) }
+
+  @beats.visit(edit visitor)
+  @agenda.visit(edit visitor)
+}
+
+// Why the cue can't be held, if it can't.
+pub fn Backlog.refusal(self, cue: Cue, now: Int) -> Cause? {
+  claim (result == :late) == (cue.peak_at <= now or @has_planned(cue))
+  claim result is none or result == :late or (result == :busy and @holds_rival_of(cue))
+
+  if cue.peak_at <= now { return :late }
+  beat = try @beats.get(cue.peak_at)
+
+  // Planned by itself, a straggler could get a different scale from the rest of its figure.
+  if beat.planned_groups.has(cue.nozzle.group_name()) { return :late }
+  if beat.waiting.any(other => other.nozzle.name == cue.nozzle.name) { return :busy }
+
+  none
+}
+
+pub spec fn Backlog.holds_rival_of(self, cue: Cue) -> Bool {
+  any other: Cue {
+    @owed(other) > 0 and other.peak_at == cue.peak_at and other.nozzle.name == cue.nozzle.name
+  }
+}
+
+pub fn Backlog.hold(edit self, cue: Cue, now: Int) {
+  proved require @refusal(cue, now) is none and @is_in_time(now)
+  claim @is_in_time(now)
+  claim every other: Cue {
+    @owed(other) == (old self).owed(other) + Int(other == cue)
+      and @has_planned(other) == (old self).has_planned(other)
+  }
+
+  if not @beats.has(cue.peak_at) {
+    @agenda.push(Entry { time: cue.peak_at, peak_at: cue.peak_at })
+  }
+
+  edit beat = @beats.get_or_insert(cue.peak_at, Beat {})
+  beat.waiting.push(cue)
+
+  plan_at = max(Jet(cue, 100).fires_at(), now)
+  if beat.plan_at is some(earlier) and earlier <= plan_at { return }
+  beat.plan_at = plan_at
+  @agenda.push(Entry { time: plan_at, peak_at: cue.peak_at })
+}
+
+// When `take_due` next has to be called.
+pub fn Backlog.next_time(self) -> Int? {
+  claim every now: Int { @is_in_time(now) == (now <= (result else now)) }
+
+  @agenda.first()?.time
+}
+
+// Looks at the next beat on the agenda, and returns its cues if it's time to plan them.
+pub fn Backlog.take_due(edit self, now: Int) -> List<Cue> {
+  proved require @next_time() == now
+  claim @is_in_time(now) and has_no_nozzle_twice(result)
+  claim every cue: Cue { @owed(cue) + result.count_of(cue) == (old self).owed(cue) }
+
+  Entry { peak_at, .. } = @agenda.pop() else panic("a beat is due")
+  if now == peak_at {
+    @beats.remove(peak_at)
+    return []
+  }
+
+  edit beat = @beats.at_to_edit(peak_at)
+  if beat.plan_at != now { return [] }
+
+  Beat { waiting, planned_groups, .. } = replace(edit beat, Beat {})
+  beat.planned_groups = planned_groups + waiting.map(cue => cue.nozzle.group_name())
+  waiting
+}
