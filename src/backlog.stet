@@ -1,7 +1,7 @@
 // Holds each cue until its moment has to be planned.
 import shared_state { Table, Visitor }
 import ./agenda { Agenda, Entry }
-import ./jet { Cue, Jet }
+import ./jet { Cue, FigureId, Jet }
 import ./layout { Name }
 import ./report { Cause }
 
@@ -13,6 +13,7 @@ type Beat {
 }
   claim has_no_nozzle_twice(@waiting)
   claim @waiting.is_empty() == (@plan_at is none)
+  claim every cue in @waiting { not @planned_groups.has(cue.figure_id().group) }
 
 pub spec fn has_no_nozzle_twice(cues: [Cue]) -> Bool {
   every name: Name { cues.count(cue => cue.nozzle.name == name) <= 1 }
@@ -43,9 +44,9 @@ pub spec fn Backlog.owed(self, cue: Cue) -> Int {
   beat.waiting.count_of(cue)
 }
 
-// Whether this cue's figure has been handed over for planning, and hasn't been forgotten.
-pub spec fn Backlog.has_planned(self, cue: Cue) -> Bool {
-  @beats.get(cue.peak_at) is some(beat) and beat.planned_groups.has(cue.nozzle.group_name())
+// Whether this figure has been handed over for planning, and hasn't been forgotten.
+pub spec fn Backlog.has_planned(self, id: FigureId) -> Bool {
+  @beats.get(id.peak_at) is some(beat) and beat.planned_groups.has(id.group)
 }
 
 // Nothing should have been looked at before `now`.
@@ -65,10 +66,8 @@ pub fn Backlog.new() -> Backlog {
 }
 
 pub fn Backlog.visit_tables(edit self, edit visitor: Visitor) {
-  claim every cue: Cue {
-    @owed(cue) == (old self).owed(cue) and @has_planned(cue) == (old self).has_planned(cue)
-  }
-
+  claim every cue: Cue { @owed(cue) == (old self).owed(cue) }
+  claim every id: FigureId { @has_planned(id) == (old self).has_planned(id) }
   claim every now: Int { @is_in_time(now) == (old self).is_in_time(now) }
 
   @beats.visit(edit visitor)
@@ -77,7 +76,7 @@ pub fn Backlog.visit_tables(edit self, edit visitor: Visitor) {
 
 // Why the cue can't be held, if it can't.
 pub fn Backlog.refusal(self, cue: Cue, now: Int) -> Cause? {
-  claim (result == :late) == (cue.peak_at <= now or @has_planned(cue))
+  claim (result == :late) == (cue.peak_at <= now or @has_planned(cue.figure_id()))
   claim result is none or result == :late or (result == :busy and @holds_rival_of(cue))
 
   if cue.peak_at <= now { return :late }
@@ -99,10 +98,8 @@ pub spec fn Backlog.holds_rival_of(self, cue: Cue) -> Bool {
 pub fn Backlog.hold(edit self, cue: Cue, now: Int) {
   proved require @refusal(cue, now) is none and @is_in_time(now)
   claim @is_in_time(now)
-  claim every other: Cue {
-    @owed(other) == (old self).owed(other) + Int(other == cue)
-      and @has_planned(other) == (old self).has_planned(other)
-  }
+  claim every other: Cue { @owed(other) == (old self).owed(other) + Int(other == cue) }
+  claim every id: FigureId { @has_planned(id) == (old self).has_planned(id) }
 
   if not @beats.has(cue.peak_at) {
     @agenda.push(Entry { time: cue.peak_at, peak_at: cue.peak_at })
@@ -129,6 +126,18 @@ pub fn Backlog.take_due(edit self, now: Int) -> List<Cue> {
   proved require @next_time() == now
   claim @is_in_time(now) and has_no_nozzle_twice(result)
   claim every cue: Cue { @owed(cue) + result.count_of(cue) == (old self).owed(cue) }
+
+  // A figure is handed over just once, with all of its cues that are held.
+  claim every cue in result {
+    cue.peak_at > now and not (old self).has_planned(cue.figure_id())
+  }
+
+  claim every id: FigureId {
+    if id.peak_at > now {
+      @has_planned(id)
+        == ((old self).has_planned(id) or any cue in result { cue.figure_id() == id })
+    }
+  }
 
   Entry { peak_at, .. } = @agenda.pop() else panic("a beat is due")
   if now == peak_at {

@@ -1,7 +1,7 @@
 // A figure is the jets of one symmetrical group that peak at the same moment. They have one scale
 // between them. This is the only module that can fire a jet.
 import ./demand { Resource, demand, demand_at, demand_at_own_scale, lower_takes_less, total_demand }
-import ./jet { Cue, Jet, Scale, is_made_anew, lower_is_smaller, min_scale }
+import ./jet { Cue, FigureId, Jet, Scale, is_made_anew, lower_is_smaller, min_scale }
 import ./layout { Area }
 import ./report { Cause, Report, reported_demand, times_reported }
 import ./spray { Wind, comes_near, stays_dry, wets_walkway }
@@ -40,6 +40,11 @@ pub type Figure {
 // How many reports of this cue the figure has yet to make.
 pub spec fn Figure.owed(self, cue: Cue) -> Int { @pending.count(jet => jet.cue == cue) }
 
+// One of the jets that are waiting belongs to this figure of the show.
+pub spec fn Figure.plays(self, id: FigureId) -> Bool {
+  any jet in @pending { jet.cue.figure_id() == id }
+}
+
 pub spec fn Figure.has_cues_of(self, other: Figure) -> Bool {
   @pending.size == other.pending.size
     and every index, jet in @pending { jet.cue == other.pending[index].cue }
@@ -73,6 +78,10 @@ pub spec fn is_timely_and_dry(report: Report, now: Int, wind: Wind, walkways: [A
 pub fn Figure.new(cues: [Cue]) -> Figure {
   claim result.fired.is_empty() and result.trim == :full
   claim every cue: Cue { result.owed(cue) == cues.count_of(cue) }
+  claim every id: FigureId {
+    result.plays(id) == any cue in cues { cue.figure_id() == id }
+  }
+
   claim every resource: Resource {
     if resource is :nozzle(name, _) {
       result.pending_demand(resource) <= cues.count(cue => cue.nozzle.name == name)
@@ -246,6 +255,16 @@ pub fn Figure.fire(edit self, now: Int, wind: Wind, walkways: [Area]) -> List<Re
     @owed(cue) + times_reported(result, cue) == (old self).owed(cue)
   }
 
+  // **Symmetry.** What's reported is at the figure's scale, which is fixed once a jet has been
+  // fired.
+  claim every id: FigureId { (old self).plays(id) or not @plays(id) }
+  claim (old @fired).is_empty() or (not @fired.is_empty() and @trim == old @trim)
+  claim every report in result {
+    if report.jet() is some(jet) {
+      jet.scale == @trim.scale() and not @fired.is_empty() and (old self).plays(jet.cue.figure_id())
+    }
+  }
+
   // **Limits.** Firing takes no more than was booked.
   claim every resource: Resource {
     @fired_demand(resource) == (old self).fired_demand(resource) + reported_demand(result, resource)
@@ -293,6 +312,8 @@ fn Figure.open_valves(edit self, now: Int, wind: Wind) -> List<Report> {
         == (old self).pending_demand(resource)
   }
 
+  claim every jet in @pending { (old @pending).has(jet) }
+  claim @fired.size == old @fired.size + result.size
   claim @trim == old @trim and every report in result { @trim.explains(report) }
 
   claim every jet: Jet {

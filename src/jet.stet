@@ -1,7 +1,7 @@
 // One burst of water, worked backward from its cue. The valve is fired, and water leaves the nozzle
 // a valve delay later. The pump drives it until it peaks, and then it falls for as long as it rose.
 import ./clock { ShowTime }
-import ./layout { Height, Nozzle }
+import ./layout { Height, Name, Nozzle }
 
 const gravity = 9810  // in mm/s²
 
@@ -15,6 +15,13 @@ pub type CueId = distinct Int
 
 // A request for a nozzle to reach a height at a given moment.
 pub data Cue { id: CueId, nozzle: Frozen<Nozzle>, height_mm: Height, peak_at: ShowTime }
+
+// A group's cues for one moment belong to the same figure.
+pub spec data FigureId { group: Name, peak_at: ShowTime }
+
+pub spec fn Cue.figure_id(self) -> FigureId {
+  FigureId { group: @nozzle.group else @nozzle.name, peak_at: @peak_at }
+}
 
 pub type Jet {
   pub readonly cue: Cue,

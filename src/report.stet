@@ -32,6 +32,19 @@ pub spec fn times_reported(reports: [Report], cue: Cue) -> Int {
   reports.count(report => report.cue() == cue)
 }
 
+// All the jets that were fired in one figure have the same scale.
+pub spec fn is_symmetrical(reports: [Report]) -> Bool {
+  every first in reports {
+    every second in reports {
+      if first.jet() is some(a)
+          and second.jet() is some(b)
+          and a.cue.figure_id() == b.cue.figure_id() {
+        a.scale == b.scale
+      }
+    }
+  }
+}
+
 // What the jets that were reported as fired have taken, or will take.
 pub spec fn reported_demand(reports: [Report], resource: Resource) -> Int {
   reports.sum(report => if report.jet() is some(jet) { demand(jet, resource) } else { 0 })

@@ -6,11 +6,13 @@ import ./clock { ShowTime }
 import ./column { Column }
 import ./demand { Resource }
 import ./figure { Figure, is_timely_and_dry }
-import ./jet { Cue, CueId }
+import ./jet { Cue, CueId, FigureId }
 import ./layout { Height, Layout, Nozzle }
-import ./report { Report, times_reported }
+import ./report { Report, is_symmetrical, times_reported }
 import ./spray { Wind }
-import ./stage { Stage, owed, owes_nothing_overdue, pending_demand }
+import ./stage {
+  Stage, is_held_to, owed, owes_nothing_overdue, pending_demand, playing, plays_nothing_overdue,
+}
 
 pub type Show {
   pub readonly stage: Stage,
@@ -26,6 +28,17 @@ pub type Show {
   claim every cue: Cue {
     @backlog.owed(cue) + owed(@stage.figures, cue) + times_reported(@reports.items, cue)
       == @cues.count_of(cue)
+  }
+
+  // **Symmetry.** All the jets that a group fires for one moment have the same scale. That lasts,
+  // since the rest of their figure is held to it, and no more of its cues are let in.
+  claim is_symmetrical(@reports.items)
+  claim every id: FigureId { playing(@stage.figures, id) == 0 or @backlog.has_planned(id) }
+  claim every report in @reports.items {
+    if report.jet() is some(jet) {
+      is_held_to(@stage.figures, jet)
+        and (jet.cue.peak_at <= @stage.now or @backlog.has_planned(jet.cue.figure_id()))
+    }
   }
 
   // A report is never changed or withdrawn. If it's of a jet, it's made at the time that it gives
@@ -96,7 +109,7 @@ pub fn Show.add_cue(
   // repeat.
   claim @reports.size == old @reports.size
     or peak_at <= @stage.now
-    or (old @backlog).has_planned(@cues[old @cue_count])
+    or (old @backlog).has_planned(@cues[old @cue_count].figure_id())
     or (old @backlog).holds_rival_of(@cues[old @cue_count])
 
   @cue_count += 1
@@ -132,6 +145,10 @@ fn Show.play_event(edit self) { @reports.append(@stage.run_event()) }
 fn Show.plan_beat(edit self) {
   proved require @backlog.next_time() == @stage.now
 
+  prove every id: FigureId { playing(@stage.figures, id) == 0 or id.peak_at > @stage.now } by {
+    if id.peak_at <= @stage.now { plays_nothing_overdue(@stage, id) }
+  }
+
   due = @backlog.take_due(@stage.now)
   if not due.is_empty() { @reports.append(@stage.book(gather(due))) }
 }
@@ -146,6 +163,16 @@ fn gather(cues: [Cue]) -> List<Figure> {
   }
 
   claim every cue: Cue { owed(result, cue) == cues.count_of(cue) }
+
+  claim every id: FigureId {
+    playing(result, id) <= Int(any cue in cues { cue.figure_id() == id })
+  }
+
+  claim every figure in result {
+    every jet in figure.pending {
+      jet.cue.figure_id().group == figure.pending[0].cue.figure_id().group
+    }
+  }
 
   groups = cues.group_by(cue => cue.nozzle.group_name())
   figures = groups.map((_, members) => Figure(members))
@@ -184,6 +211,22 @@ fn gather(cues: [Cue]) -> List<Figure> {
     }
 
     prove cues.count_of(cue) == cues.sum(each => Int(each == cue))
+  }
+
+  prove every index, figure in figures {
+    every id: FigureId {
+      if figure.plays(id) {
+        entries[index].key == id.group and any cue in cues { cue.figure_id() == id }
+      }
+    }
+  }
+
+  prove every id: FigureId { playing(figures, id) <= 1 } by {
+    prove every i, a in figures {
+      every j, b in figures {
+        if a.plays(id) and b.plays(id) { i == j }
+      }
+    }
   }
 
   figures

@@ -5,9 +5,9 @@ part proofs/stage
 import ./basin { Level, Water }
 import ./demand { Resource, demand, demand_at, total_demand }
 import ./figure { Figure, Shot, is_timely_and_dry, wind_obstacle }
-import ./jet { Cue, Jet, Scale, min_scale }
+import ./jet { Cue, FigureId, Jet, Scale, min_scale }
 import ./layout { Layout, Nozzle }
-import ./report { Cause, Report, reported_demand, times_reported }
+import ./report { Cause, Report, is_symmetrical, reported_demand, times_reported }
 import ./sharing { Share, Supply, is_blamed, shared_one_up, shared_out }
 import ./spray { Wind, comes_near, stays_dry }
 
@@ -20,6 +20,9 @@ pub type Stage {
 }
   // **On time.** The stage never gets past the time at which a jet has to be fired.
   claim every figure in @figures { figure.is_in_time(@now) }
+
+  // **Symmetry.** A group's cues for one moment are never split between two figures.
+  claim every id: FigureId { playing(@figures, id) <= 1 }
 
   // **Limits.** There's enough of everything for all that's booked, at every moment.
   claim @water.basin == @layout.basin
@@ -54,6 +57,19 @@ spec fn booked_demand(figures: [Figure], resource: Resource) -> Int {
 // How many reports of this cue the figures have yet to make.
 pub spec fn owed(figures: [Figure], cue: Cue) -> Int { figures.sum(figure => figure.owed(cue)) }
 
+pub spec fn playing(figures: [Figure], id: FigureId) -> Int {
+  figures.count(figure => figure.plays(id))
+}
+
+// Whatever is left of this jet's figure can no longer have any other scale than the jet's.
+pub spec fn is_held_to(figures: [Figure], jet: Jet) -> Bool {
+  every figure in figures {
+    if figure.plays(jet.cue.figure_id()) {
+      not figure.fired.is_empty() and figure.trim.scale() == jet.scale
+    }
+  }
+}
+
 spec fn times_fired(figures: [Figure], jet: Jet) -> Int {
   figures.sum(figure => figure.times_fired(jet))
 }
@@ -63,6 +79,11 @@ pub proof fn owes_nothing_overdue(stage: Stage, cue: Cue) {
   claim owed(stage.figures, cue) == 0
 
   prove every figure in stage.figures { figure.owed(cue) == 0 }
+}
+
+pub proof fn plays_nothing_overdue(stage: Stage, id: FigureId) {
+  require id.peak_at <= stage.now
+  claim playing(stage.figures, id) == 0
 }
 
 pub fn Stage.new(layout: Layout) -> Stage {
@@ -80,7 +101,17 @@ pub fn Stage.book(edit self, figures: [Figure]) -> List<Report> {
     if resource is :nozzle(_, _) { pending_demand(figures, resource) <= 1 }
   }
 
+  proved require every id: FigureId { playing(@figures, id) + playing(figures, id) <= 1 }
   claim every report in result { report is :skipped(_, _) }
+  claim every id: FigureId {
+    playing(@figures, id) <= playing(old @figures, id) + playing(figures, id)
+  }
+
+  claim every jet: Jet {
+    if is_held_to(old @figures, jet) and playing(figures, jet.cue.figure_id()) == 0 {
+      is_held_to(@figures, jet)
+    }
+  }
 
   // **Reports.** Each cue is either booked or reported, and no earlier booking is lost.
   claim every cue: Cue {
@@ -150,6 +181,7 @@ fn Stage.lower_each(self, figures: [Figure], booked: [Jet]) -> (List<Figure>, Li
   require every figure in figures { figure.fired.is_empty() }
   proved require @has_booked(booked) and every figure in figures { figure.trim == :full }
   claim every report in result.1 { report is :skipped(_, _) }
+  claim every id: FigureId { playing(result.0, id) <= playing(figures, id) }
   claim every cue: Cue {
     owed(result.0, cue) + times_reported(result.1, cue) == owed(figures, cue)
   }
@@ -174,6 +206,7 @@ fn Stage.lower_each(self, figures: [Figure], booked: [Jet]) -> (List<Figure>, Li
 
   var possible = List<Figure>(), reports = List<Report>()
   for index, figure in figures {
+    invariant every id: FigureId { playing(possible, id) <= playing(figures[..index], id) }
     invariant every other in possible {
       @is_lowered_alone(other) and any original in figures { other.has_cues_of(original) }
     }
@@ -217,6 +250,7 @@ fn grant(figures: [Figure], shares: [Share]) -> (List<Figure>, List<Report>) {
   }
 
   claim every report in result.1 { report is :skipped(_, _) }
+  claim every id: FigureId { playing(result.0, id) <= playing(figures, id) }
   claim every cue: Cue {
     owed(result.0, cue) + times_reported(result.1, cue) == owed(figures, cue)
   }
@@ -241,6 +275,7 @@ fn grant(figures: [Figure], shares: [Share]) -> (List<Figure>, List<Report>) {
 
   var granted = List<Figure>(), reports = List<Report>()
   for index, figure in figures {
+    invariant every id: FigureId { playing(granted, id) <= playing(figures[..index], id) }
     invariant every given in granted {
       any at, other in figures {
         shares[at] == :granted(given.trim) and given.has_cues_of(other)
@@ -417,6 +452,27 @@ pub fn Stage.run_event(edit self) -> List<Report> {
       <= pending_demand(old @figures, resource)
   }
 
+  // **Symmetry.** The jets that are reported have the scale that their figure is held to from now
+  // on.
+  claim every id: FigureId { playing(@figures, id) <= playing(old @figures, id) }
+  claim every jet: Jet {
+    if is_held_to(old @figures, jet) { is_held_to(@figures, jet) }
+  }
+
+  claim every report in result {
+    if report.jet() is some(jet) {
+      is_held_to(@figures, jet)
+        and playing(old @figures, jet.cue.figure_id()) > 0
+        and every other: Jet {
+          if is_held_to(old @figures, other) and other.cue.figure_id() == jet.cue.figure_id() {
+            other.scale == jet.scale
+          }
+        }
+    }
+  }
+
+  claim is_symmetrical(result)
+
   index = @figures.find_where(figure => next_event_of(figure) <= @now) else return []
   if @figures[index].pending.is_empty() {
     ended = @figures.remove(index)
@@ -433,6 +489,11 @@ pub fn Stage.run_event(edit self) -> List<Report> {
   }
 
   reports = @figures[index].fire(@now, @wind, @layout.walkways)
+  prove every at, figure in old @figures {
+    every id: FigureId {
+      if figure.plays(id) and (old @figures)[index].plays(id) { at == index }
+    }
+  }
 
   // A figure that was skipped whole has nothing in the air to wait for.
   if @figures[index].pending.is_empty() and @figures[index].fired.is_empty() {
