@@ -1,11 +1,28 @@
 // What jets take from the things that they have to share. Only claims use this.
 import ./jet { Cue, Jet, Scale, is_made_anew, lower_is_smaller }
-import ./layout { Name, Pump }
+import ./layout { Layout, Name, Pump }
 
 pub spec type Resource =
   | flow(Pump, Int)    // A pump at some time, in ml/s.
   | nozzle(Name, Int)  // A nozzle at some time, in jets.
   | water              // The basin, in microliters.
+
+// Whether it's a pump or a nozzle, at `now` or later.
+pub spec fn Resource.is_ahead_of(self, now: Int) -> Bool {
+  match self {
+    :flow(_, time) | :nozzle(_, time) => time >= now
+    :water => false
+  }
+}
+
+// No pump gives more than its capacity, and no nozzle runs two jets.
+pub spec fn can_drive(layout: Layout, resource: Resource, amount: Int) -> Bool {
+  match resource {
+    :flow(pump, _) => not layout.pumps.has(pump) or amount <= pump.capacity_ml_per_s
+    :nozzle(_, _) => amount <= 1
+    :water => true
+  }
+}
 
 pub spec fn demand(jet: Jet, resource: Resource) -> Int {
   claim result >= 0

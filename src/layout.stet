@@ -62,6 +62,10 @@ pub type Layout {
   pub readonly pumps: List<Pump>,
   pub readonly nozzles: List<Frozen<Nozzle>>,
 }
+  // A nozzle without a pump would have no limit on its flow.
+  claim every nozzle in @nozzles {
+    any pump in @pumps { pump.name == nozzle.pump }
+  }
 
 pub type Flaw =
   | too_many_nozzles

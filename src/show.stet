@@ -4,14 +4,15 @@ import shared_state { Visitor }
 import ./backlog { Backlog, holds_nothing_overdue }
 import ./clock { ShowTime }
 import ./column { Column }
-import ./demand { Resource }
+import ./demand { Resource, can_drive }
 import ./figure { Figure, is_timely_and_dry }
 import ./jet { Cue, CueId, FigureId }
 import ./layout { Height, Layout, Nozzle }
-import ./report { Report, is_symmetrical, times_reported }
+import ./report { Report, is_symmetrical, reported_demand, times_reported }
 import ./spray { Wind }
 import ./stage {
-  Stage, is_held_to, owed, owes_nothing_overdue, pending_demand, playing, plays_nothing_overdue,
+  Stage, fired_demand, is_held_to, owed, owes_nothing_overdue, pending_demand, playing,
+  plays_nothing_overdue,
 }
 
 pub type Show {
@@ -38,6 +39,16 @@ pub type Show {
     if report.jet() is some(jet) {
       is_held_to(@stage.figures, jet)
         and (jet.cue.peak_at <= @stage.now or @backlog.has_planned(jet.cue.figure_id()))
+    }
+  }
+
+  // **Limits.** By the reports, no pump or nozzle is overloaded at any time in the whole show.
+  claim every resource: Resource {
+    can_drive(@stage.layout.value, resource, reported_demand(@reports.items, resource))
+  }
+  claim every resource: Resource {
+    if resource.is_ahead_of(@stage.now) {
+      reported_demand(@reports.items, resource) == fired_demand(@stage.figures, resource)
     }
   }
 
@@ -140,7 +151,14 @@ pub fn Show.step_toward(edit self, time: Int) -> Bool {
   true
 }
 
-fn Show.play_event(edit self) { @reports.append(@stage.run_event()) }
+fn Show.play_event(edit self) {
+  made = @stage.run_event()
+  prove every resource: Resource {
+    resource is :water or resource.is_ahead_of(@stage.now) or reported_demand(made, resource) == 0
+  }
+
+  @reports.append(made)
+}
 
 fn Show.plan_beat(edit self) {
   proved require @backlog.next_time() == @stage.now
@@ -150,7 +168,11 @@ fn Show.plan_beat(edit self) {
   }
 
   due = @backlog.take_due(@stage.now)
-  if not due.is_empty() { @reports.append(@stage.book(gather(due))) }
+  if due.is_empty() { return }
+
+  skipped = @stage.book(gather(due))
+  prove every resource: Resource { reported_demand(skipped, resource) == 0 }
+  @reports.append(skipped)
 }
 
 // Makes a figure of each group's cues.

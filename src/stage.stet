@@ -3,7 +3,7 @@
 part proofs/stage
 
 import ./basin { Level, Water }
-import ./demand { Resource, demand, demand_at, total_demand }
+import ./demand { Resource, can_drive, demand, demand_at, total_demand }
 import ./figure { Figure, Shot, is_timely_and_dry, wind_obstacle }
 import ./jet { Cue, FigureId, Jet, Scale, min_scale }
 import ./layout { Layout, Nozzle }
@@ -31,11 +31,7 @@ pub type Stage {
   }
 
 spec fn is_enough(layout: Layout, water: Water, resource: Resource, amount: Int) -> Bool {
-  match resource {
-    :flow(pump, _) => not layout.pumps.has(pump) or amount <= pump.capacity_ml_per_s
-    :nozzle(_, _) => amount <= 1
-    :water => amount <= water.usable_ul()
-  }
+  if resource is :water { amount <= water.usable_ul() } else { can_drive(layout, resource, amount) }
 }
 
 pub spec fn pending_demand(figures: [Figure], resource: Resource) -> Int {
@@ -44,7 +40,7 @@ pub spec fn pending_demand(figures: [Figure], resource: Resource) -> Int {
   figures.sum(figure => figure.pending_demand(resource))
 }
 
-spec fn fired_demand(figures: [Figure], resource: Resource) -> Int {
+pub spec fn fired_demand(figures: [Figure], resource: Resource) -> Int {
   claim result >= 0
 
   figures.sum(figure => figure.fired_demand(resource))
@@ -103,6 +99,10 @@ pub fn Stage.book(edit self, figures: [Figure]) -> List<Report> {
 
   proved require every id: FigureId { playing(@figures, id) + playing(figures, id) <= 1 }
   claim every report in result { report is :skipped(_, _) }
+  claim every resource: Resource {
+    fired_demand(@figures, resource) == fired_demand(old @figures, resource)
+  }
+
   claim every id: FigureId {
     playing(@figures, id) <= playing(old @figures, id) + playing(figures, id)
   }
@@ -446,10 +446,12 @@ pub fn Stage.run_event(edit self) -> List<Report> {
     owed(@figures, cue) + times_reported(result, cue) == owed(old @figures, cue)
   }
 
-  // **Limits.** The jets that are reported take no more than was booked for them.
+  // **Limits.** The jets that are reported count against their pumps and nozzles until they land.
   claim every resource: Resource {
-    pending_demand(@figures, resource) + reported_demand(result, resource)
-      <= pending_demand(old @figures, resource)
+    if resource.is_ahead_of(@now) {
+      fired_demand(@figures, resource)
+        == fired_demand(old @figures, resource) + reported_demand(result, resource)
+    }
   }
 
   // **Symmetry.** The jets that are reported have the scale that their figure is held to from now
@@ -484,6 +486,10 @@ pub fn Stage.run_event(edit self) -> List<Report> {
     }
 
     prove booked_demand(old @figures, :water) <= @water.usable_ul()
+    prove every resource: Resource {
+      if resource.is_ahead_of(@now) { ended.fired_demand(resource) == 0 }
+    }
+
     @water.lose(lost_ul)
     return []
   }
