@@ -112,8 +112,14 @@ pub fn Layout.new(drawing: Drawing) -> Layout {
 
 fn Area.contains(self, x: Int, y: Int) -> Bool { @west <= x <= @east and @south <= y <= @north }
 
+pub spec fn Nozzle.is_called(self, name: Str) -> Bool {
+  @name == name or (@group is some(group) and group == name)
+}
+
 // Returns the nozzle that has this name, or all the nozzles of the group that has it.
 pub fn Layout.nozzles_named(self, name: Str) -> List<Frozen<Nozzle>> {
+  claim result == @nozzles.filter(nozzle => nozzle.is_called(name))
+
   @nozzles.filter(nozzle => nozzle.name == name or nozzle.group_name() == name)
 }
 

@@ -4,7 +4,8 @@ import shared_state { SharedState, Visitor }
 import tasks
 import server/config
 import ./clock { ShowClock, ShowTime }
-import ./layout { Height, Layout }
+import ./jet { Cue }
+import ./layout { Height, Layout, Nozzle }
 import ./protocol { Rejection, Request }
 import ./report { Report }
 import ./show { Show }
@@ -16,6 +17,11 @@ const events_per_change = 8  // Other connections have to wait while these run.
 pub shared port Shared = SharedState<Rehearsal>
 
 pub type Rehearsal { clock: ShowClock = ShowClock(), show: Show }
+  // No request loses a cue, or changes or withdraws a report.
+  claim every method {
+    (old @show.cues).is_prefix_of(@show.cues)
+      and (old @show.reports.items).is_prefix_of(@show.reports.items)
+  }
 
 fn Rehearsal.visit_tables(edit self, edit visitor: Visitor) { @show.visit_tables(edit visitor) }
 
@@ -53,6 +59,8 @@ fn once_caught_up<R: Owned, E>(action: pure fn(edit Rehearsal, MonotonicTime) ->
 
 // Returns false if the show is still behind the clock.
 fn Rehearsal.catch_up(edit self, now: MonotonicTime) -> Bool {
+  claim not result or @show.stage.now == @clock.time(now)
+
   for _ in 0..events_per_change {
     if not @show.step_toward(@clock.time(now)) { return true }
   }
@@ -61,6 +69,30 @@ fn Rehearsal.catch_up(edit self, now: MonotonicTime) -> Bool {
 }
 
 fn Rehearsal.run(edit self, request: Request, now: MonotonicTime) -> Text {
+  // **Polling** changes nothing.
+  claim if request is :status | :jets | :basin | :reports(_) | :watch(_) {
+    identical(self, old self)
+  }
+
+  // Cues come only from a CUE that's accepted, which takes one for each nozzle that it names.
+  claim if succeeds and request is :cue(target, height_mm, peak_at) {
+    are_cues_for(
+      @show.cues[old @show.cue_count..],
+      target,
+      height_mm,
+      peak_at,
+      @show.stage.layout.nozzles,
+    )
+  } else {
+    @show.cues == old @show.cues
+  }
+
+  claim if succeeds and request is :wind(wind) {
+    @show.stage.wind == wind
+  } else {
+    @show.stage.wind == old @show.stage.wind
+  }
+
   match request {
     :cue(target, height_mm, peak_at) => @add_cues(target, height_mm, peak_at)
     :wind(wind) => {
@@ -96,13 +128,50 @@ fn Rehearsal.run(edit self, request: Request, now: MonotonicTime) -> Text {
   }
 }
 
+spec fn are_cues_for(
+  cues: [Cue],
+  target: Str,
+  height_mm: Height,
+  peak_at: ShowTime,
+  nozzles: [Frozen<Nozzle>],
+) -> Bool {
+  cues.map(cue => cue.nozzle) == nozzles.filter(nozzle => nozzle.is_called(target))
+    and every cue in cues { cue.height_mm == height_mm and cue.peak_at == peak_at }
+}
+
 // A group's name stands for one cue for each of its nozzles.
 fn Rehearsal.add_cues(edit self, target: Str, height_mm: Height, peak_at: ShowTime) -> Text {
+  claim @show.stage.wind == old @show.stage.wind and @show.stage.layout == old @show.stage.layout
+  claim if succeeds {
+    are_cues_for(
+      @show.cues[old @show.cue_count..],
+      target,
+      height_mm,
+      peak_at,
+      @show.stage.layout.nozzles,
+    )
+  } else {
+    @show.cues == old @show.cues
+  }
+
   nozzles = @show.stage.layout.nozzles_named(target)
   if nozzles.is_empty() { fail Rejection.unknown_nozzle }
   if @show.cue_count + nozzles.size > max_cues { fail Rejection.too_many_cues }
 
-  ids = nozzles.map(nozzle => "{Int(@show.add_cue(nozzle, height_mm, peak_at))}")
+  var ids = List<Text>()
+  for done, nozzle in nozzles {
+    spec taken = @show.cues[old @show.cue_count..]
+
+    invariant (old @show.cues).is_prefix_of(@show.cues)
+      and (old @show.reports.items).is_prefix_of(@show.reports.items)
+    invariant taken.size == done and every index, cue in taken {
+      cue.nozzle == nozzles[index] and cue.height_mm == height_mm and cue.peak_at == peak_at
+    }
+
+    ids.push("{Int(@show.add_cue(nozzle, height_mm, peak_at))}")
+  }
+
+  prove @show.cues[old @show.cue_count..].map(cue => cue.nozzle) == nozzles
   "OK cue={ids.join(",")}"
 }
 
