@@ -1,7 +1,11 @@
 // These tests run the real main on a simulated network and clock, so a wait takes no time and a
 // race can be repeated.
+import json
+import random
 import tasks
 import server/scenarios { checkpoint, send_sigterm, wait, write_bytes }
+import ./model { Model, volume_at }
+import ./random_shows { Venue, random_layout, random_script, show_length }
 
 fn with_server(scenario: fn()) {
   scenarios.run(main, settings: ["--listen", "127.0.0.1:8090"], scenario)
@@ -199,5 +203,66 @@ test "the server doesn't start with a bad layout" with scenarios {
   scenarios.run(main, autostart: false, files: [("pond.json", pond.replace(good, bad))], () => {
     result = scenarios.run_command("--listen 127.0.0.1:8090 --layout pond.json")
     expect result.exit_code == 2 and result.stderr.contains(blamed)
+  })
+}
+
+// Reads every report, a page at a time.
+fn read_reports() -> List<Text> {
+  var reports = List<Text>()
+  loop {
+    reply = send("viewer", "REPORTS {reports.size}\n")
+    page = reply.lines()[1..].map(line => "{line}")
+    expect reply.starts_with("OK lines={page.size} next={reports.size + page.size}\n")
+    if page.is_empty() { return reports }
+    reports.append(page)
+  }
+}
+
+// This covers what the proofs don't: the layout file, the commands' words and the replies' text.
+// A rejected request throws away a draft that has been played forward, which mustn't show.
+test "over the wire, a random show is just as the plain model has it" (seed: u64) with scenarios {
+  var rng = random.new(seed)
+  fountain = random_layout(edit rng, each(Venue.all))
+  drawing = Drawing {
+    basin: fountain.basin,
+    walkways: fountain.walkways,
+    pumps: fountain.pumps,
+    nozzles: fountain.nozzles.map(nozzle => nozzle.value),
+  }
+
+  var model = Model(fountain), requests = List<Text>(), replies = List<Text>()
+  for timed in random_script(edit rng, fountain) {
+    requests.extend(["STEP {timed.at - model.now}", "CUE nowhere 1000 0"])
+    replies.extend(["OK time={timed.at} clock=paused", "ERR unknown_nozzle"])
+    model.live_until(timed.at)
+    match timed.action {
+      :cue(nozzle, height_mm, peak_at) => {
+        model.cue(nozzle.value, height_mm, peak_at)
+        requests.push("CUE {nozzle.name} {height_mm} {peak_at}")
+        replies.push("OK cue={model.reports.size}")
+      }
+      :wind(wind) => {
+        model.wind = wind
+        requests.push("WIND {wind.east} {wind.north}")
+        replies.push("OK time={model.now}")
+      }
+    }
+
+    heights = drawing.nozzles.map(nozzle => "{nozzle.name}={model.height_mm(nozzle)}")
+    microns = 1000 * model.basin_ul / volume_at(fountain, 1)
+    depth = "{microns / 1000}.{(microns % 1000).zero_pad(3)}"
+    requests.extend(["JETS", "BASIN"])
+    replies.push("OK time={model.now} {heights.join(" ")}")
+    replies.push("OK time={model.now} depth_mm={depth} volume_ml={model.basin_ul / 1000}")
+  }
+
+  requests.push("STEP {show_length - model.now}")
+  replies.push("OK time={show_length} clock=paused")
+  model.live_until(show_length)
+
+  settings = ["--listen", "127.0.0.1:8090", "--layout", "random.json"]
+  scenarios.run(main, settings: settings, files: [("random.json", json.encode(drawing))], () => {
+    expect send("designer", requests.join("\n") + "\n") == replies.join("\n") + "\n"
+    expect read_reports().sorted() == model.reports.sorted()
   })
 }
