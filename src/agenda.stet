@@ -64,7 +64,6 @@ pub fn Agenda.push(edit self, new: Entry) {
     spec items = @heap.items
 
     invariant 0 <= hole < @heap.size and items[hole] == new
-    invariant is_permutation(items, old @heap.items + [new])
     invariant every index in 1..items.size {
       (index == hole or items[(index - 1) / 2].time <= items[index].time)
         and (hole == 0

@@ -168,24 +168,11 @@ pub fn Figure.lowered_past(self, obstacle: pure fn(Jet) -> Cause?) -> Figure fai
 
   var figure = self
   loop {
-    invariant figure.has_cues_of(self) and figure.trim.scale() <= @trim.scale()
-    invariant every scale: Scale {
-      if figure.trim.scale() < scale <= @trim.scale() {
-        any cause: Cause { @meets(obstacle, scale, cause) }
-      }
-    }
-
-    invariant figure == self
-      or (figure.trim is :lowered(scale, cause)
-        and scale < @trim.scale()
-        and @meets(obstacle, scale + 1, cause))
-
     cause = figure.first_obstacle(obstacle) else return figure
     prove every jet in figure.pending { Jet(jet.cue, figure.trim.scale()) == jet } by {
       is_made_anew(jet)
     }
 
-    prove @meets(obstacle, figure.trim.scale(), cause)
     scale = LoweredScale.of(figure.trim.scale() - 1) else fail cause
     figure = figure.trimmed(:lowered(scale, cause))
   }

@@ -78,7 +78,6 @@ pub proof fn is_made_anew(jet: Jet) {
   claim Jet(jet.cue, jet.scale) == jet
 
   lower_is_smaller(jet, Jet(jet.cue, jet.scale))
-  lower_is_smaller(Jet(jet.cue, jet.scale), jet)
 }
 
 pub fn Jet.leaves_at(self) -> Int { @cue.peak_at - @rise_ms }

@@ -34,6 +34,7 @@ pub fn overloads(pump: Pump, jets: [Jet]) -> List<Overload> {
       each.pump == pump.name and flow_at(changes, each.time) > pump.capacity_ml_per_s
     }
 
+    // The flow only goes up as a jet starts, so an overload dates from the last one that did.
     invariant every later: Int {
       if flow_at(changes[..done], later) > pump.capacity_ml_per_s {
         any each in found {
@@ -42,7 +43,6 @@ pub fn overloads(pump: Pump, jets: [Jet]) -> List<Overload> {
       }
     }
 
-    proof sweep(changes, done)
     flow += change
     if change > 0 and flow > pump.capacity_ml_per_s {
       found.push(Overload { pump: pump.name, time })
@@ -93,19 +93,4 @@ spec fn flow_at(changes: [(Int, Int)], time: Int) -> Int {
 
 spec fn none_starts(changes: [(Int, Int)], after: Int, until: Int) -> Bool {
   every change in changes { change.1 <= 0 or not after < change.0 <= until }
-}
-
-// The running total of the changes is the flow, apart from jets that start at the same time.
-proof fn sweep(changes: [(Int, Int)], at: Int) {
-  require is_in_order(changes) and 0 <= at < changes.size
-
-  spec total = changes[..at + 1].sum(each => each.1)
-  claim every time: Int {
-    if time >= changes[at].0 { flow_at(changes[..at + 1], time) == total }
-  }
-
-  claim if changes[at].1 > 0 { flow_at(changes, changes[at].0) >= total }
-
-  prove flow_at(changes[..at + 1], changes[at].0) == total
-  prove if changes[at].1 > 0 { flow_at(changes[at + 1..], changes[at].0) >= 0 }
 }

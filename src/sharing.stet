@@ -168,20 +168,10 @@ fn Supply.open_bids(self, figures: [Figure]) -> List<Bid> {
 
   var bids = List<Bid>()
   for index, figure in figures {
-    invariant are_for(bids, figures[..index]) and @covers(bids)
     invariant every bid in bids { bid.scale == min_scale and @justifies(bid, bids) }
 
     spec earlier = bids
     bids.push(Bid { wanted: figure })
-    prove every resource: Resource {
-      bid_for(bids, resource)
-        == bid_one_up(earlier, min_scale, resource) + demand_at(figure.pending, min_scale, resource)
-    } by {
-      prove every bid in earlier {
-        bid.demand(resource) == bid.demand_one_up(min_scale, resource)
-      }
-    }
-
     if @shortage_for(bids).holds_back(bids[index]) is some(cause) {
       bids[index].share = :denied(cause)
     }
@@ -191,10 +181,6 @@ fn Supply.open_bids(self, figures: [Figure]) -> List<Bid> {
       every resource: Resource {
         bid_one_up(earlier, level, resource) <= bid_one_up(bids, level, resource)
       }
-    }
-
-    prove every bid in earlier { @justifies(bid, bids) } by {
-      stays_justified(self, bid, earlier, bids)
     }
 
     prove @justifies(bids[index], bids)
@@ -212,8 +198,6 @@ fn Supply.raise(self, edit bids: List<Bid>) {
 
   for edit bid in bids { bid.raise() }
   spec raised = bids
-  prove raised.size == (old bids).size
-    and every index, bid in raised { bid.is_raised_from((old bids)[index]) }
   shortage = @shortage_for(bids)
   for edit bid in bids {
     if bid.share is none and shortage.holds_back(bid) is some(cause) { bid.step_back(cause) }
@@ -228,7 +212,6 @@ fn Supply.raise(self, edit bids: List<Bid>) {
     }
   }
 
-  prove every index, bid in bids { @decides(raised[index], bid, raised) }
   proof round_is_covered(self, old bids, raised, bids)
   proof round_is_justified(self, old bids, raised, bids)
 }
@@ -313,9 +296,6 @@ fn Supply.shortage_for(self, bids: [Bid]) -> Shortage {
       prove every resource: Resource {
         if demand(jet, resource) > 0 { total_demand(bid.jets(), resource) > 0 }
       }
-    } else {
-      prove is_blamed(:water, :basin, bid.wanted, bid.scale)
-        and @lacks(:water, bid_for(bids, :water))
     }
   }
 

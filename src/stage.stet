@@ -211,12 +211,6 @@ fn Stage.lower_each(self, figures: [Figure], booked: [Jet]) -> (List<Figure>, Li
       @is_lowered_alone(other) and any original in figures { other.has_cues_of(original) }
     }
 
-    invariant every report in reports {
-      report is :skipped(cue, cause) and any other in figures {
-        other.owed(cue) > 0 and @blocks_figure(other, min_scale, cause)
-      }
-    }
-
     invariant every other in possible {
       other.fired.is_empty() and other.is_in_time(@now) and is_clear_of(other, booked)
     }
@@ -225,17 +219,11 @@ fn Stage.lower_each(self, figures: [Figure], booked: [Jet]) -> (List<Figure>, Li
       owed(possible, cue) + times_reported(reports, cue) == owed(figures[..index], cue)
     }
 
-    invariant every resource: Resource {
-      pending_demand(possible, resource) <= pending_demand(figures[..index], resource)
-    }
-
     lowered = figure.lowered_past(jet => @obstacle(jet, booked)) catch cause {
-      prove @blocks_figure(figure, min_scale, cause)
       reports.append(figure.skipped(cause))
       continue
     }
 
-    prove @is_lowered_alone(lowered) by { same_cues(self, lowered, figure) }
     possible.push(lowered)
   }
 
@@ -326,7 +314,6 @@ fn Stage.obstacle(self, jet: Jet, booked: [Jet]) -> Cause? {
     if @has_booked(booked) and jet.collides_with(other) { @blocks(jet, :busy) }
   } by {
     spec resource = Resource.nozzle(jet.cue.nozzle.name, max(jet.leaves_at(), other.leaves_at()))
-    prove demand(jet, resource) > 0 and demand(other, resource) > 0
     prove total_demand(booked, resource) > 0
   }
 

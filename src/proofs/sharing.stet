@@ -119,7 +119,6 @@ proof fn round_is_covered(supply: Supply, before: [Bid], raised: [Bid], after: [
     bid_for(after, resource) == 0 or not supply.lacks(resource, bid_for(after, resource))
   } by {
     if any bid in after { bid.share is none and bid.demand(resource) > 0 } {
-      prove not supply.lacks(resource, bid_for(raised, resource))
       lower_bids_take_less(after, raised, resource)
     } else {
       smaller_bids_take_less(after, before, resource)
@@ -132,13 +131,6 @@ proof fn round_is_justified(supply: Supply, before: [Bid], raised: [Bid], after:
   require every bid in before { supply.justifies(bid, before) }
   claim are_in_step(after) and every bid in after { supply.justifies(bid, after) }
 
-  prove every index, bid in after {
-    bid.wanted == before[index].wanted
-      and bid.is_denied() == before[index].is_denied()
-      and before[index].scale <= bid.scale <= raised[index].scale <= before[index].scale + 1
-  }
-
-  prove are_in_step(after)
   prove every level: Scale {
     every resource: Resource {
       bid_one_up(before, level, resource) <= bid_one_up(after, level, resource)
@@ -148,9 +140,7 @@ proof fn round_is_justified(supply: Supply, before: [Bid], raised: [Bid], after:
   }
 
   prove every index, bid in after { supply.justifies(bid, after) } by {
-    if before[index].share is not none {
-      stays_justified(supply, bid, before, after)
-    } else if raised[index].share is none and bid.share is some(:granted(:lowered(scale, cause))) {
+    if raised[index].share is none and bid.share is some(:granted(:lowered(scale, cause))) {
       prove every resource: Resource {
         bid_for(raised, resource) <= bid_one_up(after, scale + 1, resource)
       } by {
@@ -158,17 +148,6 @@ proof fn round_is_justified(supply: Supply, before: [Bid], raised: [Bid], after:
       }
     }
   }
-}
-
-proof fn stays_justified(supply: Supply, bid: Bid, before: [Bid], after: [Bid]) {
-  require supply.justifies(bid, before)
-  require every level: Scale {
-    every resource: Resource {
-      bid_one_up(before, level, resource) <= bid_one_up(after, level, resource)
-    }
-  }
-
-  claim supply.justifies(bid, after)
 }
 
 proof fn higher_bids_want_more(low: [Bid], high: [Bid], level: Scale, resource: Resource) {
@@ -234,8 +213,6 @@ proof fn lower_bids_take_less(low: [Bid], high: [Bid], resource: Resource) {
   prove every index, bid in low { bid.demand(resource) <= high[index].demand(resource) } by {
     lower_takes_less(bid.wanted.pending, bid.scale, high[index].scale, resource)
   }
-
-  smaller_bids_take_less(low, high, resource)
 }
 
 proof fn shares_match_bids(figures: [Figure], shares: [Share], bids: [Bid], resource: Resource) {

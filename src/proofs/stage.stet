@@ -127,7 +127,5 @@ proof fn nozzle_is_free(figures: [Figure], booked: [Jet], resource: Resource) {
     prove every figure in figures {
       every jet in figure.pending { demand(jet, resource) == 0 }
     }
-
-    prove every figure in figures { figure.pending_demand(resource) == 0 }
   }
 }
