@@ -54,13 +54,24 @@ pub spec fn Backlog.is_in_time(self, now: Int) -> Bool {
   every entry: Entry { @agenda.count_of(entry) == 0 or entry.time >= now }
 }
 
+// Each cue will be planned by the time that it has to be fired at its full height, or else at once.
+pub spec fn Backlog.plans_early_enough(self, now: Int) -> Bool {
+  every peak_at: Int {
+    if @beats.get(peak_at) is some(beat) and beat.plan_at is some(time) {
+      every cue in beat.waiting { time <= max(Jet(cue, 100).fires_at(), now) }
+    }
+  }
+}
+
 pub proof fn holds_nothing_overdue(backlog: Backlog, now: Int, cue: Cue) {
   require backlog.is_in_time(now) and cue.peak_at <= now
   claim backlog.owed(cue) == 0
 }
 
 pub fn Backlog.new() -> Backlog {
-  claim result.is_in_time(0) and every cue: Cue { result.owed(cue) == 0 }
+  claim result.is_in_time(0)
+    and result.plans_early_enough(0)
+    and every cue: Cue { result.owed(cue) == 0 }
 
   Backlog {}
 }
@@ -69,6 +80,10 @@ pub fn Backlog.visit_tables(edit self, edit visitor: Visitor) {
   claim every cue: Cue { @owed(cue) == (old self).owed(cue) }
   claim every id: FigureId { @has_planned(id) == (old self).has_planned(id) }
   claim every now: Int { @is_in_time(now) == (old self).is_in_time(now) }
+
+  claim every now: Int {
+    @plans_early_enough(now) == (old self).plans_early_enough(now)
+  }
 
   @beats.visit(edit visitor)
   @agenda.visit(edit visitor)
@@ -96,8 +111,8 @@ pub spec fn Backlog.holds_rival_of(self, cue: Cue) -> Bool {
 }
 
 pub fn Backlog.hold(edit self, cue: Cue, now: Int) {
-  proved require @refusal(cue, now) is none and @is_in_time(now)
-  claim @is_in_time(now)
+  proved require @refusal(cue, now) is none and @is_in_time(now) and @plans_early_enough(now)
+  claim @is_in_time(now) and @plans_early_enough(now)
   claim every other: Cue { @owed(other) == (old self).owed(other) + Int(other == cue) }
   claim every id: FigureId { @has_planned(id) == (old self).has_planned(id) }
 
@@ -123,8 +138,8 @@ pub fn Backlog.next_time(self) -> Int? {
 
 // Looks at the next beat on the agenda, and returns its cues if it's time to plan them.
 pub fn Backlog.take_due(edit self, now: Int) -> List<Cue> {
-  proved require @next_time() == now
-  claim @is_in_time(now) and has_no_nozzle_twice(result)
+  proved require @next_time() == now and @plans_early_enough(now)
+  claim @is_in_time(now) and @plans_early_enough(now) and has_no_nozzle_twice(result)
   claim every cue: Cue { @owed(cue) + result.count_of(cue) == (old self).owed(cue) }
 
   // A figure is handed over just once, with all of its cues that are held.

@@ -219,6 +219,29 @@ pub spec fn Figure.is_wet_at(self, scale: Scale, wind: Wind, walkways: [Area]) -
   any jet in @pending { comes_near(Jet(jet.cue, scale), wind, walkways) }
 }
 
+// Firing has only lowered the figure from what it `was` for a wind that rules out the next step up,
+// and only skipped it for one that rules out the lowest scale that it could still have.
+pub spec fn Figure.only_yields_to_wind(
+  self,
+  was: Figure,
+  reports: [Report],
+  wind: Wind,
+  walkways: [Area],
+) -> Bool {
+  is_lowered = was.fired.is_empty()
+    and @trim is :lowered(scale, :wind)
+    and scale < was.trim.scale()
+    and was.is_wet_at(scale + 1, wind, walkways)
+  lowest = if was.fired.is_empty() { min_scale } else { was.trim.scale() }
+  (@trim == was.trim or is_lowered) and every report in reports {
+    if report is :skipped(_, cause) {
+      cause == :wind and was.is_wet_at(lowest, wind, walkways)
+    } else {
+      @trim.explains(report)
+    }
+  }
+}
+
 // Fires the jets whose time has come. The wind may have changed since the figure was planned, so
 // this checks it again. A lower jet is fired later, so there's still time to lower a figure that
 // hasn't begun.
@@ -259,21 +282,8 @@ pub fn Figure.fire(edit self, now: Int, wind: Wind, walkways: [Area]) -> List<Re
         <= (old self).pending_demand(resource)
   }
 
-  // **No lower than it has to be.** It only changes course for a wind that rules out the next step
-  // up, and it's only skipped for one that rules out the lowest scale that it could still have.
-  claim @trim == old @trim
-    or ((old @fired).is_empty()
-      and @trim is :lowered(scale, :wind)
-      and scale < (old @trim).scale()
-      and (old self).is_wet_at(scale + 1, wind, walkways))
-  spec lowest = if (old @fired).is_empty() { min_scale } else { (old @trim).scale() }
-  claim every report in result {
-    if report is :skipped(_, cause) {
-      cause == :wind and (old self).is_wet_at(lowest, wind, walkways)
-    } else {
-      @trim.explains(report)
-    }
-  }
+  // **No lower than it has to be.**
+  claim @only_yields_to_wind(old self, result, wind, walkways)
 
   prove every jet in @pending { Jet(jet.cue, @trim.scale()) == jet } by { is_made_anew(jet) }
   if @fired.is_empty() {

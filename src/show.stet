@@ -6,7 +6,7 @@ import ./clock { ShowTime }
 import ./column { Column }
 import ./demand { Resource, can_drive }
 import ./figure { Figure, is_timely_and_dry }
-import ./jet { Cue, CueId, FigureId }
+import ./jet { Cue, CueId, FigureId, Jet }
 import ./layout { Height, Layout, Nozzle }
 import ./report { Report, is_symmetrical, reported_demand, times_reported }
 import ./spray { Wind }
@@ -23,7 +23,7 @@ pub type Show {
   backlog: Backlog = Backlog(),
 }
   claim @cues.size == @cue_count and every index, cue in @cues { Int(cue.id) == index + 1 }
-  claim @backlog.is_in_time(@stage.now)
+  claim @backlog.is_in_time(@stage.now) and @backlog.plans_early_enough(@stage.now)
 
   // **Reports.** Each cue that has been taken is held, booked or reported, and no other cue is.
   claim every cue: Cue {
@@ -144,6 +144,11 @@ pub fn Show.step_toward(edit self, time: Int) -> Bool {
   claim old @stage.now <= @stage.now <= time and result == (@stage.now < time)
   claim @stage.wind == old @stage.wind and @cues == old @cues
 
+  // A cue that came in time for its full height isn't made late by being held.
+  claim every cue: Cue {
+    if (old @backlog).owed(cue) > 0 { @stage.now <= max(Jet(cue, 100).fires_at(), old @stage.now) }
+  }
+
   is_stage_due = @stage.wait_until(min(@backlog.next_time() else time, time))
   if @stage.now == time { return false }
 
@@ -186,6 +191,7 @@ fn gather(cues: [Cue]) -> List<Figure> {
 
   claim every cue: Cue { owed(result, cue) == cues.count_of(cue) }
 
+  // A figure has all of one group's cues, and no others.
   claim every id: FigureId {
     playing(result, id) <= Int(any cue in cues { cue.figure_id() == id })
   }

@@ -462,6 +462,17 @@ pub fn Stage.run_event(edit self) -> List<Report> {
 
   claim is_symmetrical(result)
 
+  // **No lower than it has to be.** Just one figure changes, and only the current wind lowers it.
+  claim (result.is_empty() and @figures == old @figures) or any index, was in old @figures {
+    if @figures.size == (old @figures).size {
+      @figures == (old @figures).with_item_at(index, @figures[index])
+        and @figures[index].only_yields_to_wind(was, result, @wind, @layout.walkways)
+    } else {
+      @figures == (old @figures).without(index)
+        and was.only_yields_to_wind(was, result, @wind, @layout.walkways)
+    }
+  }
+
   index = @figures.find_where(figure => next_event_of(figure) <= @now) else return []
   if @figures[index].pending.is_empty() {
     ended = @figures.remove(index)
