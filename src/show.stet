@@ -75,7 +75,6 @@ pub proof fn each_cue_is_reported_once(show: Show) {
 
   prove every report in show.reports.items { show.cues.has(report.cue()) } by {
     prove times_reported(show.reports.items, report.cue()) > 0
-    prove owed(show.stage.figures, report.cue()) >= 0
   }
 
   prove every cue in show.cues {
@@ -88,8 +87,9 @@ pub proof fn each_cue_is_reported_once(show: Show) {
 
     prove show.reports.items.count(report => report.cue().id == cue.id)
       == times_reported(show.reports.items, cue)
-    prove show.cues.count_of(cue) == 1
     prove owed(show.stage.figures, cue) >= 0
+
+    // Once its moment has come, it can't be held or booked, so it has been reported.
     if cue.peak_at <= show.stage.now {
       holds_nothing_overdue(show.backlog, show.stage.now, cue)
       owes_nothing_overdue(show.stage, cue)

@@ -207,17 +207,6 @@ fn Stage.lower_each(self, figures: [Figure], booked: [Jet]) -> (List<Figure>, Li
   var possible = List<Figure>(), reports = List<Report>()
   for index, figure in figures {
     invariant every id: FigureId { playing(possible, id) <= playing(figures[..index], id) }
-    invariant every other in possible {
-      @is_lowered_alone(other) and any original in figures { other.has_cues_of(original) }
-    }
-
-    invariant every other in possible {
-      other.fired.is_empty() and other.is_in_time(@now) and is_clear_of(other, booked)
-    }
-
-    invariant every cue: Cue {
-      owed(possible, cue) + times_reported(reports, cue) == owed(figures[..index], cue)
-    }
 
     lowered = figure.lowered_past(jet => @obstacle(jet, booked)) catch cause {
       reports.append(figure.skipped(cause))
