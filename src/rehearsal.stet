@@ -60,6 +60,7 @@ fn once_caught_up<R: Owned, E>(action: pure fn(edit Rehearsal, MonotonicTime) ->
 // Returns false if the show is still behind the clock.
 fn Rehearsal.catch_up(edit self, now: MonotonicTime) -> Bool {
   claim not result or @show.stage.now == @clock.time(now)
+  claim @show.cues == old @show.cues and @show.stage.wind == old @show.stage.wind
 
   for _ in 0..events_per_change {
     if not @show.step_toward(@clock.time(now)) { return true }
@@ -153,6 +154,10 @@ fn Rehearsal.add_cues(edit self, target: Str, height_mm: Height, peak_at: ShowTi
   } else {
     @show.cues == old @show.cues
   }
+
+  // It's only rejected if it names no nozzle, or there's no room for its cues.
+  spec named = (old @show.stage.layout.nozzles).filter(nozzle => nozzle.is_called(target))
+  claim fails == (named.is_empty() or old @show.cue_count + named.size > max_cues)
 
   nozzles = @show.stage.layout.nozzles_named(target)
   if nozzles.is_empty() { fail Rejection.unknown_nozzle }
