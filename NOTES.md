@@ -22,6 +22,8 @@
 - A second cue for the same nozzle and moment is skipped, and the first one stands.
 - A nozzle is busy from when its water leaves until it lands. Of two cues that overlap there, the one that was planned first keeps its height.
 - If a pump or the basin can't give all of a moment's figures 20%, those that were cued first get it.
+- Figures that share a pump or the basin try each step together, and all those that it would overdraw stop there, even if one of them could have had the step alone.
+- The basin sets aside all the water that a figure throws, from when it's planned until its last jet lands. The mains only start to replace what it lost after that.
 - What's due at a millisecond happens as the clock moves past it, so a cue or a wind that's sent at that very time still counts.
 - The clock can't be stepped, and a cue can't be set, past 10¹² ms.
 - Blank lines are ignored. `REPORTS` and `WATCH` reject an n that's above the number of reports.

@@ -74,9 +74,29 @@ NOTES.md has the finer rules, and the open questions.
 
 ## What's proved
 
-- A jet is never fired unless all of its predicted spray misses every walkway, in the wind at the moment that it's fired.
-- All the jets of a figure get the same percentage of their cued heights, rounded down to a millimeter. Gathering cues into figures is only tested.
-- Planning and firing a figure never loses a cue or reports one twice: each is either still waiting to be fired, or has had one report. Holding cues until they're planned, keeping the reports and sending them are only tested.
-- A jet's firing time allows for its valve delay and its rise, to within a millisecond, and it's never higher than its cue. That the valve is fired at that time is only tested.
+These hold for any layout, and any sequence of cues, winds and steps. Most are claims on `Show` in src/show.stet, or on `Stage` in src/stage.stet.
 
-The rest is only tested. That includes the limits of the pumps, the nozzles and the basin, that polling changes nothing, and that a jet isn't lowered or skipped without need, which only has examples. Random shows are checked against separately written physics, and a script plays a million cues through the built server.
+- **Dry walkways.** No jet is fired, or reported as `performed` or `reduced`, unless all of its predicted spray misses every walkway in the wind at the moment that it's fired.
+- **Symmetry.** All the jets that a group fires for one moment get the same percentage of their cued heights, rounded down to a millimeter, however their cues arrived. That leaves room for some to be skipped while others are fired, in the cases that NOTES.md lists.
+- **Exactly once.** A `CUE` that's accepted takes one cue for each nozzle that it names, and nothing else takes any. No cue has two reports, and each has had its one by the time that the show reaches its moment. There are no other reports, none is changed or withdrawn, and a page is the next stretch of them, in order.
+- **On cue.** Each `performed` or `reduced` report is of a jet that's fired at the time that the report gives, and no other jet is fired. That time allows for its valve delay and its rise, to within a millisecond. It's never higher than its cue, and it's called `performed` only at its full height.
+- **Limits.** At no time do the fired jets ask a pump for more than its capacity, or a nozzle for two jets. The basin's depth is always between its minimum and full depths.
+- **Nothing is lowered or skipped without need.** This is proved for each of the three places where it can happen:
+  - On arrival, a cue is only skipped if its moment has come, its figure has been planned, or its nozzle already has a cue for that moment. Holding it never makes it late.
+  - In planning, a figure gets its full height, or else the cause that it's given rules out 1% more. It's only skipped if its cause rules out 20%. For `pump` and `basin`, that's with the moment's other figures each taking 1% more too, up to the same percentage.
+  - In firing, a figure is only lowered if the wind rules out 1% more, and only skipped if it rules out 20%, or the height that a half-fired figure already has. Otherwise its reports give the percentage and the cause that it was planned with.
+
+  The wind rules a height out if the rectangle around the spray comes within 2 mm of a walkway, which allows for rounding.
+- **Polling.** Answering `STATUS`, `JETS`, `BASIN`, `REPORTS` or `WATCH` changes nothing, once the show has been played up to the clock.
+
+The proofs start at a parsed request and stop at a report or a level, before it's put into words. They take the model's formulas as given, and don't rule out a panic or a loop that never ends.
+
+## What's only tested
+
+- Reading commands and layout files, wording replies, and sending them, including a watcher's place in the reports.
+- The clock, playing the show up to it before each request, and that it makes no difference how often that's done.
+- That no jet is above its nozzle's reach, and the heights that `JETS` gives.
+- The basin's exact level, from the water that was thrown, lost and refilled.
+- That a cue isn't planned sooner than NOTES.md says, which figures come first when there's too little for all to start, and which cause is named when several apply.
+
+Random shows are played on the atrium and on random fountains of up to 12 nozzles. Every report, height and level has to match a separately written model (src/model.tests), both directly and through the server on a simulated network, and the rules are checked again with physics in floating point. A script plays a million cues on 64 nozzles through the built server.
