@@ -1,13 +1,9 @@
 #!/usr/bin/env python3
 """Runs the built server at its limits: the largest layout, with a million cues waiting at once."""
 import collections
-import contextlib
-import json
-import os
-import socket
-import subprocess
-import threading
 import time
+
+from harness import server
 
 NOZZLES = 64
 MAX_CUES = 1_000_000
@@ -42,41 +38,6 @@ def largest_layout():
     }
 
 
-class Caller:
-    def __init__(self):
-        self.socket = socket.create_connection(("127.0.0.1", int(os.environ["PORT"])), timeout=300)
-        self.replies = self.socket.makefile()
-
-    def read(self):
-        return self.replies.readline().rstrip("\n")
-
-    def ask_all(self, lines):
-        data = "".join(line + "\n" for line in lines).encode()
-        sender = threading.Thread(target=self.socket.sendall, args=(data,), daemon=True)
-        sender.start()
-        replies = [self.read() for _ in lines]
-        sender.join()
-        return replies
-
-    def ask(self, line):
-        return self.ask_all([line])[0]
-
-
-@contextlib.contextmanager
-def server():
-    with open("layout.json", "w") as file:
-        json.dump(largest_layout(), file)
-    address = f"127.0.0.1:{os.environ['PORT']}"
-    command = [os.environ["PROGRAM"], "--listen", address, "--layout", "layout.json"]
-    with subprocess.Popen(command, stdout=subprocess.PIPE) as process:
-        try:
-            assert process.stdout.readline().startswith(b"listening")
-            yield Caller()
-        finally:
-            process.terminate()
-    assert process.returncode == 0
-
-
 def rehearse(caller, title, cues):
     """Plays all the cues in one step, and checks that each is reported once."""
     began = time.monotonic()
@@ -101,7 +62,7 @@ def rehearse(caller, title, cues):
     return outcomes
 
 
-with server() as caller:
+with server(largest_layout()) as caller:
     # Every nozzle is cued on every beat, and on one beat in 50 the pumps can't keep up.
     beats = range(MAX_CUES // NOZZLES)
     cues = [(n, 3000 if b % 50 else 8000, 5000 * (b + 1)) for b in beats for n in range(NOZZLES)]
@@ -109,13 +70,13 @@ with server() as caller:
     assert outcomes["reduced"] == NOZZLES * len(beats[::50]) and outcomes["skipped"] == 0
     assert caller.ask("CUE nozzle-0 1000 5000") == "ERR too_many_cues"
 
-with server() as caller:
+with server(largest_layout()) as caller:
     # A tall cue has each beat planned seconds ahead, which crowds the stage with tiny jets.
     cues = [
         (n, 100 if n else 50_000, 5000 + 130 * beat) for beat in range(150) for n in range(NOZZLES)
     ]
     rehearse(caller, "a crowded stage", cues)
 
-with server() as caller:
+with server(largest_layout()) as caller:
     cues = [(i % NOZZLES, 1000, 5000 + 40 * i) for i in range(MAX_CUES)]
     assert rehearse(caller, "a beat for each cue", cues) == {"performed": MAX_CUES}
