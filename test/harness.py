@@ -40,3 +40,38 @@ def server(layout):
         finally:
             process.terminate()
     assert process.returncode == 0
+
+
+def fountain(pumps, capacity_ml_per_s, bore_mm=10):
+    """64 nozzles that take turns at the pumps, far from any walkway. The first has a slow valve."""
+    return {
+        "basin": {
+            "area": {"west": -100_000, "east": 100_000, "south": -100_000, "north": 100_000},
+            "full_depth_mm": 5000,
+            "min_depth_mm": 0,
+            "refill_ml_per_s": 1_000_000,
+        },
+        "walkways": [],
+        "pumps": [{"name": f"pump-{i}", "capacity_ml_per_s": capacity_ml_per_s} for i in range(pumps)],
+        "nozzles": [
+            {
+                "name": f"nozzle-{i}",
+                "pump": f"pump-{i % pumps}",
+                "x": 0,
+                "y": 0,
+                "bore_mm": bore_mm,
+                "max_height_mm": 50_000,
+                "valve_delay_ms": 0 if i else 1000,
+            }
+            for i in range(64)
+        ],
+    }
+
+
+def cue_lines(cues):
+    return [f"CUE nozzle-{nozzle} {height} {at}" for nozzle, height, at in cues]
+
+
+def crowded_cues(beats, gap_ms):
+    """A tall cue has each beat planned seconds ahead, which crowds the stage with tiny jets."""
+    return [(n, 100 if n else 50_000, 5000 + gap_ms * b) for b in range(beats) for n in range(64)]

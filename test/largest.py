@@ -3,7 +3,7 @@
 import collections
 import time
 
-from harness import server
+from harness import crowded_cues, cue_lines, server
 
 NOZZLES = 64
 MAX_CUES = 1_000_000
@@ -41,7 +41,7 @@ def largest_layout():
 def rehearse(caller, title, cues):
     """Plays all the cues in one step, and checks that each is reported once."""
     began = time.monotonic()
-    replies = caller.ask_all([f"CUE nozzle-{nozzle} {height} {at}" for nozzle, height, at in cues])
+    replies = caller.ask_all(cue_lines(cues))
     assert replies == [f"OK cue={i + 1}" for i in range(len(cues))]
     loaded = time.monotonic()
 
@@ -71,11 +71,7 @@ with server(largest_layout()) as caller:
     assert caller.ask("CUE nozzle-0 1000 5000") == "ERR too_many_cues"
 
 with server(largest_layout()) as caller:
-    # A tall cue has each beat planned seconds ahead, which crowds the stage with tiny jets.
-    cues = [
-        (n, 100 if n else 50_000, 5000 + 130 * beat) for beat in range(150) for n in range(NOZZLES)
-    ]
-    rehearse(caller, "a crowded stage", cues)
+    rehearse(caller, "a crowded stage", crowded_cues(150, gap_ms=130))
 
 with server(largest_layout()) as caller:
     cues = [(i % NOZZLES, 1000, 5000 + 40 * i) for i in range(MAX_CUES)]
