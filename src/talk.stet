@@ -11,10 +11,11 @@ const max_line_size = 256
 const watch_interval = 50ms
 const never_woken = tasks.Notify.new()
 
+// A connection has no memory limit of its own. Its buffers are bounded, and any request may have to
+// play the show forward, which takes as much as the stage needs, whoever is asking.
 pub const options: listener.Options = listener.Options {
   shutdown_timeout: 4s,
   files_per_connection: 0,
-  limits: tasks.Limits { cpu: :per_slice(10s), memory: (1 << 20) + 16 * max_line_size },
 }
 
 pub fn handle_connection(edit connection: listener.Connection) {
