@@ -28,12 +28,13 @@ class Caller:
 
 
 @contextlib.contextmanager
-def server(layout):
+def server(layout, memory_mb=None):
     with open("layout.json", "w") as file:
         json.dump(layout, file)
     address = f"127.0.0.1:{os.environ['PORT']}"
     command = [os.environ["PROGRAM"], "--listen", address, "--layout", "layout.json"]
-    with subprocess.Popen(command, stdout=subprocess.PIPE) as process:
+    limit = {"STET_MEMORY": f"{memory_mb}M"} if memory_mb else {}
+    with subprocess.Popen(command, stdout=subprocess.PIPE, env=os.environ | limit) as process:
         try:
             assert process.stdout.readline().startswith(b"listening")
             yield Caller()
