@@ -21,4 +21,16 @@ def fill_and_play(memory_mb, cue):
         return taken
 
 
-fill_and_play(32, lambda i: (i % 64, 1000, 5000 + 40 * i))
+# Each of these fills the server's tables in different proportions.
+SHEETS = {
+    "a beat for each cue": lambda i: (i % 64, 1000, 5000 + 40 * i),
+    "every nozzle on each beat": lambda i: (i % 64, 1000, 5000 + 2000 * (i // 64)),
+    "a taller second cue on each beat": lambda i: (1 + i % 2, [500, 5000][i % 2], 5000 * (i // 2)),
+    "all too late": lambda i: (i % 64, 1000, 0),
+}
+
+# A table grows by doubling, so these are spread over more than a factor of two.
+for memory_mb in [16, 21, 27, 32, 34, 42]:
+    for title, cue in SHEETS.items():
+        print(f"{title}, in {memory_mb} MB", flush=True)
+        assert fill_and_play(memory_mb, cue) >= 1000 * memory_mb
