@@ -1,8 +1,8 @@
 // The state that all connections share, and what each request does to it. A request runs on a
 // draft, so one that's rejected changes nothing.
+import runtime
 import shared_state { SharedState, Visitor }
 import tasks
-import server/config
 import ./clock { ShowClock, ShowTime }
 import ./jet { Cue }
 import ./layout { Height, Layout, Nozzle }
@@ -11,12 +11,20 @@ import ./report { Report }
 import ./show { Show }
 
 const max_cues = 1_000_000  // Every cue's report is kept until the server stops.
+
+// What's set aside for each cue, and for the rest of the server. A cue and its report take up to
+// about 330 bytes, and shared state may only fill three quarters of the process's memory.
+const bytes_per_cue = 512
+const bytes_besides_cues = 8 << 20
+
 const reports_per_page = 100
 const events_per_change = 8  // Other connections have to wait while these run.
 
 pub shared port Shared = SharedState<Rehearsal>
 
-pub type Rehearsal { clock: ShowClock = ShowClock(), show: Show }
+pub type Rehearsal { clock: ShowClock = ShowClock(), show: Show, cue_limit: Size }
+  claim @show.cue_count <= @cue_limit
+
   // No request loses a cue, or changes or withdraws a report.
   claim every method {
     (old @show.cues).is_prefix_of(@show.cues)
@@ -26,15 +34,22 @@ pub type Rehearsal { clock: ShowClock = ShowClock(), show: Show }
 fn Rehearsal.visit_tables(edit self, edit visitor: Visitor) { @show.visit_tables(edit visitor) }
 
 pub fn new(layout: Layout) -> SharedState<Rehearsal> {
-  shared_state.new(Rehearsal { show: Show(layout) }, Rehearsal.visit_tables)
+  cue_limit = cues_that_fit(runtime.read(:memory_limit))
+  shared_state.new(Rehearsal { show: Show(layout), cue_limit }, Rehearsal.visit_tables)
 }
+
+// A cue goes on needing more memory after it's taken, so what's free as it arrives is no guide.
+fn cues_that_fit(memory_bytes: Int?) -> Size {
+  bytes = memory_bytes else return max_cues
+  ((bytes - bytes_besides_cues) / bytes_per_cue).clamp(0, max_cues)
+}
+
+expect cues_that_fit(none) == 1_000_000
+expect cues_that_fit(512 << 20) == 1_000_000
+expect cues_that_fit(16 << 20) == 16_384
 
 // Carries out a request, and returns its reply, or none if the task was canceled first.
 pub fn answer(request: Request) -> Text? {
-  if request is :cue(_, _, _) and not config.has_memory_for_growth() {
-    fail Rejection.too_many_cues
-  }
-
   once_caught_up((rehearsal, now) => rehearsal.run(request, now))
 }
 
@@ -157,11 +172,11 @@ fn Rehearsal.add_cues(edit self, target: Str, height_mm: Height, peak_at: ShowTi
 
   // It's only rejected if it names no nozzle, or there's no room for its cues.
   spec named = (old @show.stage.layout.nozzles).filter(nozzle => nozzle.is_called(target))
-  claim fails == (named.is_empty() or old @show.cue_count + named.size > max_cues)
+  claim fails == (named.is_empty() or old @show.cue_count + named.size > @cue_limit)
 
   nozzles = @show.stage.layout.nozzles_named(target)
   if nozzles.is_empty() { fail Rejection.unknown_nozzle }
-  if @show.cue_count + nozzles.size > max_cues { fail Rejection.too_many_cues }
+  if @show.cue_count + nozzles.size > @cue_limit { fail Rejection.too_many_cues }
 
   var ids = List<Text>()
   for done, nozzle in nozzles {
