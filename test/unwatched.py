@@ -22,7 +22,7 @@ def load(caller, gap_ms, length_ms):
 
 def busy_show():
     """Finds a show that keeps this machine about a tenth busy, and the work that a silence is."""
-    for gap_ms in [500, 400, 300, 220, 170, 130]:
+    for gap_ms in [800, 500, 400, 300, 220, 170, 130]:
         with server(LAYOUT) as caller:
             load(caller, gap_ms, 2 * SILENCE_MS)
             began = now_ms()
@@ -37,11 +37,20 @@ def time_of(reply):
     return int(reply.split()[1].removeprefix("time="))
 
 
+# These are the commands whose outcome depends on when they're carried out, and one of the polls.
+COMMANDS = ["CUE nozzle-1 100 0", "JETS", "WIND 50000 0", "PAUSE"]
+
 gap_ms, work_ms = busy_show()
 with server(LAYOUT) as caller:
-    load(caller, gap_ms, 2 * SILENCE_MS)
-    started_at = time_of(caller.ask("PLAY")) - now_ms()
-    time.sleep(SILENCE_MS / 1000)
-    sent_at = started_at + now_ms()
-    late_ms = time_of(caller.ask("WIND 50000 0")) - sent_at
-    assert late_ms < work_ms / 2, f"the wind came {late_ms:.0f} ms late"
+    load(caller, gap_ms, (len(COMMANDS) + 2) * SILENCE_MS)
+    clock_offset = time_of(caller.ask("PLAY")) - now_ms()
+    for command in COMMANDS:
+        time.sleep(SILENCE_MS / 1000)
+        sent_at = clock_offset + now_ms()
+        reply = caller.ask(command)
+        assert reply.startswith("OK "), reply
+
+        # A cue's reply has no time in it, but it was taken by the time that the reply came.
+        done_at = clock_offset + now_ms() if command.startswith("CUE") else time_of(reply)
+        late_ms = done_at - sent_at
+        assert abs(late_ms) < work_ms / 2, f"{command} came {late_ms:.0f} ms late"
