@@ -19,6 +19,7 @@ const bytes_besides_cues = 8 << 20
 
 const reports_per_page = 100
 const events_per_change = 8  // Other connections have to wait while these run.
+const keep_up_interval = 20ms
 
 pub shared port Shared = SharedState<Rehearsal>
 
@@ -58,8 +59,14 @@ pub fn next_reports(after: Size) -> List<Report>? {
   once_caught_up((rehearsal, _) => rehearsal.show.reports_after(after, reports_per_page))
 }
 
-// The show has no timer of its own. Instead, it's played up to the clock before anything looks at
-// it or changes it.
+// Plays the show while nobody is asking. Otherwise the next request would have all of that to do
+// first, and would take effect late, since the clock runs on meanwhile. A panic here ends the
+// server, which is better than every request meeting it from then on.
+pub fn keep_up() {
+  while tasks.sleep(keep_up_interval) is :woke { _ = once_caught_up((_, _) => true) }
+}
+
+// The show is played up to the clock before anything looks at it or changes it.
 fn once_caught_up<R: Owned, E>(action: pure fn(edit Rehearsal, MonotonicTime) -> R fails E) -> R?
     fails E {
   loop {
