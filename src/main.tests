@@ -87,6 +87,15 @@ test "a watcher is sent each report once, and can pick up where it left off" wit
   })
 }
 
+test "a blank line doesn't end a watch" with scenarios {
+  with_server(() => {
+    expect send("watcher", "WATCH 0\n\n") == "OK next=0\n"
+    _ = send("designer", "CUE geyser 10000 5000\nSTEP 5000\n")
+    expect send("watcher", "")
+      == "performed cue=1 nozzle=geyser peak_at=5000 asked_mm=10000 fired_at=3372\n"
+  })
+}
+
 test "callers who cue and step at once each get their own cue, reported once" with scenarios {
   with_server(() => {
     nozzles = ["ring-n", "ring-e", "ring-s", "ring-w"]
