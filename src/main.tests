@@ -96,6 +96,37 @@ test "a blank line doesn't end a watch" with scenarios {
   })
 }
 
+// The watcher types blank lines and then a command, a few bytes at a time, with long pauses.
+test "a watch lasts until a whole command has arrived, and no longer" (seed: u64) with scenarios {
+  var rng = random.new(seed), typed = ""
+  for _ in 0..rng.below(4) { typed.add(["\n", "\r\n", " \t\n"][rng.below(3)]) }
+  typed.add("WIND 0 0\r")
+
+  var pieces = List<(Text, Duration)>(), at = 0
+  while at < typed.size {
+    end = min(at + 1 + rng.below(6), typed.size)
+    pieces.push((typed[at..end], if rng.below(8) == 0 { 70s } else { 0s }))
+    at = end
+  }
+
+  with_server(() => {
+    expect send("watcher", "WATCH 0\n") == "OK next=0\n"
+    for index, (piece, silence) in pieces {
+      expect send("watcher", piece) == ""
+      wait(silence)
+      _ = send("designer-{index}", "CUE geyser 1000 0\n")
+      expect send("watcher", "")
+        == "skipped cue={index + 1} nozzle=geyser peak_at=0 asked_mm=1000 cause=late\n"
+    }
+
+    // Then it's an ordinary caller, who gets no reports and is closed for being silent.
+    expect send("watcher", "\n") == "OK time=0\n"
+    _ = send("designer", "CUE geyser 1000 0\n")
+    last = write_bytes("watcher", "", 70s)
+    expect last.bytes().is_empty() and last.is_closed()
+  })
+}
+
 test "callers who cue and step at once each get their own cue, reported once" with scenarios {
   with_server(() => {
     nozzles = ["ring-n", "ring-e", "ring-s", "ring-w"]
