@@ -21,6 +21,8 @@ const reports_per_page = 100
 const events_per_change = 8  // Other connections have to wait while these run.
 const keep_up_interval = 20ms
 
+pub const report_added = tasks.Notify.new()
+
 pub shared port Shared = SharedState<Rehearsal>
 
 pub type Rehearsal { clock: ShowClock = ShowClock(), show: Show, cue_limit: Size }
@@ -54,9 +56,13 @@ pub fn answer(request: Request) -> Text? {
   once_caught_up((rehearsal, now) => rehearsal.run(request, now))
 }
 
-// Returns a page of the reports that follow the first `after`, or none if the task was canceled.
-pub fn next_reports(after: Size) -> List<Report>? {
-  once_caught_up((rehearsal, _) => rehearsal.show.reports_after(after, reports_per_page))
+pub fn report_count() -> Size {
+  shared_state.read(Shared, rehearsal => rehearsal.show.report_count())
+}
+
+// Returns a page of the reports that follow the first `after`.
+pub fn next_reports(after: Size) -> List<Report> {
+  shared_state.read(Shared, rehearsal => rehearsal.show.reports_after(after, reports_per_page))
 }
 
 // Plays the show while nobody is asking. Otherwise the next request would have all of that to do
@@ -70,9 +76,12 @@ pub fn keep_up() {
 fn once_caught_up<R: Owned, E>(action: pure fn(edit Rehearsal, MonotonicTime) -> R fails E) -> R?
     fails E {
   loop {
-    result = shared_state.change(Shared, (rehearsal, _) => {
+    result = shared_state.change(Shared, (rehearsal, tx) => {
       now = Clock.monotonic()
-      if rehearsal.catch_up(now) { some(action(edit rehearsal, now)) } else { none }
+      reported = rehearsal.show.report_count()
+      outcome = if rehearsal.catch_up(now) { some(action(edit rehearsal, now)) } else { none }
+      if rehearsal.show.report_count() > reported { tx.wake_all(report_added) }
+      outcome
     })
 
     if result is not none or not tasks.yield_now() { return result }

@@ -7,10 +7,6 @@ import ./rehearsal
 
 const max_line_size = 256
 
-// Reports come of time passing, so a watcher looks for them at intervals, and isn't woken.
-const watch_interval = 50ms
-const never_woken = tasks.Notify.new()
-
 // A connection has no memory limit of its own. Its buffers are bounded, and any request may have to
 // play the show forward, which takes as much as the stage needs, whoever is asking.
 pub const options: listener.Options = listener.Options {
@@ -19,39 +15,65 @@ pub const options: listener.Options = listener.Options {
 }
 
 pub fn handle_connection(edit connection: listener.Connection) {
+  var line = read_command(edit connection)
   loop {
-    connection.mark_idle()  // A shutdown doesn't wait for a connection that is between requests.
-    line = connection.read_line(max_line_size)
-    if line.trim().is_empty() { continue }
-
-    handle_request(edit connection, protocol.parse(line)) catch Rejection(rejection) {
+    watch_from = handle_request(edit connection, protocol.parse(line)) catch Rejection(rejection) {
       connection.send("ERR {rejection.name}\n")
 
       // The caller may be speaking some other protocol.
       if rejection is :unknown_command { return }
+      none
+    }
+
+    line = if watch_from is some(after) {
+      send_reports_until_command(edit connection, after)
+    } else {
+      read_command(edit connection)
     }
   }
 }
 
-fn handle_request(edit connection: listener.Connection, request: Request) {
+// Sends the reply. For a WATCH, it returns the number of reports to leave out.
+fn handle_request(edit connection: listener.Connection, request: Request) -> Size? {
   reply = rehearsal.answer(request) else fail listener.EndReason.draining
   connection.send("{reply}\n")
-  if request is :watch(after) { send_reports_until_input(edit connection, after) }
+  if request is :watch(after) { after } else { none }
 }
 
-// Each watcher has its own place in the reports, so a slow one holds nobody else up.
-fn send_reports_until_input(edit connection: listener.Connection, after: Size) {
+// Returns the next line that isn't blank.
+fn read_command(edit connection: listener.Connection) -> List<u8> {
+  loop {
+    connection.mark_idle()  // A shutdown doesn't wait for a connection that is between requests.
+    line = connection.read_line(max_line_size)
+    if not line.trim().is_empty() { return line }
+  }
+}
+
+// Returns the next line that isn't blank, and sends reports until all of it has arrived. Each
+// watcher has its own place in the reports, so a slow one holds nobody else up.
+fn send_reports_until_command(edit connection: listener.Connection, after: Size) -> List<u8> {
+  connection.idle_timeout = forever
   var next = after
   loop {
     connection.mark_idle()
-    reports = rehearsal.next_reports(next) else fail listener.EndReason.draining
+    reports = rehearsal.next_reports(next)
     for report in reports { connection.send("{report}\n") }
     next += reports.size
     if not reports.is_empty() {
       connection.flush()
       if not tasks.yield_now() { fail listener.EndReason.draining }
-    } else if connection.wait_for_input_or(never_woken, watch_interval, () => false) is :input {
-      return
+      continue
+    }
+
+    line = connection.read_line_or(
+      max_line_size,
+      rehearsal.report_added,
+      () => rehearsal.report_count() > next,
+    ) else continue
+
+    if not line.trim().is_empty() {
+      connection.idle_timeout = options.idle_timeout
+      return line
     }
   }
 }
