@@ -4,6 +4,8 @@
 - **Which jets of a group are lowered "together"?** Those that are cued to peak at the same moment, which we call a *figure*. Cues for different moments, as in a chase around a ring, are trimmed separately, even if they're in the air at once.
 - **What if the wind changes when a figure is half fired?** That can only happen if its jets have different heights or valve delays. The rest can't be lowered without breaking the proportion, so if any of them would now wet a walkway, they're all skipped.
 - **How low is too low?** A figure that would have to go under 20% of its cued height is skipped.
+- **Should a tall cue bring forward the planning of other groups?** It does, since a moment's cues are planned together. Beside a 12 m geyser, a 0.5 m `wing-w` that's cued 1.7 s ahead is `late`, and `wing-e` goes up alone. A gust at that time also skips jets that would have been fired in a calm. The alternative is to plan a figure again, until its first jet is fired.
+- **Should a small jet get what a large one leaves of a pump?** Today they stop at the same percentage, even if what's left would take the small one from 50% to its full height. The alternative is to let it go on rising alone.
 
 ## Rules that must always hold
 1. No jet is fired if its predicted spray would land on a walkway.
@@ -26,4 +28,6 @@
 - The basin sets aside all the water that a figure throws, from when it's planned until its last jet lands. The mains only start to replace what it lost after that.
 - What's due at a millisecond happens as the clock moves past it, so a cue or a wind that's sent at that very time still counts.
 - The clock can't be stepped, and a cue can't be set, past 10¹² ms.
+- If a show takes the machine longer to work out than to play, no command is carried out until it has caught up, not even `PAUSE`. It's been seen on 64 pumps, with 200 moments a second that were short of flow and planned seconds ahead.
+- A command needs its newline, so a last line without one is dropped. A watch ends if the caller closes its sending half.
 - Blank lines are ignored. `REPORTS` and `WATCH` reject an n that's above the number of reports.

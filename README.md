@@ -89,14 +89,16 @@ These hold for any layout, and any sequence of cues, winds and steps. Most are c
   The wind rules a height out if the rectangle around the spray comes within 2 mm of a walkway, which allows for rounding.
 - **Polling.** Answering `STATUS`, `JETS`, `BASIN`, `REPORTS` or `WATCH` changes nothing, once the show has been played up to the clock.
 
-The proofs start at a parsed request and stop at a report or a level, before it's put into words. They take the model's formulas as given, and don't rule out a panic or a loop that never ends.
+The proofs start at a parsed request and stop at a report or a level, before it's put into words. They take the model's formulas as given, and don't rule out a panic, running out of memory or a loop that never ends.
 
 ## What's only tested
 
 - Reading commands and layout files, wording replies, and sending them, including a watcher's place in the reports.
 - The clock, playing the show up to it before each request, and that it makes no difference how often that's done.
+- That a command takes effect when it's sent, even if nobody has been polling.
+- That there's enough memory to plan and report every cue that's taken.
 - That no jet is above its nozzle's reach, and the heights that `JETS` gives.
 - The basin's exact level, from the water that was thrown, lost and refilled.
 - That a cue isn't planned sooner than NOTES.md says, which figures come first when there's too little for all to start, and which cause is named when several apply.
 
-Random shows are played on the atrium and on random fountains of up to 12 nozzles. Every report, height and level has to match a separately written model (src/model.tests), both directly and through the server on a simulated network, and the rules are checked again with physics in floating point. A script plays a million cues on 64 nozzles through the built server.
+Random shows are played on the atrium and on random fountains of up to 12 nozzles. Every report, height and level has to match a separately written model (src/model.tests), both directly and through the server on a simulated network, and the rules are checked again with physics in floating point. Scripts run the built server on 64 nozzles: with a million cues, with as many jets booked as there's room for, with little memory, and in real time.
