@@ -49,6 +49,25 @@ test "a rehearsal: cue, step, poll and read the account" with scenarios {
   })
 }
 
+test "a cue joins its figure, though a tall cue has had that planned early" with scenarios {
+  with_server(() => {
+    _ = send("designer", lines([
+      "CUE geyser 12000 5000",
+      "CUE wing-e 500 5000",
+      "STEP 3300",
+      "CUE wing-w 500 5000",
+      "STEP 1700",
+    ]))
+    expect send("viewer", "REPORTS 0\nJETS\n") == lines([
+      "OK lines=3 next=3",
+      "performed cue=1 nozzle=geyser peak_at=5000 asked_mm=12000 fired_at=3235",
+      "performed cue=3 nozzle=wing-w peak_at=5000 asked_mm=500 fired_at=4560",
+      "performed cue=2 nozzle=wing-e peak_at=5000 asked_mm=500 fired_at=4630",
+      "OK time=5000 geyser=12000 ring-n=0 ring-e=0 ring-s=0 ring-w=0 wing-e=500 wing-w=500",
+    ])
+  })
+}
+
 test "a playing show goes on while nobody is connected, in the wind that it had" with scenarios {
   with_server(() => {
     var sheet = ""
