@@ -107,6 +107,16 @@ pub fn random_script(edit rng: Rng, fountain: Layout) -> List<Timed> {
     }
   }
 
+  // Some beats trickle in a nozzle at a time, while they're being planned and fired.
+  for _ in 0..rng.below(4) {
+    peak_at = 600 * (4 + rng.below(12))
+    for _ in 0..2 * fountain.nozzles.size {
+      nozzle = fountain.nozzles[rng.below(fountain.nozzles.size)]
+      height_mm = 100 + rng.below(nozzle.max_height_mm / (1 + rng.below(8)))
+      script.push(Timed { at: peak_at - rng.below(2400), action: :cue(nozzle, height_mm, peak_at) })
+    }
+  }
+
   for _ in 0..rng.below(2) * rng.below(30) {
     wind = Wind { east: rng.below(24_000) - 12_000, north: rng.below(24_000) - 12_000 }
     script.push(Timed { at: rng.below(9000), action: :wind(wind) })

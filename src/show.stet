@@ -123,6 +123,14 @@ pub fn Show.add_cue(
     or (old @backlog).has_planned(@cues[old @cue_count].figure_id())
     or (old @backlog).holds_rival_of(@cues[old @cue_count])
 
+  // **Together.** A cue isn't parted from a figure that has been neither fired nor skipped.
+  spec new = Cue { id: CueId(old @cue_count + 1), nozzle, height_mm, peak_at }
+  claim @reports.size == old @reports.size
+    or peak_at <= @stage.now
+    or (old self).awaits_rival_of(new)
+    or (old self).has_fired(new.figure_id())
+    or (old self).has_finished(new.figure_id())
+
   @cue_count += 1
   cue = Cue { id: CueId(@cue_count), nozzle, height_mm, peak_at }
   @cues = proof_only(@cues + [cue])
@@ -133,6 +141,28 @@ pub fn Show.add_cue(
   }
 
   cue.id
+}
+
+// The cue has been taken, and has had no report yet.
+spec fn Show.awaits(self, cue: Cue) -> Bool {
+  @cues.has(cue) and times_reported(@reports.items, cue) == 0
+}
+
+spec fn Show.awaits_rival_of(self, cue: Cue) -> Bool {
+  any other: Cue {
+    @awaits(other) and other.peak_at == cue.peak_at and other.nozzle.name == cue.nozzle.name
+  }
+}
+
+spec fn Show.has_fired(self, id: FigureId) -> Bool {
+  any report in @reports.items { report.jet() is some(jet) and jet.cue.figure_id() == id }
+}
+
+// The figure has had cues, and every one of them has been reported.
+spec fn Show.has_finished(self, id: FigureId) -> Bool {
+  @cues.any(cue => cue.figure_id() == id) and every cue: Cue {
+    if cue.figure_id() == id { not @awaits(cue) }
+  }
 }
 
 // ## Time

@@ -134,7 +134,7 @@ fn flow_ml_per_s(jet: Jet, time: Int) -> F64 {
 }
 
 fn is_same_figure(a: Cue, b: Cue) -> Bool {
-  a.peak_at == b.peak_at and a.nozzle.group is not none and a.nozzle.group == b.nozzle.group
+  a.peak_at == b.peak_at and a.nozzle.group_name() == b.nozzle.group_name()
 }
 
 test "every cue is reported once, and every jet is dry, on time and in step with its figure" (
@@ -173,6 +173,58 @@ test "in a steady wind, a figure that's cued at once is fired whole or not at al
   jets = show.fired_jets()
   for report in show.all_reports() {
     if report is :skipped(cue, _) { expect not jets.any(jet => is_same_figure(jet.cue, cue)) }
+  }
+}
+
+// Plays a script, and returns the cues that got into their figures. Any other cue has to have been
+// a repeat, or have come after its moment or after a report of its figure.
+fn Show.admit_all(edit self, script: [Timed]) -> List<Cue> {
+  var members = List<Cue>()
+  for timed in script {
+    while @step_toward(timed.at) {}
+    match timed.action {
+      :wind(wind) => @set_wind(wind)
+      :cue(nozzle, height_mm, peak_at) => {
+        before = @all_reports()
+        cue = Cue { id: @add_cue(nozzle, height_mm, peak_at), nozzle, height_mm, peak_at }
+        made = @all_reports()[before.size..]
+        mates = members.filter(other => is_same_figure(other, cue))
+        if peak_at <= timed.at or before.any(report => mates.has(report.cue())) {
+          expect made == [:skipped(cue, :late)]
+        } else if mates.any(other => other.nozzle == nozzle) {
+          expect made == [:skipped(cue, :busy)]
+        } else {
+          expect made == []
+          members.push(cue)
+        }
+      }
+    }
+  }
+
+  members
+}
+
+test "a cue shares its figure's fate, if it comes before any of that is fired or skipped" (
+  seed: u64,
+) {
+  var rng = random.new(seed)
+  fountain = random_layout(edit rng, each(Venue.all))
+  script = random_script(edit rng, fountain)
+  var show = Show(fountain)
+  members = show.admit_all(script)
+  while show.step_toward(show_length) {}
+
+  // A figure is only fired in part if the wind has changed since its first jet.
+  jets = show.fired_jets()
+  for report in show.all_reports() {
+    if report is :skipped(cue, cause)
+        and members.has(cue)
+        and jets.first_where(jet => is_same_figure(jet.cue, cue)) is some(first) {
+      expect cause == :wind
+      expect script.any(
+        timed => timed.action is :wind(_) and first.fires_at() < timed.at < cue.peak_at
+      )
+    }
   }
 }
 
