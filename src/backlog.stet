@@ -44,8 +44,8 @@ pub spec fn Backlog.owed(self, cue: Cue) -> Int {
   beat.waiting.count_of(cue)
 }
 
-// Whether this figure has been handed over for planning, and hasn't been forgotten.
-pub spec fn Backlog.has_planned(self, id: FigureId) -> Bool {
+// Whether this figure has been handed over for planning, and hasn't been taken back or forgotten.
+pub fn Backlog.has_planned(self, id: FigureId) -> Bool {
   @beats.get(id.peak_at) is some(beat) and beat.planned_groups.has(id.group)
 }
 
@@ -89,29 +89,15 @@ pub fn Backlog.visit_tables(edit self, edit visitor: Visitor) {
   @agenda.visit(edit visitor)
 }
 
-// Why the cue can't be held, if it can't.
-pub fn Backlog.refusal(self, cue: Cue, now: Int) -> Cause? {
-  claim (result == :late) == (cue.peak_at <= now or @has_planned(cue.figure_id()))
-  claim result is none or result == :late or (result == :busy and @holds_rival_of(cue))
+pub fn Backlog.holds_rival_of(self, cue: Cue) -> Bool {
+  claim result == any other: Cue { @owed(other) > 0 and other.is_rival_of(cue) }
 
-  if cue.peak_at <= now { return :late }
-  beat = try @beats.get(cue.peak_at)
-
-  // Planned by itself, a straggler could get a different scale from the rest of its figure.
-  if beat.planned_groups.has(cue.nozzle.group_name()) { return :late }
-  if beat.waiting.any(other => other.nozzle.name == cue.nozzle.name) { return :busy }
-
-  none
-}
-
-pub spec fn Backlog.holds_rival_of(self, cue: Cue) -> Bool {
-  any other: Cue {
-    @owed(other) > 0 and other.peak_at == cue.peak_at and other.nozzle.name == cue.nozzle.name
-  }
+  @beats.get(cue.peak_at) is some(beat) and beat.waiting.any(other => other.is_rival_of(cue))
 }
 
 pub fn Backlog.hold(edit self, cue: Cue, now: Int) {
-  proved require @refusal(cue, now) is none and @is_in_time(now) and @plans_early_enough(now)
+  proved require @is_in_time(now) and @plans_early_enough(now) and cue.peak_at > now
+  proved require not @has_planned(cue.figure_id()) and not @holds_rival_of(cue)
   claim @is_in_time(now) and @plans_early_enough(now)
   claim every other: Cue { @owed(other) == (old self).owed(other) + Int(other == cue) }
   claim every id: FigureId { @has_planned(id) == (old self).has_planned(id) }
@@ -129,6 +115,12 @@ pub fn Backlog.hold(edit self, cue: Cue, now: Int) {
   @agenda.push(Entry { time: plan_at, peak_at: cue.peak_at })
 }
 
+// Holds a planned figure's cues again, as if they had just arrived.
+pub fn Backlog.take_back(edit self, id: FigureId, cues: [Cue], now: Int) {
+  @beats.at_to_edit(id.peak_at).planned_groups.retain(group => group != id.group)
+  for cue in cues { @hold(cue, now) }
+}
+
 // When `take_due` next has to be called.
 pub fn Backlog.next_time(self) -> Int? {
   claim every now: Int { @is_in_time(now) == (now <= (result else now)) }
@@ -136,13 +128,14 @@ pub fn Backlog.next_time(self) -> Int? {
   @agenda.first()?.time
 }
 
-// Looks at the next beat on the agenda, and returns its cues if it's time to plan them.
+// Looks at the next beat on the agenda, and returns its cues if it's time to plan them. They're in
+// the order that they were cued, even if some have been taken back since.
 pub fn Backlog.take_due(edit self, now: Int) -> List<Cue> {
   proved require @next_time() == now and @plans_early_enough(now)
   claim @is_in_time(now) and @plans_early_enough(now) and has_no_nozzle_twice(result)
   claim every cue: Cue { @owed(cue) + result.count_of(cue) == (old self).owed(cue) }
 
-  // A figure is handed over just once, with all of its cues that are held.
+  // A figure isn't handed over while it's planned, and goes with all of its cues that are held.
   claim every cue in result {
     cue.peak_at > now and not (old self).has_planned(cue.figure_id())
   }
@@ -165,5 +158,5 @@ pub fn Backlog.take_due(edit self, now: Int) -> List<Cue> {
 
   Beat { waiting, planned_groups, .. } = replace(edit beat, Beat {})
   beat.planned_groups = planned_groups + waiting.map(cue => cue.nozzle.group_name())
-  waiting
+  waiting.sorted_by(cue => Int(cue.id))
 }

@@ -91,6 +91,14 @@ pub fn Figure.new(cues: [Cue]) -> Figure {
   Figure { trim: :full, pending: cues.map(cue => Jet(cue, 100)) }
 }
 
+// Whether this is the figure with that id, and none of its jets has been fired.
+pub fn Figure.is_unfired(self, id: FigureId) -> Bool {
+  claim result == (@fired.is_empty() and @plays(id))
+
+  @fired.is_empty()
+    and @pending.any(jet => jet.cue.peak_at == id.peak_at and jet.cue.figure_id() == id)
+}
+
 pub fn Figure.trimmed(self, trim: Trim) -> Figure {
   require @fired.is_empty()
   claim result.trim == trim and result.fired.is_empty() and result.has_cues_of(self)

@@ -17,10 +17,15 @@ pub type CueId = distinct Int
 pub data Cue { id: CueId, nozzle: Frozen<Nozzle>, height_mm: Height, peak_at: ShowTime }
 
 // A group's cues for one moment belong to the same figure.
-pub spec data FigureId { group: Name, peak_at: ShowTime }
+pub data FigureId { group: Name, peak_at: ShowTime }
 
-pub spec fn Cue.figure_id(self) -> FigureId {
+pub fn Cue.figure_id(self) -> FigureId {
   FigureId { group: @nozzle.group else @nozzle.name, peak_at: @peak_at }
+}
+
+// The two cues ask for the same nozzle at the same moment, so only one can stand.
+pub fn Cue.is_rival_of(self, other: Cue) -> Bool {
+  @peak_at == other.peak_at and @nozzle.name == other.nozzle.name
 }
 
 pub type Jet {

@@ -68,6 +68,111 @@ test "a cue joins its figure, though a tall cue has had that planned early" with
   })
 }
 
+// Sends the commands to a fresh server, and checks all the reports that there are by then.
+fn expect_reports(commands: [Str], reports: [Str]) {
+  with_server(() => {
+    _ = send("designer", lines(commands))
+    expect send("viewer", "REPORTS 0\n")
+      == "OK lines={reports.size} next={reports.size}\n" + lines(reports)
+  })
+}
+
+test "a newcomer that would wet a walkway lowers its whole figure" with scenarios {
+  expect_reports(
+    [
+      "WIND 5000 0",
+      "CUE geyser 10000 5000",
+      "CUE wing-w 3000 5000",
+      "STEP 3500",
+      "CUE wing-e 3000 5000",
+      "STEP 1500",
+    ],
+    [
+      "performed cue=1 nozzle=geyser peak_at=5000 asked_mm=10000 fired_at=3372",
+      "reduced cue=2 nozzle=wing-w peak_at=5000 asked_mm=3000 fired_at=4216 height_mm=2160 percent=72 cause=wind",
+      "reduced cue=3 nozzle=wing-e peak_at=5000 asked_mm=3000 fired_at=4286 height_mm=2160 percent=72 cause=wind",
+    ],
+  )
+}
+
+const tall_geyser = "performed cue=1 nozzle=geyser peak_at=5000 asked_mm=12000 fired_at=3235"
+
+test "a newcomer that's short of time lowers its whole figure, or has it skipped" with scenarios {
+  (at, first, second) = each(
+    (
+      4400,
+      "reduced cue=3 nozzle=wing-w peak_at=5000 asked_mm=3000 fired_at=4404 height_mm=1110 percent=37 cause=late",
+      "reduced cue=2 nozzle=wing-e peak_at=5000 asked_mm=500 fired_at=4755 height_mm=185 percent=37 cause=late",
+    ),
+    (
+      4600,
+      "skipped cue=2 nozzle=wing-e peak_at=5000 asked_mm=500 cause=late",
+      "skipped cue=3 nozzle=wing-w peak_at=5000 asked_mm=3000 cause=late",
+    ),
+  )
+  expect_reports(
+    [
+      "CUE geyser 12000 5000",
+      "CUE wing-e 500 5000",
+      "STEP {at}",
+      "CUE wing-w 3000 5000",
+      "STEP {5000 - at}",
+    ],
+    [tall_geyser, first, second],
+  )
+}
+
+test "a joined figure gets the flow that others have left, and a repeat is busy" with scenarios {
+  lowered = "peak_at=5000 asked_mm=3000 fired_at=4182 height_mm=2670 percent=89 cause=pump"
+  expect_reports(
+    [
+      "CUE geyser 8000 5000",
+      "CUE ring-n 3000 5000",
+      "STEP 3600",
+      "CUE ring 3000 5000",
+      "STEP 1400",
+    ],
+    [
+      "performed cue=1 nozzle=geyser peak_at=5000 asked_mm=8000 fired_at=3522",
+      "skipped cue=3 nozzle=ring-n peak_at=5000 asked_mm=3000 cause=busy",
+      "reduced cue=2 nozzle=ring-n {lowered}",
+      "reduced cue=4 nozzle=ring-e {lowered}",
+      "reduced cue=5 nozzle=ring-s {lowered}",
+      "reduced cue=6 nozzle=ring-w {lowered}",
+    ],
+  )
+}
+
+test "a figure can be joined up to the millisecond of its first jet" with scenarios {
+  (at, east) = each(
+    (4097, "performed cue=3 nozzle=wing-e peak_at=5000 asked_mm=3000 fired_at=4167"),
+    (4098, "skipped cue=3 nozzle=wing-e peak_at=5000 asked_mm=3000 cause=late"),
+  )
+  expect_reports(
+    [
+      "CUE geyser 12000 5000",
+      "CUE wing-w 3000 5000",
+      "STEP {at}",
+      "CUE wing-e 3000 5000",
+      "STEP {5000 - at}",
+    ],
+    [tall_geyser, "performed cue=2 nozzle=wing-w peak_at=5000 asked_mm=3000 fired_at=4097", east],
+  )
+}
+
+test "callers who join a planned figure and step at once are all lowered alike" with scenarios {
+  with_server(() => {
+    _ = send("designer", "CUE geyser 8000 5000\nCUE ring-n 3000 5000\nSTEP 3600\n")
+    _ = simulate(only: [], () => tasks.map(["ring-e", "ring-s", "ring-w"], nozzle => {
+      send(nozzle, "CUE {nozzle} 3000 5000\nSTEP 100\n")
+    }))
+
+    _ = send("designer", "STEP 1100\n")
+    reports = send("viewer", "REPORTS 0\n")
+    expect reports.starts_with("OK lines=5 ") and reports.count("percent=89 cause=pump") == 4
+  })
+}
+
 test "a playing show goes on while nobody is connected, in the wind that it had" with scenarios {
   with_server(() => {
     var sheet = ""

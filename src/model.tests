@@ -77,8 +77,8 @@ pub type Model {
 
   // The water that has left the basin for acts that haven't ended. The mains don't replace it yet.
   lent_ul: Int = 0,
+  admitted: List<Burst> = [],  // Each cue that got into its figure, at full height.
   held: List<Burst> = [],
-  planned: Set<(Int, Name)> = Set(),
   acts: List<Act> = [],
 
   // Each cue's report, in order of their numbers. It's empty until the report has been made.
@@ -96,15 +96,24 @@ pub fn volume_at(layout: Layout, depth_mm: Int) -> Int {
 
 fn group_of(burst: Burst) -> Name { burst.nozzle.group else burst.nozzle.name }
 
+fn is_same_figure(a: Burst, b: Burst) -> Bool {
+  a.peak_at == b.peak_at and group_of(a) == group_of(b)
+}
+
 pub fn Model.cue(edit self, nozzle: Nozzle, asked_mm: Int, peak_at: Int) {
   @reports.push("")
   burst = Burst { id: @reports.size, nozzle, asked_mm, peak_at, percent: 0, rise_ms: 0 }.at(100)
-  if peak_at <= @now or @planned.has((peak_at, group_of(burst))) {
+  mates = @admitted.filter(other => is_same_figure(other, burst))
+  if peak_at <= @now or mates.any(mate => @reports[mate.id - 1] != "") {
     @skip([burst], :late)
-  } else if @held.any(other => other.peak_at == peak_at and other.nozzle == nozzle) {
+  } else if mates.any(mate => mate.nozzle == nozzle) {
     @skip([burst], :busy)
   } else {
-    @held.push(burst)
+    // Whether or not its figure has been planned, all of that starts again.
+    @acts.retain(act => not act.waiting.any(other => is_same_figure(other, burst)))
+    @held = @held.filter(other => not is_same_figure(other, burst)) + mates + [burst]
+    @held.sort_by(each => each.id)
+    @admitted.push(burst)
   }
 }
 
@@ -156,9 +165,9 @@ fn Model.plan(edit self, peak_at: Int) {
   @held.retain(each => each.peak_at != peak_at)
 
   // Each figure finds how high it could go by itself, and starts if there's enough for 20%.
-  var wanted = List<Act>(), given = List<Act>()
+  var wanted = List<Act>(), given = List<Act>(), groups = Set<Name>()
   for cue in cues {
-    if not @planned.add((peak_at, group_of(cue))) { continue }
+    if not groups.add(group_of(cue)) { continue }
     whole = Act { waiting: cues.filter(other => group_of(other) == group_of(cue)) }
     act = lower(whole, burst => @obstacle(burst)) catch cause {
       @skip(whole.waiting, cause)

@@ -8,7 +8,7 @@ import ./demand { Resource, can_drive }
 import ./figure { Figure, is_timely_and_dry }
 import ./jet { Cue, CueId, FigureId, Jet }
 import ./layout { Height, Layout, Nozzle }
-import ./report { Report, is_symmetrical, reported_demand, times_reported }
+import ./report { Cause, Report, is_symmetrical, reported_demand, times_reported }
 import ./spray { Wind }
 import ./stage {
   Stage, fired_demand, is_held_to, owed, owes_nothing_overdue, pending_demand, playing,
@@ -32,7 +32,7 @@ pub type Show {
   }
 
   // **Symmetry.** All the jets that a group fires for one moment have the same scale. That lasts,
-  // since the rest of their figure is held to it, and no more of its cues are let in.
+  // since the rest of their figure is held to it, and none of its cues are let in once it's fired.
   claim is_symmetrical(@reports.items)
   claim every id: FigureId { playing(@stage.figures, id) == 0 or @backlog.has_planned(id) }
   claim every report in @reports.items {
@@ -116,14 +116,8 @@ pub fn Show.add_cue(
 ) -> CueId {
   claim @cues == old @cues + [Cue { id: result, nozzle, height_mm, peak_at }]
 
-  // It's only skipped at once if its moment has come, its figure has been planned, or it's a
-  // repeat.
-  claim @reports.size == old @reports.size
-    or peak_at <= @stage.now
-    or (old @backlog).has_planned(@cues[old @cue_count].figure_id())
-    or (old @backlog).holds_rival_of(@cues[old @cue_count])
-
-  // **Together.** A cue isn't parted from a figure that has been neither fired nor skipped.
+  // **Together.** It's only skipped at once if its moment has come, it's a repeat, or its figure
+  // has been fired or skipped.
   spec new = Cue { id: CueId(old @cue_count + 1), nozzle, height_mm, peak_at }
   claim @reports.size == old @reports.size
     or peak_at <= @stage.now
@@ -131,10 +125,11 @@ pub fn Show.add_cue(
     or (old self).has_fired(new.figure_id())
     or (old self).has_finished(new.figure_id())
 
+  cue = Cue { id: CueId(@cue_count + 1), nozzle, height_mm, peak_at }
+  refusal = @make_way_for(cue)
   @cue_count += 1
-  cue = Cue { id: CueId(@cue_count), nozzle, height_mm, peak_at }
   @cues = proof_only(@cues + [cue])
-  if @backlog.refusal(cue, @stage.now) is some(cause) {
+  if refusal is some(cause) {
     @reports.push(:skipped(cue, cause))
   } else {
     @backlog.hold(cue, @stage.now)
@@ -143,15 +138,28 @@ pub fn Show.add_cue(
   cue.id
 }
 
+// Returns why the cue can't be held, if it can't. Planned by itself, a cue could get a different
+// scale from the rest of its figure, so a planned figure goes back to be held with it.
+fn Show.make_way_for(edit self, cue: Cue) -> Cause? {
+  if cue.peak_at <= @stage.now { return :late }
+
+  id = cue.figure_id()
+  if @backlog.has_planned(id) {
+    index = @stage.figures.find_where(figure => figure.is_unfired(id)) else return :late
+    if @stage.figures[index].pending.any(jet => jet.cue.is_rival_of(cue)) { return :busy }
+    @backlog.take_back(id, @stage.withdraw(index), @stage.now)
+  }
+
+  if @backlog.holds_rival_of(cue) { :busy } else { none }
+}
+
 // The cue has been taken, and has had no report yet.
 spec fn Show.awaits(self, cue: Cue) -> Bool {
   @cues.has(cue) and times_reported(@reports.items, cue) == 0
 }
 
 spec fn Show.awaits_rival_of(self, cue: Cue) -> Bool {
-  any other: Cue {
-    @awaits(other) and other.peak_at == cue.peak_at and other.nozzle.name == cue.nozzle.name
-  }
+  any other: Cue { @awaits(other) and other.is_rival_of(cue) }
 }
 
 spec fn Show.has_fired(self, id: FigureId) -> Bool {

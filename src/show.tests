@@ -49,13 +49,58 @@ test "a cue is planned in the wind of its own time" {
   expect show.play_until(4168) == ["wing-e 100%"]
 }
 
-test "a straggler can't join its figure, but another group still has time" {
+test "a straggler can't join a figure that has been fired, but another group still has time" {
   var show = Show(atrium())
   show.cue("ring-n", 6000, 5000)
   expect show.play_until(4000) == ["ring-n 100%"]
   show.cue("ring-s", 1000, 5000)
   show.cue("wing-e", 1000, 5000)
   expect show.play_until(5000) == ["ring-n 100%", "ring-s skipped late", "wing-e 100%"]
+}
+
+test "a straggler can't bring back a figure that was skipped, in planning or in firing" {
+  gale_at = each(0, 3300)
+  var show = Show(atrium())
+  show.cue("geyser", 12_000, 5000)
+  show.cue("wing-e", 3000, 5000)
+  _ = show.play_until(gale_at)
+  show.set_wind(Wind { east: 30_000 })
+  expect show.play_until(4200).has("wing-e skipped wind")
+  show.set_wind(Wind {})
+  show.cue("wings", 500, 5000)
+  expect show.play_until(5000)[2..] == ["wing-e skipped late", "wing-w skipped late"]
+}
+
+test "a figure starts again from full height each time it's joined, but not for a repeat" {
+  var show = Show(atrium())
+  show.set_wind(Wind { north: 15_000 })
+  show.cue("ring-n", 3000, 5000)
+  expect show.play_until(4140) == []
+  planned = copy show.stage.figures
+  expect planned[0].trim is :lowered(_, :wind)
+
+  show.cue("ring-n", 1000, 5000)
+  expect show.play_until(4150) == ["ring-n skipped busy"] and show.stage.figures == planned
+
+  // The wind keeps it low after the first newcomer, and has dropped by the second.
+  show.cue("ring-e", 1000, 5000)
+  expect show.play_until(4200).size == 1
+  show.set_wind(Wind {})
+  show.cue("ring-s", 1000, 5000)
+  expect show.play_until(5000)[1..] == ["ring-n 84% late", "ring-e 84% late", "ring-s 84% late"]
+}
+
+test "a joined figure keeps its place in line for a pump that can't start them all" {
+  var drawing = layout.atrium()
+  drawing.pumps[0].capacity_ml_per_s = 3000
+  drawing.nozzles[5].valve_delay_ms = 1000
+  var show = Show(Layout(drawing))
+  show.cue("wing-e", 500, 5000)
+  show.cue("ring-n", 3000, 5000)
+  expect show.play_until(3700) == ["wing-e 100%"]
+  show.cue("geyser", 5000, 5000)
+  show.cue("ring-s", 3000, 5000)
+  expect show.play_until(5000)[1..] == ["geyser skipped pump", "ring-n 94% pump", "ring-s 94% pump"]
 }
 
 test "a repeated cue is skipped, and so is one whose moment has come" {

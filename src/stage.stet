@@ -170,6 +170,13 @@ pub fn Stage.book(edit self, figures: [Figure]) -> List<Report> {
   impossible + denied
 }
 
+// Gives up all that's set aside for a figure that hasn't been fired, and returns its cues.
+pub fn Stage.withdraw(edit self, index: Int) -> List<Cue> {
+  proved require 0 <= index < @figures.size and @figures[index].fired.is_empty()
+
+  @figures.remove(index).pending.map(jet => jet.cue)
+}
+
 fn Stage.booked_jets(self) -> List<Jet> {
   claim @has_booked(result)
 
