@@ -68,7 +68,14 @@ pub proof fn holds_nothing_overdue(backlog: Backlog, now: Int, cue: Cue) {
   claim backlog.owed(cue) == 0
 }
 
+// A figure's cues are never held while it's planned.
+pub proof fn holds_nothing_planned(backlog: Backlog, cue: Cue) {
+  require backlog.has_planned(cue.figure_id())
+  claim backlog.owed(cue) == 0
+}
+
 pub fn Backlog.new() -> Backlog {
+  claim every id: FigureId { not result.has_planned(id) }
   claim result.is_in_time(0)
     and result.plans_early_enough(0)
     and every cue: Cue { result.owed(cue) == 0 }
@@ -102,6 +109,10 @@ pub fn Backlog.hold(edit self, cue: Cue, now: Int) {
   claim every other: Cue { @owed(other) == (old self).owed(other) + Int(other == cue) }
   claim every id: FigureId { @has_planned(id) == (old self).has_planned(id) }
 
+  prove if @beats.get(cue.peak_at) is some(found) {
+    every other in found.waiting { @owed(other) > 0 and other.nozzle.name != cue.nozzle.name }
+  }
+
   if not @beats.has(cue.peak_at) {
     @agenda.push(Entry { time: cue.peak_at, peak_at: cue.peak_at })
   }
@@ -117,8 +128,28 @@ pub fn Backlog.hold(edit self, cue: Cue, now: Int) {
 
 // Holds a planned figure's cues again, as if they had just arrived.
 pub fn Backlog.take_back(edit self, id: FigureId, cues: [Cue], now: Int) {
+  proved require @is_in_time(now) and @plans_early_enough(now) and id.peak_at > now
+  proved require @has_planned(id) and has_no_nozzle_twice(cues)
+  proved require every cue in cues { cue.figure_id() == id and not @holds_rival_of(cue) }
+  claim @is_in_time(now) and @plans_early_enough(now)
+  claim every cue: Cue { @owed(cue) == (old self).owed(cue) + cues.count_of(cue) }
+  claim every other: FigureId {
+    @has_planned(other) == ((old self).has_planned(other) and other != id)
+  }
+
   @beats.at_to_edit(id.peak_at).planned_groups.retain(group => group != id.group)
-  for cue in cues { @hold(cue, now) }
+  for done, cue in cues {
+    invariant @is_in_time(now) and @plans_early_enough(now)
+    invariant every other: Cue {
+      @owed(other) == (old self).owed(other) + cues[..done].count_of(other)
+    }
+
+    invariant every other: FigureId {
+      @has_planned(other) == ((old self).has_planned(other) and other != id)
+    }
+
+    @hold(cue, now)
+  }
 }
 
 // When `take_due` next has to be called.
@@ -137,7 +168,9 @@ pub fn Backlog.take_due(edit self, now: Int) -> List<Cue> {
 
   // A figure isn't handed over while it's planned, and goes with all of its cues that are held.
   claim every cue in result {
-    cue.peak_at > now and not (old self).has_planned(cue.figure_id())
+    cue.peak_at == result[0].peak_at
+      and cue.peak_at > now
+      and not (old self).has_planned(cue.figure_id())
   }
 
   claim every id: FigureId {

@@ -36,6 +36,9 @@ pub type Figure {
   // **Symmetry.** All of a figure's jets are lowered by the same proportion, fired or not.
   claim every jet in @pending { jet.scale == @trim.scale() }
   claim every shot in @fired { shot.jet.scale == @trim.scale() }
+  claim every a in @pending {
+    every b in @pending { a.cue.figure_id() == b.cue.figure_id() }
+  }
 
 // How many reports of this cue the figure has yet to make.
 pub spec fn Figure.owed(self, cue: Cue) -> Int { @pending.count(jet => jet.cue == cue) }
@@ -76,6 +79,7 @@ pub spec fn is_timely_and_dry(report: Report, now: Int, wind: Wind, walkways: [A
 
 // Returns the figure at its cues' full heights.
 pub fn Figure.new(cues: [Cue]) -> Figure {
+  proved require every cue in cues { cue.figure_id() == cues[0].figure_id() }
   claim result.fired.is_empty() and result.trim == :full
   claim every cue: Cue { result.owed(cue) == cues.count_of(cue) }
   claim every id: FigureId {
@@ -277,6 +281,7 @@ pub fn Figure.fire(edit self, now: Int, wind: Wind, walkways: [Area]) -> List<Re
   // fired.
   claim every id: FigureId { (old self).plays(id) or not @plays(id) }
   claim (old @fired).is_empty() or (not @fired.is_empty() and @trim == old @trim)
+  claim @fired.size == old @fired.size or any report in result { report.jet() is not none }
   claim every report in result {
     if report.jet() is some(jet) {
       jet.scale == @trim.scale() and not @fired.is_empty() and (old self).plays(jet.cue.figure_id())

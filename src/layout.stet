@@ -67,6 +67,11 @@ pub type Layout {
     any pump in @pumps { pump.name == nozzle.pump }
   }
 
+  // A name stands for one nozzle, so cues for it can't be in two groups' figures.
+  claim every a in @nozzles {
+    every b in @nozzles { a.name != b.name or a == b }
+  }
+
 pub type Flaw =
   | too_many_nozzles
   | too_many_pumps
@@ -101,7 +106,11 @@ pub fn Layout.new(drawing: Drawing) -> Layout {
 
   // A cue names a nozzle or a group, so those can't share a name.
   var targets = Set.of(nozzles.filter_map(nozzle => nozzle.group))
-  for nozzle in nozzles {
+  for done, nozzle in nozzles {
+    invariant every a in nozzles[..done] {
+      targets.has(a.name) and every b in nozzles[..done] { a.name != b.name or a == b }
+    }
+
     if not targets.add(nozzle.name) { fail Flaw.repeated_name(nozzle.name) }
     if not pump_names.has(nozzle.pump) { fail Flaw.unknown_pump(nozzle.pump) }
     if not basin.area.contains(nozzle.x, nozzle.y) { fail Flaw.outside_basin(nozzle.name) }

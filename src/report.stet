@@ -1,6 +1,6 @@
 // The account that's given of a cue, once nothing can change what happens to it.
 import ./demand { Resource, demand }
-import ./jet { Cue, Jet }
+import ./jet { Cue, FigureId, Jet }
 
 // What kept a figure from going any higher.
 pub type Cause =
@@ -30,6 +30,11 @@ pub spec fn Report.jet(self) -> Jet? {
 
 pub spec fn times_reported(reports: [Report], cue: Cue) -> Int {
   reports.count(report => report.cue() == cue)
+}
+
+// One of the figure's jets has been fired.
+pub spec fn has_jet_of(reports: [Report], id: FigureId) -> Bool {
+  any report in reports { report.jet() is some(jet) and jet.cue.figure_id() == id }
 }
 
 // All the jets that were fired in one figure have the same scale.

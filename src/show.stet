@@ -1,18 +1,20 @@
 // Takes cues, has them planned and played when their time comes, and keeps the reports. Time moves
 // from one event to the next, so the show is the same however often it's looked at.
+part proofs/show
+
 import shared_state { Visitor }
-import ./backlog { Backlog, holds_nothing_overdue }
+import ./backlog { Backlog, has_no_nozzle_twice, holds_nothing_overdue, holds_nothing_planned }
 import ./clock { ShowTime }
 import ./column { Column }
 import ./demand { Resource, can_drive }
 import ./figure { Figure, is_timely_and_dry }
 import ./jet { Cue, CueId, FigureId, Jet }
 import ./layout { Height, Layout, Nozzle }
-import ./report { Cause, Report, is_symmetrical, reported_demand, times_reported }
+import ./report { Cause, Report, has_jet_of, is_symmetrical, reported_demand, times_reported }
 import ./spray { Wind }
 import ./stage {
-  Stage, fired_demand, is_held_to, owed, owes_nothing_overdue, pending_demand, playing,
-  plays_nothing_overdue,
+  Stage, fired_demand, is_half_fired, is_held_to, owed, owes_nothing_overdue, pending_demand,
+  playing, plays_nothing_overdue,
 }
 
 pub type Show {
@@ -23,6 +25,7 @@ pub type Show {
   backlog: Backlog = Backlog(),
 }
   claim @cues.size == @cue_count and every index, cue in @cues { Int(cue.id) == index + 1 }
+  claim every cue in @cues { @stage.layout.nozzles.has(cue.nozzle) }
   claim @backlog.is_in_time(@stage.now) and @backlog.plans_early_enough(@stage.now)
 
   // **Reports.** Each cue that has been taken is held, booked or reported, and no other cue is.
@@ -40,6 +43,16 @@ pub type Show {
       is_held_to(@stage.figures, jet)
         and (jet.cue.peak_at <= @stage.now or @backlog.has_planned(jet.cue.figure_id()))
     }
+  }
+
+  // **Together.** A planned figure that can't be joined has been fired, or has no cue left.
+  claim every id: FigureId {
+    if id.peak_at > @stage.now and @backlog.has_planned(id) {
+      any cue in @cues { cue.figure_id() == id }
+    }
+  }
+  claim every id: FigureId {
+    if is_half_fired(@stage.figures, id) { has_jet_of(@reports.items, id) }
   }
 
   // **Limits.** By the reports, no pump or nozzle is overloaded at any time in the whole show.
@@ -114,6 +127,7 @@ pub fn Show.add_cue(
   height_mm: Height,
   peak_at: ShowTime,
 ) -> CueId {
+  proved require @stage.layout.nozzles.has(nozzle)
   claim @cues == old @cues + [Cue { id: result, nozzle, height_mm, peak_at }]
 
   // **Together.** It's only skipped at once if its moment has come, it's a repeat, or its figure
@@ -122,7 +136,7 @@ pub fn Show.add_cue(
   claim @reports.size == old @reports.size
     or peak_at <= @stage.now
     or (old self).awaits_rival_of(new)
-    or (old self).has_fired(new.figure_id())
+    or has_jet_of(old @reports.items, new.figure_id())
     or (old self).has_finished(new.figure_id())
 
   cue = Cue { id: CueId(@cue_count + 1), nozzle, height_mm, peak_at }
@@ -141,11 +155,28 @@ pub fn Show.add_cue(
 // Returns why the cue can't be held, if it can't. Planned by itself, a cue could get a different
 // scale from the rest of its figure, so a planned figure goes back to be held with it.
 fn Show.make_way_for(edit self, cue: Cue) -> Cause? {
+  proved require @stage.layout.nozzles.has(cue.nozzle)
+  claim @cues == old @cues and @reports.items == old @reports.items and @stage.now == old @stage.now
+  claim @stage.wind == old @stage.wind and @stage.layout == old @stage.layout
+  claim if result is none {
+    cue.peak_at > @stage.now
+      and not @backlog.has_planned(cue.figure_id())
+      and not @backlog.holds_rival_of(cue)
+  } else {
+    cue.peak_at <= @stage.now
+      or @awaits_rival_of(cue)
+      or has_jet_of(@reports.items, cue.figure_id())
+      or @has_finished(cue.figure_id())
+  }
+
   if cue.peak_at <= @stage.now { return :late }
 
+  proof owed_cues_are_awaited(self)
   id = cue.figure_id()
   if @backlog.has_planned(id) {
+    proof planned_figure_is_known(self, id)
     index = @stage.figures.find_where(figure => figure.is_unfired(id)) else return :late
+    proof booked_cues_are_awaited(self, @stage.figures[index])
     if @stage.figures[index].pending.any(jet => jet.cue.is_rival_of(cue)) { return :busy }
     @backlog.take_back(id, @stage.withdraw(index), @stage.now)
   }
@@ -160,10 +191,6 @@ spec fn Show.awaits(self, cue: Cue) -> Bool {
 
 spec fn Show.awaits_rival_of(self, cue: Cue) -> Bool {
   any other: Cue { @awaits(other) and other.is_rival_of(cue) }
-}
-
-spec fn Show.has_fired(self, id: FigureId) -> Bool {
-  any report in @reports.items { report.jet() is some(jet) and jet.cue.figure_id() == id }
 }
 
 // The figure has had cues, and every one of them has been reported.
@@ -212,6 +239,9 @@ fn Show.plan_beat(edit self) {
 
   due = @backlog.take_due(@stage.now)
   if due.is_empty() { return }
+  prove every cue in due { @cues.has(cue) } by {
+    prove due.count_of(cue) > 0 and owed(@stage.figures, cue) >= 0
+  }
 
   skipped = @stage.book(gather(due))
   prove every resource: Resource { reported_demand(skipped, resource) == 0 }
@@ -220,6 +250,7 @@ fn Show.plan_beat(edit self) {
 
 // Makes a figure of each group's cues.
 fn gather(cues: [Cue]) -> List<Figure> {
+  proved require every cue in cues { cue.peak_at == cues[0].peak_at }
   claim every figure in result { figure.fired.is_empty() and figure.trim == :full }
   claim every resource: Resource {
     if resource is :nozzle(name, _) {
@@ -234,15 +265,16 @@ fn gather(cues: [Cue]) -> List<Figure> {
     playing(result, id) <= Int(any cue in cues { cue.figure_id() == id })
   }
 
-  claim every figure in result {
-    every jet in figure.pending {
-      jet.cue.figure_id().group == figure.pending[0].cue.figure_id().group
+  groups = cues.group_by(cue => cue.nozzle.group_name())
+  spec entries = groups.entry_list()
+  prove every entry in entries {
+    every cue in entry.value {
+      cue.figure_id() == FigureId { group: entry.key, peak_at: cues[0].peak_at }
     }
   }
 
-  groups = cues.group_by(cue => cue.nozzle.group_name())
-  figures = groups.map((_, members) => Figure(members))
-  spec entries = groups.entry_list()
+  var figures = List<Figure>()
+  for _, members in groups { figures.push(Figure(members)) }
   prove figures.size == entries.size
     and every index, figure in figures { figure == Figure(entries[index].value) }
   prove every resource: Resource {

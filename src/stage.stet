@@ -6,8 +6,8 @@ import ./basin { Level, Water }
 import ./demand { Resource, can_drive, demand, demand_at, total_demand }
 import ./figure { Figure, Shot, is_timely_and_dry, wind_obstacle }
 import ./jet { Cue, FigureId, Jet, Scale, min_scale }
-import ./layout { Layout, Nozzle }
-import ./report { Cause, Report, is_symmetrical, reported_demand, times_reported }
+import ./layout { Layout, Name, Nozzle }
+import ./report { Cause, Report, has_jet_of, is_symmetrical, reported_demand, times_reported }
 import ./sharing { Share, Supply, is_blamed, shared_one_up, shared_out }
 import ./spray { Wind, comes_near, stays_dry }
 
@@ -55,6 +55,11 @@ pub spec fn owed(figures: [Figure], cue: Cue) -> Int { figures.sum(figure => fig
 
 pub spec fn playing(figures: [Figure], id: FigureId) -> Int {
   figures.count(figure => figure.plays(id))
+}
+
+// Some of the figure's jets have been fired, and others are waiting.
+pub spec fn is_half_fired(figures: [Figure], id: FigureId) -> Bool {
+  any figure in figures { figure.plays(id) and not figure.fired.is_empty() }
 }
 
 // Whatever is left of this jet's figure can no longer have any other scale than the jet's.
@@ -107,6 +112,7 @@ pub fn Stage.book(edit self, figures: [Figure]) -> List<Report> {
     playing(@figures, id) <= playing(old @figures, id) + playing(figures, id)
   }
 
+  claim every figure in @added_since(old self) { figure.fired.is_empty() }
   claim every jet: Jet {
     if is_held_to(old @figures, jet) and playing(figures, jet.cue.figure_id()) == 0 {
       is_held_to(@figures, jet)
@@ -173,6 +179,23 @@ pub fn Stage.book(edit self, figures: [Figure]) -> List<Report> {
 // Gives up all that's set aside for a figure that hasn't been fired, and returns its cues.
 pub fn Stage.withdraw(edit self, index: Int) -> List<Cue> {
   proved require 0 <= index < @figures.size and @figures[index].fired.is_empty()
+  claim @figures == (old @figures).without(index)
+  claim result == (old @figures)[index].pending.map(jet => jet.cue)
+  claim every cue: Cue {
+    owed(@figures, cue) + result.count_of(cue) == owed(old @figures, cue)
+  }
+
+  claim every resource: Resource {
+    fired_demand(@figures, resource) == fired_demand(old @figures, resource)
+  }
+
+  claim every name: Name { result.count(cue => cue.nozzle.name == name) <= 1 }
+
+  prove every name: Name {
+    @figures[index].pending.count(jet => jet.cue.nozzle.name == name) <= 1
+  } by {
+    uses_nozzle_once(self, @figures[index], name)
+  }
 
   @figures.remove(index).pending.map(jet => jet.cue)
 }
@@ -457,6 +480,9 @@ pub fn Stage.run_event(edit self) -> List<Report> {
   }
 
   claim is_symmetrical(result)
+  claim every id: FigureId {
+    if is_half_fired(@figures, id) { is_half_fired(old @figures, id) or has_jet_of(result, id) }
+  }
 
   // **No lower than it has to be.** Just one figure changes, and only the current wind lowers it.
   claim (result.is_empty() and @figures == old @figures) or any index, was in old @figures {

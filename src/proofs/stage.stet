@@ -129,3 +129,17 @@ proof fn nozzle_is_free(figures: [Figure], booked: [Jet], resource: Resource) {
     }
   }
 }
+
+// A figure's jets are all in the air at its peak, when a nozzle can only run one.
+proof fn uses_nozzle_once(stage: Stage, figure: Figure, name: Name) {
+  require stage.figures.has(figure)
+  claim figure.pending.count(jet => jet.cue.nozzle.name == name) <= 1
+
+  if figure.pending.first() is some(first) {
+    spec resource = Resource.nozzle(name, first.cue.peak_at)
+    prove every jet in figure.pending { demand(jet, resource) == Int(jet.cue.nozzle.name == name) }
+    prove figure.pending.count(jet => jet.cue.nozzle.name == name)
+      == figure.pending_demand(resource)
+    prove figure.pending_demand(resource) <= booked_demand(stage.figures, resource) <= 1
+  }
+}

@@ -1,0 +1,63 @@
+// The lemmas that the proofs of show.stet use.
+part of show
+
+// A planned figure is on the stage and unfired, unless the reports say otherwise.
+proof fn planned_figure_is_known(show: Show, id: FigureId) {
+  require id.peak_at > show.stage.now and show.backlog.has_planned(id)
+  claim show.stage.figures.any(figure => figure.is_unfired(id))
+    or has_jet_of(show.reports.items, id)
+    or show.has_finished(id)
+
+  if playing(show.stage.figures, id) == 0 {
+    prove every cue: Cue {
+      if cue.figure_id() == id { not show.awaits(cue) }
+    } by {
+      if cue.figure_id() == id {
+        holds_nothing_planned(show.backlog, cue)
+        prove every figure in show.stage.figures { figure.owed(cue) == 0 }
+        prove owed(show.stage.figures, cue) == 0
+      }
+    }
+  } else {
+    prove any figure in show.stage.figures { figure.plays(id) }
+    prove show.stage.figures.any(figure => figure.is_unfired(id))
+      or is_half_fired(show.stage.figures, id)
+  }
+}
+
+proof fn owed_cues_are_awaited(show: Show) {
+  claim every cue: Cue {
+    show.awaits(cue) == (show.backlog.owed(cue) + owed(show.stage.figures, cue) > 0)
+  }
+
+  prove every cue: Cue { show.cues.count_of(cue) <= 1 }
+  prove every cue: Cue { owed(show.stage.figures, cue) >= 0 }
+}
+
+// A booked cue is awaited, and no cue that's held is its rival.
+proof fn booked_cues_are_awaited(show: Show, figure: Figure) {
+  require show.stage.figures.has(figure)
+  claim every jet in figure.pending {
+    show.awaits(jet.cue) and not show.backlog.holds_rival_of(jet.cue)
+  }
+
+  owed_cues_are_awaited(show)
+  prove every jet in figure.pending {
+    show.awaits(jet.cue) and show.backlog.has_planned(jet.cue.figure_id())
+  } by {
+    prove figure.owed(jet.cue) > 0 and figure.plays(jet.cue.figure_id())
+    prove owed(show.stage.figures, jet.cue) > 0
+      and playing(show.stage.figures, jet.cue.figure_id()) > 0
+  }
+
+  prove every jet in figure.pending {
+    every other: Cue {
+      not other.is_rival_of(jet.cue) or show.backlog.owed(other) == 0
+    }
+  } by {
+    if other.is_rival_of(jet.cue) and show.awaits(other) {
+      prove other.nozzle == jet.cue.nozzle
+      holds_nothing_planned(show.backlog, other)
+    }
+  }
+}
