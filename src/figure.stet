@@ -288,6 +288,15 @@ pub fn Figure.fire(edit self, now: Int, wind: Wind, walkways: [Area]) -> List<Re
     }
   }
 
+  // **Together.** If one cue is skipped, so are all that were waiting.
+  claim every report in result {
+    if report is :skipped(cue, _) {
+      @pending.is_empty()
+        and (old self).plays(cue.figure_id())
+        and every other in result { other is :skipped(_, _) }
+    }
+  }
+
   // **Limits.** Firing takes no more than was booked.
   claim every resource: Resource {
     @fired_demand(resource) == (old self).fired_demand(resource) + reported_demand(result, resource)

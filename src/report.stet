@@ -37,6 +37,11 @@ pub spec fn has_jet_of(reports: [Report], id: FigureId) -> Bool {
   any report in reports { report.jet() is some(jet) and jet.cue.figure_id() == id }
 }
 
+// One of the figure's cues has been skipped.
+pub spec fn has_skip_of(reports: [Report], id: FigureId) -> Bool {
+  any report in reports { report is :skipped(cue, _) and cue.figure_id() == id }
+}
+
 // All the jets that were fired in one figure have the same scale.
 pub spec fn is_symmetrical(reports: [Report]) -> Bool {
   every first in reports {

@@ -10,7 +10,9 @@ import ./demand { Resource, can_drive }
 import ./figure { Figure, is_timely_and_dry }
 import ./jet { Cue, CueId, FigureId, Jet }
 import ./layout { Height, Layout, Nozzle }
-import ./report { Cause, Report, has_jet_of, is_symmetrical, reported_demand, times_reported }
+import ./report {
+  Cause, Report, has_jet_of, has_skip_of, is_symmetrical, reported_demand, times_reported,
+}
 import ./spray { Wind }
 import ./stage {
   Stage, fired_demand, is_half_fired, is_held_to, owed, owes_nothing_overdue, pending_demand,
@@ -139,6 +141,17 @@ pub fn Show.add_cue(
     or has_jet_of(old @reports.items, new.figure_id())
     or (old self).has_finished(new.figure_id())
 
+  claim @reports.items == old @reports.items or any cause: Cause {
+    @reports.items == old @reports.items + [Report.skipped(new, cause)]
+  }
+
+  // A cue that's skipped leaves the stage alone. Any other takes off its own figure, and no other.
+  claim if @reports.size > old @reports.size {
+    @stage == old @stage
+  } else {
+    @stage.has_withdrawn(new.figure_id(), old @stage)
+  }
+
   cue = Cue { id: CueId(@cue_count + 1), nozzle, height_mm, peak_at }
   refusal = @make_way_for(cue)
   @cue_count += 1
@@ -169,12 +182,19 @@ fn Show.make_way_for(edit self, cue: Cue) -> Cause? {
       or @has_finished(cue.figure_id())
   }
 
+  claim if result is none {
+    @stage.has_withdrawn(cue.figure_id(), old @stage)
+  } else {
+    @stage == old @stage
+  }
+
   if cue.peak_at <= @stage.now { return :late }
 
   proof owed_cues_are_awaited(self)
   id = cue.figure_id()
   if @backlog.has_planned(id) {
     proof planned_figure_is_known(self, id)
+    proof no_rival_is_held(self, cue)
     index = @stage.figures.find_where(figure => figure.is_unfired(id)) else return :late
     proof booked_cues_are_awaited(self, @stage.figures[index])
     if @stage.figures[index].pending.any(jet => jet.cue.is_rival_of(cue)) { return :busy }
@@ -214,6 +234,9 @@ pub fn Show.step_toward(edit self, time: Int) -> Bool {
     if (old @backlog).owed(cue) > 0 { @stage.now <= max(Jet(cue, 100).fires_at(), old @stage.now) }
   }
 
+  // **Together.** When a cue is skipped, so are all those of its figure that were still waiting.
+  claim @skips_whole_figures(old self)
+
   is_stage_due = @stage.wait_until(min(@backlog.next_time() else time, time))
   if @stage.now == time { return false }
 
@@ -221,22 +244,47 @@ pub fn Show.step_toward(edit self, time: Int) -> Bool {
   true
 }
 
+// If a cue has been skipped since `earlier`, none of its figure was fired with it or is waiting.
+spec fn Show.skips_whole_figures(self, earlier: Show) -> Bool {
+  made = @reports.items[min(earlier.reports.size, @reports.size)..]
+  every id: FigureId {
+    if has_skip_of(made, id) { @has_finished(id) and not has_jet_of(made, id) }
+  }
+}
+
 fn Show.play_event(edit self) {
+  claim (old @reports.items).is_prefix_of(@reports.items)
+    and every report in @reports.items[old @reports.size..] {
+      is_timely_and_dry(report, @stage.now, @stage.wind, @stage.layout.walkways)
+    }
+
+  claim @skips_whole_figures(old self)
+
+  proof plays_nothing_overdue(@stage)
   made = @stage.run_event()
   prove every resource: Resource {
     resource is :water or resource.is_ahead_of(@stage.now) or reported_demand(made, resource) == 0
   }
 
+  spec added = made
   @reports.append(made)
+  prove @reports.items[old @reports.size..] == added
+  prove every id: FigureId {
+    if has_skip_of(added, id) { @has_finished(id) }
+  } by {
+    if has_skip_of(added, id) {
+      prove id.peak_at > @stage.now
+      prove @backlog.has_planned(id)
+      unplayed_figure_has_finished(self, id)
+    }
+  }
 }
 
 fn Show.plan_beat(edit self) {
   proved require @backlog.next_time() == @stage.now
+  claim @skips_whole_figures(old self)
 
-  prove every id: FigureId { playing(@stage.figures, id) == 0 or id.peak_at > @stage.now } by {
-    if id.peak_at <= @stage.now { plays_nothing_overdue(@stage, id) }
-  }
-
+  proof plays_nothing_overdue(@stage)
   due = @backlog.take_due(@stage.now)
   if due.is_empty() { return }
   prove every cue in due { @cues.has(cue) } by {
@@ -245,7 +293,14 @@ fn Show.plan_beat(edit self) {
 
   skipped = @stage.book(gather(due))
   prove every resource: Resource { reported_demand(skipped, resource) == 0 }
+  spec added = skipped
   @reports.append(skipped)
+  prove @reports.items[old @reports.size..] == added
+  prove every id: FigureId {
+    if has_skip_of(added, id) { @has_finished(id) }
+  } by {
+    if has_skip_of(added, id) { unplayed_figure_has_finished(self, id) }
+  }
 }
 
 // Makes a figure of each group's cues.

@@ -7,7 +7,9 @@ import ./demand { Resource, can_drive, demand, demand_at, total_demand }
 import ./figure { Figure, Shot, is_timely_and_dry, wind_obstacle }
 import ./jet { Cue, FigureId, Jet, Scale, min_scale }
 import ./layout { Layout, Name, Nozzle }
-import ./report { Cause, Report, has_jet_of, is_symmetrical, reported_demand, times_reported }
+import ./report {
+  Cause, Report, has_jet_of, has_skip_of, is_symmetrical, reported_demand, times_reported,
+}
 import ./sharing { Share, Supply, is_blamed, shared_one_up, shared_out }
 import ./spray { Wind, comes_near, stays_dry }
 
@@ -82,9 +84,8 @@ pub proof fn owes_nothing_overdue(stage: Stage, cue: Cue) {
   prove every figure in stage.figures { figure.owed(cue) == 0 }
 }
 
-pub proof fn plays_nothing_overdue(stage: Stage, id: FigureId) {
-  require id.peak_at <= stage.now
-  claim playing(stage.figures, id) == 0
+pub proof fn plays_nothing_overdue(stage: Stage) {
+  claim every id: FigureId { playing(stage.figures, id) == 0 or id.peak_at > stage.now }
 }
 
 pub fn Stage.new(layout: Layout) -> Stage {
@@ -108,8 +109,10 @@ pub fn Stage.book(edit self, figures: [Figure]) -> List<Report> {
     fired_demand(@figures, resource) == fired_demand(old @figures, resource)
   }
 
+  // **Together.** A figure is either booked or skipped, and never in part.
   claim every id: FigureId {
-    playing(@figures, id) <= playing(old @figures, id) + playing(figures, id)
+    playing(@figures, id) + Int(has_skip_of(result, id))
+      <= playing(old @figures, id) + playing(figures, id)
   }
 
   claim every figure in @added_since(old self) { figure.fired.is_empty() }
@@ -200,6 +203,12 @@ pub fn Stage.withdraw(edit self, index: Int) -> List<Cue> {
   @figures.remove(index).pending.map(jet => jet.cue)
 }
 
+// Nothing is set aside for this figure, and every other has just what it had `earlier`.
+pub spec fn Stage.has_withdrawn(self, id: FigureId, earlier: Stage) -> Bool {
+  playing(@figures, id) == 0
+    and every figure in earlier.figures { figure.plays(id) or @figures.has(figure) }
+}
+
 fn Stage.booked_jets(self) -> List<Jet> {
   claim @has_booked(result)
 
@@ -211,7 +220,10 @@ fn Stage.lower_each(self, figures: [Figure], booked: [Jet]) -> (List<Figure>, Li
   require every figure in figures { figure.fired.is_empty() }
   proved require @has_booked(booked) and every figure in figures { figure.trim == :full }
   claim every report in result.1 { report is :skipped(_, _) }
-  claim every id: FigureId { playing(result.0, id) <= playing(figures, id) }
+  claim every id: FigureId {
+    playing(result.0, id) + Int(has_skip_of(result.1, id)) <= playing(figures, id)
+  }
+
   claim every cue: Cue {
     owed(result.0, cue) + times_reported(result.1, cue) == owed(figures, cue)
   }
@@ -236,7 +248,9 @@ fn Stage.lower_each(self, figures: [Figure], booked: [Jet]) -> (List<Figure>, Li
 
   var possible = List<Figure>(), reports = List<Report>()
   for index, figure in figures {
-    invariant every id: FigureId { playing(possible, id) <= playing(figures[..index], id) }
+    invariant every id: FigureId {
+      playing(possible, id) + Int(has_skip_of(reports, id)) <= playing(figures[..index], id)
+    }
 
     lowered = figure.lowered_past(jet => @obstacle(jet, booked)) catch cause {
       reports.append(figure.skipped(cause))
@@ -257,7 +271,10 @@ fn grant(figures: [Figure], shares: [Share]) -> (List<Figure>, List<Report>) {
   }
 
   claim every report in result.1 { report is :skipped(_, _) }
-  claim every id: FigureId { playing(result.0, id) <= playing(figures, id) }
+  claim every id: FigureId {
+    playing(result.0, id) + Int(has_skip_of(result.1, id)) <= playing(figures, id)
+  }
+
   claim every cue: Cue {
     owed(result.0, cue) + times_reported(result.1, cue) == owed(figures, cue)
   }
@@ -282,7 +299,10 @@ fn grant(figures: [Figure], shares: [Share]) -> (List<Figure>, List<Report>) {
 
   var granted = List<Figure>(), reports = List<Report>()
   for index, figure in figures {
-    invariant every id: FigureId { playing(granted, id) <= playing(figures[..index], id) }
+    invariant every id: FigureId {
+      playing(granted, id) + Int(has_skip_of(reports, id)) <= playing(figures[..index], id)
+    }
+
     invariant every given in granted {
       any at, other in figures {
         shares[at] == :granted(given.trim) and given.has_cues_of(other)
@@ -482,6 +502,13 @@ pub fn Stage.run_event(edit self) -> List<Report> {
   claim is_symmetrical(result)
   claim every id: FigureId {
     if is_half_fired(@figures, id) { is_half_fired(old @figures, id) or has_jet_of(result, id) }
+  }
+
+  // **Together.** Nothing is left of a figure that's skipped, and none of it is fired then.
+  claim every id: FigureId {
+    if has_skip_of(result, id) {
+      playing(@figures, id) == 0 and playing(old @figures, id) > 0 and not has_jet_of(result, id)
+    }
   }
 
   // **No lower than it has to be.** Just one figure changes, and only the current wind lowers it.

@@ -9,19 +9,27 @@ proof fn planned_figure_is_known(show: Show, id: FigureId) {
     or show.has_finished(id)
 
   if playing(show.stage.figures, id) == 0 {
-    prove every cue: Cue {
-      if cue.figure_id() == id { not show.awaits(cue) }
-    } by {
-      if cue.figure_id() == id {
-        holds_nothing_planned(show.backlog, cue)
-        prove every figure in show.stage.figures { figure.owed(cue) == 0 }
-        prove owed(show.stage.figures, cue) == 0
-      }
-    }
+    unplayed_figure_has_finished(show, id)
   } else {
     prove any figure in show.stage.figures { figure.plays(id) }
     prove show.stage.figures.any(figure => figure.is_unfired(id))
       or is_half_fired(show.stage.figures, id)
+  }
+}
+
+proof fn unplayed_figure_has_finished(show: Show, id: FigureId) {
+  require id.peak_at > show.stage.now and show.backlog.has_planned(id)
+  require playing(show.stage.figures, id) == 0
+  claim show.has_finished(id)
+
+  prove every cue: Cue {
+    if cue.figure_id() == id { not show.awaits(cue) }
+  } by {
+    if cue.figure_id() == id {
+      holds_nothing_planned(show.backlog, cue)
+      prove every figure in show.stage.figures { figure.owed(cue) == 0 }
+      prove owed(show.stage.figures, cue) == 0
+    }
   }
 }
 
@@ -50,13 +58,20 @@ proof fn booked_cues_are_awaited(show: Show, figure: Figure) {
       and playing(show.stage.figures, jet.cue.figure_id()) > 0
   }
 
-  prove every jet in figure.pending {
-    every other: Cue {
-      not other.is_rival_of(jet.cue) or show.backlog.owed(other) == 0
-    }
-  } by {
-    if other.is_rival_of(jet.cue) and show.awaits(other) {
-      prove other.nozzle == jet.cue.nozzle
+  prove every jet in figure.pending { not show.backlog.holds_rival_of(jet.cue) } by {
+    no_rival_is_held(show, jet.cue)
+  }
+}
+
+// A rival has the same nozzle, so it would belong to the same planned figure.
+proof fn no_rival_is_held(show: Show, cue: Cue) {
+  require show.stage.layout.nozzles.has(cue.nozzle) and show.backlog.has_planned(cue.figure_id())
+  claim not show.backlog.holds_rival_of(cue)
+
+  owed_cues_are_awaited(show)
+  prove every other: Cue { not other.is_rival_of(cue) or show.backlog.owed(other) == 0 } by {
+    if other.is_rival_of(cue) and show.awaits(other) {
+      prove other.nozzle == cue.nozzle
       holds_nothing_planned(show.backlog, other)
     }
   }
