@@ -3,6 +3,7 @@
 import json
 import random
 import tasks
+import server/fakes
 import server/scenarios { checkpoint, send_sigterm, wait, write_bytes }
 import ./model { Model, volume_at }
 import ./random_shows { Venue, random_layout, random_script, show_length }
@@ -318,6 +319,29 @@ test "a line that isn't a command closes the connection" with scenarios {
 
     long = write_bytes("b", "STEP {"0".repeat(300)}\n", 1s)
     expect long.bytes() == "ERR line_too_long\n" and long.is_closed()
+  })
+}
+
+// Sends text on a new connection and closes its sending half. Returns all that arrives until the
+// server closes the other half, which has to be at once.
+fn send_and_finish(text: Str) -> Text {
+  began = Clock.monotonic()
+  (replies, ended) = fakes.send_request(scenarios.port, text, half_close: true, read_delay_ms: 0)
+  expect ended - began < 1s
+  replies
+}
+
+test "a last line with no newline is refused, unless it's blank" with scenarios {
+  (last, reply) = each(("CUE geyser 10000 9000", "ERR unfinished_line\n"), ("   ", ""))
+  with_server(() => {
+    expect send_and_finish("CUE ring 3000 5000\n{last}") == "OK cue=1,2,3,4\n{reply}"
+    expect send("other", "STATUS\n") == "OK time=0 clock=paused wind=0,0 cues=4 reported=0\n"
+  })
+}
+
+test "a watcher's last line is refused too if it has no newline" with scenarios {
+  with_server(() => {
+    expect send_and_finish("WATCH 0\nSTAT") == "OK next=0\nERR unfinished_line\n"
   })
 }
 
