@@ -345,6 +345,37 @@ test "a watcher's last line is refused too if it has no newline" with scenarios 
   })
 }
 
+// Lines of each kind, and their replies. Only the last has an error that closes the connection.
+const exchanges: List<(Text, Text)> = [
+  ("", ""),
+  (" \t", ""),
+  ("PAUSE", "OK time=0 clock=paused\n"),
+  (" WIND 10 200 ", "OK time=0\n"),
+  ("WATCH 0", "OK next=0\n"),
+  ("WATCH 1", "ERR out_of_range\n"),
+  ("CUE ring", "ERR bad_arguments\n"),
+  ("SPLASH", "ERR unknown_command\n"),
+]
+
+test "wherever a sheet is cut off, each line that isn't blank gets its reply" (seed: u64)
+    with scenarios {
+  var rng = random.new(seed), sent = "", expected = "", is_open = true
+  for _ in 0..rng.below(8) {
+    (line, reply) = exchanges[rng.below(exchanges.size)]
+    sent.add(line + ["\n", "\r\n"][rng.below(2)])
+    if is_open { expected.add(reply) }
+    if line == "SPLASH" { is_open = false }
+  }
+
+  whole = exchanges[rng.below(exchanges.size)].0 + "\r"
+  with_server(() => {
+    for size in 0..=whole.size {
+      last = if is_open and not whole[..size].is_blank() { "ERR unfinished_line\n" } else { "" }
+      expect send_and_finish(sent + whole[..size]) == expected + last
+    }
+  })
+}
+
 test "a shutdown doesn't wait for an idle caller or a watcher" with scenarios {
   with_server(() => {
     expect send("watcher", "WATCH 0\n") == "OK next=0\n"
