@@ -6,6 +6,7 @@
 - **How low is too low?** A figure that would have to go under 20% of its cued height is skipped.
 - **Should a tall cue bring forward the planning of other groups?** It does, since a moment's cues are planned together. A gust at that time skips jets that would have been fired in a calm.
 - **Should a small jet get what a large one leaves of a pump?** Today they stop at the same percentage, even if what's left would take the small one from 50% to its full height. The alternative is to let it go on rising alone.
+- **Does rule 8 cover a caller that begins as HTTP, TLS or STUN does?** We take that as an error that closes the connection, and it gets no reply at all, since a web page could have sent it. The alternative is to turn that check off, and answer `ERR unknown_command`.
 
 ## Rules that must always hold
 1. No jet is fired if its predicted spray would land on a walkway.
@@ -15,6 +16,7 @@
 5. No pump is asked for more than it can give, no nozzle runs two jets at once, and the basin never falls below its minimum depth.
 6. Polling doesn't change the show.
 7. A cue is never parted from its figure while none of that figure has been fired or skipped: they're lowered by one proportion, or skipped, together.
+8. A caller that closes only its sending half gets a reply to every line that isn't blank, up to any error that closes the connection.
 
 ## Other rules
 - A moment's cues are planned together, in the wind of the time when the first of them would be fired at full height. A later wind can lower or skip them, but a lull doesn't raise them again.
@@ -31,5 +33,5 @@
 - What's due at a millisecond happens as the clock moves past it, so a cue or a wind that's sent at that very time still counts.
 - The clock can't be stepped, and a cue can't be set, past 10¹² ms.
 - If a show takes the machine longer to work out than to play, no command is carried out until it has caught up, not even `PAUSE`. It's been seen on 64 pumps, with 200 moments a second that were short of flow and planned seconds ahead.
-- A command needs its newline, so a last line without one is dropped. A watch ends if the caller closes its sending half.
+- A watch ends if the caller closes its sending half.
 - Blank lines are ignored. `REPORTS` and `WATCH` reject an n that's above the number of reports.

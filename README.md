@@ -47,7 +47,9 @@ Numbers are whole. Lengths are in millimeters, and times are in milliseconds on 
 | `REPORTS n` | Lists up to 100 reports, after the first n. Pass its `next` to get the following ones. |
 | `WATCH n` | Sends every report after the first n, and then each new one as it's made, until your next command. |
 
-A reply begins with `OK`, or is `ERR` and one of `bad_arguments`, `out_of_range`, `unknown_nozzle` and `too_many_cues`. A run takes a million cues if it may use 512 MB, and about 2,000 for each MB if its machine, its container or `STET_MEMORY` allows less. A rejected command changes nothing, and a rejected cue gets no number and no report. The connection is closed after `ERR unknown_command`, `ERR line_too_long` (256 bytes) and `ERR too_many_connections`, and after a minute's silence unless it's watching.
+A reply begins with `OK`, or is `ERR` and one of `bad_arguments`, `out_of_range`, `unknown_nozzle` and `too_many_cues`. A run takes a million cues if it may use 512 MB, and about 2,000 for each MB if its machine, its container or `STET_MEMORY` allows less. A rejected command changes nothing, and a rejected cue gets no number and no report. The connection is closed after `ERR unknown_command`, `ERR line_too_long` (256 bytes), `ERR unfinished_line` and `ERR too_many_connections`, and after a minute's silence unless it's watching.
+
+Every command needs its newline. If you close your sending half after a last line that has none, it may have been cut short, so it isn't carried out. It gets `ERR unfinished_line`, unless it's blank.
 
 A cue is reported when its valve is fired, or when it's given up. A `reduced` or `skipped` report has a cause:
 

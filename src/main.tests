@@ -345,6 +345,10 @@ test "a watcher's last line is refused too if it has no newline" with scenarios 
   })
 }
 
+test "a web page's request isn't taken for an unfinished line" with scenarios {
+  with_server(() => { expect send_and_finish("POST / HTTP/1.1\r\n\r\nPLAY") == "" })
+}
+
 // Lines of each kind, and their replies. Only the last has an error that closes the connection.
 const exchanges: List<(Text, Text)> = [
   ("", ""),

@@ -15,6 +15,17 @@ pub const options: listener.Options = listener.Options {
 }
 
 pub fn handle_connection(edit connection: listener.Connection) {
+  answer_commands(edit connection) catch :closed { refuse_unfinished_line(edit connection) }
+}
+
+// A last line with no newline may have been cut short, so it isn't carried out. The read
+// fails again if nothing is left, or if the listener has shut the caller out for speaking HTTP.
+fn refuse_unfinished_line(edit connection: listener.Connection) {
+  rest = connection.read_some(max_line_size + 1)
+  if not rest.trim().is_empty() { connection.send("ERR unfinished_line\n") }
+}
+
+fn answer_commands(edit connection: listener.Connection) {
   var line = read_command(edit connection)
   loop {
     watch_from = handle_request(edit connection, protocol.parse(line)) catch Rejection(rejection) {
