@@ -429,6 +429,43 @@ test "the server doesn't start with a bad layout" with scenarios {
   })
 }
 
+const atrium_json: [u8] = embed "../layouts/atrium.json"
+
+// The atrium's file, with one of its names changed wherever it's used.
+fn atrium_with(old_name: Str, new_name: Str) -> Text {
+  atrium_json.utf8_lossy().replace("\"{old_name}\"", "\"{new_name}\"")
+}
+
+const own_layout = "--listen 127.0.0.1:8090 --layout own.json"
+
+test "the server doesn't start with a nozzle named time" with scenarios {
+  scenarios.run(
+    main,
+    autostart: false,
+    files: [("own.json", atrium_with("geyser", "time"))],
+    () => {
+      process = scenarios.start_command(own_layout)
+      wait(1s)
+      expect process.exit_code() == 2
+      expect process.stderr().contains("bad layout") and process.stderr().contains("time")
+    },
+  )
+}
+
+test "a group or a pump may be named time" with scenarios {
+  (old_name, wings) = each(("wings", "time"), ("outer", "wings"))
+  scenarios.run(
+    main,
+    autostart: false,
+    files: [("own.json", atrium_with(old_name, "time"))],
+    () => {
+      _ = scenarios.start_command(own_layout)
+      wait(1s)
+      expect send("a", "CUE {wings} 3000 5000\n") == "OK cue=1,2\n"
+    },
+  )
+}
+
 // Reads every report, a page at a time.
 fn read_reports() -> List<Text> {
   var reports = List<Text>()
