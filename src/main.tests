@@ -466,6 +466,39 @@ test "a group or a pump may be named time" with scenarios {
   )
 }
 
+fn field_names(line: Str) -> List<Text> {
+  line.words().filter(word => word.contains("=")).map(word => "{word.cut('=').0}")
+}
+
+// The names come from the server's own replies, so a field that's added later is tried too.
+test "whatever a nozzle is called, no reply has two fields of one name" with scenarios {
+  asked = "CUE geyser 20000 5000\nSTEP 5000\nWIND 0 0\nSTATUS\nJETS\nBASIN\nREPORTS 0\nWATCH 0\n"
+  with_server(() => {
+    names = Set.of(field_names(send("first", asked)))
+    send_sigterm()
+    expect names.has_all(Set.of(["time", "clock", "depth_mm", "lines", "cause"]))
+    for name in names {
+      scenarios.write_file("own.json", atrium_with("geyser", name))
+      process = scenarios.start_command(own_layout)
+      wait(1s)
+      if process.exit_code() is some(code) {
+        expect code == 2
+        continue
+      }
+
+      replies = send(name, asked.replace("geyser", name))
+      expect replies.contains(" {name}=12000 ")
+      for reply in replies.lines() {
+        fields = field_names(reply)
+        expect fields.filter(field => fields.count(other => other == field) > 1) == []
+      }
+
+      process.signal(:term)
+      expect process.wait_for_exit(5s) == 0
+    }
+  })
+}
+
 // Reads every report, a page at a time.
 fn read_reports() -> List<Text> {
   var reports = List<Text>()
