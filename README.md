@@ -70,7 +70,7 @@ A group's cues for one moment are a *figure*. They're lowered as one, so the cau
 - **Spray** scatters by `spread_percent` of the jet's height (15 unless a nozzle sets it), and drifts at `drift_percent` of the wind's speed (25) for up to the whole flight. The rectangle around all of that has to miss every walkway.
 - **Pumps.** Figures that peak at the same moment share a pump evenly, and what one can't use goes to the others. Those that were planned earlier keep what they were given.
 - **The basin** loses 1% of each jet as mist, and any spray that falls outside it. It's refilled at a steady rate.
-- **A layout** has up to 64 each of nozzles, pumps and walkways. The basin and the walkways are rectangles, with x running east and y north.
+- **A layout** has up to 64 each of nozzles, pumps and walkways. No nozzle may be named `time`, which `JETS` uses for the clock. The basin and the walkways are rectangles, with x running east and y north.
 
 NOTES.md has the finer rules, and the open questions.
 

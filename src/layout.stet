@@ -77,6 +77,7 @@ pub type Flaw =
   | too_many_pumps
   | too_many_walkways
   | repeated_name(Name)
+  | reserved_name(Name)
   | unknown_pump(Name)
   | outside_basin(Name)
 
@@ -87,6 +88,7 @@ pub Flaw is Shown {
       :too_many_pumps => "a layout can have at most {max_pumps} pumps"
       :too_many_walkways => "a layout can have at most {max_walkways} walkways"
       :repeated_name(name) => "the name {name} is used twice"
+      :reserved_name(name) => "a nozzle can't be named {name}, which JETS uses for the clock"
       :unknown_pump(name) => "there's no pump named {name}"
       :outside_basin(name) => "the nozzle {name} isn't in the basin"
     }
@@ -112,6 +114,7 @@ pub fn Layout.new(drawing: Drawing) -> Layout {
     }
 
     if not targets.add(nozzle.name) { fail Flaw.repeated_name(nozzle.name) }
+    if nozzle.name == "time" { fail Flaw.reserved_name(nozzle.name) }
     if not pump_names.has(nozzle.pump) { fail Flaw.unknown_pump(nozzle.pump) }
     if not basin.area.contains(nozzle.x, nozzle.y) { fail Flaw.outside_basin(nozzle.name) }
   }
