@@ -1,11 +1,6 @@
 # Notes
 
 ## Open questions
-- **Which jets of a group are lowered "together"?** Those that are cued to peak at the same moment, which we call a *figure*. Cues for different moments, as in a chase around a ring, are trimmed separately, even if they're in the air at once.
-- **What if the wind changes when a figure is half fired?** That can only happen if its jets have different heights or valve delays. The rest can't be lowered without breaking the proportion, so if any of them would now wet a walkway, they're all skipped.
-- **How low is too low?** A figure that would have to go under 20% of its cued height is skipped.
-- **Should a tall cue bring forward the planning of other groups?** It does, since a moment's cues are planned together. A gust at that time skips jets that would have been fired in a calm.
-- **Should a small jet get what a large one leaves of a pump?** Today they stop at the same percentage, even if what's left would take the small one from 50% to its full height. The alternative is to let it go on rising alone.
 - **Does rule 8 cover a caller that begins as HTTP, TLS or STUN does?** We take that as an error that closes the connection, and it gets no reply at all, since a web page could have sent it. The alternative is to turn that check off, and answer `ERR unknown_command`.
 
 ## Rules that must always hold
@@ -19,16 +14,18 @@
 8. A caller that closes only its sending half gets a reply to every line that isn't blank, up to any error that closes the connection.
 
 ## Other rules
-- A moment's cues are planned together, in the wind of the time when the first of them would be fired at full height. A later wind can lower or skip them, but a lull doesn't raise them again.
+- A figure is a group's cues for exactly the same millisecond, with no wider window. Cues for different moments, as in a chase around a ring, are trimmed separately, even if they're in the air at once.
+- A moment's cues are planned together, in the wind of the time when the first of them would be fired at full height, however early the tallest makes that. A later wind can lower or skip them, but a lull alone doesn't raise them again.
+- When the wind changes on a half-fired figure, dry walkways come first. If any of the rest would now wet one, they're all skipped.
 - A valve that has been fired can't be called back, even if the wind changes before its water leaves.
-- Figures are lowered in steps of 1%. A report's cause is what ruled out the next step up, or for a skipped figure, what ruled out 20%.
+- Figures are lowered in steps of 1%, and one that would have to go under 20% of its cued height is skipped. A report's cause is what ruled out the next step up, or for a skipped figure, what ruled out 20%.
 - A cue that's too late for its full height is lowered so that it peaks on time, and its figure is lowered with it.
 - A cue joins its figure even if that has been planned, as often as that happens. The figure gives up all that was set aside for it, and is planned afresh from full height, as if all of its cues had just arrived. They keep their numbers, which still say what was cued first. So a newcomer can have its whole figure lowered or skipped. Other planned figures keep what they were given.
 - Once a jet of a figure has been fired, or the figure has been skipped, a further cue for it is skipped as `late`.
 - Until then, a second cue for the same nozzle and moment is skipped as `busy`, and leaves the figure alone.
 - A nozzle is busy from when its water leaves until it lands. Of two cues that overlap there, the one that was planned first keeps its height.
 - If a pump or the basin can't give all of a moment's figures 20%, those that were cued first get it.
-- Figures that share a pump or the basin try each step together, and all those that it would overdraw stop there, even if one of them could have had the step alone.
+- Figures that share a pump or the basin try each step together, and all those that it would overdraw stop there, even if one of them could have had the step alone. So a small jet stops at the same step as a large one on its pump.
 - The basin sets aside all the water that a figure throws, from when it's planned until its last jet lands. The mains only start to replace what it lost after that.
 - What's due at a millisecond happens as the clock moves past it, so a cue or a wind that's sent at that very time still counts.
 - The clock can't be stepped, and a cue can't be set, past 10¹² ms.
