@@ -62,7 +62,7 @@ A cue is reported when its valve is fired, or when it's given up. A `reduced` or
 | `busy` | A nozzle was needed for another cue. |
 | `late` | The cue came too late. |
 
-A group's cues for one moment are a *figure*. They're lowered as one, so the cause may lie with another of its jets.
+A group's cues for one moment are a *figure*. They're lowered as one, so the cause may lie with another of its jets. You can add a cue to a figure until one of its jets has been fired or it has been skipped, and the whole figure is then planned afresh.
 
 ## The model
 
@@ -79,12 +79,14 @@ NOTES.md has the finer rules, and the open questions.
 These hold for any layout, and any sequence of cues, winds and steps. Most are claims on `Show` in src/show.stet, or on `Stage` in src/stage.stet.
 
 - **Dry walkways.** No jet is fired, or reported as `performed` or `reduced`, unless all of its predicted spray misses every walkway in the wind at the moment that it's fired.
-- **Symmetry.** All the jets that a group fires for one moment get the same percentage of their cued heights, rounded down to a millimeter, however their cues arrived. That leaves room for some to be skipped while others are fired, in the cases that NOTES.md lists.
+- **Symmetry.** All the jets that a group fires for one moment get the same percentage of their cued heights, rounded down to a millimeter, however their cues arrived. That leaves room for some to be skipped while others are fired, which the next rule limits.
+- **Together.** A cue is only skipped on arrival if its moment has come, its nozzle has an unreported cue for that moment, or its figure has had a jet fired or all of its cues reported. When one is skipped later, so are all those of its figure that were still waiting.
+- **Joining.** A cue that joins a planned figure frees all that was set aside for that figure, and every other keeps what it was given. A cue that's skipped on arrival changes nothing that has been planned.
 - **Exactly once.** A `CUE` that's accepted takes one cue for each nozzle that it names, and nothing else takes any. No cue has two reports, and each has had its one by the time that the show reaches its moment. There are no other reports, none is changed or withdrawn, and a page is the next stretch of them, in order.
 - **On cue.** Each `performed` or `reduced` report is of a jet that's fired at the time that the report gives, and no other jet is fired. That time allows for its valve delay and its rise, to within a millisecond. It's never higher than its cue, and it's called `performed` only at its full height.
 - **Limits.** At no time do the fired jets ask a pump for more than its capacity, or a nozzle for two jets. The basin's depth is always between its minimum and full depths.
 - **Nothing is lowered or skipped without need.** This is proved for each of the three places where it can happen:
-  - On arrival, a cue is only skipped if its moment has come, its figure has been planned, or its nozzle already has a cue for that moment. Holding it never makes it late.
+  - On arrival, a cue is only skipped as "Together" says. Holding it, or holding it again when its figure is joined, never makes it late.
   - In planning, a figure gets its full height, or else the cause that it's given rules out 1% more. It's only skipped if its cause rules out 20%. For `pump` and `basin`, that's with the moment's other figures each taking 1% more too, up to the same percentage.
   - In firing, a figure is only lowered if the wind rules out 1% more, and only skipped if it rules out 20%, or the height that a half-fired figure already has. Otherwise its reports give the percentage and the cause that it was planned with.
 
@@ -101,6 +103,7 @@ The proofs start at a parsed request and stop at a report or a level, before it'
 - That there's enough memory to plan and report every cue that's taken.
 - That no jet is above its nozzle's reach, and the heights that `JETS` gives.
 - The basin's exact level, from the water that was thrown, lost and refilled.
+- That a figure stays skipped when a further cue comes for it, and whether a cue that's skipped on arrival is called `late` or `busy`.
 - That a cue isn't planned sooner than NOTES.md says, which figures come first when there's too little for all to start, and which cause is named when several apply.
 
-Random shows are played on the atrium and on random fountains of up to 12 nozzles. Every report, height and level has to match a separately written model (src/model.tests), both directly and through the server on a simulated network, and the rules are checked again with physics in floating point. Scripts run the built server on 64 nozzles: with a million cues, with as many jets booked as there's room for, with little memory, and in real time.
+Random shows are played on the atrium and on random fountains of up to 12 nozzles. Every report, height and level has to match a separately written model (src/model.tests), both directly and through the server on a simulated network, and the rules are checked again with physics in floating point. Scripts run the built server on 64 nozzles: with a million cues, with as many jets booked as there's room for, with figures that are joined a nozzle at a time, with little memory, and in real time.
