@@ -235,7 +235,12 @@ pub fn Show.step_toward(edit self, time: Int) -> Bool {
   }
 
   // **Together.** When a cue is skipped, so are all those of its figure that were still waiting.
-  claim @skips_whole_figures(old self)
+  claim every id: FigureId {
+    made = @reports_since(old self)
+    if has_skip_of(made, id) { @has_finished(id) and not has_jet_of(made, id) }
+  } by {
+    if has_skip_of(@reports_since(old self), id) { unplayed_figure_has_finished(self, id) }
+  }
 
   is_stage_due = @stage.wait_until(min(@backlog.next_time() else time, time))
   if @stage.now == time { return false }
@@ -244,11 +249,19 @@ pub fn Show.step_toward(edit self, time: Int) -> Bool {
   true
 }
 
-// If a cue has been skipped since `earlier`, none of its figure was fired with it or is waiting.
-spec fn Show.skips_whole_figures(self, earlier: Show) -> Bool {
-  made = @reports.items[min(earlier.reports.size, @reports.size)..]
+spec fn Show.reports_since(self, earlier: Show) -> [Report] {
+  @reports.items[min(earlier.reports.size, @reports.size)..]
+}
+
+// Each figure that's skipped in these reports has left the stage, and they fire none of it.
+spec fn Show.has_dropped_skipped(self, made: [Report]) -> Bool {
   every id: FigureId {
-    if has_skip_of(made, id) { @has_finished(id) and not has_jet_of(made, id) }
+    if has_skip_of(made, id) {
+      id.peak_at > @stage.now
+        and @backlog.has_planned(id)
+        and playing(@stage.figures, id) == 0
+        and not has_jet_of(made, id)
+    }
   }
 }
 
@@ -258,7 +271,7 @@ fn Show.play_event(edit self) {
       is_timely_and_dry(report, @stage.now, @stage.wind, @stage.layout.walkways)
     }
 
-  claim @skips_whole_figures(old self)
+  claim @has_dropped_skipped(@reports_since(old self))
 
   proof plays_nothing_overdue(@stage)
   made = @stage.run_event()
@@ -266,23 +279,12 @@ fn Show.play_event(edit self) {
     resource is :water or resource.is_ahead_of(@stage.now) or reported_demand(made, resource) == 0
   }
 
-  spec added = made
   @reports.append(made)
-  prove @reports.items[old @reports.size..] == added
-  prove every id: FigureId {
-    if has_skip_of(added, id) { @has_finished(id) }
-  } by {
-    if has_skip_of(added, id) {
-      prove id.peak_at > @stage.now
-      prove @backlog.has_planned(id)
-      unplayed_figure_has_finished(self, id)
-    }
-  }
 }
 
 fn Show.plan_beat(edit self) {
   proved require @backlog.next_time() == @stage.now
-  claim @skips_whole_figures(old self)
+  claim @has_dropped_skipped(@reports_since(old self))
 
   proof plays_nothing_overdue(@stage)
   due = @backlog.take_due(@stage.now)
@@ -293,14 +295,7 @@ fn Show.plan_beat(edit self) {
 
   skipped = @stage.book(gather(due))
   prove every resource: Resource { reported_demand(skipped, resource) == 0 }
-  spec added = skipped
   @reports.append(skipped)
-  prove @reports.items[old @reports.size..] == added
-  prove every id: FigureId {
-    if has_skip_of(added, id) { @has_finished(id) }
-  } by {
-    if has_skip_of(added, id) { unplayed_figure_has_finished(self, id) }
-  }
 }
 
 // Makes a figure of each group's cues.
