@@ -108,11 +108,7 @@ pub fn Layout.new(drawing: Drawing) -> Layout {
 
   // A cue names a nozzle or a group, so those can't share a name.
   var targets = Set.of(nozzles.filter_map(nozzle => nozzle.group))
-  for done, nozzle in nozzles {
-    invariant every a in nozzles[..done] {
-      targets.has(a.name) and every b in nozzles[..done] { a.name != b.name or a == b }
-    }
-
+  for nozzle in nozzles {
     if not targets.add(nozzle.name) { fail Flaw.repeated_name(nozzle.name) }
     if nozzle.name == "time" { fail Flaw.reserved_name(nozzle.name) }
     if not pump_names.has(nozzle.pump) { fail Flaw.unknown_pump(nozzle.pump) }

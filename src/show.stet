@@ -193,6 +193,7 @@ fn Show.make_way_for(edit self, cue: Cue) -> Cause? {
   proof owed_cues_are_awaited(self)
   id = cue.figure_id()
   if @backlog.has_planned(id) {
+    // If it isn't found here, the reports show that it has been fired or skipped.
     proof planned_figure_is_known(self, id)
     proof no_rival_is_held(self, cue)
     index = @stage.figures.find_where(figure => figure.is_unfired(id)) else return :late

@@ -28,7 +28,6 @@ proof fn unplayed_figure_has_finished(show: Show, id: FigureId) {
     if cue.figure_id() == id {
       holds_nothing_planned(show.backlog, cue)
       prove every figure in show.stage.figures { figure.owed(cue) == 0 }
-      prove owed(show.stage.figures, cue) == 0
     }
   }
 }
@@ -37,9 +36,6 @@ proof fn owed_cues_are_awaited(show: Show) {
   claim every cue: Cue {
     show.awaits(cue) == (show.backlog.owed(cue) + owed(show.stage.figures, cue) > 0)
   }
-
-  prove every cue: Cue { show.cues.count_of(cue) <= 1 }
-  prove every cue: Cue { owed(show.stage.figures, cue) >= 0 }
 }
 
 // A booked cue is awaited, and no cue that's held is its rival.
@@ -49,11 +45,9 @@ proof fn booked_cues_are_awaited(show: Show, figure: Figure) {
     show.awaits(jet.cue) and not show.backlog.holds_rival_of(jet.cue)
   }
 
-  owed_cues_are_awaited(show)
   prove every jet in figure.pending {
     show.awaits(jet.cue) and show.backlog.has_planned(jet.cue.figure_id())
   } by {
-    prove figure.owed(jet.cue) > 0 and figure.plays(jet.cue.figure_id())
     prove owed(show.stage.figures, jet.cue) > 0
       and playing(show.stage.figures, jet.cue.figure_id()) > 0
   }

@@ -138,8 +138,5 @@ proof fn uses_nozzle_once(stage: Stage, figure: Figure, name: Name) {
   if figure.pending.first() is some(first) {
     spec resource = Resource.nozzle(name, first.cue.peak_at)
     prove every jet in figure.pending { demand(jet, resource) == Int(jet.cue.nozzle.name == name) }
-    prove figure.pending.count(jet => jet.cue.nozzle.name == name)
-      == figure.pending_demand(resource)
-    prove figure.pending_demand(resource) <= booked_demand(stage.figures, resource) <= 1
   }
 }
