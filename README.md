@@ -103,7 +103,7 @@ The proofs start at a parsed request and stop at a report or a level, before it'
 - That there's enough memory to plan and report every cue that's taken.
 - That no jet is above its nozzle's reach, and the heights that `JETS` gives.
 - The basin's exact level, from the water that was thrown, lost and refilled.
-- That a figure stays skipped when a further cue comes for it, and whether a cue that's skipped on arrival is called `late` or `busy`.
+- That a figure stays skipped when a further cue comes for it.
 - That a cue isn't planned sooner than NOTES.md says, which figures come first when there's too little for all to start, and which cause is named when several apply.
 
 Random shows are played on the atrium and on random fountains of up to 12 nozzles. Every report, height and level has to match a separately written model (src/model.tests), both directly and through the server on a simulated network, and the rules are checked again with physics in floating point. Scripts run the built server on 64 nozzles: with a million cues, with as many jets booked as there's room for, with figures that are joined a nozzle at a time, with little memory, and in real time.

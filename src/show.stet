@@ -175,12 +175,18 @@ fn Show.make_way_for(edit self, cue: Cue) -> Cause? {
     cue.peak_at > @stage.now
       and not @backlog.has_planned(cue.figure_id())
       and not @backlog.holds_rival_of(cue)
-  } else {
+  } else if result == :late {
     cue.peak_at <= @stage.now
-      or @awaits_rival_of(cue)
       or has_jet_of(@reports.items, cue.figure_id())
       or @has_finished(cue.figure_id())
+  } else {
+    result == :busy and @awaits_rival_of(cue)
   }
+
+  claim (result == :late)
+    == (cue.peak_at <= @stage.now
+      or ((old @backlog).has_planned(cue.figure_id())
+        and not (old @stage.figures).any(figure => figure.is_unfired(cue.figure_id()))))
 
   claim if result is none {
     @stage.has_withdrawn(cue.figure_id(), old @stage)
