@@ -1,17 +1,20 @@
 # Notes
 
 ## Open questions
-- **Does rule 8 cover a caller that begins as HTTP, TLS or STUN does?** We take that as an error that closes the connection, and it gets no reply at all, since a web page could have sent it. The alternative is to turn that check off, and answer `ERR unknown_command`.
+None.
 
 ## Rules that must always hold
+These hold in every take.
+
 1. No jet is fired if its predicted spray would land on a walkway.
 2. Jets in a symmetrical group are always lowered together by the same proportion.
-3. Each cue is reported exactly once, as performed, reduced or skipped.
-4. A jet that's fired peaks on its cue, and never higher than was asked.
+3. Each cue of a take is reported exactly once in that take, as performed, reduced or skipped, however it's cut or rewound. No report is changed or withdrawn, and no watcher misses one.
+4. A jet that's fired peaks on its cue, unless its take is rewound first, and never higher than was asked.
 5. No pump is asked for more than it can give, no nozzle runs two jets at once, and the basin never falls below its minimum depth.
 6. Polling doesn't change the show.
-7. A cue is never parted from its figure while none of that figure has been fired or skipped: they're lowered by one proportion, or skipped, together.
-8. A caller that closes only its sending half gets a reply to every line that isn't blank, up to any error that closes the connection.
+7. Unless it's cut, a cue is never parted from its figure while none of that figure has been fired or skipped: they're lowered by one proportion, or skipped, together.
+8. A caller that closes only its sending half gets a reply to every line that isn't blank, up to any error that closes the connection. One that begins as HTTP, TLS or STUN does is closed with no reply.
+9. Nothing carries over a rewind but the sheet: a take gives the same outcomes, heights and levels as a fresh server given that sheet.
 
 ## Other rules
 - A figure is a group's cues for exactly the same millisecond, with no wider window. Cues for different moments, as in a chase around a ring, are trimmed separately, even if they're in the air at once.
@@ -28,7 +31,14 @@
 - Figures that share a pump or the basin try each step together, and all those that it would overdraw stop there, even if one of them could have had the step alone. So a small jet stops at the same step as a large one on its pump.
 - The basin sets aside all the water that a figure throws, from when it's planned until its last jet lands. The mains only start to replace what it lost after that.
 - What's due at a millisecond happens as the clock moves past it, so a cue or a wind that's sent at that very time still counts.
-- The clock can't be stepped, and a cue can't be set, past 10¹² ms.
+- A cue that's cut leaves its figure, and no longer bears on when its moment is planned. The rest of a planned figure is planned afresh, as when it's joined, so it can end up higher or lower. Other planned figures keep what they were given.
+- Cutting doesn't count as skipping a figure, so it can be cued again. Once a figure has had a jet fired, or has been skipped, a cut changes only the sheet.
+- A new cue's number is one more than the highest so far, whatever has been cut or rewound.
+- A rewind skips the rest of a half-fired figure as `rewound`, and that doesn't count as `lopsided`.
+- The sheet's repeats, and its cues for time 0, are skipped as each take starts. Those reports are the new take's, so they come after the `next` that `REWIND` gives.
+- A forecast's wind begins as the clock reaches its time, so a `WIND` that's sent at that very time overrides it. One for time 0 is already blowing when a take starts.
+- Replacing a forecast takes no more room, so it can be done at the limit.
+- The clock can't be stepped, and a cue or a forecast can't be set, past 10¹² ms.
 - If a show takes the machine longer to work out than to play, no command is carried out until it has caught up, not even `PAUSE`. It's been seen on 64 pumps, with 200 moments a second that were short of flow and planned seconds ahead.
 - A watch ends if the caller closes its sending half.
 - Blank lines are ignored. `REPORTS` and `WATCH` reject an n that's above the number of reports.
