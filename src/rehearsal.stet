@@ -57,12 +57,12 @@ pub fn answer(request: Request) -> Text? {
 }
 
 pub fn report_count() -> Size {
-  shared_state.read(Shared, rehearsal => rehearsal.show.report_count())
+  shared_state.read(Shared, rehearsal => rehearsal.show.reports.size())
 }
 
 // Returns a page of the reports that follow the first `after`.
 pub fn next_reports(after: Size) -> List<Report> {
-  shared_state.read(Shared, rehearsal => rehearsal.show.reports_after(after, reports_per_page))
+  shared_state.read(Shared, rehearsal => rehearsal.show.reports.page(after, reports_per_page))
 }
 
 // Plays the show while nobody is asking. Otherwise the next request would have all of that to do
@@ -78,9 +78,9 @@ fn once_caught_up<R: Owned, E>(action: pure fn(edit Rehearsal, MonotonicTime) ->
   loop {
     result = shared_state.change(Shared, (rehearsal, tx) => {
       now = Clock.monotonic()
-      reported = rehearsal.show.report_count()
+      reported = rehearsal.show.reports.size()
       outcome = if rehearsal.catch_up(now) { some(action(edit rehearsal, now)) } else { none }
-      if rehearsal.show.report_count() > reported { tx.wake_all(report_added) }
+      if rehearsal.show.reports.size() > reported { tx.wake_all(report_added) }
       outcome
     })
 
@@ -145,7 +145,7 @@ fn Rehearsal.run(edit self, request: Request, now: MonotonicTime) -> Text {
     }
     :status => {
       wind = "wind={@show.stage.wind.east},{@show.stage.wind.north}"
-      "{@clock_reply(now)} {wind} cues={@show.cue_count} reported={@show.report_count()}"
+      "{@clock_reply(now)} {wind} cues={@show.cue_count} reported={@show.reports.size()}"
     }
     :jets => @jets_reply()
     :basin => {
@@ -221,12 +221,12 @@ fn Rehearsal.jets_reply(self) -> Text {
 
 // A caller who is ahead of the reports has kept its place from an earlier run, and would miss some.
 fn Rehearsal.check_position(self, after: Size) {
-  if after > @show.report_count() { fail Rejection.out_of_range }
+  if after > @show.reports.size() { fail Rejection.out_of_range }
 }
 
 fn Rehearsal.reports_reply(self, after: Size) -> Text {
   @check_position(after)
-  reports = @show.reports_after(after, reports_per_page)
+  reports = @show.reports.page(after, reports_per_page)
   var reply = "OK lines={reports.size} next={after + reports.size}"
   for report in reports { reply.add("\n{report}") }
   reply

@@ -3,9 +3,9 @@
 part proofs/show
 
 import shared_state { Visitor }
+import ./account { Account }
 import ./backlog { Backlog, has_no_nozzle_twice, holds_nothing_overdue, holds_nothing_planned }
 import ./clock { ShowTime }
-import ./column { Column }
 import ./demand { Resource, can_drive }
 import ./figure { Figure, is_timely_and_dry }
 import ./jet { Cue, CueId, FigureId, Jet }
@@ -23,7 +23,7 @@ pub type Show {
   pub readonly stage: Stage,
   pub readonly cue_count: Size = 0,
   pub readonly cues: ProofOnly<List<Cue>> = proof_only([]),  // All that have been taken.
-  pub readonly reports: Column<Report> = Column(),
+  pub readonly reports: Account = Account(),
   backlog: Backlog = Backlog(),
 }
   claim @cues.size == @cue_count and every index, cue in @cues { Int(cue.id) == index + 1 }
@@ -71,7 +71,7 @@ pub type Show {
   // for the firing, and the jet is dry in the wind of that time.
   claim every pub method {
     (old @reports.items).is_prefix_of(@reports.items)
-      and every report in @reports.items[old @reports.size..] {
+      and every report in @reports.items[old @reports.items.size..] {
         is_timely_and_dry(report, @stage.now, @stage.wind, @stage.layout.walkways)
       }
   }
@@ -135,7 +135,7 @@ pub fn Show.add_cue(
   // **Together.** It's only skipped at once if its moment has come, it's a repeat, or its figure
   // has been fired or skipped.
   spec new = Cue { id: CueId(old @cue_count + 1), nozzle, height_mm, peak_at }
-  claim @reports.size == old @reports.size
+  claim @reports.items.size == old @reports.items.size
     or peak_at <= @stage.now
     or (old self).awaits_rival_of(new)
     or has_jet_of(old @reports.items, new.figure_id())
@@ -146,7 +146,7 @@ pub fn Show.add_cue(
   }
 
   // A cue that's skipped leaves the stage alone. Any other takes off its own figure, and no other.
-  claim if @reports.size > old @reports.size {
+  claim if @reports.items.size > old @reports.items.size {
     @stage == old @stage
   } else {
     @stage.has_withdrawn(new.figure_id(), old @stage)
@@ -257,7 +257,7 @@ pub fn Show.step_toward(edit self, time: Int) -> Bool {
 }
 
 spec fn Show.reports_since(self, earlier: Show) -> [Report] {
-  @reports.items[min(earlier.reports.size, @reports.size)..]
+  @reports.items[min(earlier.reports.items.size, @reports.items.size)..]
 }
 
 // Each figure that's skipped in these reports has left the stage, and they fire none of it.
@@ -274,7 +274,7 @@ spec fn Show.has_dropped_skipped(self, made: [Report]) -> Bool {
 
 fn Show.play_event(edit self) {
   claim (old @reports.items).is_prefix_of(@reports.items)
-    and every report in @reports.items[old @reports.size..] {
+    and every report in @reports.items[old @reports.items.size..] {
       is_timely_and_dry(report, @stage.now, @stage.wind, @stage.layout.walkways)
     }
 
@@ -385,20 +385,4 @@ fn gather(cues: [Cue]) -> List<Figure> {
   }
 
   figures
-}
-
-// ## Reports
-
-pub fn Show.report_count(self) -> Size { @reports.size }
-
-// Returns up to `limit` reports, leaving out the first `after`.
-pub fn Show.reports_after(self, after: Size, limit: Size) -> List<Report> {
-  claim result == @reports.items[min(after, @reports.size)..min(after + limit, @reports.size)]
-
-  var page = List<Report>()
-  for index in after..after + min(max(@reports.size - after, 0), limit) {
-    page.push(@reports.at(index))
-  }
-
-  page
 }

@@ -14,7 +14,7 @@ fn Show.cue(edit self, target: Str, height_mm: Height, peak_at: ShowTime) {
 // Plays on, and returns all the reports so far, in short.
 fn Show.play_until(edit self, time: Int) -> List<Text> {
   while @step_toward(time) {}
-  @reports_after(0, 100).map(report => match report {
+  @reports.page(0, 100).map(report => match report {
     :performed(jet) => "{jet.cue.nozzle.name} 100%"
     :reduced(jet, cause) => "{jet.cue.nozzle.name} {jet.scale}% {cause.name}"
     :skipped(cue, cause) => "{cue.nozzle.name} skipped {cause.name}"
@@ -137,7 +137,7 @@ fn perform(fountain: Layout, script: [Timed], poll_ms: Int, look: fn(Show)) -> S
   show
 }
 
-fn Show.all_reports(self) -> List<Report> { @reports_after(0, @report_count()) }
+fn Show.all_reports(self) -> List<Report> { @reports.page(0, @reports.size()) }
 
 fn Show.fired_jets(self) -> List<Jet> {
   @all_reports().filter_map(report => match report {
