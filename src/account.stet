@@ -1,8 +1,9 @@
-// Keeps the reports, in the order that they were made.
+// Keeps the reports, in the order that they were made, and counts them.
 import shared_state { Visitor }
 import ./column { Column }
 import ./jet { Cue, Jet, is_made_anew, min_scale }
 import ./report { Cause, Report }
+import ./tally { Tally }
 
 // A report as it's stored, in half the room. Its jet is worked out again when it's read.
 data Row { cue: Cue, outcome: Outcome }
@@ -30,9 +31,11 @@ fn Row.report(self) -> Report {
 pub type Account {
   rows: Column<Row> = Column(),
   pub readonly items: ProofOnly<List<Report>> = proof_only([]),
+  pub readonly tally: Tally = Tally(),
 }
   claim @items.size == @rows.size
   claim every index, report in @items { @rows.items[index] == Row.of(report) }
+  claim @tally.is_of(@items)
 
 pub fn Account.new() -> Account {
   claim result.items.is_empty()
@@ -56,6 +59,7 @@ pub fn Account.push(edit self, report: Report) {
   claim @items == old @items + [report]
 
   @rows.push(Row.of(report))
+  @tally.add(report)
   @items = proof_only(@items + [report])
 }
 
@@ -63,6 +67,12 @@ pub fn Account.append(edit self, reports: [Report]) {
   claim @items == old @items + reports
 
   for report in reports { @push(report) }
+}
+
+pub fn Account.add_lopsided(edit self) {
+  claim @items == old @items
+
+  @tally.add_lopsided()
 }
 
 fn Account.at(self, index: Int) -> Report {

@@ -559,3 +559,45 @@ test "over the wire, a random show is just as the plain model has it" (seed: u64
     expect read_reports().sorted() == model.reports.sorted()
   })
 }
+
+// ## Takes
+
+// Sends commands from the designer, and returns the reply to the last of them.
+fn ask(commands: [Str]) -> Text {
+  replies = send("designer", lines(commands)).lines().map(line => "{line}")
+  expect replies.size == commands.size
+  replies[replies.size - 1]
+}
+
+// The counts in a take's summary that aren't 0.
+fn counts(take_number: Int) -> Text {
+  words = ask(["SUMMARY {take_number}"]).words().map(word => "{word}")
+  expect words[..2] == ["OK", "take={take_number}"]
+  words[2..].filter(word => not word.ends_with("=0")).join(" ")
+}
+
+test "a summary counts a take's cues so far" with scenarios {
+  with_server(() => {
+    expect counts(1) == ""
+    _ = ask(["CUE geyser 10000 5000", "CUE wings 3000 5000", "WIND 5000 0", "STEP 4250"])
+    expect counts(1) == "cues=3 performed=1 reduced=1 waiting=1 wind=1"
+    _ = ask(["CUE wings 3000 5000", "STEP 750"])
+    expect counts(1) == "cues=5 performed=1 reduced=2 skipped=2 wind=2 late=2"
+    expect ask(["SUMMARY {each(-1, 0, 2)}"]) == "ERR out_of_range"
+    expect send("a", "SUMMARY\nSUMMARY one\nSUMMARY 1 1\n") == "ERR bad_arguments\n".repeat(3)
+  })
+}
+
+test "a figure is lopsided if the wind stops it half fired, and counts once" with scenarios {
+  (gale_at, expected) = each(
+    (4000, "cues=5 performed=1 skipped=4 wind=4"),
+    (4150, "cues=5 performed=2 skipped=3 lopsided=1 wind=3"),
+    (4600, "cues=5 performed=5"),
+  )
+  with_server(() => {
+    _ = ask(["CUE geyser 5000 5000", "CUE ring-n 3000 5000"])
+    _ = ask(["CUE ring-e 2000 5000", "CUE ring-s 2000 5000", "CUE ring-w 2000 5000"])
+    _ = ask(["STEP {gale_at}", "WIND 50000 0", "STEP 2000"])
+    expect counts(1) == expected
+  })
+}

@@ -14,6 +14,7 @@ pub type Request =
   | basin
   | reports(after: Size)
   | watch(after: Size)
+  | summary(take_number: Size)
 
 // Why a request was rejected. The caller gets "ERR" and the case's name.
 pub type Rejection = unknown_command | bad_arguments | out_of_range | unknown_nozzle | too_many_cues
@@ -31,6 +32,7 @@ pub fn parse(line: [u8]) -> Request {
     ["BASIN"] => :basin
     ["REPORTS", after] => :reports(parse_count(after))
     ["WATCH", after] => :watch(parse_count(after))
+    ["SUMMARY", number] => :summary(parse_count(number))
     [word, ..] if is_command(word) => fail Rejection.bad_arguments
     else => fail Rejection.unknown_command
   }
@@ -38,7 +40,7 @@ pub fn parse(line: [u8]) -> Request {
 
 fn is_command(word: Str) -> Bool {
   word is "CUE" | "WIND" | "PLAY" | "PAUSE" | "STEP" | "STATUS" | "JETS" | "BASIN" | "REPORTS"
-    | "WATCH"
+    | "WATCH" | "SUMMARY"
 }
 
 fn parse_number(word: Str) -> Int { word.to_int() else fail Rejection.bad_arguments }

@@ -102,7 +102,7 @@ fn Rehearsal.catch_up(edit self, now: MonotonicTime) -> Bool {
 
 fn Rehearsal.run(edit self, request: Request, now: MonotonicTime) -> Text {
   // **Polling** changes nothing.
-  claim if request is :status | :jets | :basin | :reports(_) | :watch(_) {
+  claim if request is :status | :jets | :basin | :reports(_) | :watch(_) | :summary(_) {
     identical(self, old self)
   }
 
@@ -157,6 +157,7 @@ fn Rehearsal.run(edit self, request: Request, now: MonotonicTime) -> Text {
       @check_position(after)
       "OK next={after}"
     }
+    :summary(take_number) => @summary_reply(take_number)
   }
 }
 
@@ -230,4 +231,9 @@ fn Rehearsal.reports_reply(self, after: Size) -> Text {
   var reply = "OK lines={reports.size} next={after + reports.size}"
   for report in reports { reply.add("\n{report}") }
   reply
+}
+
+fn Rehearsal.summary_reply(self, take_number: Size) -> Text {
+  if take_number != 1 { fail Rejection.out_of_range }
+  "OK take={take_number} {@show.reports.tally.summary(@show.cue_count - @show.reports.size())}"
 }

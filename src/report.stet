@@ -2,14 +2,14 @@
 import ./demand { Resource, demand }
 import ./jet { Cue, FigureId, Jet }
 
-// What kept a figure from going any higher.
+// What kept a figure from going any higher. A summary lists these in this order.
 pub type Cause =
-  | reach  // A nozzle can't throw that high.
-  | late   // There wasn't time to get there.
-  | busy   // A nozzle was needed for another cue.
   | wind   // Spray would have landed on a walkway.
   | pump   // A pump had no more flow to give.
   | basin  // The basin had no more water to give.
+  | reach  // A nozzle can't throw that high.
+  | busy   // A nozzle was needed for another cue.
+  | late   // There wasn't time to get there.
 
 pub type Report = performed(Jet) | reduced(Jet, Cause) | skipped(Cue, Cause)
 
@@ -17,6 +17,13 @@ pub fn Report.cue(self) -> read Cue {
   match self {
     :performed(jet) | :reduced(jet, _) => jet.cue
     :skipped(cue, _) => cue
+  }
+}
+
+pub fn Report.cause(self) -> Cause? {
+  match self {
+    :performed(_) => none
+    :reduced(_, cause) | :skipped(_, cause) => cause
   }
 }
 

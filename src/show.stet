@@ -287,6 +287,11 @@ fn Show.play_event(edit self) {
   }
 
   @reports.append(made)
+
+  // One event's reports are all of one figure.
+  if made.first() is some(:skipped(cue, _)) and @stage.has_shot_of(cue.figure_id()) {
+    @reports.add_lopsided()
+  }
 }
 
 fn Show.plan_beat(edit self) {

@@ -562,6 +562,13 @@ spec fn has_fired(figures: [Figure], shot: Shot) -> Bool {
 
 // ## Looking
 
+// Whether this figure is on the stage, and has had a jet fired.
+pub fn Stage.has_shot_of(self, id: FigureId) -> Bool {
+  @figures.any(figure => figure.fired.any(shot => {
+    shot.jet.cue.peak_at == id.peak_at and shot.jet.cue.figure_id() == id
+  }))
+}
+
 pub fn Stage.height_mm(self, nozzle: Nozzle) -> Int {
   @figures.sum(figure => figure.fired.sum(shot => {
     if shot.jet.cue.nozzle.name == nozzle.name { shot.jet.height_at(@now) } else { 0 }
