@@ -16,6 +16,13 @@ pub type CueId = distinct Int
 // A request for a nozzle to reach a height at a given moment.
 pub data Cue { id: CueId, nozzle: Frozen<Nozzle>, height_mm: Height, peak_at: ShowTime }
 
+// Each cue has a higher number than those before it.
+pub spec fn is_in_order(cues: [Cue]) -> Bool {
+  every late in 0..cues.size {
+    every early in 0..late { Int(cues[early].id) < Int(cues[late].id) }
+  }
+}
+
 // A group's cues for one moment belong to the same figure.
 pub data FigureId { group: Name, peak_at: ShowTime }
 

@@ -8,6 +8,7 @@ import ./jet { Cue }
 import ./layout { Height, Layout, Nozzle }
 import ./protocol { Rejection, Request }
 import ./report { Report }
+import ./sheet { Sheet }
 import ./show { Show }
 
 const max_cues = 1_000_000  // Every cue's report is kept until the server stops.
@@ -25,7 +26,13 @@ pub const report_added = tasks.Notify.new()
 
 pub shared port Shared = SharedState<Rehearsal>
 
-pub type Rehearsal { clock: ShowClock = ShowClock(), show: Show, cue_limit: Size }
+pub type Rehearsal {
+  sheet: Sheet = Sheet(),
+  clock: ShowClock = ShowClock(),
+  show: Show,
+  cue_limit: Size,
+}
+  claim every cue in @show.cues { Int(cue.id) <= @sheet.last_number }
   claim @show.cue_count <= @cue_limit
 
   // No request loses a cue, or changes or withdraws a report.
@@ -34,7 +41,10 @@ pub type Rehearsal { clock: ShowClock = ShowClock(), show: Show, cue_limit: Size
       and (old @show.reports.items).is_prefix_of(@show.reports.items)
   }
 
-fn Rehearsal.visit_tables(edit self, edit visitor: Visitor) { @show.visit_tables(edit visitor) }
+fn Rehearsal.visit_tables(edit self, edit visitor: Visitor) {
+  @sheet.visit_tables(edit visitor)
+  @show.visit_tables(edit visitor)
+}
 
 pub fn new(layout: Layout) -> SharedState<Rehearsal> {
   cue_limit = cues_that_fit(runtime.read(:memory_limit))
@@ -203,7 +213,9 @@ fn Rehearsal.add_cues(edit self, target: Str, height_mm: Height, peak_at: ShowTi
       cue.nozzle == nozzles[index] and cue.height_mm == height_mm and cue.peak_at == peak_at
     }
 
-    ids.push("{Int(@show.add_cue(nozzle, height_mm, peak_at))}")
+    cue = @sheet.add(nozzle, height_mm, peak_at)
+    @show.add_cue(cue)
+    ids.push("{Int(cue.id)}")
   }
 
   "OK cue={ids.join(",")}"

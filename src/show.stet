@@ -5,11 +5,10 @@ part proofs/show
 import shared_state { Visitor }
 import ./account { Account }
 import ./backlog { Backlog, has_no_nozzle_twice, holds_nothing_overdue, holds_nothing_planned }
-import ./clock { ShowTime }
 import ./demand { Resource, can_drive }
 import ./figure { Figure, is_timely_and_dry }
-import ./jet { Cue, CueId, FigureId, Jet }
-import ./layout { Height, Layout, Nozzle }
+import ./jet { Cue, FigureId, Jet, is_in_order }
+import ./layout { Layout }
 import ./report {
   Cause, Report, has_jet_of, has_skip_of, is_symmetrical, reported_demand, times_reported,
 }
@@ -26,7 +25,7 @@ pub type Show {
   pub readonly reports: Account = Account(),
   backlog: Backlog = Backlog(),
 }
-  claim @cues.size == @cue_count and every index, cue in @cues { Int(cue.id) == index + 1 }
+  claim @cues.size == @cue_count and is_in_order(@cues)
   claim every cue in @cues { @stage.layout.nozzles.has(cue.nozzle) }
   claim @backlog.is_in_time(@stage.now) and @backlog.plans_early_enough(@stage.now)
 
@@ -123,20 +122,15 @@ pub fn Show.set_wind(edit self, wind: Wind) { @stage.wind = wind }
 
 // ## Cues
 
-pub fn Show.add_cue(
-  edit self,
-  nozzle: Frozen<Nozzle>,
-  height_mm: Height,
-  peak_at: ShowTime,
-) -> CueId {
-  proved require @stage.layout.nozzles.has(nozzle)
-  claim @cues == old @cues + [Cue { id: result, nozzle, height_mm, peak_at }]
+pub fn Show.add_cue(edit self, new: Cue) {
+  proved require @stage.layout.nozzles.has(new.nozzle)
+  proved require every cue in @cues { Int(cue.id) < Int(new.id) }
+  claim @cues == old @cues + [new]
 
   // **Together.** It's only skipped at once if its moment has come, it's a repeat, or its figure
   // has been fired or skipped.
-  spec new = Cue { id: CueId(old @cue_count + 1), nozzle, height_mm, peak_at }
   claim @reports.items.size == old @reports.items.size
-    or peak_at <= @stage.now
+    or new.peak_at <= @stage.now
     or (old self).awaits_rival_of(new)
     or has_jet_of(old @reports.items, new.figure_id())
     or (old self).has_finished(new.figure_id())
@@ -152,17 +146,14 @@ pub fn Show.add_cue(
     @stage.has_withdrawn(new.figure_id(), old @stage)
   }
 
-  cue = Cue { id: CueId(@cue_count + 1), nozzle, height_mm, peak_at }
-  refusal = @make_way_for(cue)
+  refusal = @make_way_for(new)
   @cue_count += 1
-  @cues = proof_only(@cues + [cue])
+  @cues = proof_only(@cues + [new])
   if refusal is some(cause) {
-    @reports.push(:skipped(cue, cause))
+    @reports.push(:skipped(new, cause))
   } else {
-    @backlog.hold(cue, @stage.now)
+    @backlog.hold(new, @stage.now)
   }
-
-  cue.id
 }
 
 // Returns why the cue can't be held, if it can't. Planned by itself, a cue could get a different

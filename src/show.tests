@@ -1,14 +1,22 @@
 import math { pi }
 import random
-import ./jet { Jet }
-import ./layout { Area }
+import ./clock { ShowTime }
+import ./jet { CueId, Jet }
+import ./layout { Area, Height, Nozzle }
 import ./model { Model, volume_at }
 import ./random_shows { Timed, Venue, random_layout, random_script, show_length }
 import ./report { Cause }
 import ./samples { atrium }
 
+// Takes a cue with the next number.
+fn Show.add_next(edit self, nozzle: Frozen<Nozzle>, height_mm: Height, peak_at: ShowTime) -> Cue {
+  cue = Cue { id: CueId(@cue_count + 1), nozzle, height_mm, peak_at }
+  @add_cue(cue)
+  cue
+}
+
 fn Show.cue(edit self, target: Str, height_mm: Height, peak_at: ShowTime) {
-  for nozzle in @stage.layout.nozzles_named(target) { _ = @add_cue(nozzle, height_mm, peak_at) }
+  for nozzle in @stage.layout.nozzles_named(target) { _ = @add_next(nozzle, height_mm, peak_at) }
 }
 
 // Plays on, and returns all the reports so far, in short.
@@ -123,7 +131,7 @@ fn perform(fountain: Layout, script: [Timed], poll_ms: Int, look: fn(Show)) -> S
     while script.get(next) is some(timed) and timed.at <= time {
       while show.step_toward(timed.at) {}
       match timed.action {
-        :cue(nozzle, height_mm, peak_at) => _ = show.add_cue(nozzle, height_mm, peak_at)
+        :cue(nozzle, height_mm, peak_at) => _ = show.add_next(nozzle, height_mm, peak_at)
         :wind(wind) => show.set_wind(wind)
       }
 
@@ -231,7 +239,7 @@ fn Show.admit_all(edit self, script: [Timed]) -> List<Cue> {
       :wind(wind) => @set_wind(wind)
       :cue(nozzle, height_mm, peak_at) => {
         before = @all_reports()
-        cue = Cue { id: @add_cue(nozzle, height_mm, peak_at), nozzle, height_mm, peak_at }
+        cue = @add_next(nozzle, height_mm, peak_at)
         made = @all_reports()[before.size..]
         mates = members.filter(other => is_same_figure(other, cue))
         if peak_at <= timed.at or before.any(report => mates.has(report.cue())) {
