@@ -102,6 +102,8 @@ pub fn Backlog.holds_rival_of(self, cue: Cue) -> Bool {
   @beats.get(cue.peak_at) is some(beat) and beat.waiting.any(other => other.is_rival_of(cue))
 }
 
+fn planning_time(cue: Cue, now: Int) -> Int { max(Jet(cue, 100).fires_at(), now) }
+
 pub fn Backlog.hold(edit self, cue: Cue, now: Int) {
   proved require @is_in_time(now) and @plans_early_enough(now) and cue.peak_at > now
   proved require not @has_planned(cue.figure_id()) and not @holds_rival_of(cue)
@@ -120,7 +122,7 @@ pub fn Backlog.hold(edit self, cue: Cue, now: Int) {
   edit beat = @beats.get_or_insert(cue.peak_at, Beat {})
   beat.waiting.push(cue)
 
-  plan_at = max(Jet(cue, 100).fires_at(), now)
+  plan_at = planning_time(cue, now)
   if beat.plan_at is some(earlier) and earlier <= plan_at { return }
   beat.plan_at = plan_at
   @agenda.push(Entry { time: plan_at, peak_at: cue.peak_at })
@@ -150,6 +152,29 @@ pub fn Backlog.take_back(edit self, id: FigureId, cues: [Cue], now: Int) {
 
     @hold(cue, now)
   }
+}
+
+// Stops holding these cues, and returns those that it held, in order of number. The rest of their
+// moment is planned as if they had never been cued.
+pub fn Backlog.release(edit self, peak_at: Int, cues: [Cue], now: Int) -> List<Cue> {
+  proved require @is_in_time(now) and @plans_early_enough(now)
+  claim @is_in_time(now) and @plans_early_enough(now)
+  claim every id: FigureId { @has_planned(id) == (old self).has_planned(id) }
+  claim every cue: Cue { @owed(cue) + result.count_of(cue) == (old self).owed(cue) }
+  claim every cue in result { cues.has(cue) }
+  claim every cue in cues { cue.peak_at != peak_at or @owed(cue) == 0 }
+
+  edit beat = @beats.get_to_edit(peak_at) else return []
+  released = beat.waiting.filter(cue => cues.has(cue))
+  beat.waiting.retain(cue => not cues.has(cue))
+
+  plan_at = beat.waiting.map(cue => planning_time(cue, now)).min()
+  if plan_at != beat.plan_at {
+    beat.plan_at = plan_at
+    if plan_at is some(time) { @agenda.push(Entry { time, peak_at }) }
+  }
+
+  released.sorted_by(cue => Int(cue.id))
 }
 
 // When `take_due` next has to be called.

@@ -601,3 +601,71 @@ test "a figure is lopsided if the wind stops it half fired, and counts once" wit
     expect counts(1) == expected
   })
 }
+
+// The reports after the first few.
+fn reports_after(count: Int) -> List<Text> { copy read_reports()[count..] }
+
+const wings_in_a_breeze = ["WIND 5000 0", "CUE geyser 10000 5000", "CUE wings 3000 5000"]
+
+test "the rest of a figure is planned afresh without a cue that's cut" with scenarios {
+  with_server(() => {
+    _ = ask(wings_in_a_breeze)
+    expect ask(["STEP 3500", "CUT wing-e 5000"]) == "OK cut=2"
+    expect counts(1) == "cues=3 performed=1 skipped=1 waiting=1 cut=1"
+    _ = ask(["STEP 1500"])
+    expect reports_after(1) == [
+      "skipped cue=2 nozzle=wing-e peak_at=5000 asked_mm=3000 cause=cut",
+      "performed cue=3 nozzle=wing-w peak_at=5000 asked_mm=3000 fired_at=4097",
+    ]
+  })
+}
+
+test "a figure that's cut can be cued again" with scenarios {
+  with_server(() => {
+    _ = ask(wings_in_a_breeze)
+    _ = ask(["STEP 3500", "CUT wings 5000", "CUE wings 2000 5000", "STEP 1500"])
+    expect reports_after(1) == [
+      "skipped cue=2 nozzle=wing-e peak_at=5000 asked_mm=3000 cause=cut",
+      "skipped cue=3 nozzle=wing-w peak_at=5000 asked_mm=3000 cause=cut",
+      "performed cue=5 nozzle=wing-w peak_at=5000 asked_mm=2000 fired_at=4241",
+      "performed cue=4 nozzle=wing-e peak_at=5000 asked_mm=2000 fired_at=4311",
+    ]
+  })
+}
+
+test "a figure plays on if it's cut after a jet has been fired" with scenarios {
+  with_server(() => {
+    expect ask(["CUE wings 3000 5000", "STEP 4120", "CUT wings 5000"]) == "OK cut=1,2"
+    _ = ask(["STEP 880"])
+    expect read_reports() == [
+      "performed cue=2 nozzle=wing-w peak_at=5000 asked_mm=3000 fired_at=4097",
+      "performed cue=1 nozzle=wing-e peak_at=5000 asked_mm=3000 fired_at=4167",
+    ]
+  })
+}
+
+test "a cue that's cut no longer has its moment planned early" with scenarios {
+  with_server(() => {
+    _ = ask(wings_in_a_breeze)
+    _ = ask(["CUT geyser 5000", "STEP 4000", "WIND 0 0", "STEP 1000"])
+    expect counts(1) == "cues=3 performed=2 skipped=1 cut=1"
+  })
+}
+
+test "a cut takes every cue that it names off the sheet, in order, and just once" with scenarios {
+  with_server(() => {
+    _ = ask(["CUE ring-w 3000 5000", "CUE ring 3000 5000", "CUE ring-w 3000 6000"])
+    expect ask(["CUT ring 5000"]) == "OK cut=1,2,3,4,5"
+    expect read_reports()
+        .map(report => "{report.words().list()[1]} {report.cut_last(' ').1 else ""}")
+      == [
+        "cue=5 cause=busy", "cue=1 cause=cut", "cue=2 cause=cut", "cue=3 cause=cut",
+        "cue=4 cause=cut",
+      ]
+    expect ask(["CUT ring 5000"]) == "ERR unknown_cue"
+    expect ask(["CUT ring-n 6000"]) == "ERR unknown_cue"
+    expect ask(["CUT moat 5000"]) == "ERR unknown_nozzle"
+    expect ask(["CUT ring {each(-1, 1_000_000_000_001)}"]) == "ERR out_of_range"
+    expect send("a", "CUT ring\nCUT ring soon\n") == "ERR bad_arguments\n".repeat(2)
+  })
+}

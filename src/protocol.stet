@@ -5,6 +5,7 @@ import ./spray { Wind, WindSpeed }
 
 pub type Request =
   | cue(target: Text, height_mm: Height, peak_at: ShowTime)
+  | cut(target: Text, peak_at: ShowTime)
   | wind(Wind)
   | play
   | pause
@@ -17,12 +18,19 @@ pub type Request =
   | summary(take_number: Size)
 
 // Why a request was rejected. The caller gets "ERR" and the case's name.
-pub type Rejection = unknown_command | bad_arguments | out_of_range | unknown_nozzle | too_many_cues
+pub type Rejection =
+  | unknown_command
+  | bad_arguments
+  | out_of_range
+  | unknown_nozzle
+  | unknown_cue
+  | too_many_cues
 
 pub fn parse(line: [u8]) -> Request {
   text = line.utf8() else fail Rejection.unknown_command
   match text.words().list() {
     ["CUE", target, height, peak_at] => :cue(target, parse_height(height), parse_time(peak_at))
+    ["CUT", target, peak_at] => :cut(target, parse_time(peak_at))
     ["WIND", east, north] => :wind(Wind { east: parse_speed(east), north: parse_speed(north) })
     ["PLAY"] => :play
     ["PAUSE"] => :pause
@@ -40,7 +48,7 @@ pub fn parse(line: [u8]) -> Request {
 
 fn is_command(word: Str) -> Bool {
   word is "CUE" | "WIND" | "PLAY" | "PAUSE" | "STEP" | "STATUS" | "JETS" | "BASIN" | "REPORTS"
-    | "WATCH" | "SUMMARY"
+    | "WATCH" | "SUMMARY" | "CUT"
 }
 
 fn parse_number(word: Str) -> Int { word.to_int() else fail Rejection.bad_arguments }

@@ -137,6 +137,7 @@ fn Rehearsal.run(edit self, request: Request, now: MonotonicTime) -> Text {
 
   match request {
     :cue(target, height_mm, peak_at) => @add_cues(target, height_mm, peak_at)
+    :cut(target, peak_at) => @cut_cues(target, peak_at)
     :wind(wind) => {
       @show.set_wind(wind)
       "OK time={@show.stage.now}"
@@ -219,6 +220,17 @@ fn Rehearsal.add_cues(edit self, target: Str, height_mm: Height, peak_at: ShowTi
   }
 
   "OK cue={ids.join(",")}"
+}
+
+fn Rehearsal.cut_cues(edit self, target: Str, peak_at: ShowTime) -> Text {
+  claim @show.cues == old @show.cues and @show.stage.wind == old @show.stage.wind
+
+  nozzles = @show.stage.layout.nozzles_named(target)
+  if nozzles.is_empty() { fail Rejection.unknown_nozzle }
+  cues = @sheet.cut(nozzles, peak_at)
+  if cues.is_empty() { fail Rejection.unknown_cue }
+  @show.cut(cues[0].figure_id(), cues)
+  "OK cut={cues.map(cue => "{Int(cue.id)}").join(",")}"
 }
 
 fn Rehearsal.clock_reply(self, now: MonotonicTime) -> Text {

@@ -10,6 +10,7 @@ pub type Cause =
   | reach  // A nozzle can't throw that high.
   | busy   // A nozzle was needed for another cue.
   | late   // There wasn't time to get there.
+  | cut    // The designer cut the cue.
 
 pub type Report = performed(Jet) | reduced(Jet, Cause) | skipped(Cue, Cause)
 

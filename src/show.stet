@@ -202,6 +202,22 @@ fn Show.make_way_for(edit self, cue: Cue) -> Cause? {
   if @backlog.holds_rival_of(cue) { :busy } else { none }
 }
 
+// Gives up these cues of one figure, if it hasn't been fired or skipped. The rest of a planned
+// figure goes back to be held, as it does when it's joined.
+pub fn Show.cut(edit self, id: FigureId, cues: [Cue]) {
+  require every cue in cues { cue.figure_id() == id }
+  claim @cues == old @cues and @stage.now == old @stage.now and @stage.wind == old @stage.wind
+
+  if @backlog.has_planned(id) {
+    index = @stage.figures.find_where(figure => figure.is_unfired(id)) else return
+    if not @stage.figures[index].pending.any(jet => cues.has(jet.cue)) { return }
+    @backlog.take_back(id, @stage.withdraw(index), @stage.now)
+  }
+
+  released = @backlog.release(id.peak_at, cues, @stage.now)
+  @reports.append(released.map(cue => :skipped(cue, :cut)))
+}
+
 // The cue has been taken, and has had no report yet.
 spec fn Show.awaits(self, cue: Cue) -> Bool {
   @cues.has(cue) and times_reported(@reports.items, cue) == 0

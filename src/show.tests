@@ -375,6 +375,9 @@ test "random shows meet every outcome and every cause" {
   }
 
   expect seen.has("performed")
-  expect Cause.all.filter(cause => not seen.has("reduced {cause.name}")) == []
-  expect Cause.all.filter(cause => not seen.has("skipped {cause.name}")) == []
+
+  // These scripts only cue, so the designer gives nothing up.
+  causes = Cause.all.filter(cause => cause is not :cut)
+  expect causes.filter(cause => not seen.has("reduced {cause.name}")) == []
+  expect causes.filter(cause => not seen.has("skipped {cause.name}")) == []
 }

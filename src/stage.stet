@@ -406,7 +406,7 @@ spec fn Stage.blocks(self, jet: Jet, cause: Cause) -> Bool {
       demand(jet, :nozzle(nozzle.name, time)) > 0 and not @has_spare(:nozzle(nozzle.name, time), 1)
     }
     :wind => comes_near(jet, @wind, @layout.walkways)
-    :pump | :basin => false
+    :pump | :basin | :cut => false
   }
 }
 
