@@ -9,6 +9,9 @@ test "a report is read back just as it was made" {
   ]
   var account = Account()
   account.append(made)
-  expect account.page(0, 100) == made
-  expect account.page(1, 1) == made[1..2] and account.page(3, 100) == []
+  account.begin_take()
+  account.append(made)
+  notices = [1, 2].flat_map(take_number => made.map(report => Notice { take_number, report }))
+  expect account.page(0, 100) == notices
+  expect account.page(2, 2) == notices[2..4] and account.page(6, 100) == []
 }

@@ -53,6 +53,15 @@ pub fn Agenda.first(self) -> Entry? {
   if @heap.size == 0 { none } else { @heap.at(0) }
 }
 
+// The moments that are on the agenda.
+pub fn Agenda.peaks(self) -> Set<Int> {
+  claim every entry: Entry { @count_of(entry) == 0 or result.has(entry.peak_at) }
+
+  var peaks = Set<Int>()
+  for index in 0..@heap.size { _ = peaks.add(@heap.at(index).peak_at) }
+  peaks
+}
+
 pub fn Agenda.push(edit self, new: Entry) {
   claim every entry: Entry {
     @count_of(entry) == (old self).count_of(entry) + Int(entry == new)

@@ -102,6 +102,17 @@ pub fn Backlog.holds_rival_of(self, cue: Cue) -> Bool {
   @beats.get(cue.peak_at) is some(beat) and beat.waiting.any(other => other.is_rival_of(cue))
 }
 
+pub fn Backlog.held_cues(self) -> List<Cue> {
+  claim every cue: Cue { result.count_of(cue) == @owed(cue) }
+
+  var cues = List<Cue>()
+  for peak_at in @agenda.peaks() {
+    if @beats.get(peak_at) is some(beat) { cues.extend(beat.waiting) }
+  }
+
+  cues
+}
+
 fn planning_time(cue: Cue, now: Int) -> Int { max(Jet(cue, 100).fires_at(), now) }
 
 pub fn Backlog.hold(edit self, cue: Cue, now: Int) {

@@ -1,4 +1,5 @@
-// The show's clock, which the designer can play, pause and step forward. It never goes back.
+// The show's clock, which the designer can play, pause and step forward. Each take has its own,
+// which never goes back.
 
 // A moment of the show, in milliseconds from its start. Callers can name one in the first 31 years.
 pub type ShowTime = Int where 0 <= it <= 1_000_000_000_000

@@ -641,6 +641,7 @@ test "a figure plays on if it's cut after a jet has been fired" with scenarios {
       "performed cue=2 nozzle=wing-w peak_at=5000 asked_mm=3000 fired_at=4097",
       "performed cue=1 nozzle=wing-e peak_at=5000 asked_mm=3000 fired_at=4167",
     ]
+    expect ask(["REWIND"]) == "OK take=2 cues=0 next=2"
   })
 }
 
@@ -667,5 +668,72 @@ test "a cut takes every cue that it names off the sheet, in order, and just once
     expect ask(["CUT moat 5000"]) == "ERR unknown_nozzle"
     expect ask(["CUT ring {each(-1, 1_000_000_000_001)}"]) == "ERR out_of_range"
     expect send("a", "CUT ring\nCUT ring soon\n") == "ERR bad_arguments\n".repeat(2)
+  })
+}
+
+test "a rewind plays the sheet again from a calm, still start" with scenarios {
+  with_server(() => {
+    _ = ask(["CUE geyser 10000 5000", "CUE wings 3000 5000", "WIND 5000 0", "STEP 5000"])
+    expect ask(["REWIND"]) == "OK take=2 cues=3 next=3"
+    expect send("viewer", "STATUS\nJETS\nBASIN\n") == lines([
+      "OK time=0 clock=paused wind=0,0 cues=6 reported=3 take=2",
+      "OK time=0 geyser=0 ring-n=0 ring-e=0 ring-s=0 ring-w=0 wing-e=0 wing-w=0",
+      "OK time=0 depth_mm=300.000 volume_ml=42000000",
+    ])
+
+    _ = ask(["STEP 5000"])
+    expect send("viewer", "REPORTS 3\nSUMMARY 1\nSUMMARY 0\nSUMMARY 3\nREWIND 1\n") == lines([
+      "OK lines=3 next=6",
+      "performed cue=1 nozzle=geyser peak_at=5000 asked_mm=10000 fired_at=3372 take=2",
+      "performed cue=3 nozzle=wing-w peak_at=5000 asked_mm=3000 fired_at=4097 take=2",
+      "performed cue=2 nozzle=wing-e peak_at=5000 asked_mm=3000 fired_at=4167 take=2",
+      "OK take=1 cues=3 performed=1 reduced=2 skipped=0 waiting=0 lopsided=0 wind=2 pump=0 basin=0 reach=0 busy=0 late=0 cut=0 rewound=0",
+      "ERR out_of_range",
+      "ERR out_of_range",
+      "ERR bad_arguments",
+    ])
+  })
+}
+
+test "a sheet that's corrected after one take is performed in the next" with scenarios {
+  with_server(() => {
+    _ = ask(["CUE ring 3000 5000", "CUE ring 3000 6000", "STEP 7000"])
+    expect ask(["CUT ring 5000"]) == "OK cut=1,2,3,4"
+    expect ask(["CUT ring 6000", "CUE ring 1200 5000"]) == "OK cue=9,10,11,12"
+    expect ask(["CUE ring 1200 6000", "REWIND"]) == "OK take=2 cues=8 next=16"
+    _ = ask(["STEP 7000"])
+    expect counts(1) == "cues=16 performed=4 skipped=12 busy=4 late=8"
+    expect counts(2) == "cues=8 performed=8"
+    expect ask(["CUT ring 5500"]) == "ERR unknown_cue"
+    expect ask(["CUT moat 5000"]) == "ERR unknown_nozzle"
+    expect ask(["CUT ring 6000", "REWIND", "CUE geyser 1000 5000"]) == "OK cue=17"
+  })
+}
+
+test "a watcher carries on across a rewind, which skips what was still to come" with scenarios {
+  with_server(() => {
+    expect send("watcher", "WATCH 0\n") == "OK next=0\n"
+    _ = ask(["CUE geyser 10000 9000", "CUE wings 3000 5000", "STEP 4120"])
+    expect ask(["REWIND"]) == "OK take=2 cues=3 next=3"
+    _ = ask(["STEP 9000"])
+    expect send("watcher", "") == lines([
+      "performed cue=3 nozzle=wing-w peak_at=5000 asked_mm=3000 fired_at=4097",
+      "skipped cue=1 nozzle=geyser peak_at=9000 asked_mm=10000 cause=rewound",
+      "skipped cue=2 nozzle=wing-e peak_at=5000 asked_mm=3000 cause=rewound",
+      "performed cue=3 nozzle=wing-w peak_at=5000 asked_mm=3000 fired_at=4097 take=2",
+      "performed cue=2 nozzle=wing-e peak_at=5000 asked_mm=3000 fired_at=4167 take=2",
+      "performed cue=1 nozzle=geyser peak_at=9000 asked_mm=10000 fired_at=7372 take=2",
+    ])
+    expect counts(1) == "cues=3 performed=1 skipped=2 rewound=2"
+  })
+}
+
+test "a rewind stops the clock, and the new take skips repeats at once" with scenarios {
+  with_server(() => {
+    _ = ask(["CUE geyser 1000 0", "CUE geyser 1000 90000", "CUE geyser 2000 90000", "PLAY"])
+    expect ask(["REWIND"]) == "OK take=2 cues=3 next=3"
+    wait(5s)
+    expect ask(["STATUS"]) == "OK time=0 clock=paused wind=0,0 cues=6 reported=5 take=2"
+    expect counts(2) == "cues=3 skipped=2 waiting=1 busy=1 late=1"
   })
 }

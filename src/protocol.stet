@@ -10,6 +10,7 @@ pub type Request =
   | play
   | pause
   | step(ms: ShowTime)
+  | rewind
   | status
   | jets
   | basin
@@ -35,6 +36,7 @@ pub fn parse(line: [u8]) -> Request {
     ["PLAY"] => :play
     ["PAUSE"] => :pause
     ["STEP", ms] => :step(parse_time(ms))
+    ["REWIND"] => :rewind
     ["STATUS"] => :status
     ["JETS"] => :jets
     ["BASIN"] => :basin
@@ -48,7 +50,7 @@ pub fn parse(line: [u8]) -> Request {
 
 fn is_command(word: Str) -> Bool {
   word is "CUE" | "WIND" | "PLAY" | "PAUSE" | "STEP" | "STATUS" | "JETS" | "BASIN" | "REPORTS"
-    | "WATCH" | "SUMMARY" | "CUT"
+    | "WATCH" | "SUMMARY" | "CUT" | "REWIND"
 }
 
 fn parse_number(word: Str) -> Int { word.to_int() else fail Rejection.bad_arguments }

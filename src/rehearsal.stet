@@ -3,13 +3,14 @@
 import runtime
 import shared_state { SharedState, Visitor }
 import tasks
+import ./account { Notice, in_take }
 import ./clock { ShowClock, ShowTime }
 import ./jet { Cue }
 import ./layout { Height, Layout, Nozzle }
 import ./protocol { Rejection, Request }
-import ./report { Report }
 import ./sheet { Sheet }
 import ./show { Show }
+import ./spray { Wind }
 
 const max_cues = 1_000_000  // Every cue's report is kept until the server stops.
 
@@ -30,16 +31,30 @@ pub type Rehearsal {
   sheet: Sheet = Sheet(),
   clock: ShowClock = ShowClock(),
   show: Show,
+
+  // The sheet's cues as this take began. They arrive a few at a time, before any other request is
+  // carried out, since one draft with all of them would need more memory than is set aside.
+  opening: Frozen<List<Cue>> = Frozen.of([]),
   cue_limit: Size,
 }
   claim every cue in @show.cues { Int(cue.id) <= @sheet.last_number }
-  claim @show.cue_count <= @cue_limit
+  claim @room() >= 0
 
-  // No request loses a cue, or changes or withdraws a report.
+  // No request changes or withdraws a report, or loses a cue of a take that goes on.
   claim every method {
-    (old @show.cues).is_prefix_of(@show.cues)
-      and (old @show.reports.items).is_prefix_of(@show.reports.items)
+    @show.reports.continues(old @show.reports)
+      and (@take_number() > (old self).take_number() or (old @show.cues).is_prefix_of(@show.cues))
   }
+
+fn Rehearsal.take_number(self) -> Size { @show.reports.take_number }
+
+// All takes' cues. Each of an earlier take's has had one report.
+fn Rehearsal.cue_count(self) -> Int {
+  @show.reports.earlier_count + max(@show.cue_count, @opening.size)
+}
+
+// What's left of the limit, which each rewind counts toward too.
+fn Rehearsal.room(self) -> Int { @cue_limit - @cue_count() - (@take_number() - 1) }
 
 fn Rehearsal.visit_tables(edit self, edit visitor: Visitor) {
   @sheet.visit_tables(edit visitor)
@@ -71,7 +86,7 @@ pub fn report_count() -> Size {
 }
 
 // Returns a page of the reports that follow the first `after`.
-pub fn next_reports(after: Size) -> List<Report> {
+pub fn next_reports(after: Size) -> List<Notice> {
   shared_state.read(Shared, rehearsal => rehearsal.show.reports.page(after, reports_per_page))
 }
 
@@ -101,10 +116,14 @@ fn once_caught_up<R: Owned, E>(action: pure fn(edit Rehearsal, MonotonicTime) ->
 // Returns false if the show is still behind the clock.
 fn Rehearsal.catch_up(edit self, now: MonotonicTime) -> Bool {
   claim not result or @show.stage.now == @clock.time(now)
-  claim @show.cues == old @show.cues and @show.stage.wind == old @show.stage.wind
+  claim @show.stage.wind == old @show.stage.wind
 
   for _ in 0..events_per_change {
-    if not @show.step_toward(@clock.time(now)) { return true }
+    if @opening.get(@show.cue_count) is some(cue) {
+      @show.add_cue(cue)
+    } else if not @show.step_toward(@clock.time(now)) {
+      return true
+    }
   }
 
   false
@@ -125,12 +144,16 @@ fn Rehearsal.run(edit self, request: Request, now: MonotonicTime) -> Text {
       peak_at,
       @show.stage.layout.nozzles,
     )
+  } else if succeeds and request is :rewind {
+    @show.cues.is_empty()
   } else {
     @show.cues == old @show.cues
   }
 
   claim if succeeds and request is :wind(wind) {
     @show.stage.wind == wind
+  } else if succeeds and request is :rewind {
+    @show.stage.wind == Wind {}
   } else {
     @show.stage.wind == old @show.stage.wind
   }
@@ -154,9 +177,11 @@ fn Rehearsal.run(edit self, request: Request, now: MonotonicTime) -> Text {
       @clock.step(ms, now) catch _ { fail Rejection.out_of_range }
       @clock_reply(now)
     }
+    :rewind => @rewind()
     :status => {
       wind = "wind={@show.stage.wind.east},{@show.stage.wind.north}"
-      "{@clock_reply(now)} {wind} cues={@show.cue_count} reported={@show.reports.size()}"
+      totals = "cues={@cue_count()} reported={@show.reports.size()}"
+      in_take("{@clock_reply(now)} {wind} {totals}", @take_number())
     }
     :jets => @jets_reply()
     :basin => {
@@ -200,11 +225,11 @@ fn Rehearsal.add_cues(edit self, target: Str, height_mm: Height, peak_at: ShowTi
 
   // It's only rejected if it names no nozzle, or there's no room for its cues.
   spec named = (old @show.stage.layout.nozzles).filter(nozzle => nozzle.is_called(target))
-  claim fails == (named.is_empty() or old @show.cue_count + named.size > @cue_limit)
+  claim fails == (named.is_empty() or named.size > (old self).room())
 
   nozzles = @show.stage.layout.nozzles_named(target)
   if nozzles.is_empty() { fail Rejection.unknown_nozzle }
-  if @show.cue_count + nozzles.size > @cue_limit { fail Rejection.too_many_cues }
+  if nozzles.size > @room() { fail Rejection.too_many_cues }
 
   var ids = List<Text>()
   for done, nozzle in nozzles {
@@ -233,6 +258,16 @@ fn Rehearsal.cut_cues(edit self, target: Str, peak_at: ShowTime) -> Text {
   "OK cut={cues.map(cue => "{Int(cue.id)}").join(",")}"
 }
 
+fn Rehearsal.rewind(edit self) -> Text {
+  // This is tested first, so that a rewind that's rejected costs nothing.
+  if @sheet.cue_count() + 1 > @room() { fail Rejection.too_many_cues }
+
+  @clock = ShowClock()
+  @show.rewind()
+  @opening = Frozen.of(@sheet.cues())
+  "OK take={@take_number()} cues={@opening.size} next={@show.reports.earlier_count}"
+}
+
 fn Rehearsal.clock_reply(self, now: MonotonicTime) -> Text {
   "OK time={@clock.time(now)} clock={if @clock.is_playing() { "playing" } else { "paused" }}"
 }
@@ -258,6 +293,7 @@ fn Rehearsal.reports_reply(self, after: Size) -> Text {
 }
 
 fn Rehearsal.summary_reply(self, take_number: Size) -> Text {
-  if take_number != 1 { fail Rejection.out_of_range }
-  "OK take={take_number} {@show.reports.tally.summary(@show.cue_count - @show.reports.size())}"
+  tally = @show.reports.tally_of(take_number) else fail Rejection.out_of_range
+  waiting = if take_number == @take_number() { @cue_count() - @show.reports.size() } else { 0 }
+  "OK take={take_number} {tally.summary(waiting)}"
 }

@@ -4,13 +4,14 @@ import ./jet { Cue, FigureId, Jet }
 
 // What kept a figure from going any higher. A summary lists these in this order.
 pub type Cause =
-  | wind   // Spray would have landed on a walkway.
-  | pump   // A pump had no more flow to give.
-  | basin  // The basin had no more water to give.
-  | reach  // A nozzle can't throw that high.
-  | busy   // A nozzle was needed for another cue.
-  | late   // There wasn't time to get there.
-  | cut    // The designer cut the cue.
+  | wind     // Spray would have landed on a walkway.
+  | pump     // A pump had no more flow to give.
+  | basin    // The basin had no more water to give.
+  | reach    // A nozzle can't throw that high.
+  | busy     // A nozzle was needed for another cue.
+  | late     // There wasn't time to get there.
+  | cut      // The designer cut the cue.
+  | rewound  // The take ended first.
 
 pub type Report = performed(Jet) | reduced(Jet, Cause) | skipped(Cue, Cause)
 

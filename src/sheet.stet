@@ -45,6 +45,11 @@ pub fn Sheet.cut(edit self, nozzles: [Frozen<Nozzle>], peak_at: ShowTime) -> Lis
   cues
 }
 
+pub fn Sheet.cue_count(self) -> Int { @latest.size() + @before.size() }
+
+// Returns all the cues, in order of number.
+pub fn Sheet.cues(self) -> List<Cue> { @cues_in(@latest.keys()) }
+
 fn Sheet.cues_in(self, slots: [Slot]) -> List<Cue> {
   var cues = List<Cue>()
   for slot in slots {

@@ -23,6 +23,6 @@ test "a sheet is a list of cues in order of number" (steps: List<Step>) {
       }
     }
 
-    expect sheet.latest.size() + sheet.before.size() == listed.size
+    expect sheet.cues() == listed and sheet.cue_count() == listed.size
   }
 }

@@ -68,7 +68,8 @@ pub type Show {
 
   // A report is never changed or withdrawn. If it's of a jet, it's made at the time that it gives
   // for the firing, and the jet is dry in the wind of that time.
-  claim every pub method {
+  claim every pub method { @reports.continues(old @reports) }
+  claim every pub method except [rewind] {
     (old @reports.items).is_prefix_of(@reports.items)
       and every report in @reports.items[old @reports.items.size..] {
         is_timely_and_dry(report, @stage.now, @stage.wind, @stage.layout.walkways)
@@ -111,7 +112,7 @@ pub proof fn each_cue_is_reported_once(show: Show) {
   }
 }
 
-pub fn Show.new(layout: Layout) -> Show { Show { stage: Stage(layout) } }
+pub fn Show.new(layout: Layout) -> Show { Show { stage: Stage(Frozen.of(layout)) } }
 
 pub fn Show.visit_tables(edit self, edit visitor: Visitor) {
   @backlog.visit_tables(edit visitor)
@@ -232,6 +233,17 @@ spec fn Show.has_finished(self, id: FigureId) -> Bool {
   @cues.any(cue => cue.figure_id() == id) and every cue: Cue {
     if cue.figure_id() == id { not @awaits(cue) }
   }
+}
+
+// ## Takes
+
+// Ends this take, and begins the next one, which has no cues yet.
+pub fn Show.rewind(edit self) {
+  unreported = (@backlog.held_cues() + @stage.pending_cues()).sorted_by(cue => Int(cue.id))
+  var account = replace(edit @reports, Account())
+  for cue in unreported { account.push(:skipped(cue, :rewound)) }
+  account.begin_take()
+  self = Show { stage: Stage(@stage.layout), reports: account }
 }
 
 // ## Time

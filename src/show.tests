@@ -22,7 +22,7 @@ fn Show.cue(edit self, target: Str, height_mm: Height, peak_at: ShowTime) {
 // Plays on, and returns all the reports so far, in short.
 fn Show.play_until(edit self, time: Int) -> List<Text> {
   while @step_toward(time) {}
-  @reports.page(0, 100).map(report => match report {
+  @all_reports().map(report => match report {
     :performed(jet) => "{jet.cue.nozzle.name} 100%"
     :reduced(jet, cause) => "{jet.cue.nozzle.name} {jet.scale}% {cause.name}"
     :skipped(cue, cause) => "{cue.nozzle.name} skipped {cause.name}"
@@ -145,7 +145,9 @@ fn perform(fountain: Layout, script: [Timed], poll_ms: Int, look: fn(Show)) -> S
   show
 }
 
-fn Show.all_reports(self) -> List<Report> { @reports.page(0, @reports.size()) }
+fn Show.all_reports(self) -> List<Report> {
+  @reports.page(0, @reports.size()).map(notice => notice.report)
+}
 
 fn Show.fired_jets(self) -> List<Jet> {
   @all_reports().filter_map(report => match report {
@@ -377,7 +379,7 @@ test "random shows meet every outcome and every cause" {
   expect seen.has("performed")
 
   // These scripts only cue, so the designer gives nothing up.
-  causes = Cause.all.filter(cause => cause is not :cut)
+  causes = Cause.all.filter(cause => cause is not :cut | :rewound)
   expect causes.filter(cause => not seen.has("reduced {cause.name}")) == []
   expect causes.filter(cause => not seen.has("skipped {cause.name}")) == []
 }

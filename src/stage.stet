@@ -88,9 +88,7 @@ pub proof fn plays_nothing_overdue(stage: Stage) {
   claim every id: FigureId { playing(stage.figures, id) == 0 or id.peak_at > stage.now }
 }
 
-pub fn Stage.new(layout: Layout) -> Stage {
-  Stage { layout: Frozen.of(layout), water: Water(layout.basin) }
-}
+pub fn Stage.new(layout: Frozen<Layout>) -> Stage { Stage { layout, water: Water(layout.basin) } }
 
 // ## Planning
 
@@ -406,7 +404,7 @@ spec fn Stage.blocks(self, jet: Jet, cause: Cause) -> Bool {
       demand(jet, :nozzle(nozzle.name, time)) > 0 and not @has_spare(:nozzle(nozzle.name, time), 1)
     }
     :wind => comes_near(jet, @wind, @layout.walkways)
-    :pump | :basin | :cut => false
+    :pump | :basin | :cut | :rewound => false
   }
 }
 
@@ -567,6 +565,12 @@ pub fn Stage.has_shot_of(self, id: FigureId) -> Bool {
   @figures.any(figure => figure.fired.any(shot => {
     shot.jet.cue.peak_at == id.peak_at and shot.jet.cue.figure_id() == id
   }))
+}
+
+pub fn Stage.pending_cues(self) -> List<Cue> {
+  claim every cue: Cue { result.count_of(cue) == owed(@figures, cue) }
+
+  @figures.flat_map(figure => figure.pending.map(jet => jet.cue))
 }
 
 pub fn Stage.height_mm(self, nozzle: Nozzle) -> Int {

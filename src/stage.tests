@@ -12,7 +12,7 @@ fn Stage.play_until(edit self, time: Int) -> List<Text> {
 }
 
 test "a jet borrows water from the basin, and the mains make up for its mist" {
-  var stage = Stage(atrium())
+  var stage = Stage(Frozen.of(atrium()))
   geyser = cue(1, "geyser", 10_000, 5000)
   expect stage.book_one([geyser]) == []
   expect stage.level() == Level { depth_mm: 300, volume_ml: 42_000_000 }
@@ -31,7 +31,7 @@ test "a jet borrows water from the basin, and the mains make up for its mist" {
 }
 
 test "a cue that's out of a nozzle's reach is lowered to it" {
-  var stage = Stage(atrium())
+  var stage = Stage(Frozen.of(atrium()))
   expect stage.book_one([cue(1, "geyser", 24_000, 5000)]) == []
   expect stage.figures[0].trim == :lowered(50, :reach)
   expect stage.book_one([cue(2, "wing-e", 24_000, 5000)])
@@ -39,7 +39,7 @@ test "a cue that's out of a nozzle's reach is lowered to it" {
 }
 
 test "a late cue is lowered so that it still peaks on time" {
-  var stage = Stage(atrium())
+  var stage = Stage(Frozen.of(atrium()))
   expect stage.book_one([cue(1, "geyser", 10_000, 914)]) == []
   expect stage.play_until(1) == [
     "reduced cue=1 nozzle=geyser peak_at=914 asked_mm=10000 fired_at=0 height_mm=2500 percent=25 cause=late",
@@ -49,14 +49,14 @@ test "a late cue is lowered so that it still peaks on time" {
 }
 
 test "one busy nozzle holds its whole figure down" {
-  var stage = Stage(atrium())
+  var stage = Stage(Frozen.of(atrium()))
   expect stage.book_one([cue(1, "ring-n", 5000, 5000)]) == []  // It lands at 6010.
   expect stage.book_one([cue(2, "ring-n", 5000, 6515), cue(3, "ring-s", 5000, 6515)]) == []
   expect stage.figures[1].trim == :lowered(25, :busy)
 }
 
 test "a figure leaves the stage if a gust skips it after it was booked" {
-  var stage = Stage(atrium())
+  var stage = Stage(Frozen.of(atrium()))
   expect stage.book_one([cue(1, "geyser", 10_000, 5000)]) == []
   stage.wind = Wind { north: 30_000 }
   expect stage.play_until(3373)
@@ -67,7 +67,7 @@ test "a figure leaves the stage if a gust skips it after it was booked" {
 test "a figure that was skipped in part ends when the rest has landed" {
   var drawing = layout.atrium()
   drawing.nozzles[6].valve_delay_ms = 1000
-  var stage = Stage(Layout(drawing))
+  var stage = Stage(Frozen.of(Layout(drawing)))
   cues = stage.layout.nozzles_named("wings")
     .map(nozzle => { Cue { ..cue(1, nozzle.name, 1000, 5000), nozzle } })
   expect stage.book_one(cues) == []

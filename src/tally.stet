@@ -6,7 +6,7 @@ pub type Tally {
   pub readonly reduced: Size = 0,
   pub readonly skipped: Size = 0,
   pub readonly lopsided: Size = 0,  // The figures that the wind stopped half fired.
-  by_cause: [Size; 7] = [0; 7],
+  by_cause: [Size; 8] = [0; 8],
 }
 
 pub fn Tally.new() -> Tally {

@@ -1,0 +1,32 @@
+import ./protocol
+import ./samples { atrium }
+
+fn with_room_for(cue_limit: Size) -> Rehearsal { Rehearsal { show: Show(atrium()), cue_limit } }
+
+// There's no draft here, so a request that's rejected has to change nothing by itself.
+fn Rehearsal.ask(edit self, line: Str) -> Text {
+  now = Clock.monotonic()
+  while not @catch_up(now) {}
+  @run(protocol.parse(line), now) catch rejection { "ERR {rejection.name}" }
+}
+
+test "the limit counts every take's cues and each rewind, and cutting frees nothing" {
+  var rehearsal = with_room_for(16)
+  for time in [2000, 4000] { _ = rehearsal.ask("CUE ring 3000 {time}") }
+  expect rehearsal.ask("REWIND") == "ERR too_many_cues"
+  expect rehearsal.ask("STATUS").ends_with(" cues=8 reported=0")
+  expect rehearsal.ask("CUT ring-n 2000") == "OK cut=1"
+  expect rehearsal.ask("REWIND") == "OK take=2 cues=7 next=8"
+  for time in [2000, 4000] { _ = rehearsal.ask("CUT ring {time}") }
+  expect rehearsal.ask(each("CUE geyser 1000 5000", "REWIND")) == "ERR too_many_cues"
+  expect rehearsal.ask("STATUS").ends_with(" cues=15 reported=15 take=2")
+}
+
+test "an empty sheet can't be rewound for ever" {
+  var rehearsal = with_room_for(3)
+  for number in 2..=4 {
+    expect rehearsal.ask("REWIND") == "OK take={number} cues=0 next=0"
+  }
+
+  expect rehearsal.ask("REWIND") == "ERR too_many_cues"
+}
