@@ -737,3 +737,54 @@ test "a rewind stops the clock, and the new take skips repeats at once" with sce
     expect counts(2) == "cues=3 skipped=2 waiting=1 busy=1 late=1"
   })
 }
+
+test "a forecast blows from its time in every take, until another wind" with scenarios {
+  with_server(() => {
+    expect ask(["CUE wings 3000 5000", "FORECAST 5000 0 4120"]) == "OK forecasts=1"
+    _ = ask(["STEP 5000"])
+    expect counts(1) == "cues=2 performed=1 skipped=1 lopsided=1 wind=1"
+
+    expect ask(["FORECAST 5000 0 4097"]) == "OK forecasts=2"
+    expect ask(["REWIND", "STEP 4096", "STATUS"]).contains(" wind=0,0 ")
+    expect ask(["STEP 1", "STATUS"]).contains(" wind=5000,0 ")
+    _ = ask(["STEP 903"])
+    lowered = " height_mm=2160 percent=72 cause=wind take=2"
+    expect reports_after(2).map(report => report.ends_with(lowered)) == [true, true]
+    expect counts(2) == "cues=2 reduced=2 wind=2"
+
+    expect ask(["REWIND", "STEP 4097", "WIND 0 0", "FORECAST 0 0 4120"]) == "OK forecasts=2"
+    _ = ask(["STEP 903"])
+    expect counts(3) == "cues=2 performed=2"
+  })
+}
+
+test "a figure gets the lull once the cue that had it planned early is cut" with scenarios {
+  with_server(() => {
+    _ = ask(["FORECAST 5000 0 0", "FORECAST 0 0 4000"])
+    _ = ask(["CUE geyser 10000 5000", "CUE wings 3000 5000", "STEP 5000"])
+    expect reports_after(1).map(report => report.contains(" percent=72 ")) == [true, true]
+    expect ask(["REWIND", "STATUS"]).contains(" wind=5000,0 ")
+    _ = ask(["CUT geyser 5000", "STEP 5000"])
+    expect reports_after(3) == [
+      "skipped cue=1 nozzle=geyser peak_at=5000 asked_mm=10000 cause=cut take=2",
+      "performed cue=3 nozzle=wing-w peak_at=5000 asked_mm=3000 fired_at=4097 take=2",
+      "performed cue=2 nozzle=wing-e peak_at=5000 asked_mm=3000 fired_at=4167 take=2",
+    ]
+  })
+}
+
+test "a forecast for the present applies at once, and one for the past waits" with scenarios {
+  with_server(() => {
+    expect ask(["STEP 1000", "FORECAST 1 2 1000", "STATUS"]).contains(" wind=1,2 ")
+    expect ask(["FORECAST 3 4 999", "STEP 1", "STATUS"]).contains(" wind=1,2 ")
+    expect ask(["FORECAST 5 6 1000", "STATUS"]).contains(" wind=1,2 ")
+    expect ask(["REWIND", "STEP 999", "STATUS"]).contains(" wind=3,4 ")
+    _ = ask(["PLAY"])
+    wait(1s)
+    expect ask(["STATUS"]).contains(" wind=5,6 ")
+
+    expect send("a", "FORECAST 0 0\nFORECAST 0 calm 0\n") == "ERR bad_arguments\n".repeat(2)
+    expect ask(["FORECAST {each("50001 0 0", "0 -50001 0", "0 0 -1", "0 0 1000000000001")}"])
+      == "ERR out_of_range"
+  })
+}

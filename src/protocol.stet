@@ -7,6 +7,7 @@ pub type Request =
   | cue(target: Text, height_mm: Height, peak_at: ShowTime)
   | cut(target: Text, peak_at: ShowTime)
   | wind(Wind)
+  | forecast(Wind, begins_at: ShowTime)
   | play
   | pause
   | step(ms: ShowTime)
@@ -32,7 +33,8 @@ pub fn parse(line: [u8]) -> Request {
   match text.words().list() {
     ["CUE", target, height, peak_at] => :cue(target, parse_height(height), parse_time(peak_at))
     ["CUT", target, peak_at] => :cut(target, parse_time(peak_at))
-    ["WIND", east, north] => :wind(Wind { east: parse_speed(east), north: parse_speed(north) })
+    ["WIND", east, north] => :wind(parse_wind(east, north))
+    ["FORECAST", east, north, time] => :forecast(parse_wind(east, north), parse_time(time))
     ["PLAY"] => :play
     ["PAUSE"] => :pause
     ["STEP", ms] => :step(parse_time(ms))
@@ -50,7 +52,7 @@ pub fn parse(line: [u8]) -> Request {
 
 fn is_command(word: Str) -> Bool {
   word is "CUE" | "WIND" | "PLAY" | "PAUSE" | "STEP" | "STATUS" | "JETS" | "BASIN" | "REPORTS"
-    | "WATCH" | "SUMMARY" | "CUT" | "REWIND"
+    | "WATCH" | "SUMMARY" | "CUT" | "REWIND" | "FORECAST"
 }
 
 fn parse_number(word: Str) -> Int { word.to_int() else fail Rejection.bad_arguments }
@@ -63,6 +65,10 @@ fn parse_height(word: Str) -> Height {
 
 fn parse_speed(word: Str) -> WindSpeed {
   WindSpeed.of(parse_number(word)) else fail Rejection.out_of_range
+}
+
+fn parse_wind(east: Str, north: Str) -> Wind {
+  Wind { east: parse_speed(east), north: parse_speed(north) }
 }
 
 fn parse_time(word: Str) -> ShowTime {

@@ -5,6 +5,7 @@ import shared_state { SharedState, Visitor }
 import tasks
 import ./account { Notice, in_take }
 import ./clock { ShowClock, ShowTime }
+import ./forecasts { Forecasts }
 import ./jet { Cue }
 import ./layout { Height, Layout, Nozzle }
 import ./protocol { Rejection, Request }
@@ -29,6 +30,7 @@ pub shared port Shared = SharedState<Rehearsal>
 
 pub type Rehearsal {
   sheet: Sheet = Sheet(),
+  forecasts: Forecasts = Forecasts(),
   clock: ShowClock = ShowClock(),
   show: Show,
 
@@ -53,11 +55,14 @@ fn Rehearsal.cue_count(self) -> Int {
   @show.reports.earlier_count + max(@show.cue_count, @opening.size)
 }
 
-// What's left of the limit, which each rewind counts toward too.
-fn Rehearsal.room(self) -> Int { @cue_limit - @cue_count() - (@take_number() - 1) }
+// What's left of the limit, which each rewind and each forecast counts toward too.
+fn Rehearsal.room(self) -> Int {
+  @cue_limit - @cue_count() - (@take_number() - 1) - @forecasts.size()
+}
 
 fn Rehearsal.visit_tables(edit self, edit visitor: Visitor) {
   @sheet.visit_tables(edit visitor)
+  @forecasts.visit_tables(edit visitor)
   @show.visit_tables(edit visitor)
 }
 
@@ -116,17 +121,23 @@ fn once_caught_up<R: Owned, E>(action: pure fn(edit Rehearsal, MonotonicTime) ->
 // Returns false if the show is still behind the clock.
 fn Rehearsal.catch_up(edit self, now: MonotonicTime) -> Bool {
   claim not result or @show.stage.now == @clock.time(now)
-  claim @show.stage.wind == old @show.stage.wind
 
   for _ in 0..events_per_change {
     if @opening.get(@show.cue_count) is some(cue) {
       @show.add_cue(cue)
-    } else if not @show.step_toward(@clock.time(now)) {
+    } else if not @step_toward(@clock.time(now)) {
       return true
     }
   }
 
   false
+}
+
+// Moves the show on to its next event or forecast, and returns false if it has got to `time`.
+fn Rehearsal.step_toward(edit self, time: Int) -> Bool {
+  _ = @show.step_toward(min(@forecasts.next_time() else time, time))
+  if @forecasts.reach(@show.stage.now) is some(wind) { @show.set_wind(wind) }
+  @show.stage.now < time
 }
 
 fn Rehearsal.run(edit self, request: Request, now: MonotonicTime) -> Text {
@@ -153,7 +164,9 @@ fn Rehearsal.run(edit self, request: Request, now: MonotonicTime) -> Text {
   claim if succeeds and request is :wind(wind) {
     @show.stage.wind == wind
   } else if succeeds and request is :rewind {
-    @show.stage.wind == Wind {}
+    @show.stage.wind == (@forecasts.at(0) else Wind {})
+  } else if succeeds and request is :forecast(wind, time) and time == @show.stage.now {
+    @show.stage.wind == wind
   } else {
     @show.stage.wind == old @show.stage.wind
   }
@@ -165,6 +178,7 @@ fn Rehearsal.run(edit self, request: Request, now: MonotonicTime) -> Text {
       @show.set_wind(wind)
       "OK time={@show.stage.now}"
     }
+    :forecast(wind, time) => @add_forecast(wind, time)
     :play => {
       @clock.play(now)
       @clock_reply(now)
@@ -258,6 +272,13 @@ fn Rehearsal.cut_cues(edit self, target: Str, peak_at: ShowTime) -> Text {
   "OK cut={cues.map(cue => "{Int(cue.id)}").join(",")}"
 }
 
+fn Rehearsal.add_forecast(edit self, wind: Wind, time: ShowTime) -> Text {
+  if @forecasts.at(time) is none and @room() == 0 { fail Rejection.too_many_cues }
+  @forecasts.put(time, wind, @show.stage.now)
+  if time == @show.stage.now { @show.set_wind(wind) }
+  "OK forecasts={@forecasts.size()}"
+}
+
 fn Rehearsal.rewind(edit self) -> Text {
   // This is tested first, so that a rewind that's rejected costs nothing.
   if @sheet.cue_count() + 1 > @room() { fail Rejection.too_many_cues }
@@ -265,6 +286,8 @@ fn Rehearsal.rewind(edit self) -> Text {
   @clock = ShowClock()
   @show.rewind()
   @opening = Frozen.of(@sheet.cues())
+  @forecasts.rewind()
+  if @forecasts.reach(0) is some(wind) { @show.set_wind(wind) }
   "OK take={@take_number()} cues={@opening.size} next={@show.reports.earlier_count}"
 }
 

@@ -18,7 +18,8 @@ test "the limit counts every take's cues and each rewind, and cutting frees noth
   expect rehearsal.ask("CUT ring-n 2000") == "OK cut=1"
   expect rehearsal.ask("REWIND") == "OK take=2 cues=7 next=8"
   for time in [2000, 4000] { _ = rehearsal.ask("CUT ring {time}") }
-  expect rehearsal.ask(each("CUE geyser 1000 5000", "REWIND")) == "ERR too_many_cues"
+  expect rehearsal.ask(each("CUE geyser 1000 5000", "REWIND", "FORECAST 0 0 1000"))
+    == "ERR too_many_cues"
   expect rehearsal.ask("STATUS").ends_with(" cues=15 reported=15 take=2")
 }
 
@@ -29,4 +30,17 @@ test "an empty sheet can't be rewound for ever" {
   }
 
   expect rehearsal.ask("REWIND") == "ERR too_many_cues"
+}
+
+test "a forecast counts toward the limit once, however often it's replaced or played" {
+  var rehearsal = with_room_for(3)
+  expect rehearsal.ask("FORECAST 1 0 1000") == "OK forecasts=1"
+  expect rehearsal.ask("REWIND") == "OK take=2 cues=0 next=0"
+  expect rehearsal.ask("FORECAST 2 0 2000") == "OK forecasts=2"
+  expect rehearsal.ask("FORECAST 3 0 1000") == "OK forecasts=2"
+  expect rehearsal.ask(each("CUE geyser 1000 5000", "REWIND", "FORECAST 4 0 0"))
+    == "ERR too_many_cues"
+  expect rehearsal.ask("STATUS").contains(" wind=0,0 ")
+  _ = rehearsal.ask("STEP 1999")
+  expect rehearsal.ask("STATUS").contains(" wind=3,0 ")
 }
