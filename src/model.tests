@@ -81,8 +81,14 @@ pub type Model {
   held: List<Burst> = [],
   acts: List<Act> = [],
 
-  // Each cue's report, in order of their numbers. It's empty until the report has been made.
+  sheet: List<Burst> = [],
+  pub readonly forecasts: Map<Int, Wind> = Map(),
+
+  // Each cue's report, in order of their numbers. It's empty until the report has been made, and
+  // for a cue that was cut before this take.
   pub readonly reports: List<Text> = [],
+  pub readonly cue_count: Int = 0,
+  pub readonly lopsided: Int = 0,
 }
 
 pub fn Model.new(layout: Layout) -> Model {
@@ -103,10 +109,16 @@ fn is_same_figure(a: Burst, b: Burst) -> Bool {
 pub fn Model.cue(edit self, nozzle: Nozzle, asked_mm: Int, peak_at: Int) {
   @reports.push("")
   burst = Burst { id: @reports.size, nozzle, asked_mm, peak_at, percent: 0, rise_ms: 0 }.at(100)
+  @arrive(burst)
+}
+
+fn Model.arrive(edit self, burst: Burst) {
+  @sheet.push(burst)
+  @cue_count += 1
   mates = @admitted.filter(other => is_same_figure(other, burst))
-  if peak_at <= @now or mates.any(mate => @reports[mate.id - 1] != "") {
+  if burst.peak_at <= @now or mates.any(mate => @reports[mate.id - 1] != "") {
     @skip([burst], :late)
-  } else if mates.any(mate => mate.nozzle == nozzle) {
+  } else if mates.any(mate => mate.nozzle == burst.nozzle) {
     @skip([burst], :busy)
   } else {
     // Whether or not its figure has been planned, all of that starts again.
@@ -115,6 +127,59 @@ pub fn Model.cue(edit self, nozzle: Nozzle, asked_mm: Int, peak_at: Int) {
     @held.sort_by(each => each.id)
     @admitted.push(burst)
   }
+}
+
+// Returns the numbers of the cues that it took off the sheet.
+pub fn Model.cut(edit self, name: Str, peak_at: Int) -> List<Int> {
+  named = @sheet.filter(each => {
+    each.peak_at == peak_at and (each.nozzle.name == name or group_of(each) == name)
+  })
+
+  @sheet.retain(each => not named.has(each))
+  for burst in named {
+    mates = @admitted.filter(other => is_same_figure(other, burst))
+    if not mates.has(burst) or mates.any(mate => @reports[mate.id - 1] != "") { continue }
+
+    // It's as if it had never been cued, and the rest of its figure starts again.
+    @acts.retain(act => not act.waiting.any(other => is_same_figure(other, burst)))
+    @held = @held.filter(other => not is_same_figure(other, burst)) + mates
+    @held.retain(other => other != burst)
+    @held.sort_by(each => each.id)
+    @admitted.retain(other => other != burst)
+    @skip([burst], :cut)
+  }
+
+  named.map(each => each.id)
+}
+
+pub fn Model.forecast(edit self, wind: Wind, time: Int) {
+  @forecasts[time] = wind
+  if time == @now { @wind = wind }
+}
+
+// Ends this take, and returns a fresh fountain that has been given its sheet.
+pub fn Model.rewind(edit self) -> Model {
+  @skip(@admitted.filter(each => @reports[each.id - 1] == ""), :rewound)
+  var next = Model(@layout)
+  next.reports = @reports.map(_ => "")
+  for burst in @sheet { next.arrive(burst) }
+  for time, wind in @forecasts { next.forecast(wind, time) }
+  next
+}
+
+pub fn Model.summary(self) -> Text {
+  made = @reports.filter(report => report != "")
+  var summary = "cues={@cue_count}"
+  for outcome in ["performed", "reduced", "skipped"] {
+    summary.add(" {outcome}={made.count(report => report.starts_with(outcome))}")
+  }
+
+  summary.add(" waiting={@cue_count - made.size} lopsided={@lopsided}")
+  for cause in ["wind", "pump", "basin", "reach", "busy", "late", "cut", "rewound"] {
+    summary.add(" {cause}={made.count(report => report.ends_with("cause={cause}"))}")
+  }
+
+  summary
 }
 
 pub fn Model.height_mm(self, nozzle: Nozzle) -> Int {
@@ -141,6 +206,7 @@ pub fn Model.live_until(edit self, time: Int) {
 
     @move_water()
     @now += 1
+    if @forecasts.get(@now) is some(wind) { @wind = wind }
   }
 }
 
@@ -267,6 +333,7 @@ fn Model.fire(edit self, planned: Act) -> Act {
   var act = lower(planned, burst => wetness(burst, @wind, @layout)) catch _ { Act { waiting: [] } }
   if act.waiting.is_empty() or (not act.fired.is_empty() and act.percent() < planned.percent()) {
     @skip(planned.waiting, :wind)
+    if not planned.fired.is_empty() { @lopsided += 1 }
     return Act { ..planned, waiting: [] }
   }
 

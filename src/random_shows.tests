@@ -124,3 +124,41 @@ pub fn random_script(edit rng: Rng, fountain: Layout) -> List<Timed> {
 
   script.sorted_by(timed => timed.at)
 }
+
+// ## Takes
+
+pub type Command = act(Action) | cut(Name, ShowTime) | forecast(Wind, ShowTime)
+
+// One take's commands and their times, and when it's rewound.
+pub data Take { commands: List<(Int, Command)>, ends_at: Int }
+
+// Each take cuts cues of its own and of earlier takes, before, while and after they're played.
+pub fn random_takes(edit rng: Rng, fountain: Layout) -> List<Take> {
+  var takes = List<Take>(), cued = List<(Frozen<Nozzle>, ShowTime)>()
+  for index in 0..3 {
+    script = random_script(edit rng, fountain).filter(_ => index == 0 or rng.below(4) == 0)
+    var commands: List<(Int, Command)> = script.map(timed => (timed.at, :act(timed.action)))
+    for timed in script {
+      if timed.action is :cue(nozzle, _, peak_at) { cued.push((nozzle, peak_at)) }
+    }
+
+    for _ in 0..rng.below(1 + cued.size / 3) {
+      (nozzle, peak_at) = cued[rng.below(cued.size)]
+      name = if rng.below(3) == 0 { nozzle.group_name() } else { nozzle.name }
+      commands.push((max(peak_at - rng.below(2400) + 200, 0), :cut(name, peak_at)))
+    }
+
+    // These are often for the same time as each other, or for the present.
+    for _ in 0..rng.below(12) {
+      wind = Wind { east: rng.below(24_000) - 12_000, north: rng.below(24_000) - 12_000 }
+      time = if rng.below(2) == 0 { 900 * rng.below(10) } else { rng.below(9000) }
+      commands.push(([0, time, rng.below(9000)][rng.below(3)], :forecast(wind, time)))
+    }
+
+    ends_at = if rng.below(2) == 0 { show_length } else { rng.below(10_000) }
+    commands.retain(((at, _)) => at <= ends_at)
+    takes.push(Take { commands: commands.sorted_by(((at, _)) => at), ends_at })
+  }
+
+  takes
+}
