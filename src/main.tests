@@ -901,3 +901,32 @@ test "a forecast for the present applies at once, and one for the past waits" wi
       == "ERR out_of_range"
   })
 }
+
+test "callers who cue, cut and rewind at once lose no report, and nor does a watcher"
+    with scenarios {
+  with_server(() => {
+    expect send("watcher", "WATCH 0\n") == "OK next=0\n"
+    _ = ask(["CUE geyser 8000 5000", "CUE ring 3000 5000"])
+    scripts = [
+      ["STEP 3600", "CUT ring-n 5000", "CUE ring-n 2000 5000"],
+      ["CUE wings 3000 5000", "REWIND", "STEP 4120"],
+      ["FORECAST 5000 0 4120", "STEP 500", "REWIND"],
+    ]
+    _ = simulate(only: [], () => tasks.map_index(scripts.size, caller => {
+      for line in scripts[caller] {
+        expect send("caller-{caller}", "{line}\n").starts_with("OK ")
+      }
+    }))
+
+    _ = ask(["STEP 5000"])
+    reports = read_reports()
+    expect send("watcher", "").lines() == reports.map(report => report[..])
+    for number in 1..=3 {
+      own = reports.filter(report => (report.cut_text(" take=").1 else "1") == "{number}")
+      ids = Set.of(own.map(report => "{report.words().list()[1]}"))
+      expect ids.size == own.size and counts(number).starts_with("cues={own.size} ")
+    }
+
+    expect ask(["STATUS"]).ends_with(" cues={reports.size} reported={reports.size} take=3")
+  })
+}
