@@ -21,6 +21,24 @@ def fill_and_play(memory_mb, cue):
         return taken
 
 
+def fill_with_takes(memory_mb, fill):
+    """Sends the lines that `fill` gives for the server's limit, which they have to use up."""
+    limit = (memory_mb - 8) * 2048
+    with server(fountain(pumps=1, capacity_ml_per_s=1_000_000), memory_mb) as caller:
+        assert all(reply.startswith("OK") for reply in caller.ask_all(fill(limit)))
+        assert caller.ask_all(["REWIND", "REWIND"])[-1] == "ERR too_many_cues"
+        status = dict(field.split("=") for field in caller.ask_all([PLAY_ALL, "STATUS"])[1].split()[1:])
+        assert status["cues"] == status["reported"]
+
+
+def cut_lines(cues):
+    return [f"CUT nozzle-{nozzle} {at}" for nozzle, _, at in cues]
+
+
+def beats(count):
+    return [SHEETS["a beat for each cue"](i) for i in range(count)]
+
+
 # Each of these fills the server's tables in different proportions.
 SHEETS = {
     "a beat for each cue": lambda i: (i % 64, 1000, 5000 + 40 * i),
@@ -29,8 +47,20 @@ SHEETS = {
     "all too late": lambda i: (i % 64, 1000, 0),
 }
 
+PLAY_ALL = "STEP 100000000000"
+TAKES = {
+    "rewound unplayed": lambda n: cue_lines(beats(n // 2 - 1)) + ["REWIND"],
+    "rewound after playing": lambda n: cue_lines(beats(n // 2 - 1)) + [PLAY_ALL, "REWIND"],
+    "all cut": lambda n: cue_lines(beats(n - 1)) + cut_lines(beats(n - 1)) + ["REWIND"],
+    "only forecasts": lambda n: [f"FORECAST 0 0 {i}" for i in range(n - 1)] + [PLAY_ALL, "REWIND"],
+    "only rewinds": lambda n: ["REWIND"] * n,
+}
+
 # A table grows by doubling, so these are spread over more than a factor of two.
 for memory_mb in [16, 21, 27, 32, 34, 42]:
     for title, cue in SHEETS.items():
         print(f"{title}, in {memory_mb} MB", flush=True)
         assert fill_and_play(memory_mb, cue) >= 1000 * memory_mb
+    for title, fill in TAKES.items():
+        print(f"{title}, in {memory_mb} MB", flush=True)
+        fill_with_takes(memory_mb, fill)
