@@ -68,6 +68,9 @@ pub type Account {
 
   // No report is changed or withdrawn, and none is added to a take that has ended.
   claim every pub method { @continues(old self) }
+  claim every pub method except [begin_take] {
+    @take_number == old @take_number and @earlier_count == old @earlier_count
+  }
 
 pub spec fn reports_of(notices: [Notice], take_number: Int) -> [Report] {
   notices.filter(notice => notice.take_number == take_number).map(notice => notice.report)
@@ -82,7 +85,7 @@ pub spec fn Account.continues(self, earlier: Account) -> Bool {
 }
 
 pub fn Account.new() -> Account {
-  claim result.items.is_empty()
+  claim result.notices.is_empty() and result.take_number == 1
 
   Account {}
 }
@@ -124,6 +127,7 @@ pub fn Account.add_lopsided(edit self) {
 
 pub fn Account.begin_take(edit self) {
   claim @take_number == old @take_number + 1 and @items.is_empty() and @notices == old @notices
+  claim @earlier_count == @notices.size
 
   @earlier_tallies.push(replace(edit @tally, Tally()))
   @take_number += 1

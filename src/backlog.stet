@@ -106,14 +106,18 @@ pub fn Backlog.held_cues(self) -> List<Cue> {
   claim every cue: Cue { result.count_of(cue) == @owed(cue) }
 
   var cues = List<Cue>()
-  for peak_at in @agenda.peaks() {
+  peaks = @agenda.peaks()
+  for peak_at in peaks {
+    invariant every cue: Cue {
+      cues.count_of(cue)
+        == if peaks.has(cue.peak_at) and not _rest.has(cue.peak_at) { @owed(cue) } else { 0 }
+    }
+
     if @beats.get(peak_at) is some(beat) { cues.extend(beat.waiting) }
   }
 
   cues
 }
-
-fn planning_time(cue: Cue, now: Int) -> Int { max(Jet(cue, 100).fires_at(), now) }
 
 pub fn Backlog.hold(edit self, cue: Cue, now: Int) {
   proved require @is_in_time(now) and @plans_early_enough(now) and cue.peak_at > now
@@ -133,7 +137,7 @@ pub fn Backlog.hold(edit self, cue: Cue, now: Int) {
   edit beat = @beats.get_or_insert(cue.peak_at, Beat {})
   beat.waiting.push(cue)
 
-  plan_at = planning_time(cue, now)
+  plan_at = max(Jet(cue, 100).fires_at(), now)
   if beat.plan_at is some(earlier) and earlier <= plan_at { return }
   beat.plan_at = plan_at
   @agenda.push(Entry { time: plan_at, peak_at: cue.peak_at })
@@ -165,6 +169,17 @@ pub fn Backlog.take_back(edit self, id: FigureId, cues: [Cue], now: Int) {
   }
 }
 
+// When the first of these cues would be fired at its full height, unless that has passed.
+fn planning_time(cues: [Cue], now: Int) -> Int? {
+  claim (result is none) == cues.is_empty()
+  claim if result is some(time) {
+    every cue in cues { time <= max(Jet(cue, 100).fires_at(), now) }
+      and any cue in cues { time == max(Jet(cue, 100).fires_at(), now) }
+  }
+
+  cues.map(cue => max(Jet(cue, 100).fires_at(), now)).min()
+}
+
 // Stops holding these cues, and returns those that it held, in order of number. The rest of their
 // moment is planned as if they had never been cued.
 pub fn Backlog.release(edit self, peak_at: Int, cues: [Cue], now: Int) -> List<Cue> {
@@ -173,17 +188,26 @@ pub fn Backlog.release(edit self, peak_at: Int, cues: [Cue], now: Int) -> List<C
   claim every id: FigureId { @has_planned(id) == (old self).has_planned(id) }
   claim every cue: Cue { @owed(cue) + result.count_of(cue) == (old self).owed(cue) }
   claim every cue in result { cues.has(cue) }
+  claim every index in 1..result.size { Int(result[index - 1].id) <= Int(result[index].id) }
   claim every cue in cues { cue.peak_at != peak_at or @owed(cue) == 0 }
 
-  edit beat = @beats.get_to_edit(peak_at) else return []
+  beat = @beats.get(peak_at) else return []
   released = beat.waiting.filter(cue => cues.has(cue))
-  beat.waiting.retain(cue => not cues.has(cue))
-
-  plan_at = beat.waiting.map(cue => planning_time(cue, now)).min()
-  if plan_at != beat.plan_at {
-    beat.plan_at = plan_at
-    if plan_at is some(time) { @agenda.push(Entry { time, peak_at }) }
+  kept = beat.waiting.filter(cue => not cues.has(cue))
+  prove every name: Name {
+    kept.count(cue => cue.nozzle.name == name) <= beat.waiting.count(cue => cue.nozzle.name == name)
   }
+
+  prove every cue: Cue {
+    kept.count_of(cue) + released.count_of(cue) == beat.waiting.count_of(cue)
+  }
+
+  prove every cue in kept { beat.waiting.has(cue) }
+  prove kept.is_empty() or now < peak_at
+
+  plan_at = planning_time(kept, now)
+  if plan_at != beat.plan_at and plan_at is some(time) { @agenda.push(Entry { time, peak_at }) }
+  @beats.put(peak_at, Beat { ..beat, waiting: kept, plan_at })
 
   released.sorted_by(cue => Int(cue.id))
 }

@@ -6,17 +6,18 @@ import tasks
 import ./account { Notice, in_take }
 import ./clock { ShowClock, ShowTime }
 import ./forecasts { Forecasts }
-import ./jet { Cue }
+import ./jet { Cue, is_in_order, rises_throughout }
 import ./layout { Height, Layout, Nozzle }
 import ./protocol { Rejection, Request }
 import ./sheet { Sheet }
 import ./show { Show }
 import ./spray { Wind }
 
-const max_cues = 1_000_000  // Every cue's report is kept until the server stops.
+const max_cues = 1_000_000  // Every take's reports are kept until the server stops.
 
-// What's set aside for each cue, and for the rest of the server. A cue and its report take up to
-// about 330 bytes, and shared state may only fill three quarters of the process's memory.
+// What's set aside for each cue, and for the rest of the server. A cue, its line on the sheet and
+// its report take up to about 350 bytes, and shared state may only fill three quarters of the
+// process's memory.
 const bytes_per_cue = 512
 const bytes_besides_cues = 8 << 20
 
@@ -40,13 +41,23 @@ pub type Rehearsal {
   cue_limit: Size,
 }
   claim every cue in @show.cues { Int(cue.id) <= @sheet.last_number }
-  claim @room() >= 0
+  claim @room() >= 0 and @forecasts.now == @show.stage.now
+
+  // A take's first cues are those of its opening.
+  claim every index in 0..min(@show.cue_count, @opening.size) {
+    @show.cues[index] == @opening[index]
+  }
+  claim is_in_order(@opening.value) and every cue in @opening.value {
+    Int(cue.id) <= @sheet.last_number and @show.stage.layout.nozzles.has(cue.nozzle)
+  }
 
   // No request changes or withdraws a report, or loses a cue of a take that goes on.
   claim every method {
     @show.reports.continues(old @show.reports)
       and (@take_number() > (old self).take_number() or (old @show.cues).is_prefix_of(@show.cues))
   }
+
+spec fn Rehearsal.has_opened(self) -> Bool { @show.cue_count >= @opening.size }
 
 fn Rehearsal.take_number(self) -> Size { @show.reports.take_number }
 
@@ -122,7 +133,18 @@ fn once_caught_up<R: Owned, E>(action: pure fn(edit Rehearsal, MonotonicTime) ->
 fn Rehearsal.catch_up(edit self, now: MonotonicTime) -> Bool {
   claim not result or @show.stage.now == @clock.time(now)
 
+  // It takes no cues but the opening's, and the clock only moves the show once they're all in.
+  claim @opening == old @opening and @take_number() == (old self).take_number()
+  claim @show.cue_count <= max(old @show.cue_count, @opening.size)
+  claim @has_opened() or (not result and @show.stage.now == old @show.stage.now)
+
+  // Only a forecast changes the wind.
+  claim @keeps_wind_of(old self)
+
   for _ in 0..events_per_change {
+    invariant @keeps_wind_of(old self) and @show.stage.now >= old @show.stage.now
+    invariant @has_opened() or @show.stage.now == old @show.stage.now
+
     if @opening.get(@show.cue_count) is some(cue) {
       @show.add_cue(cue)
     } else if not @step_toward(@clock.time(now)) {
@@ -133,20 +155,48 @@ fn Rehearsal.catch_up(edit self, now: MonotonicTime) -> Bool {
   false
 }
 
+// The wind is as it was `earlier`, or else the clock has reached a forecast since.
+spec fn Rehearsal.keeps_wind_of(self, earlier: Rehearsal) -> Bool {
+  @show.stage.wind == earlier.show.stage.wind or any time: Int {
+    earlier.show.stage.now < time <= @show.stage.now and @forecasts.at(time) == @show.stage.wind
+  }
+}
+
 // Moves the show on to its next event or forecast, and returns false if it has got to `time`.
 fn Rehearsal.step_toward(edit self, time: Int) -> Bool {
+  claim old @show.stage.now <= @show.stage.now <= time and result == (@show.stage.now < time)
+  claim @show.cues == old @show.cues
+  claim every other: Int { @forecasts.at(other) == (old @forecasts).at(other) }
+
+  // **Forecasts.** None is passed over, and its wind begins before anything that's due at its time.
+  claim every passed: Int {
+    if old @show.stage.now < passed < @show.stage.now { @forecasts.at(passed) is none }
+  }
+
+  claim if @show.stage.now > old @show.stage.now and @forecasts.at(@show.stage.now) is some(wind) {
+    @show.stage.wind == wind and @show.reports.items == old @show.reports.items
+  } else {
+    @show.stage.wind == old @show.stage.wind
+  }
+
   _ = @show.step_toward(min(@forecasts.next_time() else time, time))
   if @forecasts.reach(@show.stage.now) is some(wind) { @show.set_wind(wind) }
   @show.stage.now < time
 }
 
 fn Rehearsal.run(edit self, request: Request, now: MonotonicTime) -> Text {
+  proved require @has_opened()
+
   // **Polling** changes nothing.
   claim if request is :status | :jets | :basin | :reports(_) | :watch(_) | :summary(_) {
     identical(self, old self)
   }
 
-  // Cues come only from a CUE that's accepted, which takes one for each nozzle that it names.
+  // Only a REWIND that's accepted ends a take.
+  claim @take_number() == (old self).take_number() + Int(succeeds and request is :rewind)
+
+  // After a take's opening, cues come only from a CUE that's accepted, which takes one for each
+  // nozzle that it names.
   claim if succeeds and request is :cue(target, height_mm, peak_at) {
     are_cues_for(
       @show.cues[old @show.cue_count..],
@@ -224,6 +274,7 @@ spec fn are_cues_for(
 
 // A group's name stands for one cue for each of its nozzles.
 fn Rehearsal.add_cues(edit self, target: Str, height_mm: Height, peak_at: ShowTime) -> Text {
+  proved require @has_opened()
   claim @show.stage.wind == old @show.stage.wind and @show.stage.layout == old @show.stage.layout
   claim if succeeds {
     are_cues_for(
@@ -268,27 +319,50 @@ fn Rehearsal.cut_cues(edit self, target: Str, peak_at: ShowTime) -> Text {
   if nozzles.is_empty() { fail Rejection.unknown_nozzle }
   cues = @sheet.cut(nozzles, peak_at)
   if cues.is_empty() { fail Rejection.unknown_cue }
+
+  // allow(slow-guard): it's one more pass over the cues that were just gathered.
   @show.cut(cues[0].figure_id(), cues)
   "OK cut={cues.map(cue => "{Int(cue.id)}").join(",")}"
 }
 
 fn Rehearsal.add_forecast(edit self, wind: Wind, time: ShowTime) -> Text {
+  claim fails == ((old @forecasts).at(time) is none and (old self).room() == 0)
+  claim fails or @forecasts.at(time) == wind
+
   if @forecasts.at(time) is none and @room() == 0 { fail Rejection.too_many_cues }
-  @forecasts.put(time, wind, @show.stage.now)
+  @forecasts.put(time, wind)
   if time == @show.stage.now { @show.set_wind(wind) }
   "OK forecasts={@forecasts.size()}"
 }
 
 fn Rehearsal.rewind(edit self) -> Text {
+  proved require @has_opened()
+
   // This is tested first, so that a rewind that's rejected costs nothing.
   if @sheet.cue_count() + 1 > @room() { fail Rejection.too_many_cues }
 
+  // allow(slow-guard): it's one more pass over the cues that were just gathered.
+  @begin_take(@sheet.cues())
+  "OK take={@take_number()} cues={@opening.size} next={@show.reports.earlier_count}"
+}
+
+// The sheet is only tested, so what the proofs need of its cues is checked here.
+fn Rehearsal.begin_take(edit self, take opening: List<Cue>) {
+  proved require @has_opened()
+  require opening.size < @room()
+  require every index in 1..opening.size { Int(opening[index - 1].id) < Int(opening[index].id) }
+  require every cue in opening {
+    Int(cue.id) <= @sheet.last_number and @show.stage.layout.nozzles.has(cue.nozzle)
+  }
+
+  claim @take_number() == (old self).take_number() + 1 and @show.cues.is_empty()
+  claim @show.stage.now == 0 and @show.stage.wind == (@forecasts.at(0) else Wind {})
+
+  proof rises_throughout(opening)
   @clock = ShowClock()
   @show.rewind()
-  @opening = Frozen.of(@sheet.cues())
-  @forecasts.rewind()
-  if @forecasts.reach(0) is some(wind) { @show.set_wind(wind) }
-  "OK take={@take_number()} cues={@opening.size} next={@show.reports.earlier_count}"
+  @opening = Frozen.of(opening)
+  if @forecasts.rewind() is some(wind) { @show.set_wind(wind) }
 }
 
 fn Rehearsal.clock_reply(self, now: MonotonicTime) -> Text {

@@ -51,6 +51,16 @@ pub spec fn has_skip_of(reports: [Report], id: FigureId) -> Bool {
   any report in reports { report is :skipped(cue, _) and cue.figure_id() == id }
 }
 
+pub spec fn was_cut(reports: [Report], cue: Cue) -> Bool { reports.has(:skipped(cue, :cut)) }
+
+// The reports skip cues for this cause, in order of number.
+pub spec fn are_skips_in_order(reports: [Report], cause: Cause) -> Bool {
+  every report in reports { report == :skipped(report.cue(), cause) }
+    and every index in 1..reports.size {
+      Int(reports[index - 1].cue().id) <= Int(reports[index].cue().id)
+    }
+}
+
 // All the jets that were fired in one figure have the same scale.
 pub spec fn is_symmetrical(reports: [Report]) -> Bool {
   every first in reports {

@@ -3,14 +3,15 @@
 part proofs/show
 
 import shared_state { Visitor }
-import ./account { Account }
+import ./account { Account, reports_of }
 import ./backlog { Backlog, has_no_nozzle_twice, holds_nothing_overdue, holds_nothing_planned }
 import ./demand { Resource, can_drive }
 import ./figure { Figure, is_timely_and_dry }
 import ./jet { Cue, FigureId, Jet, is_in_order }
 import ./layout { Layout }
 import ./report {
-  Cause, Report, has_jet_of, has_skip_of, is_symmetrical, reported_demand, times_reported,
+  Cause, Report, are_skips_in_order, was_cut, has_jet_of, has_skip_of, is_symmetrical,
+  reported_demand, times_reported,
 }
 import ./spray { Wind }
 import ./stage {
@@ -49,7 +50,7 @@ pub type Show {
   // **Together.** A planned figure that can't be joined has been fired, or has no cue left.
   claim every id: FigureId {
     if id.peak_at > @stage.now and @backlog.has_planned(id) {
-      any cue in @cues { cue.figure_id() == id }
+      any cue in @cues { cue.figure_id() == id and not was_cut(@reports.items, cue) }
     }
   }
   claim every id: FigureId {
@@ -70,7 +71,9 @@ pub type Show {
   // for the firing, and the jet is dry in the wind of that time.
   claim every pub method { @reports.continues(old @reports) }
   claim every pub method except [rewind] {
-    (old @reports.items).is_prefix_of(@reports.items)
+    @reports.take_number == old @reports.take_number
+      and @reports.earlier_count == old @reports.earlier_count
+      and (old @reports.items).is_prefix_of(@reports.items)
       and every report in @reports.items[old @reports.items.size..] {
         is_timely_and_dry(report, @stage.now, @stage.wind, @stage.layout.walkways)
       }
@@ -96,6 +99,7 @@ pub proof fn each_cue_is_reported_once(show: Show) {
     times = show.reports.items.count(report => report.cue().id == cue.id)
     times == 1 or (times == 0 and cue.peak_at > show.stage.now)
   } by {
+    taken_once(show.cues, cue)
     prove every report in show.reports.items {
       (report.cue().id == cue.id) == (report.cue() == cue)
     }
@@ -209,14 +213,80 @@ pub fn Show.cut(edit self, id: FigureId, cues: [Cue]) {
   require every cue in cues { cue.figure_id() == id }
   claim @cues == old @cues and @stage.now == old @stage.now and @stage.wind == old @stage.wind
 
-  if @backlog.has_planned(id) {
-    index = @stage.figures.find_where(figure => figure.is_unfired(id)) else return
-    if not @stage.figures[index].pending.any(jet => cues.has(jet.cue)) { return }
-    @backlog.take_back(id, @stage.withdraw(index), @stage.now)
+  // **Cutting.** It skips no other cues, and leaves none of these waiting unless a jet has been
+  // fired.
+  claim are_skips_in_order(@reports_since(old self), :cut)
+  claim every report in @reports_since(old self) { cues.has(report.cue()) }
+  claim if has_jet_of(old @reports.items, id) {
+    @reports.items == old @reports.items
+  } else {
+    every cue in cues { not @awaits(cue) }
   }
 
+  // It takes off its own figure and no other, and that can be cued again.
+  claim if @reports.items.size == old @reports.items.size {
+    @stage == old @stage
+  } else {
+    @stage.has_withdrawn(id, old @stage) and not @backlog.has_planned(id)
+  }
+
+  if not @reopen(id, cues) { return }
   released = @backlog.release(id.peak_at, cues, @stage.now)
-  @reports.append(released.map(cue => :skipped(cue, :cut)))
+  made: List<Report> = released.map(cue => :skipped(cue, :cut))
+  prove every cue: Cue { times_reported(made, cue) == released.count_of(cue) }
+  prove every resource: Resource { reported_demand(made, resource) == 0 }
+  prove every cue in released { cue.figure_id() == id and released.count_of(cue) > 0 }
+  prove if has_jet_of(@reports.items, id) { released.is_empty() } by {
+    if released.first() is some(first) { prove released.count_of(first) > 0 and cues.has(first) }
+  }
+
+  prove every cue: Cue {
+    if was_cut(made, cue) { cue.figure_id() == id }
+  }
+
+  @reports.append(made)
+  prove @reports_since(old self) == made
+  prove every cue in cues { owed(@stage.figures, cue) == 0 } by {
+    prove every figure in @stage.figures { figure.owed(cue) == 0 }
+  }
+}
+
+// Holds a planned figure again if it's unfired and has any of these cues. Returns false if it
+// stays planned.
+fn Show.reopen(edit self, id: FigureId, cues: [Cue]) -> Bool {
+  proved require every cue in cues { cue.figure_id() == id }
+  claim @cues == old @cues and identical(@reports, old @reports)
+  claim @stage.now == old @stage.now and @stage.wind == old @stage.wind
+  claim @stage.layout == old @stage.layout
+  claim if result {
+    not @backlog.has_planned(id) and @stage.has_withdrawn(id, old @stage)
+  } else {
+    has_jet_of(@reports.items, id) or every cue in cues { not @awaits(cue) }
+  }
+
+  claim if result and has_jet_of(@reports.items, id) {
+    every cue in cues { @backlog.owed(cue) == 0 }
+  }
+
+  claim @stage == old @stage or (result and any cue in cues { @backlog.owed(cue) > 0 })
+
+  if not @backlog.has_planned(id) {
+    prove every cue in cues { id.peak_at > @stage.now or @backlog.owed(cue) == 0 } by {
+      if id.peak_at <= @stage.now { holds_nothing_overdue(@backlog, @stage.now, cue) }
+    }
+
+    return true
+  }
+
+  proof plays_nothing_overdue(@stage)
+  proof planned_cues_are_pending(self, id)
+  index = @stage.figures.find_where(figure => figure.is_unfired(id)) else return false
+  proof booked_cues_are_awaited(self, @stage.figures[index])
+  prove not has_jet_of(@reports.items, id)
+  prove every at, figure in @stage.figures { at == index or not figure.plays(id) }
+  if not @stage.figures[index].pending.any(jet => cues.has(jet.cue)) { return false }
+  @backlog.take_back(id, @stage.withdraw(index), @stage.now)
+  true
 }
 
 // The cue has been taken, and has had no report yet.
@@ -228,22 +298,65 @@ spec fn Show.awaits_rival_of(self, cue: Cue) -> Bool {
   any other: Cue { @awaits(other) and other.is_rival_of(cue) }
 }
 
-// The figure has had cues, and every one of them has been reported.
+// The figure has had cues that weren't cut, and every one of its cues has been reported.
 spec fn Show.has_finished(self, id: FigureId) -> Bool {
-  @cues.any(cue => cue.figure_id() == id) and every cue: Cue {
+  @cues.any(cue => cue.figure_id() == id and not was_cut(@reports.items, cue)) and every cue: Cue {
     if cue.figure_id() == id { not @awaits(cue) }
   }
 }
 
 // ## Takes
 
+// The reports of the take before this one.
+spec fn Show.last_take(self) -> [Report] { reports_of(@reports.notices, @reports.take_number - 1) }
+
 // Ends this take, and begins the next one, which has no cues yet.
 pub fn Show.rewind(edit self) {
+  // **Exactly once.** Each cue of the take that ends has had one report in it, and no other cue
+  // has.
+  claim every cue: Cue {
+    times_reported(@last_take(), cue) == (old @cues).count_of(cue)
+  }
+
+  claim (old @reports.items).is_prefix_of(@last_take())
+    and are_skips_in_order(@last_take()[old @reports.items.size..], :rewound)
+
+  // **A fresh start.** Apart from the earlier takes' reports, it's just as a new show is.
+  claim identical(self, Show { stage: Stage(old @stage.layout), reports: @reports })
+  claim @reports.take_number == old @reports.take_number + 1 and @reports.items.is_empty()
+  claim @reports.earlier_count == old @reports.earlier_count + old @cue_count
+
   unreported = (@backlog.held_cues() + @stage.pending_cues()).sorted_by(cue => Int(cue.id))
+  prove every cue: Cue {
+    unreported.count_of(cue) + times_reported(@reports.items, cue) == @cues.count_of(cue)
+  }
+
   var account = replace(edit @reports, Account())
-  for cue in unreported { account.push(:skipped(cue, :rewound)) }
+  skip_as_rewound(edit account, unreported)
+  proof one_report_each(account.items, @cues)
+  spec ended = account.items
   account.begin_take()
+  prove reports_of(account.notices, account.take_number - 1) == ended
   self = Show { stage: Stage(@stage.layout), reports: account }
+}
+
+fn skip_as_rewound(edit account: Account, cues: [Cue]) {
+  proved require every index in 1..cues.size { Int(cues[index - 1].id) <= Int(cues[index].id) }
+  claim account.continues(old account) and account.take_number == (old account).take_number
+  claim account.earlier_count == (old account).earlier_count
+  claim (old account.items).is_prefix_of(account.items)
+    and are_skips_in_order(account.items[old account.items.size..], :rewound)
+  claim every cue: Cue {
+    times_reported(account.items, cue)
+      == times_reported(old account.items, cue) + cues.count_of(cue)
+  }
+
+  for done, cue in cues {
+    invariant account.items
+      == old account.items + cues[..done].map(each => Report.skipped(each, :rewound))
+
+    account.push(:skipped(cue, :rewound))
+  }
 }
 
 // ## Time
@@ -326,7 +439,17 @@ fn Show.plan_beat(edit self) {
 
   skipped = @stage.book(gather(due))
   prove every resource: Resource { reported_demand(skipped, resource) == 0 }
+  prove every cue in due { times_reported(@reports.items, cue) == 0 } by {
+    prove due.count_of(cue) > 0 and owed(old @stage.figures, cue) >= 0
+    taken_once(@cues, cue)
+  }
+
   @reports.append(skipped)
+  prove every cue: Cue {
+    was_cut(@reports.items, cue) == was_cut(old @reports.items, cue)
+  }
+
+  prove every cue in due { not was_cut(@reports.items, cue) }
 }
 
 // Makes a figure of each group's cues.

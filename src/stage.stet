@@ -102,7 +102,7 @@ pub fn Stage.book(edit self, figures: [Figure]) -> List<Report> {
   }
 
   proved require every id: FigureId { playing(@figures, id) + playing(figures, id) <= 1 }
-  claim every report in result { report is :skipped(_, _) }
+  claim every report in result { report is :skipped(_, cause) and cause != :cut }
   claim every resource: Resource {
     fired_demand(@figures, resource) == fired_demand(old @figures, resource)
   }
@@ -449,6 +449,8 @@ pub fn Stage.wait_until(edit self, limit: Int) -> Bool {
 pub fn Stage.run_event(edit self) -> List<Report> {
   // **On time.** Each jet that's reported is fired at the time that its report gives, and is dry.
   claim every report in result { is_timely_and_dry(report, @now, @wind, @layout.walkways) }
+
+  claim every report in result { report is not :skipped(_, :cut) }
 
   // Those are just the jets that go up, and none leaves the stage before it has landed.
   claim every jet: Jet {

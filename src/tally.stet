@@ -28,6 +28,13 @@ pub spec fn Tally.is_of(self, reports: [Report]) -> Bool {
 fn Tally.caused_by(self, cause: Cause) -> Size { @by_cause[Int(cause)] }
 
 pub fn Tally.add(edit self, report: Report) {
+  claim @performed == old @performed + Int(report is :performed(_))
+    and @reduced == old @reduced + Int(report is :reduced(_, _))
+    and @skipped == old @skipped + Int(report is :skipped(_, _))
+  claim every cause: Cause {
+    @caused_by(cause) == (old self).caused_by(cause) + Int(report.cause() == cause)
+  }
+
   match report {
     :performed(_) => @performed += 1
     :reduced(_, _) => @reduced += 1

@@ -70,3 +70,45 @@ proof fn no_rival_is_held(show: Show, cue: Cue) {
     }
   }
 }
+
+// No two cues have one number.
+proof fn taken_once(cues: [Cue], cue: Cue) {
+  require is_in_order(cues) and cues.has(cue)
+  claim cues.count_of(cue) == 1 and every other in cues { other.id != cue.id or other == cue }
+
+  prove every i, a in cues {
+    every j, b in cues { a.id != b.id or i == j }
+  }
+}
+
+proof fn one_report_each(reports: [Report], cues: [Cue]) {
+  require every cue: Cue { times_reported(reports, cue) == cues.count_of(cue) }
+  claim reports.size == cues.size
+
+  spec reported = reports.map(report => report.cue())
+  prove every cue: Cue { reported.count_of(cue) == times_reported(reports, cue) }
+  prove is_permutation(reported, cues)
+}
+
+// Until a planned figure has had a jet fired, each cue that it awaits is booked in it.
+proof fn planned_cues_are_pending(show: Show, id: FigureId) {
+  require show.backlog.has_planned(id)
+  claim has_jet_of(show.reports.items, id) or every cue: Cue {
+    if cue.figure_id() == id and show.awaits(cue) {
+      any figure in show.stage.figures { figure.is_unfired(id) and figure.owed(cue) > 0 }
+    }
+  }
+
+  owed_cues_are_awaited(show)
+  prove every cue: Cue {
+    if cue.figure_id() == id and show.awaits(cue) {
+      any figure in show.stage.figures { figure.plays(id) and figure.owed(cue) > 0 }
+    }
+  } by {
+    holds_nothing_planned(show.backlog, cue)
+    prove owed(show.stage.figures, cue) > 0
+  }
+
+  prove is_half_fired(show.stage.figures, id)
+    or every figure in show.stage.figures { figure.plays(id) == figure.is_unfired(id) }
+}
