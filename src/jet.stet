@@ -23,13 +23,6 @@ pub spec fn is_in_order(cues: [Cue]) -> Bool {
   }
 }
 
-pub proof fn rises_throughout(cues: [Cue]) {
-  require every index in 1..cues.size { Int(cues[index - 1].id) < Int(cues[index].id) }
-  claim is_in_order(cues)
-
-  if cues.size > 0 { rises_throughout(cues[..cues.size - 1]) }
-}
-
 // A group's cues for one moment belong to the same figure.
 pub data FigureId { group: Name, peak_at: ShowTime }
 

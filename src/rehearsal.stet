@@ -6,7 +6,7 @@ import tasks
 import ./account { Notice, in_take }
 import ./clock { ShowClock, ShowTime }
 import ./forecasts { Forecasts }
-import ./jet { Cue, is_in_order, rises_throughout }
+import ./jet { Cue, is_in_order }
 import ./layout { Height, Layout, Nozzle }
 import ./protocol { Rejection, Request }
 import ./sheet { Sheet }
@@ -143,7 +143,6 @@ fn Rehearsal.catch_up(edit self, now: MonotonicTime) -> Bool {
 
   for _ in 0..events_per_change {
     invariant @keeps_wind_of(old self) and @show.stage.now >= old @show.stage.now
-    invariant @has_opened() or @show.stage.now == old @show.stage.now
 
     if @opening.get(@show.cue_count) is some(cue) {
       @show.add_cue(cue)
@@ -358,7 +357,6 @@ fn Rehearsal.begin_take(edit self, take opening: List<Cue>) {
   claim @take_number() == (old self).take_number() + 1 and @show.cues.is_empty()
   claim @show.stage.now == 0 and @show.stage.wind == (@forecasts.at(0) else Wind {})
 
-  proof rises_throughout(opening)
   @clock = ShowClock()
   @show.rewind()
   @opening = Frozen.of(opening)

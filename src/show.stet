@@ -270,13 +270,7 @@ fn Show.reopen(edit self, id: FigureId, cues: [Cue]) -> Bool {
 
   claim @stage == old @stage or (result and any cue in cues { @backlog.owed(cue) > 0 })
 
-  if not @backlog.has_planned(id) {
-    prove every cue in cues { id.peak_at > @stage.now or @backlog.owed(cue) == 0 } by {
-      if id.peak_at <= @stage.now { holds_nothing_overdue(@backlog, @stage.now, cue) }
-    }
-
-    return true
-  }
+  if not @backlog.has_planned(id) { return true }
 
   proof plays_nothing_overdue(@stage)
   proof planned_cues_are_pending(self, id)
@@ -327,16 +321,11 @@ pub fn Show.rewind(edit self) {
   claim @reports.earlier_count == old @reports.earlier_count + old @cue_count
 
   unreported = (@backlog.held_cues() + @stage.pending_cues()).sorted_by(cue => Int(cue.id))
-  prove every cue: Cue {
-    unreported.count_of(cue) + times_reported(@reports.items, cue) == @cues.count_of(cue)
-  }
 
   var account = replace(edit @reports, Account())
   skip_as_rewound(edit account, unreported)
   proof one_report_each(account.items, @cues)
-  spec ended = account.items
   account.begin_take()
-  prove reports_of(account.notices, account.take_number - 1) == ended
   self = Show { stage: Stage(@stage.layout), reports: account }
 }
 

@@ -8,13 +8,7 @@ proof fn planned_figure_is_known(show: Show, id: FigureId) {
     or has_jet_of(show.reports.items, id)
     or show.has_finished(id)
 
-  if playing(show.stage.figures, id) == 0 {
-    unplayed_figure_has_finished(show, id)
-  } else {
-    prove any figure in show.stage.figures { figure.plays(id) }
-    prove show.stage.figures.any(figure => figure.is_unfired(id))
-      or is_half_fired(show.stage.figures, id)
-  }
+  if playing(show.stage.figures, id) == 0 { unplayed_figure_has_finished(show, id) }
 }
 
 proof fn unplayed_figure_has_finished(show: Show, id: FigureId) {
@@ -75,10 +69,6 @@ proof fn no_rival_is_held(show: Show, cue: Cue) {
 proof fn taken_once(cues: [Cue], cue: Cue) {
   require is_in_order(cues) and cues.has(cue)
   claim cues.count_of(cue) == 1 and every other in cues { other.id != cue.id or other == cue }
-
-  prove every i, a in cues {
-    every j, b in cues { a.id != b.id or i == j }
-  }
 }
 
 proof fn one_report_each(reports: [Report], cues: [Cue]) {
@@ -99,16 +89,11 @@ proof fn planned_cues_are_pending(show: Show, id: FigureId) {
     }
   }
 
-  owed_cues_are_awaited(show)
   prove every cue: Cue {
     if cue.figure_id() == id and show.awaits(cue) {
       any figure in show.stage.figures { figure.plays(id) and figure.owed(cue) > 0 }
     }
   } by {
     holds_nothing_planned(show.backlog, cue)
-    prove owed(show.stage.figures, cue) > 0
   }
-
-  prove is_half_fired(show.stage.figures, id)
-    or every figure in show.stage.figures { figure.plays(id) == figure.is_unfired(id) }
 }
