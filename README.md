@@ -29,7 +29,7 @@ That runs the built-in fountain, which has a `geyser`, a `ring` of four jets on 
 
 Only the east wing was near to wetting anyone, but its twin is lowered with it.
 
-All callers share one fountain. There's no sign-in, so listen only where you trust everyone. Nothing is saved, and you start a new rehearsal by restarting the server.
+All callers share one fountain. There's no sign-in, so listen only where you trust everyone. Nothing is saved when the server stops.
 
 ## Commands
 
@@ -38,16 +38,20 @@ Numbers are whole. Lengths are in millimeters, and times are in milliseconds on 
 | Command | What it does |
 |-|-|
 | `CUE name height time` | Asks a nozzle, or each nozzle of a group, to peak at that height (100 to 50,000) and time. Returns the cues' numbers. |
+| `CUT name time` | Takes every cue of a nozzle or a group for that moment off the sheet. Returns their numbers. |
 | `WIND east north` | Sets the wind from now on, in mm/s toward the east and the north (each within ±50,000). |
+| `FORECAST east north time` | Puts a wind on the sheet, to begin at that time in every take. Returns how many there are. |
+| `REWIND` | Ends the take, and starts the next. Returns its number, how many cues it has, and how many reports earlier takes made. |
 | `PLAY`, `PAUSE` | Runs the clock in real time, or stops it. |
 | `STEP ms` | Moves the clock forward, and plays all that falls in between. |
 | `JETS` | Gives each jet's height. |
 | `BASIN` | Gives the basin's depth and volume. |
-| `STATUS` | Gives the clock, the wind, and how many cues have been taken and reported. |
+| `STATUS` | Gives the clock, the wind, and how many cues have been taken and reported in all takes. |
+| `SUMMARY take` | Counts what has become of one take's cues so far. |
 | `REPORTS n` | Lists up to 100 reports, after the first n. Pass its `next` to get the following ones. |
 | `WATCH n` | Sends every report after the first n, and then each new one as it's made, until your next command. |
 
-A reply begins with `OK`, or is `ERR` and one of `bad_arguments`, `out_of_range`, `unknown_nozzle` and `too_many_cues`. A run takes a million cues if it may use 512 MB, and about 2,000 for each MB if its machine, its container or `STET_MEMORY` allows less. A rejected command changes nothing, and a rejected cue gets no number and no report. The connection is closed after `ERR unknown_command`, `ERR line_too_long` (256 bytes), `ERR unfinished_line` and `ERR too_many_connections`, and after a minute's silence unless it's watching.
+A reply begins with `OK`, or is `ERR` and one of `bad_arguments`, `out_of_range`, `unknown_nozzle`, `unknown_cue` and `too_many_cues`. A run takes a million cues if it may use 512 MB, and about 2,000 for each MB if its machine, its container or `STET_MEMORY` allows less. That counts every take's cues, cut or not, and one for each rewind and each forecast. A rejected command changes nothing, and a rejected cue gets no number and no report. The connection is closed after `ERR unknown_command`, `ERR line_too_long` (256 bytes), `ERR unfinished_line` and `ERR too_many_connections`, and after a minute's silence unless it's watching.
 
 Every command needs its newline. If you close your sending half after a last line that has none, it may have been cut short, so it isn't carried out. It gets `ERR unfinished_line`, unless it's blank.
 
@@ -61,8 +65,32 @@ A cue is reported when its valve is fired, or when it's given up. A `reduced` or
 | `reach` | A nozzle can't throw that high. |
 | `busy` | A nozzle was needed for another cue. |
 | `late` | The cue came too late. |
+| `cut` | You cut it. |
+| `rewound` | Its take was rewound first. |
 
 A group's cues for one moment are a *figure*. They're lowered as one, so the cause may lie with another of its jets. You can add a cue to a figure until one of its jets has been fired or it has been skipped, and the whole figure is then planned afresh.
+
+## Takes
+
+The *sheet* has every cue that was accepted and hasn't been cut, whatever became of it, and every forecast. A *take* is one playing of it, and the server starts in take 1. To carry on from the example above:
+
+    > CUT wings 5000
+    OK cut=2,3
+    > CUE wings 2000 5000
+    OK cue=4,5
+    > FORECAST 5000 0 0
+    OK forecasts=1
+    > REWIND
+    OK take=2 cues=3 next=5
+    > STEP 5000
+    OK time=5000 clock=paused
+    > SUMMARY 2
+    OK take=2 cues=3 performed=3 reduced=0 skipped=0 waiting=0 lopsided=0 wind=0 pump=0 basin=0 reach=0 busy=0 late=0 cut=0 rewound=0
+
+- **`REWIND`** skips each unreported cue as `rewound`, in order of number. The next take starts paused at 0, calm, with no jets and a full basin, and the sheet's cues arrive afresh with their old numbers. Reports stay one growing list, so `REPORTS` and `WATCH` carry on. From take 2 on, `STATUS` and each report end with `take=N`.
+- **`CUT`** also skips those of its cues that are unreported, in order, and the rest of their figure is planned afresh. If that figure has had a jet fired, or has been skipped, only the sheet changes.
+- **A `FORECAST`** begins as the clock reaches its time, before anything that's due then, and lasts until the next forecast or `WIND`. One for the present applies at once, and one for the past only in later takes. Another for the same time replaces it. A `WIND` never goes on the sheet.
+- **In a `SUMMARY`,** `waiting` counts unreported cues, each cause counts reduced and skipped cues together, and `lopsided` counts the figures that the wind stopped half fired.
 
 ## The model
 
@@ -72,38 +100,45 @@ A group's cues for one moment are a *figure*. They're lowered as one, so the cau
 - **The basin** loses 1% of each jet as mist, and any spray that falls outside it. It's refilled at a steady rate.
 - **A layout** has up to 64 each of nozzles, pumps and walkways. No nozzle may be named `time`, which `JETS` uses for the clock. The basin and the walkways are rectangles, with x running east and y north.
 
-NOTES.md has the finer rules, and the open questions.
+NOTES.md has the finer rules.
 
 ## What's proved
 
-These hold for any layout, and any sequence of cues, winds and steps. Most are claims on `Show` in src/show.stet, or on `Stage` in src/stage.stet.
+These hold in every take, for any layout and any sequence of commands. Most are claims on `Show` in src/show.stet, or on `Stage` in src/stage.stet.
 
 - **Dry walkways.** No jet is fired, or reported as `performed` or `reduced`, unless all of its predicted spray misses every walkway in the wind at the moment that it's fired.
 - **Symmetry.** All the jets that a group fires for one moment get the same percentage of their cued heights, rounded down to a millimeter, however their cues arrived. That leaves room for some to be skipped while others are fired, which the next rule limits.
-- **Together.** A cue is only skipped on arrival if its moment has come, its nozzle has an unreported cue for that moment, or its figure has had a jet fired or all of its cues reported. When one is skipped later, so are all those of its figure that were still waiting.
+- **Together.** A cue is only skipped on arrival if its moment has come, its nozzle has an unreported cue for that moment, or its figure has had a jet fired or all of its cues reported, and not all as `cut`. When one is skipped later, other than by a cut, so are all those of its figure that were still waiting.
 - **Joining.** A cue that joins a planned figure frees all that was set aside for that figure, and every other keeps what it was given. A cue that's skipped on arrival changes nothing that has been planned.
-- **Exactly once.** A `CUE` that's accepted takes one cue for each nozzle that it names, and nothing else takes any. No cue has two reports, and each has had its one by the time that the show reaches its moment. There are no other reports, none is changed or withdrawn, and a page is the next stretch of them, in order.
+- **Cutting.** A cut skips no cues but those that it took off the sheet, in order of number. It leaves none of them unreported, unless their figure has had a jet fired, and then it changes no report and nothing that's planned. If it skips any, it frees all that was set aside for their figure, which can be cued again, and every other keeps what it was given.
+- **Exactly once.** A take begins with the cues that it's given by the sheet. After that, a `CUE` that's accepted takes one cue for each nozzle that it names, and nothing else takes any. No cue has two reports in a take, and each has had its one by the time that the show reaches its moment or is rewound. There are no other reports, none is changed, withdrawn or added to a take that has ended, and a page is the next stretch of them, in order.
+- **Rewinding.** The cues that were unreported are skipped as `rewound`, in order of number. The next take's jets, water and plans start just as a new server's do, and it's calm unless there's a forecast for time 0.
+- **Forecasts.** The show never passes over a forecast, and its wind begins before any report that's due at its time. Nothing else changes the wind but `WIND`, `REWIND` and a `FORECAST` for the present.
+- **Summaries.** A take's count of each outcome and each cause is that of its reports.
 - **On cue.** Each `performed` or `reduced` report is of a jet that's fired at the time that the report gives, and no other jet is fired. That time allows for its valve delay and its rise, to within a millisecond. It's never higher than its cue, and it's called `performed` only at its full height.
 - **Limits.** At no time do the fired jets ask a pump for more than its capacity, or a nozzle for two jets. The basin's depth is always between its minimum and full depths.
-- **Nothing is lowered or skipped without need.** This is proved for each of the three places where it can happen:
+- **Nothing is lowered or skipped without need.** Apart from cuts and rewinds, this is proved for each of the three places where it can happen:
   - On arrival, a cue is only skipped as "Together" says. Holding it, or holding it again when its figure is joined, never makes it late.
   - In planning, a figure gets its full height, or else the cause that it's given rules out 1% more. It's only skipped if its cause rules out 20%. For `pump` and `basin`, that's with the moment's other figures each taking 1% more too, up to the same percentage.
   - In firing, a figure is only lowered if the wind rules out 1% more, and only skipped if it rules out 20%, or the height that a half-fired figure already has. Otherwise its reports give the percentage and the cause that it was planned with.
 
   The wind rules a height out if the rectangle around the spray comes within 2 mm of a walkway, which allows for rounding.
-- **Polling.** Answering `STATUS`, `JETS`, `BASIN`, `REPORTS` or `WATCH` changes nothing, once the show has been played up to the clock.
+- **Polling.** Answering `STATUS`, `JETS`, `BASIN`, `SUMMARY`, `REPORTS` or `WATCH` changes nothing, once the show has been played up to the clock.
 
 The proofs start at a parsed request and stop at a report or a level, before it's put into words. They take the model's formulas as given, and don't rule out a panic, running out of memory or a loop that never ends.
 
 ## What's only tested
 
 - Reading commands and layout files, wording replies, and sending them, including a watcher's place in the reports.
+- Keeping the sheet, and finding the cues on it that a `CUT` names or a take is given. That those are of one figure for a cut, and for a take are in order of number and within the limit, is checked on every call.
+- That a take gives the same outcomes, heights and levels as a fresh server that's given its sheet.
+- A summary's `cues`, `waiting` and `lopsided`, the totals in `STATUS`, and when a rewind is rejected.
 - The clock, playing the show up to it before each request, and that it makes no difference how often that's done.
 - That a command takes effect when it's sent, even if nobody has been polling.
 - That there's enough memory to plan and report every cue that's taken.
 - That no jet is above its nozzle's reach, and the heights that `JETS` gives.
 - The basin's exact level, from the water that was thrown, lost and refilled.
 - That a figure stays skipped when a further cue comes for it.
-- That a cue isn't planned sooner than NOTES.md says, which figures come first when there's too little for all to start, and which cause is named when several apply.
+- That a cue isn't planned sooner than NOTES.md says, even after a cut, which figures come first when there's too little for all to start, and which cause is named when several apply.
 
-Random shows are played on the atrium and on random fountains of up to 12 nozzles. Every report, height and level has to match a separately written model (src/model.tests), both directly and through the server on a simulated network, and the rules are checked again with physics in floating point. Scripts run the built server on 64 nozzles: with a million cues, with as many jets booked as there's room for, with figures that are joined a nozzle at a time, with little memory, and in real time.
+Random shows are played on the atrium and on random fountains of up to 12 nozzles. Every report, height and level has to match a separately written model (src/model.tests), both directly and through the server on a simulated network, and the rules are checked again with physics in floating point. Random takes, with cuts and forecasts, are played through the server, and the model plays each on a fresh fountain. Scripts run the built server on 64 nozzles: with a million cues, with as many jets booked as there's room for, with figures that are joined a nozzle at a time, with little memory, and in real time. They also use up the limit with cuts, forecasts and rewinds.
