@@ -1,7 +1,7 @@
 # Notes
 
 ## Open questions
-None.
+- Should `lopsided` count a figure that a cap stops half fired? It was defined as the figures that the wind stops, and the ticket for `CAP` doesn't mention it. So for now it doesn't, and those cues only count as `skipped` and `reach`.
 
 ## Rules that must always hold
 These hold in every take.
@@ -15,12 +15,16 @@ These hold in every take.
 7. Unless it's cut, a cue is never parted from its figure while none of that figure has been fired or skipped: they're lowered by one proportion, or skipped, together.
 8. A caller that closes only its sending half gets a reply to every line that isn't blank, up to any error that closes the connection. One that begins as HTTP, TLS or STUN does is closed with no reply.
 9. Nothing carries over a rewind but the sheet: a take gives the same outcomes, heights and levels as a fresh server given that sheet.
+10. No valve is fired for a jet above the cap that its nozzle has at that moment.
 
 ## Other rules
 - A figure is a group's cues for exactly the same millisecond, with no wider window. Cues for different moments, as in a chase around a ring, are trimmed separately, even if they're in the air at once.
-- A moment's cues are planned together, in the wind of the time when the first of them would be fired at full height, however early the tallest makes that. A later wind can lower or skip them, but a lull alone doesn't raise them again.
+- A moment's cues are planned together, in the wind and under the caps of the time when the first of them would be fired at full height, however early the tallest makes that. A later wind or cap can lower or skip them, but a lull or a lifted cap alone doesn't raise them again.
 - When the wind changes on a half-fired figure, dry walkways come first. If any of the rest would now wet one, they're all skipped.
-- A valve that has been fired can't be called back, even if the wind changes before its water leaves.
+- A half-fired figure can't be lowered for a cap either. If any of the rest is above its cap when the next valve is due, they're all skipped as `reach`. A cap on a nozzle that has already been fired doesn't stop the rest.
+- A cap on one nozzle lowers or skips the whole of any figure that it's cued in. To play a group without it, cut its cues.
+- When both a cap and the wind rule out a height, the cause comes from the first-cued jet that either one stops, and is `reach` if both stop that jet.
+- A valve that has been fired can't be called back, even if the wind or its cap changes before its water leaves.
 - Figures are lowered in steps of 1%, and one that would have to go under 20% of its cued height is skipped. A report's cause is what ruled out the next step up, or for a skipped figure, what ruled out 20%.
 - A cue that's too late for its full height is lowered so that it peaks on time, and its figure is lowered with it.
 - A cue joins its figure even if that has been planned, as often as that happens. The figure gives up all that was set aside for it, and is planned afresh from full height, as if all of its cues had just arrived. They keep their numbers, which still say what was cued first. So a newcomer can have its whole figure lowered or skipped. Other planned figures keep what they were given.
@@ -30,7 +34,7 @@ These hold in every take.
 - If a pump or the basin can't give all of a moment's figures 20%, those that were cued first get it.
 - Figures that share a pump or the basin try each step together, and all those that it would overdraw stop there, even if one of them could have had the step alone. So a small jet stops at the same step as a large one on its pump.
 - The basin sets aside all the water that a figure throws, from when it's planned until its last jet lands. The mains only start to replace what it lost after that.
-- What's due at a millisecond happens as the clock moves past it, so a cue or a wind that's sent at that very time still counts.
+- What's due at a millisecond happens as the clock moves past it, so a cue, a wind or a cap that's sent at that very time still counts.
 - A cue that's cut leaves its figure, and no longer bears on when its moment is planned. The rest of a planned figure is planned afresh, as when it's joined, so it can end up higher or lower. Other planned figures keep what they were given.
 - Cutting doesn't count as skipping a figure, so it can be cued again. Once a figure has had a jet fired, or has been skipped, a cut changes only the sheet.
 - A new cue's number is one more than the highest so far, whatever has been cut or rewound.
