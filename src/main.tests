@@ -930,3 +930,88 @@ test "callers who cue, cut and rewind at once lose no report, and nor does a wat
     expect ask(["STATUS"]).ends_with(" cues={reports.size} reported={reports.size} take=3")
   })
 }
+
+// ## Caps
+
+const capped_geyser = "reduced cue=1 nozzle=geyser peak_at=5000 asked_mm=10000 fired_at=3693 height_mm=6000 percent=60 cause=reach"
+const full_geyser = "performed cue=1 nozzle=geyser peak_at=5000 asked_mm=10000 fired_at=3372"
+
+// Each report, from when its valve was fired, or else from its cause.
+fn endings() -> List<Text> {
+  read_reports().map(report => report.words().list()[5..].join(" "))
+}
+
+test "a cap lowers a cue as a shorter reach does, until a rewind lifts it" with scenarios {
+  with_server(() => {
+    expect ask(["CAP geyser 6000"]) == "OK time=0"
+    expect ask(["CUE geyser 10000 5000", "STEP 5000", "JETS"]).contains(" geyser=6000 ")
+    expect counts(1) == "cues=1 reduced=1 reach=1"
+    _ = ask(["REWIND", "STEP 5000"])
+    expect read_reports() == [capped_geyser, "{full_geyser} take=2"]
+  })
+}
+
+test "a jet may be exactly at its cap, and a cap never adds reach" with scenarios {
+  with_server(() => {
+    _ = ask(["CAP geyser 6050", "CUE geyser 9000 5000", "CUE geyser 6050 10000"])
+    _ = ask(["CAP ring 50000", "CUE ring 8000 15000", "STEP 15000"])
+    expect endings()
+      == ["fired_at=3691 height_mm=6030 percent=67 cause=reach", "fired_at=8689"]
+        + List<Text>.filled(4, "fired_at=13813 height_mm=6000 percent=75 cause=reach")
+    expect counts(1) == "cues=6 performed=1 reduced=5 reach=5"
+  })
+}
+
+test "a cue is skipped if 20% is above its cap, and each cap replaces the last" with scenarios {
+  with_server(() => {
+    _ = ask(["CAP geyser 2000", "CUE geyser 10000 5000", "STEP 5000"])
+    _ = ask(["CAP geyser 1999", "CUE geyser 10000 10000", "STEP 5000"])
+    _ = ask(["CAP geyser 0", "CUE geyser 100 15000", "STEP 5000"])
+    _ = ask(["CAP geyser 12000", "CUE geyser 10000 20000", "STEP 5000"])
+    expect read_reports() == [
+      "reduced cue=1 nozzle=geyser peak_at=5000 asked_mm=10000 fired_at=4161 height_mm=2000 percent=20 cause=reach",
+      "skipped cue=2 nozzle=geyser peak_at=10000 asked_mm=10000 cause=reach",
+      "skipped cue=3 nozzle=geyser peak_at=15000 asked_mm=100 cause=reach",
+      "performed cue=4 nozzle=geyser peak_at=20000 asked_mm=10000 fired_at=18372",
+    ]
+  })
+}
+
+test "other figures get the flow that a capped nozzle leaves" with scenarios {
+  with_server(() => {
+    _ = ask(["CAP geyser 3000", "CUE geyser 12000 5000", "CUE ring 6000 5000", "STEP 5000"])
+    expect endings()
+      == List<Text>.filled(4, "fired_at=3882 height_mm=5280 percent=88 cause=pump")
+        + ["fired_at=4017 height_mm=3000 percent=25 cause=reach"]
+  })
+}
+
+test "one capped nozzle holds down each figure that it's cued in, and no other" with scenarios {
+  with_server(() => {
+    _ = ask(["CAP ring 0", "CAP ring-n 6000", "CAP ring-e 6000", "CAP ring-s 1500"])
+    _ = ask(["CUE ring 3000 5000", "CUE ring 3000 10000", "CUT ring-w 10000", "STEP 10000"])
+    expect counts(1) == "cues=8 reduced=3 skipped=5 reach=7 cut=1"
+    expect ask(["JETS"]).contains(" ring-n=1500 ring-e=1500 ring-s=1500 ring-w=0 ")
+    expect ask(["CUE ring-n 3000 15000", "STEP 5000", "JETS"]).contains(" ring-n=3000 ")
+  })
+}
+
+test "a rejected cap changes nothing" with scenarios {
+  with_server(() => {
+    for line in ["CAP", "CAP geyser", "CAP geyser 1000 5000"] {
+      expect ask([line]) == "ERR bad_arguments"
+    }
+
+    for height in ["low", "1.5", "-", "-+1"] {
+      expect ask(["CAP geyser {height}"]) == "ERR bad_arguments"
+    }
+
+    for height in ["-1", "50001", "9".repeat(30), "-{"9".repeat(30)}"] {
+      expect ask(["CAP geyser {height}"]) == "ERR out_of_range"
+    }
+
+    expect ask(["CAP moat 1000"]) == "ERR unknown_nozzle"
+    _ = ask(["CUE geyser 10000 5000", "STEP 5000"])
+    expect read_reports() == [full_geyser]
+  })
+}

@@ -1,4 +1,5 @@
 // Parses a line into a request. README.md lists the commands.
+import ./caps { Cap }
 import ./clock { ShowTime }
 import ./layout { Height }
 import ./spray { Wind, WindSpeed }
@@ -6,6 +7,7 @@ import ./spray { Wind, WindSpeed }
 pub type Request =
   | cue(target: Text, height_mm: Height, peak_at: ShowTime)
   | cut(target: Text, peak_at: ShowTime)
+  | cap(target: Text, height_mm: Cap)
   | wind(Wind)
   | forecast(Wind, begins_at: ShowTime)
   | play
@@ -33,6 +35,7 @@ pub fn parse(line: [u8]) -> Request {
   match text.words().list() {
     ["CUE", target, height, peak_at] => :cue(target, parse_height(height), parse_time(peak_at))
     ["CUT", target, peak_at] => :cut(target, parse_time(peak_at))
+    ["CAP", target, height] => :cap(target, parse_cap(height))
     ["WIND", east, north] => :wind(parse_wind(east, north))
     ["FORECAST", east, north, time] => :forecast(parse_wind(east, north), parse_time(time))
     ["PLAY"] => :play
@@ -52,7 +55,7 @@ pub fn parse(line: [u8]) -> Request {
 
 fn is_command(word: Str) -> Bool {
   word is "CUE" | "WIND" | "PLAY" | "PAUSE" | "STEP" | "STATUS" | "JETS" | "BASIN" | "REPORTS"
-    | "WATCH" | "SUMMARY" | "CUT" | "REWIND" | "FORECAST"
+    | "WATCH" | "SUMMARY" | "CUT" | "REWIND" | "FORECAST" | "CAP"
 }
 
 fn parse_number(word: Str) -> Int { word.to_int() else fail Rejection.bad_arguments }
@@ -61,6 +64,18 @@ fn parse_count(word: Str) -> Size { Size.of(parse_number(word)) else fail Reject
 
 fn parse_height(word: Str) -> Height {
   Height.of(parse_number(word)) else fail Rejection.out_of_range
+}
+
+// A whole number that's too long for an Int is out of range too.
+fn parse_cap(word: Str) -> Cap {
+  if not is_whole_number(word) { fail Rejection.bad_arguments }
+  height = word.to_int() else fail Rejection.out_of_range
+  Cap.of(height) else fail Rejection.out_of_range
+}
+
+fn is_whole_number(word: Str) -> Bool {
+  digits = word.strip_prefix("-") else word.trim_prefix("+")
+  not digits.is_empty() and digits.bytes.all(byte => byte.is_digit())
 }
 
 fn parse_speed(word: Str) -> WindSpeed {

@@ -4,6 +4,7 @@ import runtime
 import shared_state { SharedState, Visitor }
 import tasks
 import ./account { Notice, in_take }
+import ./caps { Cap }
 import ./clock { ShowClock, ShowTime }
 import ./forecasts { Forecasts }
 import ./jet { Cue, is_in_order }
@@ -223,6 +224,7 @@ fn Rehearsal.run(edit self, request: Request, now: MonotonicTime) -> Text {
   match request {
     :cue(target, height_mm, peak_at) => @add_cues(target, height_mm, peak_at)
     :cut(target, peak_at) => @cut_cues(target, peak_at)
+    :cap(target, cap) => @cap_nozzles(target, cap)
     :wind(wind) => {
       @show.set_wind(wind)
       "OK time={@show.stage.now}"
@@ -322,6 +324,13 @@ fn Rehearsal.cut_cues(edit self, target: Str, peak_at: ShowTime) -> Text {
   // allow(slow-guard): it's one more pass over the cues that were just gathered.
   @show.cut(cues[0].figure_id(), cues)
   "OK cut={cues.map(cue => "{Int(cue.id)}").join(",")}"
+}
+
+fn Rehearsal.cap_nozzles(edit self, target: Str, cap: Cap) -> Text {
+  nozzles = @show.stage.layout.nozzles_named(target)
+  if nozzles.is_empty() { fail Rejection.unknown_nozzle }
+  @show.set_cap(nozzles, cap)
+  "OK time={@show.stage.now}"
 }
 
 fn Rehearsal.add_forecast(edit self, wind: Wind, time: ShowTime) -> Text {

@@ -44,3 +44,11 @@ test "a forecast counts toward the limit once, however often it's replaced or pl
   _ = rehearsal.ask("STEP 1999")
   expect rehearsal.ask("STATUS").contains(" wind=3,0 ")
 }
+
+test "a cap takes no room, and can be set at the limit" {
+  var rehearsal = with_room_for(1)
+  expect rehearsal.ask("CAP ring 1000") == "OK time=0"
+  expect rehearsal.ask("CUE geyser 1000 5000") == "OK cue=1"
+  expect rehearsal.ask("CAP geyser 500") == "OK time=0"
+  expect rehearsal.ask("STATUS").ends_with(" cues=1 reported=0")
+}

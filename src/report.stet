@@ -7,7 +7,7 @@ pub type Cause =
   | wind     // Spray would have landed on a walkway.
   | pump     // A pump had no more flow to give.
   | basin    // The basin had no more water to give.
-  | reach    // A nozzle can't throw that high.
+  | reach    // A nozzle can't throw that high, or is capped.
   | busy     // A nozzle was needed for another cue.
   | late     // There wasn't time to get there.
   | cut      // The designer cut the cue.

@@ -5,10 +5,11 @@ part proofs/show
 import shared_state { Visitor }
 import ./account { Account, reports_of }
 import ./backlog { Backlog, has_no_nozzle_twice, holds_nothing_overdue, holds_nothing_planned }
+import ./caps { Cap }
 import ./demand { Resource, can_drive }
 import ./figure { Figure, is_timely_and_dry }
 import ./jet { Cue, FigureId, Jet, is_in_order }
-import ./layout { Layout }
+import ./layout { Layout, Nozzle }
 import ./report {
   Cause, Report, are_skips_in_order, was_cut, has_jet_of, has_skip_of, is_symmetrical,
   reported_demand, times_reported,
@@ -124,6 +125,10 @@ pub fn Show.visit_tables(edit self, edit visitor: Visitor) {
 }
 
 pub fn Show.set_wind(edit self, wind: Wind) { @stage.wind = wind }
+
+pub fn Show.set_cap(edit self, nozzles: [Frozen<Nozzle>], cap: Cap) {
+  @stage.caps.put(nozzles, cap)
+}
 
 // ## Cues
 

@@ -1,8 +1,9 @@
-// The fountain at one moment: the wind, the water, and the figures that are about to be fired or
-// are in the air.
+// The fountain at one moment: the wind, the caps, the water, and the figures that are about to be
+// fired or are in the air.
 part proofs/stage
 
 import ./basin { Level, Water }
+import ./caps { Caps, is_within_reach }
 import ./demand { Resource, can_drive, demand, demand_at, total_demand }
 import ./figure { Figure, Shot, is_timely_and_dry, wind_obstacle }
 import ./jet { Cue, FigureId, Jet, Scale, min_scale }
@@ -17,6 +18,7 @@ pub type Stage {
   pub readonly layout: Frozen<Layout>,
   pub readonly now: Int = 0,
   pub wind: Wind = Wind {},
+  pub caps: Caps = Caps(),
   water: Water,
   pub readonly figures: List<Figure> = [],
 }
@@ -342,7 +344,7 @@ fn grant(figures: [Figure], shares: [Share]) -> (List<Figure>, List<Report>) {
 fn Stage.obstacle(self, jet: Jet, booked: [Jet]) -> Cause? {
   claim if @has_booked(booked) and result is some(cause) { @blocks(jet, cause) }
   claim if result is none {
-    jet.height_mm <= jet.cue.nozzle.max_height_mm
+    is_within_reach(jet, @caps)
       and jet.fires_at() >= @now
       and every other in booked { not jet.collides_with(other) }
   }
@@ -354,7 +356,7 @@ fn Stage.obstacle(self, jet: Jet, booked: [Jet]) -> Cause? {
     prove total_demand(booked, resource) > 0
   }
 
-  if jet.height_mm > jet.cue.nozzle.max_height_mm { return :reach }
+  if jet.height_mm > @caps.reach_mm(jet.cue.nozzle.value) { return :reach }
   if jet.fires_at() < @now { return :late }
   if booked.any(other => jet.collides_with(other)) { return :busy }
   wind_obstacle(jet, @wind, @layout.walkways)
@@ -398,7 +400,7 @@ spec fn Stage.blocks_figure(self, figure: Figure, scale: Scale, cause: Cause) ->
 spec fn Stage.blocks(self, jet: Jet, cause: Cause) -> Bool {
   Cue { nozzle, peak_at, .. } = jet.cue
   match cause {
-    :reach => jet.height_mm > nozzle.max_height_mm
+    :reach => not is_within_reach(jet, @caps)
     :late => @now + nozzle.valve_delay_ms + jet.rise_ms > peak_at
     :busy => any time: Int {
       demand(jet, :nozzle(nozzle.name, time)) > 0 and not @has_spare(:nozzle(nozzle.name, time), 1)
