@@ -1,5 +1,6 @@
 // A figure is the jets of one symmetrical group that peak at the same moment. They have one scale
 // between them. This is the only module that can fire a jet.
+import ./caps { Caps, is_within_reach }
 import ./demand { Resource, demand, demand_at, demand_at_own_scale, lower_takes_less, total_demand }
 import ./jet { Cue, FigureId, Jet, Scale, is_made_anew, lower_is_smaller, min_scale }
 import ./layout { Area }
@@ -226,38 +227,55 @@ fn Figure.skip(edit self, cause: Cause) -> List<Report> {
   reports
 }
 
-// At this scale, one of the jets that are waiting would spray a walkway, or very nearly.
-pub spec fn Figure.is_wet_at(self, scale: Scale, wind: Wind, walkways: [Area]) -> Bool {
-  any jet in @pending { comes_near(Jet(jet.cue, scale), wind, walkways) }
+// As the cause says, the jet would be too high for its nozzle, or would spray a walkway or very
+// nearly.
+spec fn is_ruled_out(jet: Jet, cause: Cause, wind: Wind, caps: Caps, walkways: [Area]) -> Bool {
+  (cause == :reach and not is_within_reach(jet, caps))
+    or (cause == :wind and comes_near(jet, wind, walkways))
 }
 
-// Firing has only lowered the figure from what it `was` for a wind that rules out the next step up,
-// and only skipped it for one that rules out the lowest scale that it could still have.
-pub spec fn Figure.only_yields_to_wind(
+// At this scale, the cause rules out one of the jets that are waiting.
+pub spec fn Figure.is_ruled_out_at(
+  self,
+  scale: Scale,
+  cause: Cause,
+  wind: Wind,
+  caps: Caps,
+  walkways: [Area],
+) -> Bool {
+  any jet in @pending {
+    is_ruled_out(Jet(jet.cue, scale), cause, wind, caps, walkways)
+  }
+}
+
+// Firing has only lowered the figure from what it `was` for a wind or a cap that rules out the next
+// step up, and only skipped it for one that rules out the lowest scale that it could still have.
+pub spec fn Figure.only_yields_to_wind_or_cap(
   self,
   was: Figure,
   reports: [Report],
   wind: Wind,
+  caps: Caps,
   walkways: [Area],
 ) -> Bool {
   is_lowered = was.fired.is_empty()
-    and @trim is :lowered(scale, :wind)
+    and @trim is :lowered(scale, cause)
     and scale < was.trim.scale()
-    and was.is_wet_at(scale + 1, wind, walkways)
+    and was.is_ruled_out_at(scale + 1, cause, wind, caps, walkways)
   lowest = if was.fired.is_empty() { min_scale } else { was.trim.scale() }
   (@trim == was.trim or is_lowered) and every report in reports {
     if report is :skipped(_, cause) {
-      cause == :wind and was.is_wet_at(lowest, wind, walkways)
+      was.is_ruled_out_at(lowest, cause, wind, caps, walkways)
     } else {
       @trim.explains(report)
     }
   }
 }
 
-// Fires the jets whose time has come. The wind may have changed since the figure was planned, so
-// this checks it again. A lower jet is fired later, so there's still time to lower a figure that
-// hasn't begun.
-pub fn Figure.fire(edit self, now: Int, wind: Wind, walkways: [Area]) -> List<Report> {
+// Fires the jets whose time has come. The wind or a cap may have changed since the figure was
+// planned, so this checks them again. A lower jet is fired later, so there's still time to lower a
+// figure that hasn't begun.
+pub fn Figure.fire(edit self, now: Int, wind: Wind, caps: Caps, walkways: [Area]) -> List<Report> {
   proved require @is_in_time(now)
 
   // **On time.** No jet is left behind, and the ones that are reported are just those fired now.
@@ -305,15 +323,15 @@ pub fn Figure.fire(edit self, now: Int, wind: Wind, walkways: [Area]) -> List<Re
   }
 
   // **No lower than it has to be.**
-  claim @only_yields_to_wind(old self, result, wind, walkways)
+  claim @only_yields_to_wind_or_cap(old self, result, wind, caps, walkways)
 
   prove every jet in @pending { Jet(jet.cue, @trim.scale()) == jet } by { is_made_anew(jet) }
   if @fired.is_empty() {
-    self = @lowered_past(jet => wind_obstacle(jet, wind, walkways)) catch cause {
+    self = @lowered_past(jet => firing_obstacle(jet, wind, caps, walkways)) catch cause {
       return @skip(cause)
     }
-  } else if @pending.any(jet => wets_walkway(jet, wind, walkways)) {
-    return @skip(:wind)
+  } else if @first_obstacle(jet => firing_obstacle(jet, wind, caps, walkways)) is some(cause) {
+    return @skip(cause)
   }
 
   @open_valves(now, wind)
@@ -354,6 +372,12 @@ fn Figure.open_valves(edit self, now: Int, wind: Wind) -> List<Report> {
   }
 
   reports
+}
+
+// What would stop a jet that has been planned. Reach comes first, as it does in planning.
+fn firing_obstacle(jet: Jet, wind: Wind, caps: Caps, walkways: [Area]) -> Cause? {
+  if jet.height_mm > caps.reach_mm(jet.cue.nozzle.value) { return :reach }
+  wind_obstacle(jet, wind, walkways)
 }
 
 pub fn wind_obstacle(jet: Jet, wind: Wind, walkways: [Area]) -> Cause? {

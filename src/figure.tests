@@ -6,7 +6,7 @@ fn wings() -> Figure {
 }
 
 fn Figure.fire_in(edit self, now: Int, wind: Wind) -> List<Text> {
-  @fire(now, wind, atrium().walkways).map(report => "{report}")
+  @fire(now, wind, Caps(), atrium().walkways).map(report => "{report}")
 }
 
 test "each jet is fired at its own time, and reported then" {

@@ -1015,3 +1015,70 @@ test "a rejected cap changes nothing" with scenarios {
     expect read_reports() == [full_geyser]
   })
 }
+
+test "a cap counts up to the millisecond that a valve is due, and no later" with scenarios {
+  (at, report, height_mm) = each((3372, capped_geyser, 6000), (3373, full_geyser, 10_000))
+  with_server(() => {
+    expect ask(["CUE geyser 10000 5000", "STEP {at}", "CAP geyser 6000"]) == "OK time={at}"
+    expect ask(["STEP {5000 - at}", "JETS"]).contains(" geyser={height_mm} ")
+    expect read_reports() == [report]
+  })
+}
+
+test "a cap lowers a planned figure, and lifting one doesn't raise it" with scenarios {
+  (first, later) = each(("STATUS", "CAP wings 1500"), ("CAP wings 1500", "CAP wings 50000"))
+  expect_reports(
+    [first, "CUE geyser 10000 5000", "CUE wings 3000 5000", "STEP 3500", later, "STEP 1500"],
+    [
+      full_geyser,
+      "reduced cue=3 nozzle=wing-w peak_at=5000 asked_mm=3000 fired_at=4326 height_mm=1500 percent=50 cause=reach",
+      "reduced cue=2 nozzle=wing-e peak_at=5000 asked_mm=3000 fired_at=4396 height_mm=1500 percent=50 cause=reach",
+    ],
+  )
+}
+
+// The wings are planned with the geyser, at 3372, and the west one is due at 4097.
+test "a planned figure goes by the caps that there are when its valve is due" with scenarios {
+  (commands, expected) = each(
+    (["CAP wing-e 0", "STEP 597", "CAP wing-e 3000"], "cues=3 performed=3"),
+    (["CAP wing-e 0", "STEP 598", "CAP wing-e 3000"], "cues=3 performed=1 skipped=2 reach=2"),
+    (["CAP wing-e 2000", "STEP 700", "CAP wing-w 599"], "cues=3 performed=1 skipped=2 reach=2"),
+    (["CAP wing-e 2000", "STEP 700", "CAP wing-e 3000"], "cues=3 performed=1 reduced=2 reach=2"),
+  )
+  with_server(() => {
+    _ = ask(["CUE geyser 10000 5000", "CUE wings 3000 5000", "STEP 3500"])
+    _ = ask(commands)
+    _ = ask(["STEP 2000"])
+    expect counts(1) == expected
+  })
+}
+
+// This wind alone would lower the wings to 2160 mm, for the east one's sake.
+test "of a cap and a wind, the cause is what rules out the next step up" with scenarios {
+  (cap, ending) = each(
+    ("CAP wing-e 2190", "percent=72 cause=wind"),
+    ("CAP wing-e 2160", "percent=72 cause=reach"),
+    ("CAP wing-w 2160", "percent=72 cause=wind"),
+    ("CAP wing-w 2159", "percent=71 cause=reach"),
+  )
+  with_server(() => {
+    _ = ask(["CUE geyser 10000 5000", "CUE wings 3000 5000", "STEP {each(0, 3500)}"])
+    _ = ask([cap, "WIND 5000 0", "STEP 5000"])
+    expect reports_after(1).map(report => report.ends_with(ending)) == [true, true]
+  })
+}
+
+// The north jet has been fired, and the east one is due before the south one.
+test "a cap skips the rest of a half-fired figure, which isn't lopsided" with scenarios {
+  (cap, expected) = each(
+    ("CAP ring-e 1999", "cues=3 performed=1 skipped=2 reach=2"),
+    ("CAP ring-s 999", "cues=3 performed=1 skipped=2 reach=2"),
+    ("CAP ring 2000", "cues=3 performed=3"),
+    ("CAP ring-n 0", "cues=3 performed=3"),
+  )
+  with_server(() => {
+    _ = ask(["CUE ring-n 3000 5000", "CUE ring-e 2000 5000", "CUE ring-s 1000 5000"])
+    expect ask(["STEP 4150", cap, "STEP 850", "JETS"]).contains(" ring-n=3000 ")
+    expect counts(1) == expected
+  })
+}

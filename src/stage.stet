@@ -513,14 +513,15 @@ pub fn Stage.run_event(edit self) -> List<Report> {
     }
   }
 
-  // **No lower than it has to be.** Just one figure changes, and only the current wind lowers it.
+  // **No lower than it has to be.** Just one figure changes, and only the current wind or caps
+  // lower it.
   claim (result.is_empty() and @figures == old @figures) or any index, was in old @figures {
     if @figures.size == (old @figures).size {
       @figures == (old @figures).with_item_at(index, @figures[index])
-        and @figures[index].only_yields_to_wind(was, result, @wind, @layout.walkways)
+        and @figures[index].only_yields_to_wind_or_cap(was, result, @wind, @caps, @layout.walkways)
     } else {
       @figures == (old @figures).without(index)
-        and was.only_yields_to_wind(was, result, @wind, @layout.walkways)
+        and was.only_yields_to_wind_or_cap(was, result, @wind, @caps, @layout.walkways)
     }
   }
 
@@ -543,7 +544,7 @@ pub fn Stage.run_event(edit self) -> List<Report> {
     return []
   }
 
-  reports = @figures[index].fire(@now, @wind, @layout.walkways)
+  reports = @figures[index].fire(@now, @wind, @caps, @layout.walkways)
   prove every at, figure in old @figures {
     every id: FigureId {
       if figure.plays(id) and (old @figures)[index].plays(id) { at == index }
