@@ -557,6 +557,10 @@ fn Transcript.carry_out(edit self, command: Command) {
       @model.forecast(wind, time)
       @add("FORECAST {wind.east} {wind.north} {time}", "OK forecasts={@model.forecasts.size}")
     }
+    :cap(name, height_mm) => {
+      @model.cap(name, height_mm)
+      @add("CAP {name} {height_mm}", "OK time={@model.now}")
+    }
   }
 
   @poll()
@@ -1081,4 +1085,38 @@ test "a cap skips the rest of a half-fired figure, which isn't lopsided" with sc
     expect ask(["STEP 4150", cap, "STEP 850", "JETS"]).contains(" ring-n=3000 ")
     expect counts(1) == expected
   })
+}
+
+test "when callers cap, cue and step at once, no jet is above the cap that it was fired under"
+    with scenarios {
+  with_server(() => {
+    _ = ask(["CUE geyser 10000 5000", "CUE wings 3000 5000"])
+    scripts = [
+      ["STEP 3500", "STEP 620", "STEP 880"],
+      ["CAP wing-e 1500", "CAP geyser 6000"],
+      ["CUE ring 3000 5000", "CAP ring 0"],
+    ]
+    replies = simulate(only: [], () => tasks.map_index(scripts.size, caller => {
+      scripts[caller].map(line => send("caller-{caller}", "{line}\n"))
+    }))
+
+    reports = read_reports()
+    expect reports.map(report => number_in(report, "cue")).sorted() == [1, 2, 3, 4, 5, 6, 7]
+    for (name, cap, reply) in [
+      ("wing-e", 1500, replies[1][0]),
+      ("geyser", 6000, replies[1][1]),
+      ("ring", 0, replies[2][1]),
+    ] {
+      for report in reports.filter(each => each.contains(" nozzle={name}")) {
+        if report.starts_with("skipped") { continue }
+        height = if report.starts_with("reduced") { "height_mm" } else { "asked_mm" }
+        expect (number_in(report, height) <= cap)
+          == (number_in(report, "fired_at") >= number_in(reply, "time"))
+      }
+    }
+  })
+}
+
+fn number_in(line: Str, field: Str) -> Int {
+  line.words().filter_map(word => word.strip_prefix("{field}=")?.to_int())[0]
 }

@@ -73,6 +73,7 @@ pub type Model {
   layout: Layout,
   pub readonly now: Int = 0,
   pub wind: Wind = Wind {},
+  caps: List<(Text, Int)> = [],  // Every cap of this take, in the order that they were sent.
   pub readonly basin_ul: Int,
 
   // The water that has left the basin for acts that haven't ended. The mains don't replace it yet.
@@ -151,6 +152,8 @@ pub fn Model.cut(edit self, name: Str, peak_at: Int) -> List<Int> {
 
   named.map(each => each.id)
 }
+
+pub fn Model.cap(edit self, name: Str, height_mm: Int) { @caps.push((name, height_mm)) }
 
 pub fn Model.forecast(edit self, wind: Wind, time: Int) {
   @forecasts[time] = wind
@@ -278,7 +281,7 @@ fn lower(act: Act, obstacle: fn(Burst) -> Cause?) -> Act fails Cause {
 }
 
 fn Model.obstacle(self, burst: Burst) -> Cause? {
-  if burst.height_mm() > burst.nozzle.max_height_mm { return :reach }
+  if burst.height_mm() > burst.nozzle.max_height_mm or @is_over_cap(burst) { return :reach }
   if burst.fires_at() < @now { return :late }
   for other in @acts.flat_map(act => act.bursts()) {
     gap_ms = (other.peak_at - burst.peak_at).abs()
@@ -286,6 +289,11 @@ fn Model.obstacle(self, burst: Burst) -> Cause? {
   }
 
   wetness(burst, @wind, @layout)
+}
+
+fn Model.is_over_cap(self, burst: Burst) -> Bool {
+  latest = @caps.last_where(((name, _)) => name == burst.nozzle.name or name == group_of(burst))
+  latest is some((_, height_mm)) and burst.height_mm() > height_mm
 }
 
 fn wetness(burst: Burst, wind: Wind, layout: Layout) -> Cause? {
@@ -329,11 +337,20 @@ fn Model.run_acts(edit self) {
   }
 }
 
+fn Model.hindrance(self, burst: Burst) -> Cause? {
+  if @is_over_cap(burst) { :reach } else { wetness(burst, @wind, @layout) }
+}
+
 fn Model.fire(edit self, planned: Act) -> Act {
-  var act = lower(planned, burst => wetness(burst, @wind, @layout)) catch _ { Act { waiting: [] } }
-  if act.waiting.is_empty() or (not act.fired.is_empty() and act.percent() < planned.percent()) {
-    @skip(planned.waiting, :wind)
-    if not planned.fired.is_empty() { @lopsided += 1 }
+  if not planned.fired.is_empty()
+      and planned.waiting.filter_map(burst => @hindrance(burst)).first() is some(cause) {
+    @skip(planned.waiting, cause)
+    if cause == :wind { @lopsided += 1 }
+    return Act { ..planned, waiting: [] }
+  }
+
+  var act = lower(planned, burst => @hindrance(burst)) catch cause {
+    @skip(planned.waiting, cause)
     return Act { ..planned, waiting: [] }
   }
 

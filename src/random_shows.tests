@@ -1,5 +1,6 @@
 // Random fountains, and scripts of cues and winds to play on them, for other tests to use.
 import random { Rng }
+import ./caps { Cap }
 import ./clock { ShowTime }
 import ./layout { Area, Basin, Drawing, Height, Layout, Name, Nozzle, Pump }
 import ./spray { Wind }
@@ -127,7 +128,7 @@ pub fn random_script(edit rng: Rng, fountain: Layout) -> List<Timed> {
 
 // ## Takes
 
-pub type Command = act(Action) | cut(Name, ShowTime) | forecast(Wind, ShowTime)
+pub type Command = act(Action) | cut(Name, ShowTime) | forecast(Wind, ShowTime) | cap(Name, Cap)
 
 // One take's commands and their times, and when it's rewound.
 pub data Take { commands: List<(Int, Command)>, ends_at: Int }
@@ -153,6 +154,15 @@ pub fn random_takes(edit rng: Rng, fountain: Layout) -> List<Take> {
       wind = Wind { east: rng.below(24_000) - 12_000, north: rng.below(24_000) - 12_000 }
       time = if rng.below(2) == 0 { 900 * rng.below(10) } else { rng.below(9000) }
       commands.push(([0, time, rng.below(9000)][rng.below(3)], :forecast(wind, time)))
+    }
+
+    // Half of the takes have caps, which come while a cue is being planned and fired.
+    for _ in 0..rng.below(2) * rng.below(1 + cued.size) {
+      (nozzle, peak_at) = cued[rng.below(cued.size)]
+      name = if rng.below(3) == 0 { nozzle.group_name() } else { nozzle.name }
+      reach = nozzle.max_height_mm
+      cap = [0, reach, 50_000, rng.below(reach), rng.below(reach)][rng.below(5)]
+      commands.push((max(peak_at - rng.below(2400), 0), :cap(name, cap)))
     }
 
     ends_at = if rng.below(2) == 0 { show_length } else { rng.below(10_000) }

@@ -2,7 +2,7 @@ import math { pi }
 import random
 import ./clock { ShowTime }
 import ./jet { CueId, Jet }
-import ./layout { Area, Height, Nozzle }
+import ./layout { Area, Drawing, Height, Nozzle }
 import ./model { Model, volume_at }
 import ./random_shows { Timed, Venue, random_layout, random_script, show_length }
 import ./report { Cause }
@@ -382,4 +382,39 @@ test "random shows meet every outcome and every cause" {
   causes = Cause.all.filter(cause => cause is not :cut | :rewound)
   expect causes.filter(cause => not seen.has("reduced {cause.name}")) == []
   expect causes.filter(cause => not seen.has("skipped {cause.name}")) == []
+}
+
+test "a show that's capped from the start is the same as one with shorter nozzles" (seed: u64) {
+  var rng = random.new(seed)
+  fountain = random_layout(edit rng, each(Venue.all))
+  script = random_script(edit rng, fountain)
+  var capped = Show(fountain), nozzles = List<Nozzle>()
+  for nozzle in fountain.nozzles {
+    cap = 100 + rng.below(2 * nozzle.max_height_mm)
+    capped.set_cap([nozzle], cap)
+    nozzles.push(Nozzle { ..nozzle.value, max_height_mm: min(cap, nozzle.max_height_mm) })
+  }
+
+  drawing = Drawing {
+    basin: fountain.basin,
+    walkways: fountain.walkways,
+    pumps: fountain.pumps,
+    nozzles,
+  }
+
+  expect capped.play_by_name(script) == Show(Layout(drawing)).play_by_name(script)
+}
+
+// Plays a script on this show's own nozzles, and returns the reports' text.
+fn Show.play_by_name(take self, script: [Timed]) -> List<Text> {
+  for timed in script {
+    while @step_toward(timed.at) {}
+    match timed.action {
+      :cue(nozzle, height_mm, peak_at) => @cue(nozzle.name, height_mm, peak_at)
+      :wind(wind) => @set_wind(wind)
+    }
+  }
+
+  while @step_toward(show_length) {}
+  @all_reports().map(report => "{report}")
 }
