@@ -1,0 +1,43 @@
+#!/usr/bin/env python3
+"""Caps on the built server: all 64 nozzles at once, on a full sheet, and more often than the limit."""
+import time
+
+from harness import fountain, server
+
+LIMIT = 1_000_000
+BEATS = LIMIT // 64
+
+
+def one_group():
+    layout = fountain(pumps=64, capacity_ml_per_s=1_000_000)
+    for nozzle in layout["nozzles"]:
+        nozzle["group"] = "all"
+        nozzle["valve_delay_ms"] = 0
+    return layout
+
+
+def a_million_cues_are_capped(caller):
+    caller.ask_all([f"CUE all 10000 {5000 * (beat + 1)}" for beat in range(BEATS)])
+    assert caller.ask("CUE all 10000 5000") == "ERR too_many_cues"
+
+    # Only the last jet of each figure is too high, at every step down to 20%.
+    assert caller.ask_all(["CAP all 50000", "CAP nozzle-63 2000"]) == ["OK time=0"] * 2
+    caller.ask(f"STEP {5000 * BEATS}")
+    assert caller.ask("JETS").count("=2000") == 64
+    summary = caller.ask("SUMMARY 1")
+    assert f" reduced={LIMIT} " in summary and f" reach={LIMIT} " in summary
+
+
+def caps_take_no_room(caller):
+    """In 16 MB, the limit is 16,384 cues."""
+    lines = [f"CAP all {i % 50_001}" for i in range(50_000)] + ["CAP nozzle-0 500"]
+    assert set(caller.ask_all(lines)) == {"OK time=0"}
+    replies = caller.ask_all(["CUE all 1000 5000", "STEP 5000", "JETS"])
+    assert replies[2].split()[2:] == [f"nozzle-{i}=500" for i in range(64)]
+
+
+for check, memory_mb in [(a_million_cues_are_capped, 512), (caps_take_no_room, 16)]:
+    began = time.monotonic()
+    with server(one_group(), memory_mb) as caller:
+        check(caller)
+    print(f"{check.__name__}: {time.monotonic() - began:.1f} s", flush=True)
