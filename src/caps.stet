@@ -7,11 +7,28 @@ pub type Cap = Int where 0 <= it <= 50_000  // in mm
 // Every request copies the stage, so the map is shared.
 pub type Caps { by_nozzle: Frozen<Map<Name, Cap>> = Frozen.of(Map()) }
 
-pub fn Caps.new() -> Caps { Caps {} }
+pub fn Caps.new() -> Caps {
+  claim every name: Name { result.at(name) is none }
+
+  Caps {}
+}
 
 pub fn Caps.at(self, name: Name) -> Cap? { @by_nozzle.value.get(name) }
 
+// These nozzles have this cap, and every other has what it had `earlier`.
+pub spec fn Caps.has_put(self, nozzles: [Frozen<Nozzle>], cap: Cap, earlier: Caps) -> Bool {
+  every name: Name {
+    if nozzles.any(nozzle => nozzle.name == name) {
+      @at(name) == cap
+    } else {
+      @at(name) == earlier.at(name)
+    }
+  }
+}
+
 pub fn Caps.put(edit self, nozzles: [Frozen<Nozzle>], cap: Cap) {
+  claim @has_put(nozzles, cap, old self)
+
   var by_nozzle = copy @by_nozzle.value
   for nozzle in nozzles { by_nozzle[nozzle.name] = cap }
   @by_nozzle = Frozen.of(by_nozzle)

@@ -78,6 +78,11 @@ pub spec fn is_timely_and_dry(report: Report, now: Int, wind: Wind, walkways: [A
   if report.jet() is some(jet) { jet.fires_at() == now and stays_dry(jet, wind, walkways) }
 }
 
+// If the report is of a jet, then its nozzle can throw that high under these caps.
+pub spec fn keeps_to_caps(report: Report, caps: Caps) -> Bool {
+  if report.jet() is some(jet) { is_within_reach(jet, caps) }
+}
+
 // Returns the figure at its cues' full heights.
 pub fn Figure.new(cues: [Cue]) -> Figure {
   proved require every cue in cues { cue.figure_id() == cues[0].figure_id() }
@@ -290,6 +295,12 @@ pub fn Figure.fire(edit self, now: Int, wind: Wind, caps: Caps, walkways: [Area]
     (old @fired).has(shot) or stays_dry(shot.jet, wind, walkways)
   }
 
+  // **Caps.** No jet is fired above its cap, so no water leaves a nozzle that's shut off.
+  claim every report in result { keeps_to_caps(report, caps) }
+  claim every shot in @fired {
+    (old @fired).has(shot) or caps.at(shot.jet.cue.nozzle.name) != 0
+  }
+
   // **Reports.** A cue stops being pending exactly when it's reported.
   claim every cue: Cue {
     @owed(cue) + times_reported(result, cue) == (old self).owed(cue)
@@ -376,6 +387,12 @@ fn Figure.open_valves(edit self, now: Int, wind: Wind) -> List<Report> {
 
 // What would stop a jet that has been planned. Reach comes first, as it does in planning.
 fn firing_obstacle(jet: Jet, wind: Wind, caps: Caps, walkways: [Area]) -> Cause? {
+  claim if result is some(cause) {
+    is_ruled_out(jet, cause, wind, caps, walkways)
+  } else {
+    is_within_reach(jet, caps) and stays_dry(jet, wind, walkways)
+  }
+
   if jet.height_mm > caps.reach_mm(jet.cue.nozzle.value) { return :reach }
   wind_obstacle(jet, wind, walkways)
 }

@@ -8,7 +8,7 @@ import ./caps { Cap }
 import ./clock { ShowClock, ShowTime }
 import ./forecasts { Forecasts }
 import ./jet { Cue, is_in_order }
-import ./layout { Height, Layout, Nozzle }
+import ./layout { Height, Layout, Name, Nozzle }
 import ./protocol { Rejection, Request }
 import ./sheet { Sheet }
 import ./show { Show }
@@ -139,8 +139,8 @@ fn Rehearsal.catch_up(edit self, now: MonotonicTime) -> Bool {
   claim @show.cue_count <= max(old @show.cue_count, @opening.size)
   claim @has_opened() or (not result and @show.stage.now == old @show.stage.now)
 
-  // Only a forecast changes the wind.
-  claim @keeps_wind_of(old self)
+  // Only a forecast changes the wind, and nothing changes a cap.
+  claim @keeps_wind_of(old self) and identical(@show.stage.caps, old @show.stage.caps)
 
   for _ in 0..events_per_change {
     invariant @keeps_wind_of(old self) and @show.stage.now >= old @show.stage.now
@@ -219,6 +219,18 @@ fn Rehearsal.run(edit self, request: Request, now: MonotonicTime) -> Text {
     @show.stage.wind == wind
   } else {
     @show.stage.wind == old @show.stage.wind
+  }
+
+  // **Caps.** A CAP is only rejected if it names no nozzle, and only a REWIND lifts them otherwise.
+  claim if request is :cap(target, cap) {
+    named = (old @show.stage.layout.nozzles).filter(nozzle => nozzle.is_called(target))
+    fails == named.is_empty()
+      and @show.stage.caps.has_put(named, cap, old @show.stage.caps)
+      and @room() == (old self).room()
+  } else if succeeds and request is :rewind {
+    every name: Name { @show.stage.caps.at(name) is none }
+  } else {
+    identical(@show.stage.caps, old @show.stage.caps)
   }
 
   match request {

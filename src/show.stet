@@ -7,7 +7,7 @@ import ./account { Account, reports_of }
 import ./backlog { Backlog, has_no_nozzle_twice, holds_nothing_overdue, holds_nothing_planned }
 import ./caps { Cap }
 import ./demand { Resource, can_drive }
-import ./figure { Figure, is_timely_and_dry }
+import ./figure { Figure, is_timely_and_dry, keeps_to_caps }
 import ./jet { Cue, FigureId, Jet, is_in_order }
 import ./layout { Layout, Nozzle }
 import ./report {
@@ -69,7 +69,7 @@ pub type Show {
   }
 
   // A report is never changed or withdrawn. If it's of a jet, it's made at the time that it gives
-  // for the firing, and the jet is dry in the wind of that time.
+  // for the firing, and the jet is dry in the wind of that time, and within the caps of that time.
   claim every pub method { @reports.continues(old @reports) }
   claim every pub method except [rewind] {
     @reports.take_number == old @reports.take_number
@@ -77,10 +77,12 @@ pub type Show {
       and (old @reports.items).is_prefix_of(@reports.items)
       and every report in @reports.items[old @reports.items.size..] {
         is_timely_and_dry(report, @stage.now, @stage.wind, @stage.layout.walkways)
+          and keeps_to_caps(report, @stage.caps)
       }
   }
 
   claim every pub method { @stage.layout == old @stage.layout }
+  claim every pub method except [set_cap, rewind] { identical(@stage.caps, old @stage.caps) }
 
 // **Exactly once.** No cue has two reports, none is without one once its moment has come, and there
 // are no other reports.
@@ -127,6 +129,11 @@ pub fn Show.visit_tables(edit self, edit visitor: Visitor) {
 pub fn Show.set_wind(edit self, wind: Wind) { @stage.wind = wind }
 
 pub fn Show.set_cap(edit self, nozzles: [Frozen<Nozzle>], cap: Cap) {
+  claim @stage.caps.has_put(nozzles, cap, old @stage.caps)
+
+  // By itself, a cap changes nothing that has been planned or fired, and makes no report.
+  claim @stage.figures == old @stage.figures and identical(@reports, old @reports)
+
   @stage.caps.put(nozzles, cap)
 }
 
@@ -402,6 +409,7 @@ fn Show.play_event(edit self) {
   claim (old @reports.items).is_prefix_of(@reports.items)
     and every report in @reports.items[old @reports.items.size..] {
       is_timely_and_dry(report, @stage.now, @stage.wind, @stage.layout.walkways)
+        and keeps_to_caps(report, @stage.caps)
     }
 
   claim @has_dropped_skipped(@reports_since(old self))

@@ -5,7 +5,7 @@ part proofs/stage
 import ./basin { Level, Water }
 import ./caps { Caps, is_within_reach }
 import ./demand { Resource, can_drive, demand, demand_at, total_demand }
-import ./figure { Figure, Shot, is_timely_and_dry, wind_obstacle }
+import ./figure { Figure, Shot, is_timely_and_dry, keeps_to_caps, wind_obstacle }
 import ./jet { Cue, FigureId, Jet, Scale, min_scale }
 import ./layout { Layout, Name, Nozzle }
 import ./report {
@@ -451,6 +451,9 @@ pub fn Stage.wait_until(edit self, limit: Int) -> Bool {
 pub fn Stage.run_event(edit self) -> List<Report> {
   // **On time.** Each jet that's reported is fired at the time that its report gives, and is dry.
   claim every report in result { is_timely_and_dry(report, @now, @wind, @layout.walkways) }
+
+  // **Caps.** None is above the cap that its nozzle has now.
+  claim every report in result { keeps_to_caps(report, @caps) }
 
   claim every report in result { report is not :skipped(_, :cut) }
 
