@@ -39,6 +39,7 @@ Numbers are whole. Lengths are in millimeters, and times are in milliseconds on 
 |-|-|
 | `CUE name height time` | Asks a nozzle, or each nozzle of a group, to peak at that height (100 to 50,000) and time. Returns the cues' numbers. |
 | `CUT name time` | Takes every cue of a nozzle or a group for that moment off the sheet. Returns their numbers. |
+| `CAP name height` | Holds a nozzle, or each nozzle of a group, down to that height (0 to 50,000) from now on. Returns the time. |
 | `WIND east north` | Sets the wind from now on, in mm/s toward the east and the north (each within ±50,000). |
 | `FORECAST east north time` | Puts a wind on the sheet, to begin at that time in every take. Returns how many there are. |
 | `REWIND` | Ends the take, and starts the next. Returns its number, how many cues it has, and how many reports earlier takes made. |
@@ -62,7 +63,7 @@ A cue is reported when its valve is fired, or when it's given up. A `reduced` or
 | `wind` | Spray would have landed on a walkway. |
 | `pump` | A pump had no more flow to give. |
 | `basin` | The basin would have gone below its minimum depth. |
-| `reach` | A nozzle can't throw that high. |
+| `reach` | A nozzle can't throw that high, or is capped. |
 | `busy` | A nozzle was needed for another cue. |
 | `late` | The cue came too late. |
 | `cut` | You cut it. |
@@ -87,10 +88,31 @@ The *sheet* has every cue that was accepted and hasn't been cut, whatever became
     > SUMMARY 2
     OK take=2 cues=3 performed=3 reduced=0 skipped=0 waiting=0 lopsided=0 wind=0 pump=0 basin=0 reach=0 busy=0 late=0 cut=0 rewound=0
 
-- **`REWIND`** skips each unreported cue as `rewound`, in order of number. The next take starts paused at 0, calm, with no jets and a full basin, and the sheet's cues arrive afresh with their old numbers. Reports stay one growing list, so `REPORTS` and `WATCH` carry on. From take 2 on, `STATUS` and each report end with `take=N`.
+- **`REWIND`** skips each unreported cue as `rewound`, in order of number. The next take starts paused at 0, calm, with no jets, no caps and a full basin, and the sheet's cues arrive afresh with their old numbers. Reports stay one growing list, so `REPORTS` and `WATCH` carry on. From take 2 on, `STATUS` and each report end with `take=N`.
 - **`CUT`** also skips those of its cues that are unreported, in order, and the rest of their figure is planned afresh. If that figure has had a jet fired, or has been skipped, only the sheet changes.
 - **A `FORECAST`** begins as the clock reaches its time, before anything that's due then, and lasts until the next forecast or `WIND`. One for the present applies at once, and one for the past only in later takes. Another for the same time replaces it. A `WIND` never goes on the sheet.
 - **In a `SUMMARY`,** `waiting` counts unreported cues, each cause counts reduced and skipped cues together, and `lopsided` counts the figures that the wind stopped half fired.
+
+## Caps
+
+To rehearse a fouled nozzle, cap it. On a fresh server:
+
+    > CUE geyser 10000 5000
+    OK cue=1
+    > STEP 3000
+    OK time=3000 clock=paused
+    > CAP geyser 6000
+    OK time=3000
+    > STEP 2000
+    OK time=5000 clock=paused
+    > REPORTS 0
+    OK lines=1 next=1
+    reduced cue=1 nozzle=geyser peak_at=5000 asked_mm=10000 fired_at=3693 height_mm=6000 percent=60 cause=reach
+
+- **A cap counts as a shorter reach does.** A figure that would go above it is lowered, or skipped if even 20% is too high. A jet may be exactly at the cap, and a cap of 0 shuts the nozzle off.
+- **It applies to earlier cues too.** It's looked at when a cue is planned, and again when its valve is due. A jet whose valve has been fired plays on, and if the rest of its figure no longer fits, that's skipped.
+- **Another cap replaces it.** One at or above the nozzle's reach lifts it, and never adds reach. That doesn't by itself raise a cue that has been lowered.
+- **It never goes on the sheet,** so `REWIND` lifts them all, and it doesn't count toward the limit.
 
 ## The model
 
@@ -107,6 +129,7 @@ NOTES.md has the finer rules.
 These hold in every take, for any layout and any sequence of commands. Most are claims on `Show` in src/show.stet, or on `Stage` in src/stage.stet.
 
 - **Dry walkways.** No jet is fired, or reported as `performed` or `reduced`, unless all of its predicted spray misses every walkway in the wind at the moment that it's fired.
+- **Caps.** No jet is fired, or reported as `performed` or `reduced`, above its nozzle's reach or the cap that its nozzle has at that moment. A `CAP` is accepted whenever it names a nozzle or a group, sets the cap of just those nozzles, and takes nothing from the limit. A `REWIND` lifts them all, and nothing else changes one.
 - **Symmetry.** All the jets that a group fires for one moment get the same percentage of their cued heights, rounded down to a millimeter, however their cues arrived. That leaves room for some to be skipped while others are fired, which the next rule limits.
 - **Together.** A cue is only skipped on arrival if its moment has come, its nozzle has an unreported cue for that moment, or its figure has had a jet fired or all of its cues reported, and not all as `cut`. When one is skipped later, other than by a cut, so are all those of its figure that were still waiting.
 - **Joining.** A cue that joins a planned figure frees all that was set aside for that figure, and every other keeps what it was given. A cue that's skipped on arrival changes nothing that has been planned.
@@ -120,7 +143,7 @@ These hold in every take, for any layout and any sequence of commands. Most are 
 - **Nothing is lowered or skipped without need.** Apart from cuts and rewinds, this is proved for each of the three places where it can happen:
   - On arrival, a cue is only skipped as "Together" says. Holding it, or holding it again when its figure is joined, never makes it late.
   - In planning, a figure gets its full height, or else the cause that it's given rules out 1% more. It's only skipped if its cause rules out 20%. For `pump` and `basin`, that's with the moment's other figures each taking 1% more too, up to the same percentage.
-  - In firing, a figure is only lowered if the wind rules out 1% more, and only skipped if it rules out 20%, or the height that a half-fired figure already has. Otherwise its reports give the percentage and the cause that it was planned with.
+  - In firing, a figure is only lowered if its cause, which is the wind or a cap, rules out 1% more, and only skipped if that rules out 20%, or the height that a half-fired figure already has. Otherwise its reports give the percentage and the cause that it was planned with.
 
   The wind rules a height out if the rectangle around the spray comes within 2 mm of a walkway, which allows for rounding.
 - **Polling.** Answering `STATUS`, `JETS`, `BASIN`, `SUMMARY`, `REPORTS` or `WATCH` changes nothing, once the show has been played up to the clock.
@@ -136,9 +159,10 @@ The proofs start at a parsed request and stop at a report or a level, before it'
 - The clock, playing the show up to it before each request, and that it makes no difference how often that's done.
 - That a command takes effect when it's sent, even if nobody has been polling.
 - That there's enough memory to plan and report every cue that's taken.
-- That no jet is above its nozzle's reach, and the heights that `JETS` gives.
+- The heights that `JETS` gives.
+- That a show that's capped from the start is the same as one with shorter nozzles.
 - The basin's exact level, from the water that was thrown, lost and refilled.
 - That a figure stays skipped when a further cue comes for it.
 - That a cue isn't planned sooner than NOTES.md says, even after a cut, which figures come first when there's too little for all to start, and which cause is named when several apply.
 
-Random shows are played on the atrium and on random fountains of up to 12 nozzles. Every report, height and level has to match a separately written model (src/model.tests), both directly and through the server on a simulated network, and the rules are checked again with physics in floating point. Random takes, with cuts and forecasts, are played through the server, and the model plays each on a fresh fountain. Scripts run the built server on 64 nozzles: with a million cues, with as many jets booked as there's room for, with figures that are joined a nozzle at a time, with little memory, and in real time. They also use up the limit with cuts, forecasts and rewinds.
+Random shows are played on the atrium and on random fountains of up to 12 nozzles. Every report, height and level has to match a separately written model (src/model.tests), both directly and through the server on a simulated network, and the rules are checked again with physics in floating point. Random takes, with cuts, forecasts and caps, are played through the server, and the model plays each on a fresh fountain. Scripts run the built server on 64 nozzles: with a million cues, with as many jets booked as there's room for, with figures that are joined a nozzle at a time, with little memory, and in real time. They also use up the limit with cuts, forecasts and rewinds, and cap a million cues.
