@@ -143,7 +143,7 @@ These hold in every take, for any layout and any sequence of commands. Most are 
 - **Nothing is lowered or skipped without need.** Apart from cuts and rewinds, this is proved for each of the three places where it can happen:
   - On arrival, a cue is only skipped as "Together" says. Holding it, or holding it again when its figure is joined, never makes it late.
   - In planning, a figure gets its full height, or else the cause that it's given rules out 1% more. It's only skipped if its cause rules out 20%. For `pump` and `basin`, that's with the moment's other figures each taking 1% more too, up to the same percentage.
-  - In firing, a figure is only lowered if its cause, which is the wind or a cap, rules out 1% more, and only skipped if that rules out 20%, or the height that a half-fired figure already has. Otherwise its reports give the percentage and the cause that it was planned with.
+  - In firing, a figure is only lowered if its cause, which is `wind` or `reach`, rules out 1% more, and only skipped if that rules out 20%, or the height that a half-fired figure already has. Otherwise its reports give the percentage and the cause that it was planned with.
 
   The wind rules a height out if the rectangle around the spray comes within 2 mm of a walkway, which allows for rounding.
 - **Polling.** Answering `STATUS`, `JETS`, `BASIN`, `SUMMARY`, `REPORTS` or `WATCH` changes nothing, once the show has been played up to the clock.
