@@ -128,32 +128,34 @@ NOTES.md has the finer rules.
 
 These hold in every take, for any layout and any sequence of commands. Most are claims on `Show` in src/show.stet, or on `Stage` in src/stage.stet.
 
-- **Dry walkways.** No jet is fired, or reported as `performed` or `reduced`, unless all of its predicted spray misses every walkway in the wind at the moment that it's fired.
-- **Caps.** No jet is fired, or reported as `performed` or `reduced`, above its nozzle's reach or the cap that its nozzle has at that moment. A `CAP` is accepted whenever it names a nozzle or a group, sets the cap of just those nozzles, and takes nothing from the limit. A `REWIND` lifts them all, and nothing else changes one.
-- **Symmetry.** All the jets that a group fires for one moment get the same percentage of their cued heights, rounded down to a millimeter, however their cues arrived. That leaves room for some to be skipped while others are fired, which the next rule limits.
-- **Together.** A cue is only skipped on arrival if its moment has come, its nozzle has an unreported cue for that moment, or its figure has had a jet fired or all of its cues reported, and not all as `cut`. When one is skipped later, other than by a cut, so are all those of its figure that were still waiting.
-- **Joining.** A cue that joins a planned figure frees all that was set aside for that figure, and every other keeps what it was given. A cue that's skipped on arrival changes nothing that has been planned.
-- **Cutting.** A cut skips no cues but those that it took off the sheet, in order of number. It leaves none of them unreported, unless their figure has had a jet fired, and then it changes no report and nothing that's planned. If it skips any, it frees all that was set aside for their figure, which can be cued again, and every other keeps what it was given.
-- **Exactly once.** A take begins with the cues that it's given by the sheet. After that, a `CUE` that's accepted takes one cue for each nozzle that it names, and nothing else takes any. No cue has two reports in a take, and each has had its one by the time that the show reaches its moment or is rewound. There are no other reports, none is changed, withdrawn or added to a take that has ended, and a page is the next stretch of them, in order.
+- **Dry walkways.** No jet is fired, or reported as `performed` or `reduced`, unless all of its predicted spray misses every walkway in the wind at the moment that it's fired. A wind that begins after that isn't allowed for, even if it was forecast.
+- **Caps.** No jet is fired, or reported as `performed` or `reduced`, above its nozzle's reach or the cap that its nozzle has at that moment. A well-formed `CAP` for a nozzle or a group is always accepted, caps just those nozzles, and doesn't count toward the cue limit. A `REWIND` lifts all caps, and nothing else changes one.
+- **Symmetry.** All the jets that a group fires for one moment get the same percentage of their cued heights, rounded down to a millimeter, however their cues arrived. A figure can still be stopped half fired.
+- **Together.** When a waiting cue is skipped, other than by a cut, so are all those of its figure that were still waiting. A new cue is only skipped on arrival if:
+  - its moment has come,
+  - its nozzle already has an unreported cue for that moment, or
+  - its figure has had a jet fired, or has been skipped. Cutting a figure doesn't count as skipping it.
+- **Joining.** A cue that joins a planned figure frees all that was set aside for that figure, and other figures keep what they were given. A cue that's skipped on arrival changes nothing that has been planned.
+- **Cutting.** A cut skips its unreported cues, in order of number, and no others. If it skips any, it frees all that was set aside for their figure, which can be cued again, and other figures keep what they were given. Once the figure has had a jet fired, a cut changes no report and no plan.
+- **Exactly once.** Each cue of a take gets just one report in that take, by the time that the show reaches its moment or is rewound. There are no other reports, and none is changed, withdrawn or added to a take that has ended. A page of reports is the next stretch of them, in order. A `CUE` that's accepted adds one cue for each nozzle that it names, and nothing else adds any once a take has its cues from the sheet.
 - **Rewinding.** The cues that were unreported are skipped as `rewound`, in order of number. The next take's jets, water and plans start just as a new server's do, and it's calm unless there's a forecast for time 0.
-- **Forecasts.** The show never passes over a forecast, and its wind begins before any report that's due at its time. Nothing else changes the wind but `WIND`, `REWIND` and a `FORECAST` for the present.
+- **Forecasts.** The show never passes over a forecast that's on the sheet, and its wind begins before any report that's due at its time. Nothing else changes the wind but `WIND`, `REWIND` and a `FORECAST` for the present.
 - **Summaries.** A take's count of each outcome and each cause is that of its reports.
 - **On cue.** Each `performed` or `reduced` report is of a jet that's fired at the time that the report gives, and no other jet is fired. That time allows for its valve delay and its rise, to within a millisecond. It's never higher than its cue, and it's called `performed` only at its full height.
 - **Limits.** At no time do the fired jets ask a pump for more than its capacity, or a nozzle for two jets. The basin's depth is always between its minimum and full depths.
-- **Nothing is lowered or skipped without need.** Apart from cuts and rewinds, this is proved for each of the three places where it can happen:
-  - On arrival, a cue is only skipped as "Together" says. Holding it, or holding it again when its figure is joined, never makes it late.
-  - In planning, a figure gets its full height, or else the cause that it's given rules out 1% more. It's only skipped if its cause rules out 20%. For `pump` and `basin`, that's with the moment's other figures each taking 1% more too, up to the same percentage.
-  - In firing, a figure is only lowered if its cause, which is `wind` or `reach`, rules out 1% more, and only skipped if that rules out 20%, or the height that a half-fired figure already has. Otherwise its reports give the percentage and the cause that it was planned with.
+- **Each cause was true when it was decided.** Apart from cuts, rewinds and the skips on arrival above, a figure is only lowered or skipped at two points:
+  - In planning, it's only lowered if its cause rules out 1% more, and only skipped if its cause rules out 20%. `pump`, `basin` and `busy` count all that's set aside for figures planned earlier. `pump` and `basin` also count the moment's other figures as each taking 1% more, up to the same percentage. Waiting to be planned never makes a cue late.
+  - In firing, the same holds for the wind and the caps of that time, but a half-fired figure is skipped if they rule out the height that it has. Otherwise it keeps the percentage and the cause that it was planned with.
 
-  The wind rules a height out if the rectangle around the spray comes within 2 mm of a walkway, which allows for rounding.
+  A cause may have gone by the time that the jet goes up. So a figure can be `reduced` for `pump` although the jet that it shared with was then capped. To allow for rounding, `wind` may be given for spray that would miss a walkway by under 2 mm.
 - **Polling.** Answering `STATUS`, `JETS`, `BASIN`, `SUMMARY`, `REPORTS` or `WATCH` changes nothing, once the show has been played up to the clock.
 
-The proofs start at a parsed request and stop at a report or a level, before it's put into words. They take the model's formulas as given, and don't rule out a panic, running out of memory or a loop that never ends.
+The proofs start at a parsed request and stop at a report or a level, before it's put into words. They leave out the sheet: the rules on cuts, takes and forecasts are proved for the cues and winds that the show is handed, and that it's handed the right ones is only tested. They take the model's formulas as given, and don't rule out a panic, running out of memory or a loop that never ends.
 
 ## What's only tested
 
 - Reading commands and layout files, wording replies, and sending them, including a watcher's place in the reports.
-- Keeping the sheet, and finding the cues on it that a `CUT` names or a take is given. That those are of one figure for a cut, and for a take are in order of number and within the limit, is checked on every call.
+- Keeping cues and forecasts on the sheet from take to take, and handing the show the cues that a `CUT` names or a take begins with. It's checked on every call that a cut's cues are of one figure, and that a take's are in order of number and within the limit.
 - That a take gives the same outcomes, heights and levels as a fresh server that's given its sheet.
 - A summary's `cues`, `waiting` and `lopsided`, the totals in `STATUS`, and when a rewind is rejected.
 - The clock, playing the show up to it before each request, and that it makes no difference how often that's done.
@@ -163,6 +165,7 @@ The proofs start at a parsed request and stop at a report or a level, before it'
 - That a show that's capped from the start is the same as one with shorter nozzles.
 - The basin's exact level, from the water that was thrown, lost and refilled.
 - That a figure stays skipped when a further cue comes for it.
-- That a cue isn't planned sooner than NOTES.md says, even after a cut, which figures come first when there's too little for all to start, and which cause is named when several apply.
+- That a figure isn't planned sooner than NOTES.md says, even after a cut, or looked at again before one of its valves is due.
+- Which figures come first when there's too little for all to start, and which cause is named when several apply.
 
 Random shows are played on the atrium and on random fountains of up to 12 nozzles. Every report, height and level has to match a separately written model (src/model.tests), both directly and through the server on a simulated network, and the rules are checked again with physics in floating point. Random takes, with cuts, forecasts and caps, are played through the server, and the model plays each on a fresh fountain. Scripts run the built server on 64 nozzles: with a million cues, with as many jets booked as there's room for, with figures that are joined a nozzle at a time, with little memory, and in real time. They also use up the limit with cuts, forecasts and rewinds, and cap a million cues.
