@@ -1,5 +1,28 @@
 # Reviews
 
+## 2027-01-09, a second look (b66652a)
+
+**No bug found.** The code hasn't changed since the review below, so this one looked where that didn't: at real time, the pumps and the basin, and how a sheet gets to the server.
+
+### What was tried
+All of it was on the built server.
+- 120 random shows under `PLAY`, with a watcher, and with pauses, steps, cues, cuts, winds and caps as they ran. Half were in a second take. Each was stepped through again on a fresh server, and every report, height and level was the same.
+- 2,000 random shows on weak pumps and shallow basins. A separate checker worked out each pump's load, the basin's volume to about a milliliter, and the summary's outcomes and causes. Each show gave the same reports when its layout and winds were turned a quarter turn, with its steps split and no polls.
+- Commands sent a byte at a time, a typo halfway through a long sheet, slow readers, a full listener, a watcher that waited over a minute, a server that was frozen for 15 s, and playing past 10¹² ms.
+- Fourteen shapes of run, in 17 sizes of memory from 16 to 137 MB. They had repeats cut all at once, up to ten takes, passed forecasts, and a crowded stage with a full sheet. Every cue was reported.
+- Ten shows of a million cues, held back by wind, pumps, the basin or busy nozzles. Eight took under 20 s to work out, and the other two are in case 6.
+
+### For the owner to decide
+Each of these was seen, on a fresh server with the built-in fountain unless it says otherwise. The first is the nearest to a bug.
+
+1. **A caller that sends a 4 MB sheet before it reads any reply is cut off.** Send `CUE ring 3000 T` for T = 2000, 4000 and so on, 170,000 times, then close the sending half, and then read. Each side waits for the other for a minute. The connection is then reset with no `ERR`, and 58,120 of the 680,000 cues stay on the sheet. 150,000 lines took a second, and a caller that reads as it sends can load a million cues. Rule 8 in NOTES.md promises a reply to every line. I didn't count this as a bug, since it's the server library's limit on a caller that doesn't read, and it's logged. Should such a caller be served, or README.md say to read while sending?
+2. **A sheet that's sent without waiting for replies is cut short in silence.** Put `CUE geyser 3000 T` in a file for 1,000 such times, and run `cat sheet > /dev/tcp/127.0.0.1/9000` in bash. It exits with 0, nothing is logged, and `STATUS` has `cues=358`. A sheet of 300 lines loads whole, so this works until the show grows. Rule 8 only covers a caller that stays to read.
+3. **A cue that can never be played changes which other cue is.** `CUE geyser 5000 5000`, `CUE geyser 5000 6000`, `STEP 9000` performs cue 1, and skips cue 2 as `busy`. With `CUE wing-e 30000 6000` before the step, which is skipped for `reach`, it's cue 1 that's `busy` and cue 2 that's performed. The impossible height had its moment planned first, and no report points to it.
+4. **One millisecond decides whether a pump is shared.** `CUE ring 6000 5000`, `CUE geyser 12000 5000`, `STEP 9000` gives both 54%. With the geyser at 5001, it gets 100%, and the ring gets 26%, though the ring was cued first and peaks first.
+5. **A cut can be accepted, and the jet still be fired.** `CUE wings 3000 5000`, `STEP 4120`, `CUT wing-e 5000`, `STEP 880`. The reply is `OK cut=1`, and that jet is fired 47 ms later, since its twin had been. The ticket asked for that, but the reply is the same as for a cut that worked.
+6. **A very long chase on weak pumps takes minutes to step through.** Take 64 nozzles of 10 mm, each on its own pump of 700 ml/s, and cue them in turn to 5,000 mm every 40 ms, a million times. One `STEP` over those 11 hours took 6 minutes, and the next command waited for all of that. On four pumps of 3,000 ml/s it took 71 s.
+7. **A long session runs out of takes, and the sheet can't be read back.** With `STET_MEMORY=64M` and 10,000 cues, the eleventh `REWIND` is `ERR too_many_cues`. Only a restart makes room, and no command lists the sheet as it has been corrected.
+
 ## 2027-01-09, after `CAP` (66cf90b)
 
 **No bug found.**
