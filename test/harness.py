@@ -2,9 +2,16 @@
 import contextlib
 import json
 import os
+import pathlib
+import re
 import socket
 import subprocess
+import sys
 import threading
+import time
+
+ATRIUM = json.loads((pathlib.Path(__file__).parent.parent / "layouts/atrium.json").read_text())
+LOG = pathlib.Path("server.log")
 
 
 class Caller:
@@ -16,8 +23,7 @@ class Caller:
         return self.replies.readline().rstrip("\n")
 
     def ask_all(self, lines):
-        data = "".join(line + "\n" for line in lines).encode()
-        sender = threading.Thread(target=self.socket.sendall, args=(data,), daemon=True)
+        sender = threading.Thread(target=self.socket.sendall, args=(encode(lines),), daemon=True)
         sender.start()
         replies = [self.read() for _ in lines]
         sender.join()
@@ -25,6 +31,32 @@ class Caller:
 
     def ask(self, line):
         return self.ask_all([line])[0]
+
+    def count(self, field):
+        return int(re.search(rf" {field}=(\d+)", self.ask("STATUS"))[1])
+
+    def close(self):
+        self.replies.close()
+        self.socket.close()
+
+
+def encode(lines):
+    return "".join(line + "\n" for line in lines).encode()
+
+
+def warnings():
+    """The count in each warning that the server has logged."""
+    lines = LOG.read_text().splitlines()
+    return [int(re.search(r"\d+", line)[0]) for line in lines if line.startswith("warn")]
+
+
+def soon(test, seconds=20):
+    deadline = time.monotonic() + seconds
+    while not test():
+        if time.monotonic() > deadline:
+            return False
+        time.sleep(0.01)
+    return True
 
 
 @contextlib.contextmanager
@@ -34,12 +66,16 @@ def server(layout, memory_mb=None):
     address = f"127.0.0.1:{os.environ['PORT']}"
     command = [os.environ["PROGRAM"], "--listen", address, "--layout", "layout.json"]
     limit = {"STET_MEMORY": f"{memory_mb}M"} if memory_mb else {}
-    with subprocess.Popen(command, stdout=subprocess.PIPE, env=os.environ | limit) as process:
+    with LOG.open("w") as log:
+        process = subprocess.Popen(command, stdout=subprocess.PIPE, stderr=log, env=os.environ | limit)
+    with process:
         try:
             assert process.stdout.readline().startswith(b"listening")
             yield Caller()
         finally:
             process.terminate()
+            process.wait()
+            sys.stderr.write(LOG.read_text())
     assert process.returncode == 0
 
 
@@ -71,6 +107,10 @@ def fountain(pumps, capacity_ml_per_s, bore_mm=10):
 
 def cue_lines(cues):
     return [f"CUE nozzle-{nozzle} {height} {at}" for nozzle, height, at in cues]
+
+
+def every_two_seconds(name, times):
+    return [f"CUE {name} 3000 {2000 * (i + 1)}" for i in range(times)]
 
 
 def crowded_cues(beats, gap_ms):

@@ -1,15 +1,12 @@
 #!/usr/bin/env python3
 """Rewinds, cuts and forecasts on the built server, as far as the limit allows."""
-import json
-import pathlib
 import time
 
-from harness import server
+from harness import ATRIUM, server
 
 LIMIT = 1_000_000
 HALF = LIMIT // 2
 END = 1_000_000_000_000
-ATRIUM = json.loads((pathlib.Path(__file__).parent.parent / "layouts/atrium.json").read_text())
 
 
 def half_the_limit_is_rewound(caller):
