@@ -16,6 +16,7 @@ These hold in every take.
 8. A caller that closes only its sending half gets a reply to every line that isn't blank, up to any error that closes the connection. One that begins as HTTP, TLS or STUN does is closed with no reply.
 9. Nothing carries over a rewind but the sheet: a take gives the same outcomes, heights and levels as a fresh server given that sheet.
 10. No valve is fired for a jet above the cap that its nozzle has at that moment.
+11. A sheet is never partly loaded without an error to its sender or a warning in the log.
 
 ## Other rules
 - A figure is a group's cues for exactly the same millisecond, with no wider window. Cues for different moments, as in a chase around a ring, are trimmed separately, even if they're in the air at once.
@@ -44,5 +45,8 @@ These hold in every take.
 - Replacing a forecast takes no more room, so it can be done at the limit.
 - The clock can't be stepped, and a cue or a forecast can't be set, past 10¹² ms.
 - If a show takes the machine longer to work out than to play, no command is carried out until it has caught up, not even `PAUSE`. It's been seen on 64 pumps, with 200 moments a second that were short of flow and planned seconds ahead.
+- The warning that a caller went away counts the commands that got `OK`. It's also logged if the caller left an `ERR` unread, or its connection ended partway through a line. A reset can hide lines that never arrived, so it may be logged although all were carried out.
+- A watcher that hangs up with only reports unread causes no warning. Nor does a caller that's closed for a minute's silence after a whole line.
+- After an error that closes the connection, the server waits up to a minute for the caller to close too, and drops whatever it sends.
 - A watch ends if the caller closes its sending half.
 - Blank lines are ignored. `REPORTS` and `WATCH` reject an n that's above the number of reports.

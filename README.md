@@ -31,6 +31,22 @@ Only the east wing was near to wetting anyone, but its twin is lowered with it.
 
 All callers share one fountain. There's no sign-in, so listen only where you trust everyone. Nothing is saved when the server stops.
 
+### Loading a sheet
+
+**A sender has to read its replies.** They say which lines were rejected, and a caller that hangs up with any unread can't always be heard to the end. This loads a file that has a command on each line, and prints the replies:
+
+    nc -N 127.0.0.1 9000 < sheet.txt
+
+So does this, in bash, if your `nc` has no `-N`:
+
+    { grep . sheet.txt >&3 & head -n "$(grep -c . sheet.txt)" <&3; } 3<>/dev/tcp/127.0.0.1/9000
+
+If a caller hangs up without reading, either all of its lines are carried out, or the server logs one warning on standard error:
+
+    warn: a caller went away with 358 of its commands carried out
+
+A caller that reads all of its replies and then closes causes no warning.
+
 ## Commands
 
 Numbers are whole. Lengths are in millimeters, and times are in milliseconds on the show's clock, which **starts paused at 0** so that you can load a cue sheet first.
@@ -155,6 +171,7 @@ The proofs start at a parsed request and stop at a report or a level, before it'
 ## What's only tested
 
 - Reading commands and layout files, wording replies, and sending them, including a watcher's place in the reports.
+- The warning when a caller goes away.
 - Keeping cues and forecasts on the sheet from take to take, and handing the show the cues that a `CUT` names or a take begins with. It's checked on every call that a cut's cues are of one figure, and that a take's are in order of number and within the limit.
 - That a take gives the same outcomes, heights and levels as a fresh server that's given its sheet.
 - A summary's `cues`, `waiting` and `lopsided`, the totals in `STATUS`, and when a rewind is rejected.

@@ -11,6 +11,7 @@ import server/listener
 import ./layout { Drawing, Layout }
 import ./rehearsal { Shared }
 import ./talk
+import ./visit { Register, Visits }
 
 data Options is cli.Cli {
   listen: net.Address,  // where callers connect
@@ -30,7 +31,7 @@ fn load_layout(file: cli.File?) -> Layout {
 // The exit code is 2 for a bad option or layout, and 1 for any other failure.
 fn main() {
   Options { listen: address, layout: file } = cli.read<Options>("fountain")
-  with Shared = rehearsal.new(load_layout(file)) {
+  with Shared = rehearsal.new(load_layout(file)), Register = Visits() {
     has_listened = listener.serve(
       address.host,
       address.port,

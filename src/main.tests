@@ -1,10 +1,11 @@
 // These tests run the real main on a simulated network and clock, so a wait takes no time and a
 // race can be repeated.
 import json
+import net
 import random
 import tasks
 import server/fakes
-import server/scenarios { checkpoint, send_sigterm, wait, write_bytes }
+import server/scenarios { Checkpoint, checkpoint, send_sigterm, wait, write_bytes }
 import ./model { Model, volume_at }
 import ./random_shows {
   Command, Take, Venue, random_layout, random_script, random_takes, show_length,
@@ -382,15 +383,37 @@ test "wherever a sheet is cut off, each line that isn't blank gets its reply" (s
   })
 }
 
-test "a shutdown doesn't wait for an idle caller or a watcher" with scenarios {
+fn warnings(since: Checkpoint) -> List<Text> {
+  since.log_lines().filter(line => line.contains("warn"))
+}
+
+fn went_away(count: Int) -> Text {
+  "warn: a caller went away with {count} of its commands carried out"
+}
+
+test "a caller that falls silent is only warned of if it's partway through a line" with scenarios {
+  (last, expected): (Str, List<Text>) = each(("", []), (" ", []), ("CUE gey", [went_away(2)]))
   with_server(() => {
+    since = checkpoint()
+    _ = send("designer", "CUE ring 3000 5000\nCUE moat 3000 5000\nSTATUS\n{last}")
+    expect write_bytes("designer", "", 70s).is_closed()
+    expect warnings(since) == expected
+  })
+}
+
+test "a shutdown doesn't wait for an idle caller, a watcher or one that was refused"
+    with scenarios {
+  with_server(() => {
+    refused = net.connect("127.0.0.1", scenarios.port)
+    refused.add("SPLASH\n")
     expect send("watcher", "WATCH 0\n") == "OK next=0\n"
     expect send("a", "PLAY\n") == "OK time=0 clock=playing\n"
     since = checkpoint()
     send_sigterm()
     expect since.exit_codes() == [0]
     elapsed_ms = checkpoint().at - since.at
-    expect elapsed_ms < 1000
+    expect elapsed_ms < 1000 and warnings(since) == []
+    expect refused.next() == some(copy "ERR unknown_command\n".bytes)
   })
 }
 

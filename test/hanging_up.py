@@ -77,15 +77,17 @@ def any_sheet_is_heard_out(rng):
     assert warnings() == []
 
 
-def a_watcher_leaves(reports):
+def a_watcher_leaves(reports, last_lines):
     with server(ATRIUM) as viewer:
         viewer.ask_all(every_two_seconds("geyser", reports) + ["STEP 1000000000"])
         watcher = Caller()
         assert watcher.ask("WATCH 0") == "OK next=0"
         time.sleep(0.1)
+        watcher.socket.sendall(encode(every_two_seconds("geyser", last_lines)))
         watcher.close()
-        viewer.ask("STATUS")
-    assert warnings() == []
+        assert soon(lambda: warnings() or viewer.count("cues") == reports + last_lines)
+        loaded = viewer.count("cues") - reports
+    assert (loaded == last_lines and warnings() == []) or (last_lines and warnings() == [1 + loaded])
 
 
 a_sheet_is_sent_and_left(1000)
@@ -96,4 +98,5 @@ for seed in range(100):
     any_sheet_is_left_unread(random.Random(seed))
     any_sheet_is_heard_out(random.Random(seed))
 for reports in [0, 1000, 100_000]:
-    a_watcher_leaves(reports)
+    for last_lines in [0, 1, 1000]:
+        a_watcher_leaves(reports, last_lines)
