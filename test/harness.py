@@ -32,6 +32,12 @@ class Caller:
     def ask(self, line):
         return self.ask_all([line])[0]
 
+    def ask_all_at_once(self, lines):
+        """Sends every line and closes the sending half, and only then reads."""
+        self.socket.sendall(encode(lines))
+        self.socket.shutdown(socket.SHUT_WR)
+        return self.replies.read().splitlines()
+
     def count(self, field):
         return int(re.search(rf" {field}=(\d+)", self.ask("STATUS"))[1])
 
