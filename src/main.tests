@@ -383,6 +383,51 @@ test "wherever a sheet is cut off, each line that isn't blank gets its reply" (s
   })
 }
 
+// The simulated network holds 64 KB each way, so these sheets and their replies are far too long to
+// wait there. A watch may begin anywhere, with more reports to send than that too.
+test "however much is sent before any is read, each line gets its reply in order" (seed: u64)
+    with scenarios {
+  var rng = random.new(seed), reports = "", sent = "", expected = "", is_open = true
+  for id in 1..=1500 {
+    reports.add("skipped cue={id} nozzle=geyser peak_at=0 asked_mm=100 cause=late\n")
+  }
+
+  jets = "OK time=0 geyser=0 ring-n=0 ring-e=0 ring-s=0 ring-w=0 wing-e=0 wing-w=0\n"
+  for _ in 0..12 {
+    wind = rng.below(1000)
+    status = "OK time=0 clock=paused wind={wind},0 cues=1500 reported=1500\n"
+    (text, replies, closes): (Text, Text, Bool) = match rng.below(30) {
+      0 => ("SPLASH\n", "ERR unknown_command\n", true)
+      1 => ("{"x".repeat([257, 300, 50_000][rng.below(3)])}\n", "ERR line_too_long\n", true)
+      2..=5 => ("WATCH 0\n \n", "OK next=0\n{reports}", false)
+      6..=11 => ("JETS\n".repeat(500), jets.repeat(500), false)
+      12..=17 => ("STEP\r\n\n".repeat(500), "ERR bad_arguments\n".repeat(500), false)
+      else => (
+        "{"WIND {wind} 0".pad_end(256)}\r\nSTATUS\n".repeat(200),
+        "OK time=0\n{status}".repeat(200),
+        false,
+      )
+    }
+
+    sent.add(text)
+    if is_open { expected.add(replies) }
+    if closes { is_open = false }
+  }
+
+  if rng.below(2) == 0 {
+    sent.add("STAT")
+    if is_open { expected.add("ERR unfinished_line\n") }
+  }
+
+  with_server(() => {
+    since = checkpoint()
+    _ = send("designer", "CUE geyser 100 0\n".repeat(1500))
+    received = send_and_finish(sent)
+    expect received.size == expected.size and received == expected
+    expect warnings(since) == []
+  })
+}
+
 fn warnings(since: Checkpoint) -> List<Text> {
   since.log_lines().filter(line => line.contains("warn"))
 }
