@@ -13,10 +13,11 @@ These hold in every take.
 5. No pump is asked for more than it can give, no nozzle runs two jets at once, and the basin never falls below its minimum depth.
 6. Polling doesn't change the show.
 7. Unless it's cut, a cue is never parted from its figure while none of that figure has been fired or skipped: they're lowered by one proportion, or skipped, together.
-8. A caller that closes only its sending half gets a reply to every line that isn't blank, up to any error that closes the connection. One that begins as HTTP, TLS or STUN does is closed with no reply.
+8. A caller that closes only its sending half gets a reply to every line that isn't blank, up to any error that closes the connection, so long as it sends no more before it reads than README.md allows. One that begins as HTTP, TLS or STUN does is closed with no reply.
 9. Nothing carries over a rewind but the sheet: a take gives the same outcomes, heights and levels as a fresh server given that sheet.
 10. No valve is fired for a jet above the cap that its nozzle has at that moment.
 11. A sheet is never partly loaded without an error to its sender or a warning in the log.
+12. Callers who don't read can't take the memory that the show needs.
 
 ## Other rules
 - A figure is a group's cues for exactly the same millisecond, with no wider window. Cues for different moments, as in a chase around a ring, are trimmed separately, even if they're in the air at once.
@@ -48,5 +49,6 @@ These hold in every take.
 - The warning that a caller went away counts the commands that got `OK`. It's also logged if the caller left an `ERR` unread, or its connection ended partway through a line. A reset can hide lines that never arrived, so it may be logged although all were carried out.
 - A watcher that hangs up with only reports unread causes no warning. Nor does a caller that's closed for a minute's silence after a whole line.
 - After an error that closes the connection, the server waits up to a minute for the caller to close too, and drops whatever it sends.
+- While a caller's replies are waiting to be read, its later lines are held, and not carried out.
 - A watch ends if the caller closes its sending half.
 - Blank lines are ignored. `REPORTS` and `WATCH` reject an n that's above the number of reports.

@@ -47,6 +47,8 @@ If a caller hangs up without reading, either all of its lines are carried out, o
 
 A caller that reads all of its replies and then closes causes no warning.
 
+You can send a whole sheet before you read, up to **a sixteenth of the memory that the server may use**. That's 32 MB if it may use 512 MB, and callers who do it at the same time share it. Past that, the server takes no more until you read. A caller that has replies waiting, and gets nothing sent or read for a minute, is dropped with that warning. There's no limit if you read as you send.
+
 ## Commands
 
 Numbers are whole. Lengths are in millimeters, and times are in milliseconds on the show's clock, which **starts paused at 0** so that you can load a cue sheet first.
@@ -171,7 +173,7 @@ The proofs start at a parsed request and stop at a report or a level, before it'
 ## What's only tested
 
 - Reading commands and layout files, wording replies, and sending them, including a watcher's place in the reports.
-- The warning when a caller goes away.
+- The warning when a caller goes away, and how much a caller can send before it reads.
 - Keeping cues and forecasts on the sheet from take to take, and handing the show the cues that a `CUT` names or a take begins with. It's checked on every call that a cut's cues are of one figure, and that a take's are in order of number and within the limit.
 - That a take gives the same outcomes, heights and levels as a fresh server that's given its sheet.
 - A summary's `cues`, `waiting` and `lopsided`, the totals in `STATUS`, and when a rewind is rejected.

@@ -1,14 +1,23 @@
 // One caller's side of a conversation: the lines that it sends, what it's sent back, and whether
 // any of that was lost when it left.
+import net
 import tasks
 import server/listener { Connection, EndReason }
-import ./visit { Visit }
+import ./held_lines { HeldLines }
+import ./visit { Register, Visit }
 
 const max_line_size = 256
-const piece_size = 4 << 10
-const patience = 60s  // How long a caller has to take what it's sent.
+const piece_size = 4 << 10  // Input is held, and replies are sent, about this much at a time.
+const patience = 60s        // How long a caller has to take what it's sent.
 
-pub type Caller { visit: Visit, is_watching: Bool = false, has_had_error: Bool = false }
+pub type Caller {
+  visit: Visit,
+  held: HeldLines = HeldLines(),  // These come before what's in the connection's own buffer.
+  unsent: Text = "",
+  has_finished_sending: Bool = false,
+  is_watching: Bool = false,
+  has_had_error: Bool = false,
+}
 
 pub fn Caller.new() -> Caller { Caller { visit: Visit() } }
 
@@ -17,8 +26,8 @@ pub fn Caller.new() -> Caller { Caller { visit: Visit() } }
 // Returns the next line that isn't blank.
 pub fn Caller.read_command(edit self, edit connection: Connection) -> List<u8> {
   loop {
-    connection.mark_idle()  // A shutdown doesn't wait for a connection that is between requests.
-    line = connection.read_line(max_line_size)
+    @prepare_to_read(edit connection)
+    line = @take_held_line() else connection.read_line(max_line_size)
     if not line.trim().is_empty() { return line }
   }
 }
@@ -36,11 +45,28 @@ pub fn Caller.read_command_or(
   news: tasks.Notify,
   has_news: concurrent nonblocking fn() -> Bool,
 ) -> List<u8>? {
-  connection.mark_idle()
-  line = try connection.read_line_or(max_line_size, news, has_news)
+  @prepare_to_read(edit connection)
+  line = try (@take_held_line() else connection.read_line_or(max_line_size, news, has_news))
   if line.trim().is_empty() { return none }
   @is_watching = false
   connection.idle_timeout = patience
+  line
+}
+
+// Replies are gathered while more lines are at hand, but none is kept back during a wait.
+fn Caller.prepare_to_read(edit self, edit connection: Connection) {
+  has_line = @held.size > 0 or connection.buffered().has('\n')
+  if not has_line or @unsent.size >= piece_size { @flush(edit connection) }
+
+  // A shutdown doesn't wait for a connection that is between requests.
+  if @held.size == 0 and @unsent.is_empty() { connection.mark_idle() }
+}
+
+fn Caller.take_held_line(edit self) -> List<u8>? {
+  line = try @held.take_line()
+  @visit.set_held(@held.size)
+  if line.size > max_line_size { fail EndReason.too_long }
+  if not tasks.yield_now() { fail EndReason.aborted }
   line
 }
 
@@ -48,42 +74,95 @@ pub fn Caller.read_command_or(
 // fails again if nothing is left, or if the listener has shut the caller out for speaking HTTP.
 pub fn Caller.refuse_unfinished_line(edit self, edit connection: Connection) {
   rest = connection.read_some(max_line_size + 1)
-  if not rest.trim().is_empty() { @refuse(edit connection, "unfinished_line") }
+  if not rest.trim().is_empty() { @refuse("unfinished_line") }
 }
 
 // ## Writing
 
-// Sends the reply to a command that has been carried out.
-pub fn Caller.reply(edit self, edit connection: Connection, text: Str) {
+// Adds a line to those that the next flush will send.
+pub fn Caller.tell(edit self, line: Str) {
+  @unsent.add(line)
+  @unsent.push('\n')
+}
+
+// Tells it the reply to a command that has been carried out.
+pub fn Caller.reply(edit self, text: Str) {
   @visit.count_command()
-  @send(edit connection, text)
+  @tell(text)
 }
 
-pub fn Caller.refuse(edit self, edit connection: Connection, error_name: Str) {
+pub fn Caller.refuse(edit self, error_name: Str) {
   @has_had_error = true
-  @send(edit connection, "ERR {error_name}")
+  @tell("ERR {error_name}")
 }
 
-pub fn Caller.send(edit self, edit connection: Connection, line: Str) {
-  connection.send("{line}\n")
+// Goes on reading while it waits, since the caller may not read until it has sent everything.
+// `Connection.send_while_reading` does too, but its limit is for one caller, and not for them all.
+pub fn Caller.flush(edit self, edit connection: Connection) {
+  output = replace(edit @unsent, "")
+  var sent = 0, last_progress = Clock.monotonic()
+  while sent < output.size {
+    :sent(count) =
+      Net.write_some(connection.socket, output.bytes[sent..]) else fail EndReason.aborted
+    sent += count
+    if count > 0 or @read_ahead(edit connection) {
+      last_progress = Clock.monotonic()
+    } else if Clock.monotonic() - last_progress < patience {
+      @wait_for_socket(connection)
+    } else {
+      fail EndReason.aborted
+    }
+  }
 }
 
-pub fn Caller.flush(edit self, edit connection: Connection) { connection.flush() }
+// Returns whether there was any input, and room for it.
+fn Caller.read_ahead(edit self, edit connection: Connection) -> Bool {
+  if connection.buffered_size() >= piece_size and Register.has_room() {
+    // An unfinished line stays in the buffer, unless it's too long already, even for a CR.
+    input = connection.buffered()
+    unfinished = input.cut_last('\n').1 else input
+    size = if unfinished.size > max_line_size + 1 {
+      input.size
+    } else {
+      input.size - unfinished.size
+    }
+
+    @held.add(input[..size])
+    @visit.set_held(@held.size)
+    connection.skip(size)
+  }
+
+  if not @can_read(connection) or Net.peek(connection.socket) is :quiet { return false }
+  connection.fill_buffer() catch :closed { @has_finished_sending = true }
+  true
+}
+
+fn Caller.can_read(self, connection: Connection) -> Bool {
+  not @has_finished_sending and connection.buffered_size() < piece_size
+}
+
+// It waits for a second at most, in case other callers have made room by then.
+fn Caller.wait_for_socket(self, connection: Connection) {
+  to_read: List<net.ConnId> = if @can_read(connection) { [connection.socket] } else { [] }
+  _ = tasks.limit_waits(1s, () => Net.wait_for_any(to_read, [connection.socket]))
+  if tasks.is_canceled() { fail EndReason.aborted }
+}
 
 // ## Leaving
 
 // Logs a warning, unless each line that was sent has been carried out or has had its error taken.
 pub fn Caller.leave(take self, edit connection: Connection, reason: EndReason) {
-  if reason is :closed and @has_had_error { wait_for_goodbye(edit connection) }
-
   has_lost_lines = match reason {
     :closed => false
 
     // A reset drops what the caller had yet to send. But it's also how a watcher usually leaves.
     :aborted if not @is_watching => true
-    else => has_unread_input(connection)
+    else => @held.size > 0 or has_unread_input(connection)
   }
 
+  @held = HeldLines()
+  @visit.set_held(0)
+  if reason is :closed and @has_had_error { wait_for_goodbye(edit connection) }
   has_lost_error = @has_had_error and (reason is :aborted or has_left_output(connection))
   if not has_lost_lines and not has_lost_error { (take @visit).end_quietly() }
 }

@@ -8,6 +8,7 @@ import settings
 import tasks
 import server/config
 import server/listener
+import ./budget
 import ./layout { Drawing, Layout }
 import ./rehearsal { Shared }
 import ./talk
@@ -31,7 +32,8 @@ fn load_layout(file: cli.File?) -> Layout {
 // The exit code is 2 for a bad option or layout, and 1 for any other failure.
 fn main() {
   Options { listen: address, layout: file } = cli.read<Options>("fountain")
-  with Shared = rehearsal.new(load_layout(file)), Register = Visits() {
+  room = budget.for_this_process()
+  with Shared = rehearsal.new(load_layout(file), room.cues), Register = Visits(room.held_bytes) {
     has_listened = listener.serve(
       address.host,
       address.port,

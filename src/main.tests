@@ -446,6 +446,22 @@ test "a caller that falls silent is only warned of if it's partway through a lin
   })
 }
 
+test "a caller may take minutes to send its sheet, but is dropped if it then doesn't read"
+    with scenarios {
+  with_server(() => {
+    since = checkpoint()
+    sender = net.connect("127.0.0.1", scenarios.port)
+    for _ in 0..5 {
+      sender.add("CUE ring 3000 5000\n".repeat(4000))
+      wait(50s)
+    }
+
+    expect warnings(since) == []
+    wait(12s)
+    expect warnings(since) == [went_away(number_in(ask(["STATUS"]), "cues") / 4)]
+  })
+}
+
 test "a shutdown doesn't wait for an idle caller, a watcher or one that was refused"
     with scenarios {
   with_server(() => {

@@ -1,6 +1,5 @@
 // The state that all connections share, and what each request does to it. A request runs on a
 // draft, so one that's rejected changes nothing.
-import runtime
 import shared_state { SharedState, Visitor }
 import tasks
 import ./account { Notice, in_take }
@@ -13,14 +12,6 @@ import ./protocol { Rejection, Request }
 import ./sheet { Sheet }
 import ./show { Show }
 import ./spray { Wind }
-
-const max_cues = 1_000_000  // Every take's reports are kept until the server stops.
-
-// What's set aside for each cue, and for the rest of the server. A cue, its line on the sheet and
-// its report take up to about 350 bytes, and shared state may only fill three quarters of the
-// process's memory.
-const bytes_per_cue = 512
-const bytes_besides_cues = 8 << 20
 
 const reports_per_page = 100
 const events_per_change = 8  // Other connections have to wait while these run.
@@ -78,20 +69,9 @@ fn Rehearsal.visit_tables(edit self, edit visitor: Visitor) {
   @show.visit_tables(edit visitor)
 }
 
-pub fn new(layout: Layout) -> SharedState<Rehearsal> {
-  cue_limit = cues_that_fit(runtime.read(:memory_limit))
+pub fn new(layout: Layout, cue_limit: Size) -> SharedState<Rehearsal> {
   shared_state.new(Rehearsal { show: Show(layout), cue_limit }, Rehearsal.visit_tables)
 }
-
-// A cue goes on needing more memory after it's taken, so what's free as it arrives is no guide.
-fn cues_that_fit(memory_bytes: Int?) -> Size {
-  bytes = memory_bytes else return max_cues
-  ((bytes - bytes_besides_cues) / bytes_per_cue).clamp(0, max_cues)
-}
-
-expect cues_that_fit(none) == 1_000_000
-expect cues_that_fit(512 << 20) == 1_000_000
-expect cues_that_fit(16 << 20) == 16_384
 
 // Carries out a request, and returns its reply, or none if the task was canceled first.
 pub fn answer(request: Request) -> Text? {

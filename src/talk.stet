@@ -27,7 +27,7 @@ fn converse(edit caller: Caller, edit connection: Connection) {
   answer_commands(edit caller, edit connection) catch reason {
     match reason {
       :closed => caller.refuse_unfinished_line(edit connection)
-      :too_long => caller.refuse(edit connection, "line_too_long")
+      :too_long => caller.refuse("line_too_long")
       else => fail reason
     }
   }
@@ -38,12 +38,8 @@ fn converse(edit caller: Caller, edit connection: Connection) {
 fn answer_commands(edit caller: Caller, edit connection: Connection) {
   var line = caller.read_command(edit connection)
   loop {
-    watch_from = handle_request(
-      edit caller,
-      edit connection,
-      protocol.parse(line),
-    ) catch Rejection(rejection) {
-      caller.refuse(edit connection, rejection.name)
+    watch_from = handle_request(edit caller, protocol.parse(line)) catch Rejection(rejection) {
+      caller.refuse(rejection.name)
 
       // The caller may be speaking some other protocol.
       if rejection is :unknown_command { return }
@@ -59,9 +55,9 @@ fn answer_commands(edit caller: Caller, edit connection: Connection) {
 }
 
 // Sends the reply. For a WATCH, it returns the number of reports to leave out.
-fn handle_request(edit caller: Caller, edit connection: Connection, request: Request) -> Size? {
+fn handle_request(edit caller: Caller, request: Request) -> Size? {
   reply = rehearsal.answer(request) else fail listener.EndReason.draining
-  caller.reply(edit connection, reply)
+  caller.reply(reply)
   if request is :watch(after) { after } else { none }
 }
 
@@ -75,9 +71,8 @@ fn send_reports_until_command(
   caller.begin_watch(edit connection)
   var next = after
   loop {
-    connection.mark_idle()
     reports = rehearsal.next_reports(next)
-    for report in reports { caller.send(edit connection, "{report}") }
+    for report in reports { caller.tell("{report}") }
     next += reports.size
     if not reports.is_empty() {
       caller.flush(edit connection)

@@ -38,6 +38,13 @@ class Caller:
         self.socket.shutdown(socket.SHUT_WR)
         return self.replies.read().splitlines()
 
+    def flood(self, data):
+        """Sends it again and again without reading, until the server takes no more."""
+        self.socket.settimeout(1)
+        with contextlib.suppress(TimeoutError):
+            while True:
+                self.socket.sendall(data)
+
     def count(self, field):
         return int(re.search(rf" {field}=(\d+)", self.ask("STATUS"))[1])
 
