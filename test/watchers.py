@@ -1,9 +1,11 @@
 #!/usr/bin/env python3
 """Each watcher gets every report, or is turned away as it connects."""
+import concurrent.futures
+import random
 import selectors
 import zlib
 
-from harness import ATRIUM, Caller, every_two_seconds, server
+from harness import ATRIUM, Caller, crowded_cues, every_two_seconds, fountain, server, warnings
 
 TURNED_AWAY = "ERR too_many_connections"
 
@@ -61,5 +63,41 @@ def a_crowd_watches_a_full_sheet(count):
         assert set(read_reports(watchers, 16_384)) == {checksum_of_pages(designer, 16_384)}
 
 
+def long_name(nozzle):
+    return f"nozzle-{nozzle}-".ljust(32, "x")
+
+
+def any_crowd_leaves_room_for_the_show(rng):
+    """Fills the sheet and every connection, with the longest reports, and callers who don't read."""
+    memory_mb = rng.choice([16, 16, 17, 21, 25, 33])
+    limit = (memory_mb - 8) * 2048
+    layout = fountain(pumps=1, capacity_ml_per_s=3150)
+    for index, nozzle in enumerate(layout["nozzles"]):
+        nozzle["name"] = long_name(index)
+
+    # It opens with the stage as crowded as it can be, or doesn't, and the rest is a long chase.
+    cues = crowded_cues(rng.choice([0, 40]), gap_ms=128)
+    cues += [(i % 64, 50_000, 10**11 + 4000 * i) for i in range(limit - len(cues))]
+    with server(layout, memory_mb) as designer:
+        replies = designer.ask_all([f"CUE {long_name(n)} {height} {at}" for n, height, at in cues])
+        assert replies[-1] == f"OK cue={limit}"
+        crowd = let_in(40 * memory_mb)
+        rng.shuffle(crowd)
+        watchers, others = crowd[:20], crowd[20:]
+        deaf = others[: rng.choice([0, 10, len(others)])]
+        with concurrent.futures.ThreadPoolExecutor(200) as pool:
+            list(pool.map(lambda caller: caller.flood(b"JETS\n" * 10_000), deaf))
+
+        assert designer.ask("STEP 1000000000000").startswith("OK")
+        watchers += others[len(deaf) :][: rng.choice([0, len(others)])]
+        assert set(read_reports(watchers, limit)) == {checksum_of_pages(designer, limit)}
+        assert warnings() == []
+        for caller in crowd:
+            caller.close()
+
+
 a_crowd_watches_a_full_sheet(300)
 a_crowd_watches_a_full_sheet(500)
+for seed in range(8):
+    print(f"seed {seed}", flush=True)
+    any_crowd_leaves_room_for_the_show(random.Random(seed))
