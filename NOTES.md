@@ -18,6 +18,7 @@ These hold in every take.
 10. No valve is fired for a jet above the cap that its nozzle has at that moment.
 11. A sheet is never partly loaded without an error to its sender or a warning in the log.
 12. Callers who don't read can't take the memory that the show needs.
+13. A watcher that's let in and keeps reading gets every report.
 
 ## Other rules
 - A figure is a group's cues for exactly the same millisecond, with no wider window. Cues for different moments, as in a chase around a ring, are trimmed separately, even if they're in the air at once.
@@ -50,5 +51,7 @@ These hold in every take.
 - A watcher that hangs up with only reports unread causes no warning. Nor does a caller that's closed for a minute's silence after a whole line.
 - After an error that closes the connection, the server waits up to a minute for the caller to close too, and drops whatever it sends.
 - While a caller's replies are waiting to be read, its later lines are held, and not carried out.
+- A watcher isn't dropped for not reading, since TCP can't tell that from reading slowly, unless it has sent 4 KB or more since its `WATCH`.
+- A caller that has been let in never loses its place to a newcomer, even if it has sent nothing yet.
 - A watch ends if the caller closes its sending half.
 - Blank lines are ignored. `REPORTS` and `WATCH` reject an n that's above the number of reports.

@@ -47,7 +47,7 @@ If a caller hangs up without reading, either all of its lines are carried out, o
 
 A caller that reads all of its replies and then closes causes no warning.
 
-You can send a whole sheet before you read, up to **a sixteenth of the memory that the server may use**. That's 32 MB if it may use 512 MB, and callers who do it at the same time share it. Past that, the server takes no more until you read. A caller that has replies waiting, and gets nothing sent or read for a minute, is dropped with that warning. There's no limit if you read as you send.
+You can send a whole sheet before you read, up to **a sixteenth of the memory that the server may use**. That's 32 MB if it may use 512 MB, and callers who do it at the same time share it. Past that, the server takes no more until you read. A caller that has left its replies to pile up is dropped, with that warning, once a minute passes in which it reads nothing and no more of its lines are taken. There's no limit if you read as you send.
 
 ## Commands
 
@@ -70,7 +70,9 @@ Numbers are whole. Lengths are in millimeters, and times are in milliseconds on 
 | `REPORTS n` | Lists up to 100 reports, after the first n. Pass its `next` to get the following ones. |
 | `WATCH n` | Sends every report after the first n, and then each new one as it's made, until your next command. |
 
-A reply begins with `OK`, or is `ERR` and one of `bad_arguments`, `out_of_range`, `unknown_nozzle`, `unknown_cue` and `too_many_cues`. A run takes a million cues if it may use 512 MB, and about 2,000 for each MB if its machine, its container or `STET_MEMORY` allows less. That counts every take's cues, cut or not, and one for each rewind and each forecast. A rejected command changes nothing, and a rejected cue gets no number and no report. The connection is closed after `ERR unknown_command`, `ERR line_too_long` (256 bytes), `ERR unfinished_line` and `ERR too_many_connections`, and after a minute's silence unless it's watching.
+A reply begins with `OK`, or is `ERR` and one of `bad_arguments`, `out_of_range`, `unknown_nozzle`, `unknown_cue` and `too_many_cues`. A run takes a million cues if it may use 512 MB. If its machine, its container or `STET_MEMORY` allows less, it takes 2,048 for each MB after the first 8, which is 16,384 in 16 MB. That counts every take's cues, cut or not, and one for each rewind and each forecast. A rejected command changes nothing, and a rejected cue gets no number and no report. The connection is closed after `ERR unknown_command`, `ERR line_too_long` (256 bytes), `ERR unfinished_line` and `ERR too_many_connections`, and after a minute's silence unless it's watching.
+
+The server lets in 80 callers, and two more for each MB that it may use, if it can open that many files. That's 112 in 16 MB, and 1,104 in 512 MB. Any more get `ERR too_many_connections` as they connect. A watcher that's let in gets every report, however slowly it reads.
 
 Every command needs its newline. If you close your sending half after a last line that has none, it may have been cut short, so it isn't carried out. It gets `ERR unfinished_line`, unless it's blank.
 
@@ -179,7 +181,7 @@ The proofs start at a parsed request and stop at a report or a level, before it'
 - A summary's `cues`, `waiting` and `lopsided`, the totals in `STATUS`, and when a rewind is rejected.
 - The clock, playing the show up to it before each request, and that it makes no difference how often that's done.
 - That a command takes effect when it's sent, even if nobody has been polling.
-- That there's enough memory to plan and report every cue that's taken.
+- That there's enough memory to plan and report every cue that's taken, however many callers are watching or have stopped reading.
 - The heights that `JETS` gives.
 - That a show that's capped from the start is the same as one with shorter nozzles.
 - The basin's exact level, from the water that was thrown, lost and refilled.
@@ -187,4 +189,4 @@ The proofs start at a parsed request and stop at a report or a level, before it'
 - That a figure isn't planned sooner than NOTES.md says, even after a cut, or looked at again before one of its valves is due.
 - Which figures come first when there's too little for all to start, and which cause is named when several apply.
 
-Random shows are played on the atrium and on random fountains of up to 12 nozzles. Every report, height and level has to match a separately written model (src/model.tests), both directly and through the server on a simulated network, and the rules are checked again with physics in floating point. Random takes, with cuts, forecasts and caps, are played through the server, and the model plays each on a fresh fountain. Scripts run the built server on 64 nozzles: with a million cues, with as many jets booked as there's room for, with figures that are joined a nozzle at a time, with little memory, and in real time. They also use up the limit with cuts, forecasts and rewinds, and cap a million cues.
+Random shows are played on the atrium and on random fountains of up to 12 nozzles. Every report, height and level has to match a separately written model (src/model.tests), both directly and through the server on a simulated network, and the rules are checked again with physics in floating point. Random takes, with cuts, forecasts and caps, are played through the server, and the model plays each on a fresh fountain. Scripts run the built server on 64 nozzles: with a million cues, with as many jets booked as there's room for, with figures that are joined a nozzle at a time, with little memory, and in real time. They also use up the limit with cuts, forecasts and rewinds, and cap a million cues. Others hang up on random sheets, send 32 MB before reading, and fill every connection beside a full sheet. slow/never_reading.py takes a minute, and is run by hand.

@@ -9,8 +9,14 @@ const max_cues = 1_000_000  // Every take's reports are kept until the server st
 const bytes_per_cue = 512
 const bytes_besides_cues = 8 << 20
 
+// A watcher takes about 20 KB, and a caller that has stopped reading about 30, or 45 if it's owed
+// the longest reply. Connections get a sixteenth of the memory, and some of `bytes_besides_cues`.
+const bytes_per_connection = 32 << 10
+const base_bytes_for_connections = 2560 << 10
+
 pub data Budget {
   cues: Size,
+  connections: Size,
   held_bytes: Size,  // For the lines that all callers have sent ahead of reading their replies.
 }
 
@@ -18,6 +24,7 @@ pub data Budget {
 fn Budget.new(memory_bytes: Size) -> Budget {
   Budget {
     cues: ((memory_bytes - bytes_besides_cues) / bytes_per_cue).clamp(0, max_cues),
+    connections: (base_bytes_for_connections + memory_bytes / 16) / bytes_per_connection,
     held_bytes: memory_bytes / 16,
   }
 }
@@ -27,4 +34,4 @@ pub fn for_this_process() -> Budget { Budget(runtime.read(:memory_limit) else (5
 
 expect for_this_process().cues == 1_000_000
 expect Budget(512 << 20).cues == 1_000_000 and Budget(512 << 20).held_bytes == 32 << 20
-expect Budget(16 << 20).cues == 16_384
+expect Budget(16 << 20).cues == 16_384 and Budget(16 << 20).connections == 112

@@ -107,12 +107,17 @@ pub fn Caller.flush(edit self, edit connection: Connection) {
     sent += count
     if count > 0 or @read_ahead(edit connection) {
       last_progress = Clock.monotonic()
-    } else if Clock.monotonic() - last_progress < patience {
+    } else if Clock.monotonic() - last_progress < patience or @is_only_watching(connection) {
       @wait_for_socket(connection)
     } else {
       fail EndReason.aborted
     }
   }
+}
+
+// TCP can hide a slow reader's progress for minutes, and a watcher mustn't be cut off for that.
+fn Caller.is_only_watching(self, connection: Connection) -> Bool {
+  @is_watching and @held.size == 0 and connection.buffered_size() < piece_size
 }
 
 // Returns whether there was any input, and room for it.
@@ -133,7 +138,9 @@ fn Caller.read_ahead(edit self, edit connection: Connection) -> Bool {
   }
 
   if not @can_read(connection) or Net.peek(connection.socket) is :quiet { return false }
-  connection.fill_buffer() catch :closed { @has_finished_sending = true }
+
+  // This reads a piece at a time, where `fill_buffer` would grow each caller's buffer to 64 KB.
+  _ = connection.peek(connection.buffered_size() + 1) catch :closed { @has_finished_sending = true }
   true
 }
 

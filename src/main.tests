@@ -462,6 +462,21 @@ test "a caller may take minutes to send its sheet, but is dropped if it then doe
   })
 }
 
+test "a watcher that's slow to read gets every report, unless it sends a sheet meanwhile"
+    with scenarios {
+  with_server(() => {
+    since = checkpoint()
+    expect send("slow", "WATCH 0\n") == "OK next=0\n"
+    deaf = net.connect("127.0.0.1", scenarios.port)
+    deaf.add("WATCH 0\n")
+    _ = send("designer", "CUE ring 100 0\n".repeat(1000))
+    deaf.add("CUE geyser 3000 5000\n".repeat(1000))
+    wait(10m)
+    expect send("slow", "").count("cause=late\n") == 4000
+    expect warnings(since) == [went_away(1)]
+  })
+}
+
 test "a shutdown doesn't wait for an idle caller, a watcher or one that was refused"
     with scenarios {
   with_server(() => {

@@ -14,7 +14,8 @@ import ./show { Show }
 import ./spray { Wind }
 
 const reports_per_page = 100
-const events_per_change = 8  // Other connections have to wait while these run.
+const reports_per_batch = 20  // Every watcher may be holding this many at once.
+const events_per_change = 8   // Other connections have to wait while these run.
 const keep_up_interval = 20ms
 
 pub const report_added = tasks.Notify.new()
@@ -82,9 +83,9 @@ pub fn report_count() -> Size {
   shared_state.read(Shared, rehearsal => rehearsal.show.reports.size())
 }
 
-// Returns a page of the reports that follow the first `after`.
+// Returns the next few of the reports that follow the first `after`.
 pub fn next_reports(after: Size) -> List<Notice> {
-  shared_state.read(Shared, rehearsal => rehearsal.show.reports.page(after, reports_per_page))
+  shared_state.read(Shared, rehearsal => rehearsal.show.reports.page(after, reports_per_batch))
 }
 
 // Plays the show while nobody is asking. Otherwise the next request would have all of that to do

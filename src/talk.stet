@@ -8,9 +8,16 @@ import ./rehearsal
 
 // A connection has no memory limit of its own. Its buffers are bounded, and any request may have to
 // play the show forward, which takes as much as the stage needs, whoever is asking.
-pub const options: listener.Options = listener.Options {
-  shutdown_timeout: 4s,
-  files_per_connection: 0,
+pub fn options(max_connections: Size) -> listener.Options {
+  wanted = listener.Options {
+    max_connections,
+    evict_when_full: :never,  // A caller that has been let in keeps its place.
+    shutdown_timeout: 4s,
+    files_per_connection: 0,
+  }
+
+  // The listener would complain at every start if there's memory for more than there are files for.
+  listener.Options { ..wanted, max_connections: wanted.effective_max_connections() }
 }
 
 pub fn handle_connection(edit connection: Connection) {

@@ -10,13 +10,21 @@ from harness import ATRIUM, Caller, crowded_cues, every_two_seconds, fountain, s
 TURNED_AWAY = "ERR too_many_connections"
 
 
+def first_line(caller):
+    """Reads no further, so that the reports can be read from the socket itself."""
+    line = b""
+    while byte := caller.socket.recv(1).strip(b"\n"):
+        line += byte
+    return line.decode()
+
+
 def let_in(count):
     """Connects that many watchers at once, and returns those that weren't turned away."""
     callers, watchers = [Caller() for _ in range(count)], []
     for caller in callers:
         caller.socket.sendall(b"WATCH 0\n")
     for caller in callers:
-        reply = caller.read()
+        reply = first_line(caller)
         if reply == TURNED_AWAY:
             assert caller.replies.read() == ""
             caller.close()
@@ -75,8 +83,8 @@ def any_crowd_leaves_room_for_the_show(rng):
     for index, nozzle in enumerate(layout["nozzles"]):
         nozzle["name"] = long_name(index)
 
-    # It opens with the stage as crowded as it can be, or doesn't, and the rest is a long chase.
-    cues = crowded_cues(rng.choice([0, 40]), gap_ms=128)
+    # It has a page of late cues, then perhaps a very crowded stage, and the rest is a long chase.
+    cues = [(0, 50_000, 0)] * 100 + crowded_cues(rng.choice([0, 40]), gap_ms=128)
     cues += [(i % 64, 50_000, 10**11 + 4000 * i) for i in range(limit - len(cues))]
     with server(layout, memory_mb) as designer:
         replies = designer.ask_all([f"CUE {long_name(n)} {height} {at}" for n, height, at in cues])
@@ -85,8 +93,9 @@ def any_crowd_leaves_room_for_the_show(rng):
         rng.shuffle(crowd)
         watchers, others = crowd[:20], crowd[20:]
         deaf = others[: rng.choice([0, 10, len(others)])]
+        flood = rng.choice([b"JETS\n", b"REPORTS 0\n", b"STATUS\n"]) * 10_000
         with concurrent.futures.ThreadPoolExecutor(200) as pool:
-            list(pool.map(lambda caller: caller.flood(b"JETS\n" * 10_000), deaf))
+            list(pool.map(lambda caller: caller.flood(flood), deaf))
 
         assert designer.ask("STEP 1000000000000").startswith("OK")
         watchers += others[len(deaf) :][: rng.choice([0, len(others)])]
