@@ -1172,16 +1172,33 @@ test "of a cap and a wind, the cause is what rules out the next step up" with sc
 }
 
 // The north jet has been fired, and the east one is due before the south one.
-test "a cap skips the rest of a half-fired figure, which isn't lopsided" with scenarios {
+test "a cap skips the rest of a half-fired figure" with scenarios {
   (cap, expected) = each(
-    ("CAP ring-e 1999", "cues=3 performed=1 skipped=2 reach=2"),
-    ("CAP ring-s 999", "cues=3 performed=1 skipped=2 reach=2"),
+    ("CAP ring-e 1999", "cues=3 performed=1 skipped=2 lopsided=1 reach=2"),
+    ("CAP ring-s 999", "cues=3 performed=1 skipped=2 lopsided=1 reach=2"),
     ("CAP ring 2000", "cues=3 performed=3"),
     ("CAP ring-n 0", "cues=3 performed=3"),
   )
   with_server(() => {
     _ = ask(["CUE ring-n 3000 5000", "CUE ring-e 2000 5000", "CUE ring-s 1000 5000"])
     expect ask(["STEP 4150", cap, "STEP 850", "JETS"]).contains(" ring-n=3000 ")
+    expect counts(1) == expected
+  })
+}
+
+// The west wing is fired at 4097, and the east one is due at 4167.
+test "a figure that a cap stops half fired is lopsided, and counts once" with scenarios {
+  stopped = "cues=2 performed=1 skipped=1 lopsided=1 reach=1"
+  (commands, expected): (List<Str>, Str) = each(
+    (["STEP 4120", "CAP wing-e 1500", "STEP 880"], stopped),
+    (["STEP 4120", "CAP wing-e 1500", "WIND 5000 0", "STEP 880"], stopped),
+    (["STEP 4120", "CAP wing-w 0", "STEP 880"], "cues=2 performed=2"),
+    (["STEP 4097", "CAP wing-e 0", "STEP 903"], "cues=2 skipped=2 reach=2"),
+    (["STEP 4120", "CAP wing-e 0", "REWIND"], "cues=2 performed=1 skipped=1 rewound=1"),
+  )
+  with_server(() => {
+    _ = ask(["CUE wings 3000 5000"])
+    _ = ask(commands)
     expect counts(1) == expected
   })
 }
