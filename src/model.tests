@@ -89,7 +89,6 @@ pub type Model {
   // for a cue that was cut before this take.
   pub readonly reports: List<Text> = [],
   pub readonly cue_count: Int = 0,
-  pub readonly lopsided: Int = 0,
 }
 
 pub fn Model.new(layout: Layout) -> Model {
@@ -177,12 +176,27 @@ pub fn Model.summary(self) -> Text {
     summary.add(" {outcome}={made.count(report => report.starts_with(outcome))}")
   }
 
-  summary.add(" waiting={@cue_count - made.size} lopsided={@lopsided}")
+  summary.add(" waiting={@cue_count - made.size} lopsided={@lopsided_figures().size}")
   for cause in ["wind", "pump", "basin", "reach", "busy", "late", "cut", "rewound"] {
     summary.add(" {cause}={made.count(report => report.ends_with("cause={cause}"))}")
   }
 
   summary
+}
+
+// The figures that an onlooker would see only part of, unless that's for a rewind.
+fn Model.lopsided_figures(self) -> Set<(Name, Int)> {
+  var seen = Set<(Name, Int)>(), missed = Set<(Name, Int)>()
+  for burst in @admitted {
+    report = @reports[burst.id - 1]
+    if report.contains(" fired_at=") {
+      seen.add((group_of(burst), burst.peak_at))
+    } else if report.starts_with("skipped") and not report.ends_with("cause=rewound") {
+      missed.add((group_of(burst), burst.peak_at))
+    }
+  }
+
+  seen.intersection(missed)
 }
 
 pub fn Model.height_mm(self, nozzle: Nozzle) -> Int {
@@ -345,7 +359,6 @@ fn Model.fire(edit self, planned: Act) -> Act {
   if not planned.fired.is_empty()
       and planned.waiting.filter_map(burst => @hindrance(burst)).first() is some(cause) {
     @skip(planned.waiting, cause)
-    if cause == :wind { @lopsided += 1 }
     return Act { ..planned, waiting: [] }
   }
 
