@@ -1,8 +1,5 @@
 # Notes
 
-## Open questions
-- Should `lopsided` count a figure that a cap stops half fired? It was defined as the figures that the wind stops, and the ticket for `CAP` doesn't mention it. So for now it doesn't, and those cues only count as `skipped` and `reach`.
-
 ## Rules that must always hold
 These hold in every take.
 

@@ -111,7 +111,7 @@ The *sheet* has every cue that was accepted and hasn't been cut, whatever became
 - **`REWIND`** skips each unreported cue as `rewound`, in order of number. The next take starts paused at 0, calm, with no jets, no caps and a full basin, and the sheet's cues arrive afresh with their old numbers. Reports stay one growing list, so `REPORTS` and `WATCH` carry on. From take 2 on, `STATUS` and each report end with `take=N`.
 - **`CUT`** also skips those of its cues that are unreported, in order, and the rest of their figure is planned afresh. If that figure has had a jet fired, or has been skipped, only the sheet changes.
 - **A `FORECAST`** begins as the clock reaches its time, before anything that's due then, and lasts until the next forecast or `WIND`. One for the present applies at once, and one for the past only in later takes. Another for the same time replaces it. A `WIND` never goes on the sheet.
-- **In a `SUMMARY`,** `waiting` counts unreported cues, each cause counts reduced and skipped cues together, and `lopsided` counts the figures that the wind stopped half fired.
+- **In a `SUMMARY`,** `waiting` counts unreported cues, each cause counts reduced and skipped cues together, and `lopsided` counts the figures that the wind or a cap stopped half fired.
 
 ## Caps
 
@@ -130,7 +130,7 @@ To rehearse a fouled nozzle, cap it. On a fresh server:
     reduced cue=1 nozzle=geyser peak_at=5000 asked_mm=10000 fired_at=3693 height_mm=6000 percent=60 cause=reach
 
 - **A cap counts as a shorter reach does.** A figure that would go above it is lowered, or skipped if even 20% is too high. A jet may be exactly at the cap, and a cap of 0 shuts the nozzle off.
-- **It applies to earlier cues too.** It's looked at when a cue is planned, and again when its valve is due. A jet whose valve has been fired plays on, and if the rest of its figure no longer fits, that's skipped.
+- **It applies to earlier cues too.** It's looked at when a cue is planned, and again when its valve is due. A jet whose valve has been fired plays on, and if the rest of its figure no longer fits, that's skipped and the figure counts as `lopsided`.
 - **Another cap replaces it.** One at or above the nozzle's reach lifts it, and never adds reach. That doesn't by itself raise a cue that has been lowered.
 - **It never goes on the sheet,** so `REWIND` lifts them all, and it doesn't count toward the limit.
 

@@ -422,8 +422,8 @@ fn Show.play_event(edit self) {
 
   @reports.append(made)
 
-  // One event's reports are all of one figure, which is only lopsided if the wind stopped it.
-  if made.first() is some(:skipped(cue, :wind)) and @stage.has_shot_of(cue.figure_id()) {
+  // One event's reports are all of one figure, which is lopsided if it's stopped half fired.
+  if made.first() is some(:skipped(cue, _)) and @stage.has_shot_of(cue.figure_id()) {
     @reports.add_lopsided()
   }
 }

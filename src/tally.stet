@@ -5,7 +5,7 @@ pub type Tally {
   pub readonly performed: Size = 0,
   pub readonly reduced: Size = 0,
   pub readonly skipped: Size = 0,
-  pub readonly lopsided: Size = 0,  // The figures that the wind stopped half fired.
+  pub readonly lopsided: Size = 0,  // The figures that the wind or a cap stopped half fired.
   by_cause: [Size; 8] = [0; 8],
 }
 
