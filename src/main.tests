@@ -315,6 +315,19 @@ test "a bad argument is rejected, and the connection carries on" with scenarios 
   })
 }
 
+test "a whole number that's too long to hold is out of range in every command" with scenarios {
+  commands = [
+    "CUE geyser # 5000", "CUE geyser 3000 #", "CUT geyser #", "CAP geyser #", "WIND -# 0",
+    "FORECAST 0 0 #", "STEP #", "SUMMARY #", "REPORTS #", "WATCH #",
+  ]
+  with_server(() => {
+    expect send("a", lines(commands).replace("#", "99999999999999999999"))
+      == "ERR out_of_range\n".repeat(commands.size)
+    expect send("a", "STEP 99999999999999999999x\nSTEP 1.5\n") == "ERR bad_arguments\n".repeat(2)
+    expect send("a", "STATUS\n") == "OK time=0 clock=paused wind=0,0 cues=0 reported=0\n"
+  })
+}
+
 test "a line that isn't a command closes the connection" with scenarios {
   with_server(() => {
     unknown = write_bytes("a", "SPLASH\nPLAY\n", 1s)
