@@ -70,7 +70,7 @@ Numbers are whole. Lengths are in millimeters, and times are in milliseconds on 
 | `REPORTS n` | Lists up to 100 reports, after the first n. Pass its `next` to get the following ones. |
 | `WATCH n` | Sends every report after the first n, and then each new one as it's made, until your next command. |
 
-A reply begins with `OK`, or is `ERR` and one of `bad_arguments`, `out_of_range`, `unknown_nozzle`, `unknown_cue` and `too_many_cues`. A run takes a million cues if it may use 512 MB. If its machine, its container or `STET_MEMORY` allows less, it takes 2,048 for each MB after the first 8, which is 16,384 in 16 MB. That counts every take's cues, cut or not, and one for each rewind and each forecast. A rejected command changes nothing, and a rejected cue gets no number and no report. The connection is closed after `ERR unknown_command`, `ERR line_too_long` (256 bytes), `ERR unfinished_line` and `ERR too_many_connections`, and after a minute's silence unless it's watching.
+A reply begins with `OK`, or is `ERR` and one of `bad_arguments`, `out_of_range`, `unknown_nozzle`, `unknown_cue` and `too_many_cues`. A whole number outside its range is `out_of_range`, at any length that fits on a line. A run takes a million cues if it may use 512 MB. If its machine, its container or `STET_MEMORY` allows less, it takes 2,048 for each MB after the first 8, which is 16,384 in 16 MB. That counts every take's cues, cut or not, and one for each rewind and each forecast. A rejected command changes nothing, and a rejected cue gets no number and no report. The connection is closed after `ERR unknown_command`, `ERR line_too_long` (256 bytes), `ERR unfinished_line` and `ERR too_many_connections`, and after a minute's silence unless it's watching.
 
 The server lets in 80 callers, and two more for each MB that it may use, if it can open that many files. That's 112 in 16 MB, and 1,104 in 512 MB. Any more get `ERR too_many_connections` as they connect. A watcher that's let in gets every report, however slowly it reads.
 

@@ -58,7 +58,16 @@ fn is_command(word: Str) -> Bool {
     | "WATCH" | "SUMMARY" | "CUT" | "REWIND" | "FORECAST" | "CAP"
 }
 
-fn parse_number(word: Str) -> Int { word.to_int() else fail Rejection.bad_arguments }
+// A whole number that's too long for an Int is outside every range.
+fn parse_number(word: Str) -> Int {
+  if not is_whole_number(word) { fail Rejection.bad_arguments }
+  word.to_int() else fail Rejection.out_of_range
+}
+
+fn is_whole_number(word: Str) -> Bool {
+  digits = word.strip_prefix("-") else word.trim_prefix("+")
+  not digits.is_empty() and digits.bytes.all(byte => byte.is_digit())
+}
 
 fn parse_count(word: Str) -> Size { Size.of(parse_number(word)) else fail Rejection.out_of_range }
 
@@ -66,17 +75,7 @@ fn parse_height(word: Str) -> Height {
   Height.of(parse_number(word)) else fail Rejection.out_of_range
 }
 
-// A whole number that's too long for an Int is out of range too.
-fn parse_cap(word: Str) -> Cap {
-  if not is_whole_number(word) { fail Rejection.bad_arguments }
-  height = word.to_int() else fail Rejection.out_of_range
-  Cap.of(height) else fail Rejection.out_of_range
-}
-
-fn is_whole_number(word: Str) -> Bool {
-  digits = word.strip_prefix("-") else word.trim_prefix("+")
-  not digits.is_empty() and digits.bytes.all(byte => byte.is_digit())
-}
+fn parse_cap(word: Str) -> Cap { Cap.of(parse_number(word)) else fail Rejection.out_of_range }
 
 fn parse_speed(word: Str) -> WindSpeed {
   WindSpeed.of(parse_number(word)) else fail Rejection.out_of_range
