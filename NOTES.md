@@ -1,5 +1,8 @@
 # Notes
 
+## Open questions
+- Should a number that takes its line past 256 bytes be `out_of_range` too? For now the line limit comes first, so it gets `ERR line_too_long` and the connection is closed.
+
 ## Rules that must always hold
 These hold in every take.
 
