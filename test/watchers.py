@@ -2,12 +2,16 @@
 """Each watcher gets every report, or is turned away as it connects."""
 import concurrent.futures
 import random
+import resource
 import selectors
 import zlib
 
 from harness import ATRIUM, Caller, crowded_cues, every_two_seconds, fountain, server, warnings
 
 TURNED_AWAY = "ERR too_many_connections"
+
+# A crowd can take more than the 1,024 files that a process often starts with.
+resource.setrlimit(resource.RLIMIT_NOFILE, (4096, resource.getrlimit(resource.RLIMIT_NOFILE)[1]))
 
 
 def first_line(caller):
