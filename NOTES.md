@@ -1,47 +1,35 @@
 # Notes
 
-## Open questions
-- Should a number that takes its line past 256 bytes be `out_of_range` too? For now the line limit comes first, so it gets `ERR line_too_long` and the connection is closed.
-
 ## Rules that must always hold
 These hold in every take.
 
 1. No jet is fired if its predicted spray would land on a walkway.
-2. Jets in a symmetrical group are always lowered together by the same proportion.
-3. Each cue of a take is reported exactly once in that take, as performed, reduced or skipped, however it's cut or rewound. No report is changed or withdrawn, and no watcher misses one.
-4. A jet that's fired peaks on its cue, unless its take is rewound first, and never higher than was asked.
+2. Jets in a symmetrical group are always lowered together by the same proportion. Unless it's cut, a cue is never parted from its figure while none of that figure has been fired or skipped.
+3. Each cue of a take is reported exactly once in that take, as performed, reduced or skipped, however it's cut or rewound. No report is changed or withdrawn, and a watcher that's let in and keeps reading gets every one.
+4. A jet that's fired peaks on its cue, unless its take is rewound first. It's never higher than was asked, or than the cap that its nozzle has as its valve is fired.
 5. No pump is asked for more than it can give, no nozzle runs two jets at once, and the basin never falls below its minimum depth.
 6. Polling doesn't change the show.
-7. Unless it's cut, a cue is never parted from its figure while none of that figure has been fired or skipped: they're lowered by one proportion, or skipped, together.
-8. A caller that closes only its sending half gets a reply to every line that isn't blank, up to any error that closes the connection, so long as it sends no more before it reads than README.md allows. One that begins as HTTP, TLS or STUN does is closed with no reply.
-9. Nothing carries over a rewind but the sheet: a take gives the same outcomes, heights and levels as a fresh server given that sheet.
-10. No valve is fired for a jet above the cap that its nozzle has at that moment.
-11. A sheet is never partly loaded without an error to its sender or a warning in the log.
-12. Callers who don't read can't take the memory that the show needs.
-13. A watcher that's let in and keeps reading gets every report.
+7. Nothing carries over a rewind but the sheet: a take gives the same outcomes, heights and levels as a fresh server given that sheet.
+8. A sheet is never partly loaded without an error to its sender or a warning in the log. A caller that closes only its sending half gets a reply to every line that isn't blank, up to any error that closes the connection, so long as it sends no more before it reads than README.md allows. One that begins as HTTP, TLS or STUN does is closed with no reply.
+9. Callers who don't read can't take the memory that the show needs.
 
 ## Other rules
 - A figure is a group's cues for exactly the same millisecond, with no wider window. Cues for different moments, as in a chase around a ring, are trimmed separately, even if they're in the air at once.
 - A moment's cues are planned together, in the wind and under the caps of the time when the first of them would be fired at full height, however early the tallest makes that. A later wind or cap can lower or skip them, but a lull or a lifted cap alone doesn't raise them again.
-- When the wind changes on a half-fired figure, dry walkways come first. If any of the rest would now wet one, they're all skipped.
-- A half-fired figure can't be lowered for a cap either. If any of the rest is above its cap when the next valve is due, they're all skipped as `reach`. A cap on a nozzle that has already been fired doesn't stop the rest.
+- A cap on a nozzle that has already been fired doesn't stop the rest of its figure.
 - A cap on one nozzle lowers or skips the whole of any figure that it's cued in. To play a group without it, cut its cues.
 - When both a cap and the wind rule out a height, the cause comes from the first-cued jet that either one stops, and is `reach` if both stop that jet.
 - A valve that has been fired can't be called back, even if the wind or its cap changes before its water leaves.
 - Figures are lowered in steps of 1%, and one that would have to go under 20% of its cued height is skipped. A report's cause is what ruled out the next step up, or for a skipped figure, what ruled out 20%.
 - A cue that's too late for its full height is lowered so that it peaks on time, and its figure is lowered with it.
-- A cue joins its figure even if that has been planned, as often as that happens. The figure gives up all that was set aside for it, and is planned afresh from full height, as if all of its cues had just arrived. They keep their numbers, which still say what was cued first. So a newcomer can have its whole figure lowered or skipped. Other planned figures keep what they were given.
-- Once a jet of a figure has been fired, or the figure has been skipped, a further cue for it is skipped as `late`.
-- Until then, a second cue for the same nozzle and moment is skipped as `busy`, and leaves the figure alone.
+- A figure that's joined, or has a cue cut, starts again from full height, as if all of its cues had just arrived, so it can end up higher, lower or skipped. They keep their numbers, which still say what was cued first. A cue that's cut no longer bears on when its moment is planned.
+- A further cue for a figure that has had a jet fired, or has been skipped, is skipped as `late`. Until then, a second cue for the same nozzle and moment is skipped as `busy`.
 - A nozzle is busy from when its water leaves until it lands. Of two cues that overlap there, the one that was planned first keeps its height.
 - If a pump or the basin can't give all of a moment's figures 20%, those that were cued first get it.
 - Figures that share a pump or the basin try each step together, and all those that it would overdraw stop there, even if one of them could have had the step alone. So a small jet stops at the same step as a large one on its pump.
 - The basin sets aside all the water that a figure throws, from when it's planned until its last jet lands. The mains only start to replace what it lost after that.
 - What's due at a millisecond happens as the clock moves past it, so a cue, a wind or a cap that's sent at that very time still counts.
-- A cue that's cut leaves its figure, and no longer bears on when its moment is planned. The rest of a planned figure is planned afresh, as when it's joined, so it can end up higher or lower. Other planned figures keep what they were given.
-- Cutting doesn't count as skipping a figure, so it can be cued again. Once a figure has had a jet fired, or has been skipped, a cut changes only the sheet.
 - A new cue's number is one more than the highest so far, whatever has been cut or rewound.
-- A rewind skips the rest of a half-fired figure as `rewound`, and that doesn't count as `lopsided`.
 - The sheet's repeats, and its cues for time 0, are skipped as each take starts. Those reports are the new take's, so they come after the `next` that `REWIND` gives.
 - A forecast's wind begins as the clock reaches its time, so a `WIND` that's sent at that very time overrides it. One for time 0 is already blowing when a take starts.
 - Replacing a forecast takes no more room, so it can be done at the limit.
@@ -54,4 +42,5 @@ These hold in every take.
 - A watcher isn't dropped for not reading, since TCP can't tell that from reading slowly, unless it has sent 4 KB or more since its `WATCH`.
 - A caller that has been let in never loses its place to a newcomer, even if it has sent nothing yet.
 - A watch ends if the caller closes its sending half.
+- The line limit comes first, so a number that takes its line past 256 bytes gets `ERR line_too_long`, and not `ERR out_of_range`.
 - Blank lines are ignored. `REPORTS` and `WATCH` reject an n that's above the number of reports.
