@@ -4,23 +4,15 @@ import json
 import net
 import random
 import tasks
-import server/fakes
-import server/scenarios { Checkpoint, checkpoint, send_sigterm, wait, write_bytes }
+import server/scenarios { checkpoint, send_sigterm, wait, write_bytes }
 import ./model { Model, volume_at }
 import ./random_shows {
   Command, Take, Venue, random_layout, random_script, random_takes, show_length,
 }
-
-fn with_server(scenario: fn()) {
-  scenarios.run(main, settings: ["--listen", "127.0.0.1:8090"], scenario)
+import ./scenes/helpers {
+  ask, counts, expect_reports, field_names, lines, number_in, read_reports, reports_after, send,
+  send_and_finish, warnings, went_away, with_server,
 }
-
-// Sends text on the named connection, which stays open, and returns what arrives within a second.
-fn send(connection: Str, text: Str) -> Text {
-  write_bytes(connection, text, 1s).bytes().utf8_lossy()
-}
-
-fn lines(texts: [Str]) -> Text { texts.join("\n") + "\n" }
 
 test "a rehearsal: cue, step, poll and read the account" with scenarios {
   with_server(() => {
@@ -69,15 +61,6 @@ test "a cue joins its figure, though a tall cue has had that planned early" with
       "performed cue=2 nozzle=wing-e peak_at=5000 asked_mm=500 fired_at=4630",
       "OK time=5000 geyser=12000 ring-n=0 ring-e=0 ring-s=0 ring-w=0 wing-e=500 wing-w=500",
     ])
-  })
-}
-
-// Sends the commands to a fresh server, and checks all the reports that there are by then.
-fn expect_reports(commands: [Str], reports: [Str]) {
-  with_server(() => {
-    _ = send("designer", lines(commands))
-    expect send("viewer", "REPORTS 0\n")
-      == "OK lines={reports.size} next={reports.size}\n" + lines(reports)
   })
 }
 
@@ -338,15 +321,6 @@ test "a line that isn't a command closes the connection" with scenarios {
   })
 }
 
-// Sends text on a new connection and closes its sending half. Returns all that arrives until the
-// server closes the other half, which has to be at once.
-fn send_and_finish(text: Str) -> Text {
-  began = Clock.monotonic()
-  (replies, ended) = fakes.send_request(scenarios.port, text, half_close: true, read_delay_ms: 0)
-  expect ended - began < 1s
-  replies
-}
-
 test "a last line with no newline is refused, unless it's blank" with scenarios {
   (last, reply) = each(("CUE geyser 10000 9000", "ERR unfinished_line\n"), ("   ", ""))
   with_server(() => {
@@ -439,14 +413,6 @@ test "however much is sent before any is read, each line gets its reply in order
     expect received.size == expected.size and received == expected
     expect warnings(since) == []
   })
-}
-
-fn warnings(since: Checkpoint) -> List<Text> {
-  since.log_lines().filter(line => line.contains("warn"))
-}
-
-fn went_away(count: Int) -> Text {
-  "warn: a caller went away with {count} of its commands carried out"
 }
 
 test "a caller that falls silent is only warned of if it's partway through a line" with scenarios {
@@ -580,10 +546,6 @@ test "a group or a pump may be named time" with scenarios {
   )
 }
 
-fn field_names(line: Str) -> List<Text> {
-  line.words().filter(word => word.contains("=")).map(word => "{word.cut('=').0}")
-}
-
 // The names come from the server's own replies, so a field that's added later is tried too.
 test "whatever a nozzle is called, no reply has two fields of one name" with scenarios {
   asked = "CUE geyser 20000 5000\nSTEP 5000\nWIND 0 0\nSTATUS\nJETS\nBASIN\nREPORTS 0\nWATCH 0\n"
@@ -611,18 +573,6 @@ test "whatever a nozzle is called, no reply has two fields of one name" with sce
       expect process.wait_for_exit(5s) == 0
     }
   })
-}
-
-// Reads every report, a page at a time.
-fn read_reports() -> List<Text> {
-  var reports = List<Text>()
-  loop {
-    reply = send("viewer", "REPORTS {reports.size}\n")
-    page = reply.lines()[1..].map(line => "{line}")
-    expect reply.starts_with("OK lines={page.size} next={reports.size + page.size}\n")
-    if page.is_empty() { return reports }
-    reports.append(page)
-  }
 }
 
 // Requests for the server, and what the plain model says that it has to reply and report.
@@ -791,20 +741,6 @@ test "a summary of random takes has something to count in each field" {
 
 // ## Takes
 
-// Sends commands from the designer, and returns the reply to the last of them.
-fn ask(commands: [Str]) -> Text {
-  replies = send("designer", lines(commands)).lines().map(line => "{line}")
-  expect replies.size == commands.size
-  replies[replies.size - 1]
-}
-
-// The counts in a take's summary that aren't 0.
-fn counts(take_number: Int) -> Text {
-  words = ask(["SUMMARY {take_number}"]).words().map(word => "{word}")
-  expect words[..2] == ["OK", "take={take_number}"]
-  words[2..].filter(word => not word.ends_with("=0")).join(" ")
-}
-
 test "a summary counts a take's cues so far" with scenarios {
   with_server(() => {
     expect counts(1) == ""
@@ -830,9 +766,6 @@ test "a figure is lopsided if the wind stops it half fired, and counts once" wit
     expect counts(1) == expected
   })
 }
-
-// The reports after the first few.
-fn reports_after(count: Int) -> List<Text> { copy read_reports()[count..] }
 
 const wings_in_a_breeze = ["WIND 5000 0", "CUE geyser 10000 5000", "CUE wings 3000 5000"]
 
@@ -1244,8 +1177,4 @@ test "when callers cap, cue and step at once, no jet is above the cap that it wa
       }
     }
   })
-}
-
-fn number_in(line: Str, field: Str) -> Int {
-  line.words().filter_map(word => word.strip_prefix("{field}=")?.to_int())[0]
 }
