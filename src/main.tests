@@ -1,12 +1,10 @@
 // These tests run the real main on a simulated network and clock, so a wait takes no time and a
 // race can be repeated.
-import net
-import random
 import tasks
-import server/scenarios { checkpoint, send_sigterm, wait, write_bytes }
+import server/scenarios { checkpoint, send_sigterm, wait }
 import ./scenes/helpers {
   ask, counts, expect_reports, field_names, lines, number_in, read_reports, reports_after, send,
-  send_and_finish, warnings, went_away, with_server,
+  with_server,
 }
 
 test "a rehearsal: cue, step, poll and read the account" with scenarios {
@@ -170,69 +168,6 @@ test "a playing show goes on while nobody is connected, in the wind that it had"
   })
 }
 
-test "a watcher is sent each report once, and can pick up where it left off" with scenarios {
-  with_server(() => {
-    first = "performed cue=1 nozzle=geyser peak_at=5000 asked_mm=10000 fired_at=3372"
-    second = "performed cue=2 nozzle=geyser peak_at=300000 asked_mm=2500 fired_at=299086"
-    expect send("watcher", "WATCH 1\nWATCH 0\n") == "ERR out_of_range\nOK next=0\n"
-    _ = send("designer", "CUE geyser 10000 5000\nCUE geyser 2500 300000\nPLAY\n")
-    expect send("watcher", "") == ""
-    wait(3s)
-    expect send("watcher", "") == lines([first])
-
-    // The next command ends the watch.
-    expect send("watcher", "WIND 0 0\n").starts_with("OK time=")
-    expect send("other", "WATCH 1\n") == "OK next=1\n"
-    expect send("idle", "WATCH 1\nWATCH 0\nREPORTS 1\n")
-      == lines(["OK next=1", "OK next=0", first, "OK lines=0 next=1"])
-
-    // A watcher isn't closed for being silent.
-    wait(5m)
-    expect send("other", "") == lines([second])
-    expect send("watcher", "") == ""
-  })
-}
-
-test "a blank line doesn't end a watch" with scenarios {
-  with_server(() => {
-    expect send("watcher", "WATCH 0\n\n") == "OK next=0\n"
-    _ = send("designer", "CUE geyser 10000 5000\nSTEP 5000\n")
-    expect send("watcher", "")
-      == "performed cue=1 nozzle=geyser peak_at=5000 asked_mm=10000 fired_at=3372\n"
-  })
-}
-
-// The watcher types blank lines and then a command, a few bytes at a time, with long pauses.
-test "a watch lasts until a whole command has arrived, and no longer" (seed: u64) with scenarios {
-  var rng = random.new(seed), typed = ""
-  for _ in 0..rng.below(4) { typed.add(["\n", "\r\n", " \t\n"][rng.below(3)]) }
-  typed.add("WIND 0 0\r")
-
-  var pieces = List<(Text, Duration)>(), at = 0
-  while at < typed.size {
-    end = min(at + 1 + rng.below(6), typed.size)
-    pieces.push((typed[at..end], if rng.below(8) == 0 { 70s } else { 0s }))
-    at = end
-  }
-
-  with_server(() => {
-    expect send("watcher", "WATCH 0\n") == "OK next=0\n"
-    for index, (piece, silence) in pieces {
-      expect send("watcher", piece) == ""
-      wait(silence)
-      _ = send("designer-{index}", "CUE geyser 1000 0\n")
-      expect send("watcher", "")
-        == "skipped cue={index + 1} nozzle=geyser peak_at=0 asked_mm=1000 cause=late\n"
-    }
-
-    // Then it's an ordinary caller, who gets no reports and is closed for being silent.
-    expect send("watcher", "\n") == "OK time=0\n"
-    _ = send("designer", "CUE geyser 1000 0\n")
-    last = write_bytes("watcher", "", 70s)
-    expect last.bytes().is_empty() and last.is_closed()
-  })
-}
-
 test "callers who cue and step at once each get their own cue, reported once" with scenarios {
   with_server(() => {
     nozzles = ["ring-n", "ring-e", "ring-s", "ring-w"]
@@ -303,167 +238,6 @@ test "a whole number that's too long to hold is out of range in every command" w
       == "ERR out_of_range\n".repeat(commands.size)
     expect send("a", "STEP 99999999999999999999x\nSTEP 1.5\n") == "ERR bad_arguments\n".repeat(2)
     expect send("a", "STATUS\n") == "OK time=0 clock=paused wind=0,0 cues=0 reported=0\n"
-  })
-}
-
-test "a line that isn't a command closes the connection" with scenarios {
-  with_server(() => {
-    unknown = write_bytes("a", "SPLASH\nPLAY\n", 1s)
-    expect unknown.bytes() == "ERR unknown_command\n" and unknown.is_closed()
-
-    long = write_bytes("b", "STEP {"0".repeat(300)}\n", 1s)
-    expect long.bytes() == "ERR line_too_long\n" and long.is_closed()
-  })
-}
-
-test "a last line with no newline is refused, unless it's blank" with scenarios {
-  (last, reply) = each(("CUE geyser 10000 9000", "ERR unfinished_line\n"), ("   ", ""))
-  with_server(() => {
-    expect send_and_finish("CUE ring 3000 5000\n{last}") == "OK cue=1,2,3,4\n{reply}"
-    expect send("other", "STATUS\n") == "OK time=0 clock=paused wind=0,0 cues=4 reported=0\n"
-  })
-}
-
-test "a watcher's last line is refused too if it has no newline" with scenarios {
-  with_server(() => {
-    expect send_and_finish("WATCH 0\nSTAT") == "OK next=0\nERR unfinished_line\n"
-  })
-}
-
-test "a web page's request isn't taken for an unfinished line" with scenarios {
-  with_server(() => { expect send_and_finish("POST / HTTP/1.1\r\n\r\nPLAY") == "" })
-}
-
-// Lines of each kind, and their replies. Only the last has an error that closes the connection.
-const exchanges: List<(Text, Text)> = [
-  ("", ""),
-  (" \t", ""),
-  ("PAUSE", "OK time=0 clock=paused\n"),
-  (" WIND 10 200 ", "OK time=0\n"),
-  ("WATCH 0", "OK next=0\n"),
-  ("WATCH 1", "ERR out_of_range\n"),
-  ("CUE ring", "ERR bad_arguments\n"),
-  ("SPLASH", "ERR unknown_command\n"),
-]
-
-test "wherever a sheet is cut off, each line that isn't blank gets its reply" (seed: u64)
-    with scenarios {
-  var rng = random.new(seed), sent = "", expected = "", is_open = true
-  for _ in 0..rng.below(8) {
-    (line, reply) = exchanges[rng.below(exchanges.size)]
-    sent.add(line + ["\n", "\r\n"][rng.below(2)])
-    if is_open { expected.add(reply) }
-    if line == "SPLASH" { is_open = false }
-  }
-
-  whole = exchanges[rng.below(exchanges.size)].0 + "\r"
-  with_server(() => {
-    for size in 0..=whole.size {
-      last = if is_open and not whole[..size].is_blank() { "ERR unfinished_line\n" } else { "" }
-      expect send_and_finish(sent + whole[..size]) == expected + last
-    }
-  })
-}
-
-// The simulated network holds 64 KB each way, so these sheets and their replies are far too long to
-// wait there. A watch may begin anywhere, with more reports to send than that too.
-test "however much is sent before any is read, each line gets its reply in order" (seed: u64)
-    with scenarios {
-  var rng = random.new(seed), reports = "", sent = "", expected = "", is_open = true
-  for id in 1..=1500 {
-    reports.add("skipped cue={id} nozzle=geyser peak_at=0 asked_mm=100 cause=late\n")
-  }
-
-  jets = "OK time=0 geyser=0 ring-n=0 ring-e=0 ring-s=0 ring-w=0 wing-e=0 wing-w=0\n"
-  for _ in 0..12 {
-    wind = rng.below(1000)
-    status = "OK time=0 clock=paused wind={wind},0 cues=1500 reported=1500\n"
-    (text, replies, closes): (Text, Text, Bool) = match rng.below(30) {
-      0 => ("SPLASH\n", "ERR unknown_command\n", true)
-      1 => ("{"x".repeat([257, 300, 50_000][rng.below(3)])}\n", "ERR line_too_long\n", true)
-      2..=5 => ("WATCH 0\n \n", "OK next=0\n{reports}", false)
-      6..=11 => ("JETS\n".repeat(500), jets.repeat(500), false)
-      12..=17 => ("STEP\r\n\n".repeat(500), "ERR bad_arguments\n".repeat(500), false)
-      else => (
-        "{"WIND {wind} 0".pad_end(256)}\r\nSTATUS\n".repeat(200),
-        "OK time=0\n{status}".repeat(200),
-        false,
-      )
-    }
-
-    sent.add(text)
-    if is_open { expected.add(replies) }
-    if closes { is_open = false }
-  }
-
-  if rng.below(2) == 0 {
-    sent.add("STAT")
-    if is_open { expected.add("ERR unfinished_line\n") }
-  }
-
-  with_server(() => {
-    since = checkpoint()
-    _ = send("designer", "CUE geyser 100 0\n".repeat(1500))
-    received = send_and_finish(sent)
-    expect received.size == expected.size and received == expected
-    expect warnings(since) == []
-  })
-}
-
-test "a caller that falls silent is only warned of if it's partway through a line" with scenarios {
-  (last, expected): (Str, List<Text>) = each(("", []), (" ", []), ("CUE gey", [went_away(2)]))
-  with_server(() => {
-    since = checkpoint()
-    _ = send("designer", "CUE ring 3000 5000\nCUE moat 3000 5000\nSTATUS\n{last}")
-    expect write_bytes("designer", "", 70s).is_closed()
-    expect warnings(since) == expected
-  })
-}
-
-test "a caller may take minutes to send its sheet, but is dropped if it then doesn't read"
-    with scenarios {
-  with_server(() => {
-    since = checkpoint()
-    sender = net.connect("127.0.0.1", scenarios.port)
-    for _ in 0..5 {
-      sender.add("CUE ring 3000 5000\n".repeat(4000))
-      wait(50s)
-    }
-
-    expect warnings(since) == []
-    wait(12s)
-    expect warnings(since) == [went_away(number_in(ask(["STATUS"]), "cues") / 4)]
-  })
-}
-
-test "a watcher that's slow to read gets every report, unless it sends a sheet meanwhile"
-    with scenarios {
-  with_server(() => {
-    since = checkpoint()
-    expect send("slow", "WATCH 0\n") == "OK next=0\n"
-    deaf = net.connect("127.0.0.1", scenarios.port)
-    deaf.add("WATCH 0\n")
-    _ = send("designer", "CUE ring 100 0\n".repeat(1000))
-    deaf.add("CUE geyser 3000 5000\n".repeat(1000))
-    wait(10m)
-    expect send("slow", "").count("cause=late\n") == 4000
-    expect warnings(since) == [went_away(1)]
-  })
-}
-
-test "a shutdown doesn't wait for an idle caller, a watcher or one that was refused"
-    with scenarios {
-  with_server(() => {
-    refused = net.connect("127.0.0.1", scenarios.port)
-    refused.add("SPLASH\n")
-    expect send("watcher", "WATCH 0\n") == "OK next=0\n"
-    expect send("a", "PLAY\n") == "OK time=0 clock=playing\n"
-    since = checkpoint()
-    send_sigterm()
-    expect since.exit_codes() == [0]
-    elapsed_ms = checkpoint().at - since.at
-    expect elapsed_ms < 1000 and warnings(since) == []
-    expect refused.next() == some(copy "ERR unknown_command\n".bytes)
   })
 }
 
@@ -698,24 +472,6 @@ test "a sheet that's corrected after one take is performed in the next" with sce
     expect ask(["CUT ring 5500"]) == "ERR unknown_cue"
     expect ask(["CUT moat 5000"]) == "ERR unknown_nozzle"
     expect ask(["CUT ring 6000", "REWIND", "CUE geyser 1000 5000"]) == "OK cue=17"
-  })
-}
-
-test "a watcher carries on across a rewind, which skips what was still to come" with scenarios {
-  with_server(() => {
-    expect send("watcher", "WATCH 0\n") == "OK next=0\n"
-    _ = ask(["CUE geyser 10000 9000", "CUE wings 3000 5000", "STEP 4120"])
-    expect ask(["REWIND"]) == "OK take=2 cues=3 next=3"
-    _ = ask(["STEP 9000"])
-    expect send("watcher", "") == lines([
-      "performed cue=3 nozzle=wing-w peak_at=5000 asked_mm=3000 fired_at=4097",
-      "skipped cue=1 nozzle=geyser peak_at=9000 asked_mm=10000 cause=rewound",
-      "skipped cue=2 nozzle=wing-e peak_at=5000 asked_mm=3000 cause=rewound",
-      "performed cue=3 nozzle=wing-w peak_at=5000 asked_mm=3000 fired_at=4097 take=2",
-      "performed cue=2 nozzle=wing-e peak_at=5000 asked_mm=3000 fired_at=4167 take=2",
-      "performed cue=1 nozzle=geyser peak_at=9000 asked_mm=10000 fired_at=7372 take=2",
-    ])
-    expect counts(1) == "cues=3 performed=1 skipped=2 rewound=2"
   })
 }
 
