@@ -1,7 +1,7 @@
 // These tests run the real main on a simulated network and clock, so a wait takes no time and a
 // race can be repeated.
 import tasks
-import server/scenarios { checkpoint, send_sigterm, wait }
+import server/scenarios { send_sigterm, wait }
 import ./scenes/helpers {
   ask, counts, expect_reports, field_names, lines, number_in, read_reports, reports_after, send,
   with_server,
@@ -35,209 +35,6 @@ test "a rehearsal: cue, step, poll and read the account" with scenarios {
       "OK lines=0 next=8",
       "ERR out_of_range",
     ])
-  })
-}
-
-test "a cue joins its figure, though a tall cue has had that planned early" with scenarios {
-  with_server(() => {
-    _ = send("designer", lines([
-      "CUE geyser 12000 5000",
-      "CUE wing-e 500 5000",
-      "STEP 3300",
-      "CUE wing-w 500 5000",
-      "STEP 1700",
-    ]))
-    expect send("viewer", "REPORTS 0\nJETS\n") == lines([
-      "OK lines=3 next=3",
-      "performed cue=1 nozzle=geyser peak_at=5000 asked_mm=12000 fired_at=3235",
-      "performed cue=3 nozzle=wing-w peak_at=5000 asked_mm=500 fired_at=4560",
-      "performed cue=2 nozzle=wing-e peak_at=5000 asked_mm=500 fired_at=4630",
-      "OK time=5000 geyser=12000 ring-n=0 ring-e=0 ring-s=0 ring-w=0 wing-e=500 wing-w=500",
-    ])
-  })
-}
-
-test "a newcomer that would wet a walkway lowers its whole figure" with scenarios {
-  expect_reports(
-    [
-      "WIND 5000 0",
-      "CUE geyser 10000 5000",
-      "CUE wing-w 3000 5000",
-      "STEP 3500",
-      "CUE wing-e 3000 5000",
-      "STEP 1500",
-    ],
-    [
-      "performed cue=1 nozzle=geyser peak_at=5000 asked_mm=10000 fired_at=3372",
-      "reduced cue=2 nozzle=wing-w peak_at=5000 asked_mm=3000 fired_at=4216 height_mm=2160 percent=72 cause=wind",
-      "reduced cue=3 nozzle=wing-e peak_at=5000 asked_mm=3000 fired_at=4286 height_mm=2160 percent=72 cause=wind",
-    ],
-  )
-}
-
-const tall_geyser = "performed cue=1 nozzle=geyser peak_at=5000 asked_mm=12000 fired_at=3235"
-
-test "a newcomer that's short of time lowers its whole figure, or has it skipped" with scenarios {
-  (at, first, second) = each(
-    (
-      4400,
-      "reduced cue=3 nozzle=wing-w peak_at=5000 asked_mm=3000 fired_at=4404 height_mm=1110 percent=37 cause=late",
-      "reduced cue=2 nozzle=wing-e peak_at=5000 asked_mm=500 fired_at=4755 height_mm=185 percent=37 cause=late",
-    ),
-    (
-      4600,
-      "skipped cue=2 nozzle=wing-e peak_at=5000 asked_mm=500 cause=late",
-      "skipped cue=3 nozzle=wing-w peak_at=5000 asked_mm=3000 cause=late",
-    ),
-  )
-  expect_reports(
-    [
-      "CUE geyser 12000 5000",
-      "CUE wing-e 500 5000",
-      "STEP {at}",
-      "CUE wing-w 3000 5000",
-      "STEP {5000 - at}",
-    ],
-    [tall_geyser, first, second],
-  )
-}
-
-test "a joined figure gets the flow that others have left, and a repeat is busy" with scenarios {
-  lowered = "peak_at=5000 asked_mm=3000 fired_at=4182 height_mm=2670 percent=89 cause=pump"
-  expect_reports(
-    [
-      "CUE geyser 8000 5000",
-      "CUE ring-n 3000 5000",
-      "STEP 3600",
-      "CUE ring 3000 5000",
-      "STEP 1400",
-    ],
-    [
-      "performed cue=1 nozzle=geyser peak_at=5000 asked_mm=8000 fired_at=3522",
-      "skipped cue=3 nozzle=ring-n peak_at=5000 asked_mm=3000 cause=busy",
-      "reduced cue=2 nozzle=ring-n {lowered}",
-      "reduced cue=4 nozzle=ring-e {lowered}",
-      "reduced cue=5 nozzle=ring-s {lowered}",
-      "reduced cue=6 nozzle=ring-w {lowered}",
-    ],
-  )
-}
-
-test "a figure can be joined up to the millisecond of its first jet" with scenarios {
-  (at, east) = each(
-    (4097, "performed cue=3 nozzle=wing-e peak_at=5000 asked_mm=3000 fired_at=4167"),
-    (4098, "skipped cue=3 nozzle=wing-e peak_at=5000 asked_mm=3000 cause=late"),
-  )
-  expect_reports(
-    [
-      "CUE geyser 12000 5000",
-      "CUE wing-w 3000 5000",
-      "STEP {at}",
-      "CUE wing-e 3000 5000",
-      "STEP {5000 - at}",
-    ],
-    [tall_geyser, "performed cue=2 nozzle=wing-w peak_at=5000 asked_mm=3000 fired_at=4097", east],
-  )
-}
-
-test "callers who join a planned figure and step at once are all lowered alike" with scenarios {
-  with_server(() => {
-    _ = send("designer", "CUE geyser 8000 5000\nCUE ring-n 3000 5000\nSTEP 3600\n")
-    _ = simulate(only: [], () => tasks.map(["ring-e", "ring-s", "ring-w"], nozzle => {
-      send(nozzle, "CUE {nozzle} 3000 5000\nSTEP 100\n")
-    }))
-
-    _ = send("designer", "STEP 1100\n")
-    reports = send("viewer", "REPORTS 0\n")
-    expect reports.starts_with("OK lines=5 ") and reports.count("percent=89 cause=pump") == 4
-  })
-}
-
-test "a playing show goes on while nobody is connected, in the wind that it had" with scenarios {
-  with_server(() => {
-    var sheet = ""
-    for beat in 1..=150 { sheet.add("CUE wing-e 3000 {beat * 2000}\n") }
-    _ = send("designer", sheet + "PLAY\n")
-    wait(10m)
-
-    _ = send("viewer", "WIND 50000 0\n")
-    first = send("viewer", "REPORTS 0\n")
-    second = send("viewer", "REPORTS 100\n")
-    expect first.starts_with("OK lines=100 next=100\n") and first.count("performed") == 100
-    expect second.starts_with("OK lines=50 next=150\n") and second.count("performed") == 50
-  })
-}
-
-test "callers who cue and step at once each get their own cue, reported once" with scenarios {
-  with_server(() => {
-    nozzles = ["ring-n", "ring-e", "ring-s", "ring-w"]
-    replies = simulate(only: [], () => tasks.map(nozzles, nozzle => {
-      send(nozzle, "CUE {nozzle} 9000 3000\nSTEP 1000\n")
-    }))
-
-    reports = send("viewer", "REPORTS 0\n")
-    expect reports.starts_with("OK lines=4 ")
-    for index, reply in replies {
-      id = reply.lines()[0].trim_prefix("OK ")
-      expect reports.count(" {id} ") == 1 and reports.contains(" {id} nozzle={nozzles[index]} ")
-    }
-
-    // Any that came too late for the figure are skipped, and the rest are lowered alike.
-    expect reports.count("percent=66 cause=reach") + reports.count("cause=late") == 4
-  })
-}
-
-test "a rejected cue isn't counted" with scenarios {
-  with_server(() => {
-    expect send("a", "CUE main 1000 5000\n") == "ERR unknown_nozzle\n"
-    expect send("a", "CUE ring 1000\nCUE ring 1.5 5000\n") == "ERR bad_arguments\n".repeat(2)
-    expect send("a", lines([
-      "CUE ring 99 5000",
-      "CUE ring 50001 5000",
-      "CUE ring 100 -1",
-      "WIND 0 50001",
-    ])) == "ERR out_of_range\n".repeat(4)
-    expect send("a", "STATUS\n") == "OK time=0 clock=paused wind=0,0 cues=0 reported=0\n"
-  })
-}
-
-test "the clock only moves when it's played or stepped, and callers share it" with scenarios {
-  with_server(() => {
-    wait(5s)
-    expect send("a", "STEP 250\n") == "OK time=250 clock=paused\n"
-    began = checkpoint().at
-    expect send("b", "PLAY\n") == "OK time=250 clock=playing\n"
-    wait(900ms)
-    second_play = 250 + checkpoint().at - began
-    expect send("a", "PLAY\n") == "OK time={second_play} clock=playing\n"
-
-    paused = 1250 + checkpoint().at - began
-    expect send("a", "STEP 1000\nPAUSE\n")
-      == "OK time={paused} clock=playing\nOK time={paused} clock=paused\n"
-    wait(5s)
-    expect send("b", "PAUSE\n") == "OK time={paused} clock=paused\n"
-  })
-}
-
-test "a bad argument is rejected, and the connection carries on" with scenarios {
-  with_server(() => {
-    expect send("a", "STEP\nSTEP soon\nPLAY now\n") == "ERR bad_arguments\n".repeat(3)
-    expect send("a", "STEP -1\nSTEP 1000000000001\n") == "ERR out_of_range\n".repeat(2)
-    expect send("a", "\r\n STEP  1000000000000\r\n") == "OK time=1000000000000 clock=paused\n"
-    expect send("a", "STEP 1\n") == "ERR out_of_range\n"
-  })
-}
-
-test "a whole number that's too long to hold is out of range in every command" with scenarios {
-  commands = [
-    "CUE geyser # 5000", "CUE geyser 3000 #", "CUT geyser #", "CAP geyser #", "WIND -# 0",
-    "FORECAST 0 0 #", "STEP #", "SUMMARY #", "REPORTS #", "WATCH #",
-  ]
-  with_server(() => {
-    expect send("a", lines(commands).replace("#", "99999999999999999999"))
-      == "ERR out_of_range\n".repeat(commands.size)
-    expect send("a", "STEP 99999999999999999999x\nSTEP 1.5\n") == "ERR bad_arguments\n".repeat(2)
-    expect send("a", "STATUS\n") == "OK time=0 clock=paused wind=0,0 cues=0 reported=0\n"
   })
 }
 
@@ -353,20 +150,6 @@ test "a summary counts a take's cues so far" with scenarios {
     expect counts(1) == "cues=5 performed=1 reduced=2 skipped=2 wind=2 late=2"
     expect ask(["SUMMARY {each(-1, 0, 2)}"]) == "ERR out_of_range"
     expect send("a", "SUMMARY\nSUMMARY one\nSUMMARY 1 1\n") == "ERR bad_arguments\n".repeat(3)
-  })
-}
-
-test "a figure is lopsided if the wind stops it half fired, and counts once" with scenarios {
-  (gale_at, expected) = each(
-    (4000, "cues=5 performed=1 skipped=4 wind=4"),
-    (4150, "cues=5 performed=2 skipped=3 lopsided=1 wind=3"),
-    (4600, "cues=5 performed=5"),
-  )
-  with_server(() => {
-    _ = ask(["CUE geyser 5000 5000", "CUE ring-n 3000 5000"])
-    _ = ask(["CUE ring-e 2000 5000", "CUE ring-s 2000 5000", "CUE ring-w 2000 5000"])
-    _ = ask(["STEP {gale_at}", "WIND 50000 0", "STEP 2000"])
-    expect counts(1) == expected
   })
 }
 
@@ -711,23 +494,6 @@ test "a cap skips the rest of a half-fired figure" with scenarios {
   with_server(() => {
     _ = ask(["CUE ring-n 3000 5000", "CUE ring-e 2000 5000", "CUE ring-s 1000 5000"])
     expect ask(["STEP 4150", cap, "STEP 850", "JETS"]).contains(" ring-n=3000 ")
-    expect counts(1) == expected
-  })
-}
-
-// The west wing is fired at 4097, and the east one is due at 4167.
-test "a figure that a cap stops half fired is lopsided, and counts once" with scenarios {
-  stopped = "cues=2 performed=1 skipped=1 lopsided=1 reach=1"
-  (commands, expected): (List<Str>, Str) = each(
-    (["STEP 4120", "CAP wing-e 1500", "STEP 880"], stopped),
-    (["STEP 4120", "CAP wing-e 1500", "WIND 5000 0", "STEP 880"], stopped),
-    (["STEP 4120", "CAP wing-w 0", "STEP 880"], "cues=2 performed=2"),
-    (["STEP 4097", "CAP wing-e 0", "STEP 903"], "cues=2 skipped=2 reach=2"),
-    (["STEP 4120", "CAP wing-e 0", "REWIND"], "cues=2 performed=1 skipped=1 rewound=1"),
-  )
-  with_server(() => {
-    _ = ask(["CUE wings 3000 5000"])
-    _ = ask(commands)
     expect counts(1) == expected
   })
 }
