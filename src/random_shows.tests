@@ -1,12 +1,19 @@
-// Random fountains, and scripts of cues and winds to play on them, for other tests to use.
+// Random fountains, and scripts of commands to play on them, for other tests to use.
 import random { Rng }
 import ./caps { Cap }
 import ./clock { ShowTime }
 import ./layout { Area, Basin, Drawing, Height, Layout, Name, Nozzle, Pump }
 import ./spray { Wind }
 
-pub type Action = cue(Frozen<Nozzle>, Height, ShowTime) | wind(Wind)
-pub data Timed { at: Int, action: Action }
+pub type Command =
+  | cue(Frozen<Nozzle>, Height, ShowTime)
+  | wind(Wind)
+  | cut(Name, ShowTime)
+  | forecast(Wind, ShowTime)
+  | cap(Name, Cap)
+
+// A script is a list of these, in order of time.
+pub data Timed { at: Int, command: Command }
 
 // By this time, every jet of a script has landed.
 pub const show_length = 14_000
@@ -94,7 +101,8 @@ fn random_area(edit rng: Rng, west: Int, south: Int) -> Area {
 
 fn random_percent(edit rng: Rng) -> Int { [0, 100, rng.below(30), rng.below(101)][rng.below(4)] }
 
-// Cues come early, late and out of order, on few enough beats that they often meet.
+// It has only cues and winds. The cues come early, late and out of order, on few enough beats that
+// they often meet.
 pub fn random_script(edit rng: Rng, fountain: Layout) -> List<Timed> {
   targets = fountain.nozzles.flat_map(nozzle => [nozzle.name, nozzle.group_name()])
   var script = List<Timed>()
@@ -104,7 +112,7 @@ pub fn random_script(edit rng: Rng, fountain: Layout) -> List<Timed> {
     for nozzle in fountain.nozzles_named(targets[rng.below(targets.size)]) {
       tallest = if rng.below(30) == 0 { 49_900 } else { nozzle.max_height_mm }
       height_mm = 100 + rng.below(tallest)
-      script.push(Timed { at, action: :cue(nozzle, height_mm, peak_at) })
+      script.push(Timed { at, command: :cue(nozzle, height_mm, peak_at) })
     }
   }
 
@@ -114,13 +122,16 @@ pub fn random_script(edit rng: Rng, fountain: Layout) -> List<Timed> {
     for _ in 0..2 * fountain.nozzles.size {
       nozzle = fountain.nozzles[rng.below(fountain.nozzles.size)]
       height_mm = 100 + rng.below(nozzle.max_height_mm / (1 + rng.below(8)))
-      script.push(Timed { at: peak_at - rng.below(2400), action: :cue(nozzle, height_mm, peak_at) })
+      script.push(Timed {
+        at: peak_at - rng.below(2400),
+        command: :cue(nozzle, height_mm, peak_at),
+      })
     }
   }
 
   for _ in 0..rng.below(2) * rng.below(30) {
     wind = Wind { east: rng.below(24_000) - 12_000, north: rng.below(24_000) - 12_000 }
-    script.push(Timed { at: rng.below(9000), action: :wind(wind) })
+    script.push(Timed { at: rng.below(9000), command: :wind(wind) })
   }
 
   script.sorted_by(timed => timed.at)
@@ -128,32 +139,31 @@ pub fn random_script(edit rng: Rng, fountain: Layout) -> List<Timed> {
 
 // ## Takes
 
-pub type Command = act(Action) | cut(Name, ShowTime) | forecast(Wind, ShowTime) | cap(Name, Cap)
-
-// One take's commands and their times, and when it's rewound.
-pub data Take { commands: List<(Int, Command)>, ends_at: Int }
+// One take's script, and when it's rewound.
+pub data Take { script: List<Timed>, ends_at: Int }
 
 // Each take cuts cues of its own and of earlier takes, before, while and after they're played.
 pub fn random_takes(edit rng: Rng, fountain: Layout) -> List<Take> {
   var takes = List<Take>(), cued = List<(Frozen<Nozzle>, ShowTime)>()
   for index in 0..3 {
-    script = random_script(edit rng, fountain).filter(_ => index == 0 or rng.below(4) == 0)
-    var commands: List<(Int, Command)> = script.map(timed => (timed.at, :act(timed.action)))
+    var script = random_script(edit rng, fountain).filter(_ => index == 0 or rng.below(4) == 0)
     for timed in script {
-      if timed.action is :cue(nozzle, _, peak_at) { cued.push((nozzle, peak_at)) }
+      if timed.command is :cue(nozzle, _, peak_at) { cued.push((nozzle, peak_at)) }
     }
 
     for _ in 0..rng.below(1 + cued.size / 3) {
       (nozzle, peak_at) = cued[rng.below(cued.size)]
       name = if rng.below(3) == 0 { nozzle.group_name() } else { nozzle.name }
-      commands.push((max(peak_at - rng.below(2400) + 200, 0), :cut(name, peak_at)))
+      at = max(peak_at - rng.below(2400) + 200, 0)
+      script.push(Timed { at, command: :cut(name, peak_at) })
     }
 
     // These are often for the same time as each other, or for the present.
     for _ in 0..rng.below(12) {
       wind = Wind { east: rng.below(24_000) - 12_000, north: rng.below(24_000) - 12_000 }
       time = if rng.below(2) == 0 { 900 * rng.below(10) } else { rng.below(9000) }
-      commands.push(([0, time, rng.below(9000)][rng.below(3)], :forecast(wind, time)))
+      at = [0, time, rng.below(9000)][rng.below(3)]
+      script.push(Timed { at, command: :forecast(wind, time) })
     }
 
     // Half of the takes have caps, which come while a cue is being planned and fired.
@@ -162,12 +172,12 @@ pub fn random_takes(edit rng: Rng, fountain: Layout) -> List<Take> {
       name = if rng.below(3) == 0 { nozzle.group_name() } else { nozzle.name }
       reach = nozzle.max_height_mm
       cap = [0, reach, 50_000, rng.below(reach), rng.below(reach)][rng.below(5)]
-      commands.push((max(peak_at - rng.below(2400), 0), :cap(name, cap)))
+      script.push(Timed { at: max(peak_at - rng.below(2400), 0), command: :cap(name, cap) })
     }
 
     ends_at = if rng.below(2) == 0 { show_length } else { rng.below(10_000) }
-    commands.retain(((at, _)) => at <= ends_at)
-    takes.push(Take { commands: commands.sorted_by(((at, _)) => at), ends_at })
+    script.retain(timed => timed.at <= ends_at)
+    takes.push(Take { script: script.sorted_by(timed => timed.at), ends_at })
   }
 
   takes

@@ -4,7 +4,7 @@ import ./clock { ShowTime }
 import ./jet { CueId, Jet }
 import ./layout { Area, Drawing, Height, Nozzle }
 import ./model { Model, volume_at }
-import ./random_shows { Timed, Venue, random_layout, random_script, show_length }
+import ./random_shows { Command, Timed, Venue, random_layout, random_script, show_length }
 import ./report { Cause }
 import ./samples { atrium }
 
@@ -124,24 +124,47 @@ test "a repeated cue is skipped, and so is one whose moment has come" {
 // These hold whole shows to the rules in NOTES.md. They judge by what callers are told, with
 // physics of their own in floating point.
 
-// Plays a script, and calls `look` every `poll_ms`.
-fn perform(fountain: Layout, script: [Timed], poll_ms: Int, look: fn(Show)) -> Show {
-  var show = Show(fountain), next = 0
+// Plays a script to the end of the show. `carry_out` is given each command once the show has got to
+// its time, and `look` is called every `poll_ms`.
+fn Show.play(
+  edit self,
+  script: [Timed],
+  carry_out: fn(edit Show, Command),
+  poll_ms: Int = show_length,
+  look: fn(Show) = look_away,
+) {
+  var next = 0
   for time in 0..=show_length by poll_ms {
     while script.get(next) is some(timed) and timed.at <= time {
-      while show.step_toward(timed.at) {}
-      match timed.action {
-        :cue(nozzle, height_mm, peak_at) => _ = show.add_next(nozzle, height_mm, peak_at)
-        :wind(wind) => show.set_wind(wind)
-      }
-
+      while @step_toward(timed.at) {}
+      carry_out(edit self, timed.command)
       next += 1
     }
 
-    while show.step_toward(time) {}
-    look(show)
+    while @step_toward(time) {}
+    look(self)
   }
+}
 
+fn look_away(_show: Show) {}
+
+// A cue is for this show's own nozzle of that name.
+fn Show.carry_out(edit self, command: Command) {
+  match command {
+    :cue(nozzle, height_mm, peak_at) => @cue(nozzle.name, height_mm, peak_at)
+    :wind(wind) => @set_wind(wind)
+    :cut(_, _) | :forecast(_, _) | :cap(_, _) => panic("only the server's scenes play whole takes")
+  }
+}
+
+fn perform(
+  fountain: Layout,
+  script: [Timed],
+  poll_ms: Int = show_length,
+  look: fn(Show) = look_away,
+) -> Show {
+  var show = Show(fountain)
+  show.play(script, Show.carry_out, poll_ms, look)
   show
 }
 
@@ -161,7 +184,7 @@ fn rise_seconds(height_mm: Int) -> F64 { (2.0 * F64(height_mm) / 9810.0).sqrt() 
 fn wind_at(script: [Timed], time: Int) -> Wind {
   var wind = Wind {}
   for timed in script {
-    if timed.at <= time and timed.action is :wind(latest) { wind = latest }
+    if timed.at <= time and timed.command is :wind(latest) { wind = latest }
   }
 
   wind
@@ -198,8 +221,8 @@ test "every cue is reported once, and every jet is dry, on time and in step with
   var rng = random.new(seed)
   fountain = random_layout(edit rng, each(Venue.all))
   script = random_script(edit rng, fountain)
-  show = perform(fountain, script, show_length, _ => {})
-  arrivals = script.filter(timed => timed.action is :cue(_, _, _)).map(timed => timed.at)
+  show = perform(fountain, script)
+  arrivals = script.filter(timed => timed.command is :cue(_, _, _)).map(timed => timed.at)
   expect show.all_reports().map(report => Int(report.cue().id)).sorted()
     == List.filled_by(arrivals.size, index => index + 1)
 
@@ -217,46 +240,36 @@ test "every cue is reported once, and every jet is dry, on time and in step with
 test "in a steady wind, a figure that's cued at once is fired whole or not at all" (seed: u64) {
   var rng = random.new(seed)
   fountain = random_layout(edit rng, each(Venue.all))
-  var script: List<Timed> = [Timed { at: 0, action: :wind(Wind { east: rng.below(12_000) }) }]
+  var script: List<Timed> = [Timed { at: 0, command: :wind(Wind { east: rng.below(12_000) }) }]
   for beat in 0..16 {
     for nozzle in fountain.nozzles {
-      script.push(Timed { at: 0, action: :cue(nozzle, 100 + rng.below(6000), beat * 600) })
+      script.push(Timed { at: 0, command: :cue(nozzle, 100 + rng.below(6000), beat * 600) })
     }
   }
 
-  show = perform(fountain, script, show_length, _ => {})
+  show = perform(fountain, script)
   jets = show.fired_jets()
   for report in show.all_reports() {
     if report is :skipped(cue, _) { expect not jets.any(jet => is_same_figure(jet.cue, cue)) }
   }
 }
 
-// Plays a script, and returns the cues that got into their figures. Any other cue has to have been
-// a repeat, or have come after its moment or after a report of its figure.
-fn Show.admit_all(edit self, script: [Timed]) -> List<Cue> {
-  var members = List<Cue>()
-  for timed in script {
-    while @step_toward(timed.at) {}
-    match timed.action {
-      :wind(wind) => @set_wind(wind)
-      :cue(nozzle, height_mm, peak_at) => {
-        before = @all_reports()
-        cue = @add_next(nozzle, height_mm, peak_at)
-        made = @all_reports()[before.size..]
-        mates = members.filter(other => is_same_figure(other, cue))
-        if peak_at <= timed.at or before.any(report => mates.has(report.cue())) {
-          expect made == [:skipped(cue, :late)]
-        } else if mates.any(other => other.nozzle == nozzle) {
-          expect made == [:skipped(cue, :busy)]
-        } else {
-          expect made == []
-          members.push(cue)
-        }
-      }
-    }
+// Carries out a command, and adds its cue to `members` if that got into its figure. Any other cue
+// has to have been a repeat, or have come after its moment or after a report of its figure.
+fn Show.admit(edit self, command: Command, edit members: List<Cue>) {
+  :cue(nozzle, height_mm, peak_at) = command else return @carry_out(command)
+  before = @all_reports()
+  cue = @add_next(nozzle, height_mm, peak_at)
+  made = @all_reports()[before.size..]
+  mates = members.filter(other => is_same_figure(other, cue))
+  if peak_at <= @stage.now or before.any(report => mates.has(report.cue())) {
+    expect made == [:skipped(cue, :late)]
+  } else if mates.any(other => other.nozzle == nozzle) {
+    expect made == [:skipped(cue, :busy)]
+  } else {
+    expect made == []
+    members.push(cue)
   }
-
-  members
 }
 
 test "a cue shares its figure's fate, if it comes before any of that is fired or skipped" (
@@ -265,9 +278,8 @@ test "a cue shares its figure's fate, if it comes before any of that is fired or
   var rng = random.new(seed)
   fountain = random_layout(edit rng, each(Venue.all))
   script = random_script(edit rng, fountain)
-  var show = Show(fountain)
-  members = show.admit_all(script)
-  while show.step_toward(show_length) {}
+  var show = Show(fountain), members = List<Cue>()
+  show.play(script, (so_far, command) => so_far.admit(command, edit members))
 
   // A figure is only fired in part if the wind has changed since its first jet.
   jets = show.fired_jets()
@@ -277,7 +289,7 @@ test "a cue shares its figure's fate, if it comes before any of that is fired or
         and jets.first_where(jet => is_same_figure(jet.cue, cue)) is some(first) {
       expect cause == :wind
       expect script.any(
-        timed => timed.action is :wind(_) and first.fires_at() < timed.at < cue.peak_at
+        timed => timed.command is :wind(_) and first.fires_at() < timed.at < cue.peak_at
       )
     }
   }
@@ -314,7 +326,7 @@ test "polling doesn't change the show, and sees on each beat just what was repor
   var rng = random.new(seed)
   fountain = random_layout(edit rng, each(Venue.all))
   script = random_script(edit rng, fountain)
-  unwatched = perform(fountain, script, show_length, _ => {})
+  unwatched = perform(fountain, script)
   jets = unwatched.fired_jets()
   watched = perform(fountain, script, 40, so_far => {
     stage = so_far.stage
@@ -344,9 +356,10 @@ test "every report, height and basin level is the same as the plain model's" (se
   _ = perform(fountain, script, 125, show => {
     while script.get(next) is some(timed) and timed.at <= show.stage.now {
       model.live_until(timed.at)
-      match timed.action {
+      match timed.command {
         :cue(nozzle, height_mm, peak_at) => model.cue(nozzle.value, height_mm, peak_at)
         :wind(wind) => model.wind = wind
+        else => panic("a random script has only cues and winds")
       }
 
       next += 1
@@ -368,7 +381,7 @@ test "random shows meet every outcome and every cause" {
   for seed in 0..200 {
     var rng = random.new(u64(seed))
     fountain = random_layout(edit rng, venue)
-    show = perform(fountain, random_script(edit rng, fountain), show_length, _ => {})
+    show = perform(fountain, random_script(edit rng, fountain))
     seen.extend(show.all_reports().map(report => match report {
       :performed(_) => "performed"
       :reduced(_, cause) => "reduced {cause.name}"
@@ -402,19 +415,7 @@ test "a show that's capped from the start is the same as one with shorter nozzle
     nozzles,
   }
 
-  expect capped.play_by_name(script) == Show(Layout(drawing)).play_by_name(script)
-}
-
-// Plays a script on this show's own nozzles, and returns the reports' text.
-fn Show.play_by_name(take self, script: [Timed]) -> List<Text> {
-  for timed in script {
-    while @step_toward(timed.at) {}
-    match timed.action {
-      :cue(nozzle, height_mm, peak_at) => @cue(nozzle.name, height_mm, peak_at)
-      :wind(wind) => @set_wind(wind)
-    }
-  }
-
-  while @step_toward(show_length) {}
-  @all_reports().map(report => "{report}")
+  capped.play(script, Show.carry_out)
+  expect capped.all_reports().map(report => "{report}")
+    == perform(Layout(drawing), script).all_reports().map(report => "{report}")
 }

@@ -6,7 +6,7 @@ import ../layout { Drawing, Layout }
 import ../main
 import ../model { Model, volume_at }
 import ../random_shows {
-  Command, Take, Venue, random_layout, random_script, random_takes, show_length,
+  Command, Take, Timed, Venue, random_layout, random_script, random_takes, show_length,
 }
 import ./helpers { field_names, read_reports, send }
 
@@ -56,11 +56,11 @@ fn Transcript.step_to(edit self, time: Int) {
 
 fn Transcript.carry_out(edit self, command: Command) {
   match command {
-    :act(:cue(nozzle, height_mm, peak_at)) => {
+    :cue(nozzle, height_mm, peak_at) => {
       @model.cue(nozzle.value, height_mm, peak_at)
       @add("CUE {nozzle.name} {height_mm} {peak_at}", "OK cue={@model.reports.size}")
     }
-    :act(:wind(wind)) => {
+    :wind(wind) => {
       @model.wind = wind
       @add("WIND {wind.east} {wind.north}", "OK time={@model.now}")
     }
@@ -80,6 +80,15 @@ fn Transcript.carry_out(edit self, command: Command) {
   }
 
   @poll()
+}
+
+fn Transcript.play(edit self, given: Take) {
+  for Timed { at, command } in given.script {
+    @step_to(at)
+    @carry_out(command)
+  }
+
+  @step_to(given.ends_at)
 }
 
 fn Transcript.rewind(edit self) {
@@ -133,12 +142,7 @@ test "over the wire, a random show is just as the plain model has it" (seed: u64
   var rng = random.new(seed)
   fountain = random_layout(edit rng, each(Venue.all))
   var transcript = Transcript(fountain)
-  for timed in random_script(edit rng, fountain) {
-    transcript.step_to(timed.at)
-    transcript.carry_out(:act(timed.action))
-  }
-
-  transcript.step_to(show_length)
+  transcript.play(Take { script: random_script(edit rng, fountain), ends_at: show_length })
   transcript.check_on_server()
 }
 
@@ -146,14 +150,9 @@ fn random_rehearsal(seed: u64, venue: Venue) -> Transcript {
   var rng = random.new(seed)
   fountain = random_layout(edit rng, venue)
   var transcript = Transcript(fountain)
-  for index, Take { commands, ends_at } in random_takes(edit rng, fountain) {
+  for index, next in random_takes(edit rng, fountain) {
     if index > 0 { transcript.rewind() }
-    for (at, command) in commands {
-      transcript.step_to(at)
-      transcript.carry_out(command)
-    }
-
-    transcript.step_to(ends_at)
+    transcript.play(next)
   }
 
   transcript
