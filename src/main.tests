@@ -33,6 +33,20 @@ test "a rehearsal: cue, step, poll and read the account" with scenarios {
   })
 }
 
+test "a server that can't start says why by its exit code, and leaves another alone"
+    with scenarios {
+  (arguments, exit_code) = each(
+    ("--listen 127.0.0.1:8090", 1),
+    ("", 2),
+    ("--listen 127.0.0.1:8091 --layout missing.json", 2),
+  )
+  with_server(() => {
+    second = scenarios.run_command(arguments)
+    expect second.exit_code == exit_code and not second.stdout.contains("listening")
+    expect send("a", "STATUS\n") == "OK time=0 clock=paused wind=0,0 cues=0 reported=0\n"
+  })
+}
+
 // ## Layouts
 
 const pond = """

@@ -1,12 +1,13 @@
 #!/usr/bin/env python3
 """Each watcher gets every report, or is turned away as it connects."""
 import concurrent.futures
+import contextlib
 import random
 import resource
 import selectors
 import zlib
 
-from harness import ATRIUM, Caller, crowded_cues, every_two_seconds, fountain, server, warnings
+from harness import ATRIUM, Caller, crowded_cues, every_two_seconds, fountain, server, soon, warnings
 
 TURNED_AWAY = "ERR too_many_connections"
 
@@ -66,6 +67,20 @@ def checksum_of_pages(caller, count):
     return checksum
 
 
+def is_let_in():
+    with contextlib.closing(Caller()) as caller:
+        return caller.ask("PAUSE") != TURNED_AWAY
+
+
+def a_place_is_only_free_once_its_caller_has_gone():
+    with server(ATRIUM, memory_mb=16) as first:
+        callers = [first] + [Caller() for _ in range(111)]
+        assert {caller.ask("PAUSE") for caller in callers} == {"OK time=0 clock=paused"}
+        assert Caller().read() == TURNED_AWAY
+        first.close()
+        assert soon(is_let_in)
+
+
 def a_crowd_watches_a_full_sheet(count):
     with server(ATRIUM, memory_mb=16) as designer:
         assert designer.ask_all(every_two_seconds("geyser", 16_384))[-1] == "OK cue=16384"
@@ -109,6 +124,7 @@ def any_crowd_leaves_room_for_the_show(rng):
             caller.close()
 
 
+a_place_is_only_free_once_its_caller_has_gone()
 a_crowd_watches_a_full_sheet(300)
 a_crowd_watches_a_full_sheet(500)
 for seed in range(8):

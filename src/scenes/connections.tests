@@ -16,6 +16,26 @@ test "a line that isn't a command closes the connection" with scenarios {
   })
 }
 
+test "a command in lower case, a comment and a line that isn't UTF-8 are unknown" with scenarios {
+  spoiled = concat(["CUE geyser", [0xFF], " 3000 5000\n"])
+  with_server(() => {
+    for index, line in [copy "status\n".bytes, copy "# intro\n".bytes, spoiled] {
+      reply = write_bytes("caller-{index}", line, 1s)
+      expect reply.bytes() == "ERR unknown_command\n" and reply.is_closed()
+    }
+
+    expect number_in(ask(["STATUS"]), "cues") == 0
+  })
+}
+
+test "a number is out of range up to the line limit, and then its line is too long" with scenarios {
+  with_server(() => {
+    expect send("a", "STEP {"9".repeat(251)}\n") == "ERR out_of_range\n"
+    long = write_bytes("a", "STEP {"9".repeat(252)}\n", 1s)
+    expect long.bytes() == "ERR line_too_long\n" and long.is_closed()
+  })
+}
+
 test "a last line with no newline is refused, unless it's blank" with scenarios {
   (last, reply) = each(("CUE geyser 10000 9000", "ERR unfinished_line\n"), ("   ", ""))
   with_server(() => {
