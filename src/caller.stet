@@ -4,6 +4,7 @@ import net
 import tasks
 import server/listener { Connection, EndReason }
 import ./held_lines { HeldLines }
+import ./protocol { Rejection }
 import ./visit { Register, Visit }
 
 const max_line_size = 256
@@ -74,7 +75,7 @@ fn Caller.take_held_line(edit self) -> List<u8>? {
 // fails again if nothing is left, or if the listener has shut the caller out for speaking HTTP.
 pub fn Caller.refuse_unfinished_line(edit self, edit connection: Connection) {
   rest = connection.read_some(max_line_size + 1)
-  if not rest.trim().is_empty() { @refuse("unfinished_line") }
+  if not rest.trim().is_empty() { @refuse(:unfinished_line) }
 }
 
 // ## Writing
@@ -91,9 +92,9 @@ pub fn Caller.reply(edit self, text: Str) {
   @tell(text)
 }
 
-pub fn Caller.refuse(edit self, error_name: Str) {
+pub fn Caller.refuse(edit self, rejection: Rejection) {
   @has_had_error = true
-  @tell("ERR {error_name}")
+  @tell(rejection.reply())
 }
 
 // Goes on reading while it waits, since the caller may not read until it has sent everything.

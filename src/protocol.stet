@@ -21,14 +21,21 @@ pub type Request =
   | watch(after: Size)
   | summary(take_number: Size)
 
-// Why a request was rejected. The caller gets "ERR" and the case's name.
+// Every error that a caller can be sent.
 pub type Rejection =
-  | unknown_command
   | bad_arguments
   | out_of_range
   | unknown_nozzle
   | unknown_cue
   | too_many_cues
+
+  // The connection is closed after each of these.
+  | unknown_command
+  | line_too_long
+  | unfinished_line
+  | too_many_connections
+
+pub fn Rejection.reply(self) -> Text { "ERR {@name}" }
 
 pub fn parse(line: [u8]) -> Request {
   text = line.utf8() else fail Rejection.unknown_command

@@ -34,7 +34,7 @@ fn converse(edit caller: Caller, edit connection: Connection) {
   answer_commands(edit caller, edit connection) catch reason {
     match reason {
       :closed => caller.refuse_unfinished_line(edit connection)
-      :too_long => caller.refuse("line_too_long")
+      :too_long => caller.refuse(:line_too_long)
       else => fail reason
     }
   }
@@ -46,7 +46,7 @@ fn answer_commands(edit caller: Caller, edit connection: Connection) {
   var line = caller.read_command(edit connection)
   loop {
     watch_from = handle_request(edit caller, protocol.parse(line)) catch Rejection(rejection) {
-      caller.refuse(rejection.name)
+      caller.refuse(rejection)
 
       // The caller may be speaking some other protocol.
       if rejection is :unknown_command { return }
@@ -99,5 +99,7 @@ fn send_reports_until_command(
 
 // The listener calls this whenever a connection ends, unless handle_connection returned normally.
 pub fn send_goodbye(socket: net.Conn, reason: listener.EndReason) {
-  if reason is :full { _ = Net.write(socket, "ERR too_many_connections\n") }
+  if reason is :full {
+    _ = Net.write(socket, "{Rejection.too_many_connections.reply()}\n")
+  }
 }
