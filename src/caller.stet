@@ -8,8 +8,16 @@ import ./protocol { Rejection }
 import ./visit { Register, Visit }
 
 const max_line_size = 256
-const piece_size = 4 << 10  // Input is held, and replies are sent, about this much at a time.
-const patience = 60s        // How long a caller has to take what it's sent.
+const piece_size = 4 << 10  // Input is read ahead, and held, about this much at a time.
+const batch_size = 4 << 10  // Replies are sent once this much has gathered.
+
+// A watcher that isn't reading keeps its place, so long as it has sent less than this. It can't be
+// more than `piece_size`, since a whole piece is held.
+const stalled_watcher_input_limit = 4 << 10
+
+pub const idle_timeout = 60s  // How long a caller may be silent, unless it's watching.
+const stall_timeout = 60s     // How long replies may wait, with none read and no more lines taken.
+const close_timeout = 60s     // How long a caller has to close, once it has been sent an error.
 
 pub type Caller {
   visit: Visit,
@@ -50,14 +58,14 @@ pub fn Caller.read_command_or(
   line = try (@take_held_line() else connection.read_line_or(max_line_size, news, has_news))
   if line.trim().is_empty() { return none }
   @is_watching = false
-  connection.idle_timeout = patience
+  connection.idle_timeout = idle_timeout
   line
 }
 
 // Replies are gathered while more lines are at hand, but none is kept back during a wait.
 fn Caller.prepare_to_read(edit self, edit connection: Connection) {
   has_line = @held.size > 0 or connection.buffered().has('\n')
-  if not has_line or @unsent.size >= piece_size { @flush(edit connection) }
+  if not has_line or @unsent.size >= batch_size { @flush(edit connection) }
 
   // A shutdown doesn't wait for a connection that is between requests.
   if @held.size == 0 and @unsent.is_empty() { connection.mark_idle() }
@@ -108,7 +116,7 @@ pub fn Caller.flush(edit self, edit connection: Connection) {
     sent += count
     if count > 0 or @read_ahead(edit connection) {
       last_progress = Clock.monotonic()
-    } else if Clock.monotonic() - last_progress < patience or @is_only_watching(connection) {
+    } else if Clock.monotonic() - last_progress < stall_timeout or @is_only_watching(connection) {
       @wait_for_socket(connection)
     } else {
       fail EndReason.aborted
@@ -118,7 +126,7 @@ pub fn Caller.flush(edit self, edit connection: Connection) {
 
 // TCP can hide a slow reader's progress for minutes, and a watcher mustn't be cut off for that.
 fn Caller.is_only_watching(self, connection: Connection) -> Bool {
-  @is_watching and @held.size == 0 and connection.buffered_size() < piece_size
+  @is_watching and @held.size == 0 and connection.buffered_size() < stalled_watcher_input_limit
 }
 
 // Returns whether there was any input, and room for it.
@@ -170,16 +178,16 @@ pub fn Caller.leave(take self, edit connection: Connection, reason: EndReason) {
 
   @held = HeldLines()
   @visit.set_held(0)
-  if reason is :closed and @has_had_error { wait_for_goodbye(edit connection) }
+  if reason is :closed and @has_had_error { wait_for_close(edit connection) }
   has_lost_error = @has_had_error and (reason is :aborted or has_left_output(connection))
   if not has_lost_lines and not has_lost_error { (take @visit).end_quietly() }
 }
 
 // A caller that closes with replies unread resets the connection, and this waits to see if it will.
-fn wait_for_goodbye(edit connection: Connection) {
+fn wait_for_close(edit connection: Connection) {
   socket = connection.socket
   Net.shutdown(socket)
-  tasks.limit_waits(patience, () => {
+  tasks.limit_waits(close_timeout, () => {
     loop {
       connection.mark_idle()
       _ = connection.read_some(piece_size) catch _ { break }

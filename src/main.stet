@@ -40,7 +40,7 @@ fn main() {
       talk.options(room.connections),
       port => Console.line("listening on {address.line_with_port(port)}"),
       connection => talk.handle_connection(edit connection),
-      talk.send_goodbye,
+      talk.turn_away_if_full,
       background: rehearsal.keep_up,
     )
     if not has_listened { tasks.quit(1) }

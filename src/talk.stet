@@ -2,7 +2,7 @@
 import net
 import tasks
 import server/listener { Connection }
-import ./caller { Caller }
+import ./caller { Caller, idle_timeout }
 import ./protocol { Rejection, Request }
 import ./rehearsal
 
@@ -12,6 +12,7 @@ pub fn options(max_connections: Size) -> listener.Options {
   wanted = listener.Options {
     max_connections,
     evict_when_full: :never,  // A caller that has been let in keeps its place.
+    idle_timeout,
     shutdown_timeout: 4s,
     files_per_connection: 0,
   }
@@ -98,7 +99,7 @@ fn send_reports_until_command(
 }
 
 // The listener calls this whenever a connection ends, unless handle_connection returned normally.
-pub fn send_goodbye(socket: net.Conn, reason: listener.EndReason) {
+pub fn turn_away_if_full(socket: net.Conn, reason: listener.EndReason) {
   if reason is :full {
     _ = Net.write(socket, "{Rejection.too_many_connections.reply()}\n")
   }
