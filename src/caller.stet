@@ -3,9 +3,9 @@
 import net
 import tasks
 import server/listener { Connection, EndReason }
-import ./held_lines { HeldLines }
+import ./held_lines { HeldInput, HeldLines }
 import ./protocol { Rejection }
-import ./visit { Register, Visit }
+import ./visit { Visit }
 
 const max_line_size = 256
 const piece_size = 4 << 10  // Input is read ahead, and held, about this much at a time.
@@ -64,16 +64,15 @@ pub fn Caller.read_command_or(
 
 // Replies are gathered while more lines are at hand, but none is kept back during a wait.
 fn Caller.prepare_to_read(edit self, edit connection: Connection) {
-  has_line = @held.size > 0 or connection.buffered().has('\n')
+  has_line = not @held.is_empty() or connection.buffered().has('\n')
   if not has_line or @unsent.size >= batch_size { @flush(edit connection) }
 
   // A shutdown doesn't wait for a connection that is between requests.
-  if @held.size == 0 and @unsent.is_empty() { connection.mark_idle() }
+  if @held.is_empty() and @unsent.is_empty() { connection.mark_idle() }
 }
 
 fn Caller.take_held_line(edit self) -> List<u8>? {
   line = try @held.take_line()
-  @visit.set_held(@held.size)
   if line.size > max_line_size { fail EndReason.too_long }
   if not tasks.yield_now() { fail EndReason.aborted }
   line
@@ -126,12 +125,12 @@ pub fn Caller.flush(edit self, edit connection: Connection) {
 
 // TCP can hide a slow reader's progress for minutes, and a watcher mustn't be cut off for that.
 fn Caller.is_only_watching(self, connection: Connection) -> Bool {
-  @is_watching and @held.size == 0 and connection.buffered_size() < stalled_watcher_input_limit
+  @is_watching and @held.is_empty() and connection.buffered_size() < stalled_watcher_input_limit
 }
 
 // Returns whether there was any input, and room for it.
 fn Caller.read_ahead(edit self, edit connection: Connection) -> Bool {
-  if connection.buffered_size() >= piece_size and Register.has_room() {
+  if connection.buffered_size() >= piece_size and HeldInput.has_room() {
     // An unfinished line stays in the buffer, unless it's too long already, even for a CR.
     input = connection.buffered()
     unfinished = input.cut_last('\n').1 else input
@@ -142,7 +141,6 @@ fn Caller.read_ahead(edit self, edit connection: Connection) -> Bool {
     }
 
     @held.add(input[..size])
-    @visit.set_held(@held.size)
     connection.skip(size)
   }
 
@@ -173,11 +171,10 @@ pub fn Caller.leave(take self, edit connection: Connection, reason: EndReason) {
 
     // A reset drops what the caller had yet to send. But it's also how a watcher usually leaves.
     :aborted if not @is_watching => true
-    else => @held.size > 0 or has_unread_input(connection)
+    else => not @held.is_empty() or has_unread_input(connection)
   }
 
   @held = HeldLines()
-  @visit.set_held(0)
   if reason is :closed and @has_had_error { wait_for_close(edit connection) }
   has_lost_error = @has_had_error and (reason is :aborted or has_left_output(connection))
   if not has_lost_lines and not has_lost_error { (take @visit).end_quietly() }

@@ -9,6 +9,7 @@ import tasks
 import server/config
 import server/listener
 import ./budget
+import ./held_lines { HeldInput, Room }
 import ./layout { Drawing, Layout }
 import ./rehearsal { Shared }
 import ./talk
@@ -32,12 +33,14 @@ fn load_layout(file: cli.File?) -> Layout {
 // The exit code is 2 for a bad option or layout, and 1 for any other failure.
 fn main() {
   Options { listen: address, layout: file } = cli.read<Options>("fountain")
-  room = budget.for_this_process()
-  with Shared = rehearsal.new(load_layout(file), room.cues), Register = Visits(room.held_bytes) {
+  limits = budget.for_this_process()
+  with Shared = rehearsal.new(load_layout(file), limits.cues),
+      HeldInput = Room(limits.held_bytes),
+      Register = Visits() {
     has_listened = listener.serve(
       address.host,
       address.port,
-      talk.options(room.connections),
+      talk.options(limits.connections),
       port => Console.line("listening on {address.line_with_port(port)}"),
       connection => talk.handle_connection(edit connection),
       talk.turn_away_if_full,
