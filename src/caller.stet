@@ -1,42 +1,31 @@
-// One caller's side of a conversation: the lines that it sends, what it's sent back, and whether
-// any of that was lost when it left.
-import net
+// One caller's side of a conversation: the commands that it sends, and what it's sent back.
 import tasks
 import server/listener { Connection, EndReason }
-import ./held_lines { HeldInput, HeldLines }
+import ./inbox { Inbox }
+import ./outbox { Outbox }
 import ./protocol { Rejection }
 import ./visit { Visit }
 
-const max_line_size = 256
-const piece_size = 4 << 10  // Input is read ahead, and held, about this much at a time.
-const batch_size = 4 << 10  // Replies are sent once this much has gathered.
-
-// A watcher that isn't reading keeps its place, so long as it has sent less than this. It can't be
-// more than `piece_size`, since a whole piece is held.
-const stalled_watcher_input_limit = 4 << 10
-
 pub const idle_timeout = 60s  // How long a caller may be silent, unless it's watching.
-const stall_timeout = 60s     // How long replies may wait, with none read and no more lines taken.
 const close_timeout = 60s     // How long a caller has to close, once it has been sent an error.
 
 pub type Caller {
   visit: Visit,
-  held: HeldLines = HeldLines(),  // These come before what's in the connection's own buffer.
-  unsent: Text = "",
-  has_finished_sending: Bool = false,
+  inbox: Inbox = Inbox(),
+  outbox: Outbox = Outbox(),
   is_watching: Bool = false,
   has_had_error: Bool = false,
 }
 
 pub fn Caller.new() -> Caller { Caller { visit: Visit() } }
 
-// ## Reading
+// ## Commands
 
 // Returns the next line that isn't blank.
 pub fn Caller.read_command(edit self, edit connection: Connection) -> List<u8> {
   loop {
     @prepare_to_read(edit connection)
-    line = @take_held_line() else connection.read_line(max_line_size)
+    line = @inbox.read_line(edit connection)
     if not line.trim().is_empty() { return line }
   }
 }
@@ -55,7 +44,7 @@ pub fn Caller.read_command_or(
   has_news: concurrent nonblocking fn() -> Bool,
 ) -> List<u8>? {
   @prepare_to_read(edit connection)
-  line = try (@take_held_line() else connection.read_line_or(max_line_size, news, has_news))
+  line = try @inbox.read_line_or(edit connection, news, has_news)
   if line.trim().is_empty() { return none }
   @is_watching = false
   connection.idle_timeout = idle_timeout
@@ -64,34 +53,16 @@ pub fn Caller.read_command_or(
 
 // Replies are gathered while more lines are at hand, but none is kept back during a wait.
 fn Caller.prepare_to_read(edit self, edit connection: Connection) {
-  has_line = not @held.is_empty() or connection.buffered().has('\n')
-  if not has_line or @unsent.size >= batch_size { @flush(edit connection) }
+  if not @inbox.has_line(connection) or @outbox.has_full_batch() { @flush(edit connection) }
 
   // A shutdown doesn't wait for a connection that is between requests.
-  if @held.is_empty() and @unsent.is_empty() { connection.mark_idle() }
+  if not @inbox.holds_lines() and @outbox.is_empty() { connection.mark_idle() }
 }
 
-fn Caller.take_held_line(edit self) -> List<u8>? {
-  line = try @held.take_line()
-  if line.size > max_line_size { fail EndReason.too_long }
-  if not tasks.yield_now() { fail EndReason.aborted }
-  line
-}
-
-// A last line with no newline may have been cut short, so it isn't carried out. The read
-// fails again if nothing is left, or if the listener has shut the caller out for speaking HTTP.
-pub fn Caller.refuse_unfinished_line(edit self, edit connection: Connection) {
-  rest = connection.read_some(max_line_size + 1)
-  if not rest.trim().is_empty() { @refuse(:unfinished_line) }
-}
-
-// ## Writing
+// ## Replies
 
 // Adds a line to those that the next flush will send.
-pub fn Caller.tell(edit self, line: Str) {
-  @unsent.add(line)
-  @unsent.push('\n')
-}
+pub fn Caller.tell(edit self, line: Str) { @outbox.add(line) }
 
 // Tells it the reply to a command that has been carried out.
 pub fn Caller.reply(edit self, text: Str) {
@@ -104,62 +75,8 @@ pub fn Caller.refuse(edit self, rejection: Rejection) {
   @tell(rejection.reply())
 }
 
-// Goes on reading while it waits, since the caller may not read until it has sent everything.
-// `Connection.send_while_reading` does too, but its limit is for one caller, and not for them all.
 pub fn Caller.flush(edit self, edit connection: Connection) {
-  output = replace(edit @unsent, "")
-  var sent = 0, last_progress = Clock.monotonic()
-  while sent < output.size {
-    :sent(count) =
-      Net.write_some(connection.socket, output.bytes[sent..]) else fail EndReason.aborted
-    sent += count
-    if count > 0 or @read_ahead(edit connection) {
-      last_progress = Clock.monotonic()
-    } else if Clock.monotonic() - last_progress < stall_timeout or @is_only_watching(connection) {
-      @wait_for_socket(connection)
-    } else {
-      fail EndReason.aborted
-    }
-  }
-}
-
-// TCP can hide a slow reader's progress for minutes, and a watcher mustn't be cut off for that.
-fn Caller.is_only_watching(self, connection: Connection) -> Bool {
-  @is_watching and @held.is_empty() and connection.buffered_size() < stalled_watcher_input_limit
-}
-
-// Returns whether there was any input, and room for it.
-fn Caller.read_ahead(edit self, edit connection: Connection) -> Bool {
-  if connection.buffered_size() >= piece_size and HeldInput.has_room() {
-    // An unfinished line stays in the buffer, unless it's too long already, even for a CR.
-    input = connection.buffered()
-    unfinished = input.cut_last('\n').1 else input
-    size = if unfinished.size > max_line_size + 1 {
-      input.size
-    } else {
-      input.size - unfinished.size
-    }
-
-    @held.add(input[..size])
-    connection.skip(size)
-  }
-
-  if not @can_read(connection) or Net.peek(connection.socket) is :quiet { return false }
-
-  // This reads a piece at a time, where `fill_buffer` would grow each caller's buffer to 64 KB.
-  _ = connection.peek(connection.buffered_size() + 1) catch :closed { @has_finished_sending = true }
-  true
-}
-
-fn Caller.can_read(self, connection: Connection) -> Bool {
-  not @has_finished_sending and connection.buffered_size() < piece_size
-}
-
-// It waits for a second at most, in case other callers have made room by then.
-fn Caller.wait_for_socket(self, connection: Connection) {
-  to_read: List<net.ConnId> = if @can_read(connection) { [connection.socket] } else { [] }
-  _ = tasks.limit_waits(1s, () => Net.wait_for_any(to_read, [connection.socket]))
-  if tasks.is_canceled() { fail EndReason.aborted }
+  @outbox.flush(edit connection, edit @inbox, @is_watching)
 }
 
 // ## Leaving
@@ -171,10 +88,10 @@ pub fn Caller.leave(take self, edit connection: Connection, reason: EndReason) {
 
     // A reset drops what the caller had yet to send. But it's also how a watcher usually leaves.
     :aborted if not @is_watching => true
-    else => not @held.is_empty() or has_unread_input(connection)
+    else => @inbox.has_unread_input(connection)
   }
 
-  @held = HeldLines()
+  @inbox = Inbox()
   if reason is :closed and @has_had_error { wait_for_close(edit connection) }
   has_lost_error = @has_had_error and (reason is :aborted or has_left_output(connection))
   if not has_lost_lines and not has_lost_error { (take @visit).end_quietly() }
@@ -187,7 +104,7 @@ fn wait_for_close(edit connection: Connection) {
   tasks.limit_waits(close_timeout, () => {
     loop {
       connection.mark_idle()
-      _ = connection.read_some(piece_size) catch _ { break }
+      _ = connection.read_some(4 << 10) catch _ { break }
     }
 
     while Net.unacked_bytes(socket) > 0 and Net.peek(socket) is not :broken {
@@ -200,10 +117,4 @@ fn wait_for_close(edit connection: Connection) {
 fn has_left_output(connection: Connection) -> Bool {
   Net.peek(connection.socket) is :broken
     or (Net.unacked_bytes(connection.socket) > 0 and not listener.is_draining())
-}
-
-fn has_unread_input(connection: Connection) -> Bool {
-  var unread = copy connection.buffered()
-  _ = Net.read_some(connection.socket, edit unread, piece_size)
-  not unread.trim().is_empty()
 }

@@ -3,6 +3,7 @@ import net
 import tasks
 import server/listener { Connection }
 import ./caller { Caller, idle_timeout }
+import ./inbox { has_unfinished_line }
 import ./protocol { Rejection, Request }
 import ./rehearsal
 
@@ -34,7 +35,8 @@ pub fn handle_connection(edit connection: Connection) {
 fn converse(edit caller: Caller, edit connection: Connection) {
   answer_commands(edit caller, edit connection) catch reason {
     match reason {
-      :closed => caller.refuse_unfinished_line(edit connection)
+      // A last line with no newline may have been cut short, so it isn't carried out.
+      :closed => if has_unfinished_line(edit connection) { caller.refuse(:unfinished_line) }
       :too_long => caller.refuse(:line_too_long)
       else => fail reason
     }
