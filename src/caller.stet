@@ -1,23 +1,21 @@
 // One caller's side of a conversation: the commands that it sends, and what it's sent back.
 import tasks
 import server/listener { Connection, EndReason }
+import ./departure { Progress }
 import ./inbox { Inbox }
 import ./outbox { Outbox }
 import ./protocol { Rejection }
-import ./visit { Visit }
 
 pub const idle_timeout = 60s  // How long a caller may be silent, unless it's watching.
-const close_timeout = 60s     // How long a caller has to close, once it has been sent an error.
 
 pub type Caller {
-  visit: Visit,
+  progress: Progress,
   inbox: Inbox = Inbox(),
   outbox: Outbox = Outbox(),
   is_watching: Bool = false,
-  has_had_error: Bool = false,
 }
 
-pub fn Caller.new() -> Caller { Caller { visit: Visit() } }
+pub fn Caller.new() -> Caller { Caller { progress: Progress() } }
 
 // ## Commands
 
@@ -66,12 +64,12 @@ pub fn Caller.tell(edit self, line: Str) { @outbox.add(line) }
 
 // Tells it the reply to a command that has been carried out.
 pub fn Caller.reply(edit self, text: Str) {
-  @visit.count_command()
+  @progress.count_command()
   @tell(text)
 }
 
 pub fn Caller.refuse(edit self, rejection: Rejection) {
-  @has_had_error = true
+  @progress.note_error()
   @tell(rejection.reply())
 }
 
@@ -81,40 +79,7 @@ pub fn Caller.flush(edit self, edit connection: Connection) {
 
 // ## Leaving
 
-// Logs a warning, unless each line that was sent has been carried out or has had its error taken.
+// Ends the conversation, with a warning in the log if the caller wasn't heard to the end.
 pub fn Caller.leave(take self, edit connection: Connection, reason: EndReason) {
-  has_lost_lines = match reason {
-    :closed => false
-
-    // A reset drops what the caller had yet to send. But it's also how a watcher usually leaves.
-    :aborted if not @is_watching => true
-    else => @inbox.has_unread_input(connection)
-  }
-
-  @inbox = Inbox()
-  if reason is :closed and @has_had_error { wait_for_close(edit connection) }
-  has_lost_error = @has_had_error and (reason is :aborted or has_left_output(connection))
-  if not has_lost_lines and not has_lost_error { (take @visit).end_quietly() }
-}
-
-// A caller that closes with replies unread resets the connection, and this waits to see if it will.
-fn wait_for_close(edit connection: Connection) {
-  socket = connection.socket
-  Net.shutdown(socket)
-  tasks.limit_waits(close_timeout, () => {
-    loop {
-      connection.mark_idle()
-      _ = connection.read_some(4 << 10) catch _ { break }
-    }
-
-    while Net.unacked_bytes(socket) > 0 and Net.peek(socket) is not :broken {
-      if tasks.sleep(10ms) is not :woke { break }
-    }
-  })
-}
-
-// A shutdown doesn't wait for the last of the output to be acknowledged.
-fn has_left_output(connection: Connection) -> Bool {
-  Net.peek(connection.socket) is :broken
-    or (Net.unacked_bytes(connection.socket) > 0 and not listener.is_draining())
+  departure.judge(take @progress, take @inbox, edit connection, reason, @is_watching)
 }

@@ -9,11 +9,11 @@ import tasks
 import server/config
 import server/listener
 import ./budget
+import ./departure { CommandCounts, Counts }
 import ./held_lines { HeldInput, Room }
 import ./layout { Drawing, Layout }
 import ./rehearsal { Shared }
 import ./talk
-import ./visit { Register, Visits }
 
 data Options is cli.Cli {
   listen: net.Address,  // where callers connect
@@ -36,7 +36,7 @@ fn main() {
   limits = budget.for_this_process()
   with Shared = rehearsal.new(load_layout(file), limits.cues),
       HeldInput = Room(limits.held_bytes),
-      Register = Visits() {
+      CommandCounts = Counts() {
     has_listened = listener.serve(
       address.host,
       address.port,
