@@ -8,16 +8,6 @@ import ./tally { Tally }
 // A report, and the take that it was made in.
 pub data Notice { take_number: Int, report: Report }
 
-pub Notice is Shown {
-  fn text(self) -> Text { in_take("{@report}", @take_number) }
-}
-
-// From take 2 on, a line ends with the number of its take.
-pub fn in_take(take line: Text, take_number: Int) -> Text {
-  if take_number > 1 { line.add(" take={take_number}") }
-  line
-}
-
 // A notice as it's stored, in half the room. Its jet is worked out again when it's read.
 data Row { cue: Cue, outcome: Outcome, take_number: u32 }
 type Outcome = performed(ByteScale) | reduced(ByteScale, Cause) | skipped(Cause)

@@ -5,6 +5,7 @@ import ./departure { Progress }
 import ./inbox { Inbox }
 import ./outbox { Outbox }
 import ./protocol { Rejection }
+import ./replies
 
 pub const idle_timeout = 60s  // How long a caller may be silent, unless it's watching.
 
@@ -70,7 +71,7 @@ pub fn Caller.reply(edit self, text: Str) {
 
 pub fn Caller.refuse(edit self, rejection: Rejection) {
   @progress.note_error()
-  @tell(rejection.reply())
+  @tell(replies.error(rejection))
 }
 
 pub fn Caller.flush(edit self, edit connection: Connection) {

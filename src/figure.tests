@@ -1,3 +1,4 @@
+import ./replies { report_line }
 import ./samples { atrium, cue }
 
 // The west wing's valve is 70 ms slower than the east's, so it's fired first.
@@ -6,7 +7,7 @@ fn wings() -> Figure {
 }
 
 fn Figure.fire_in(edit self, now: Int, wind: Wind) -> List<Text> {
-  @fire(now, wind, Caps(), atrium().walkways).map(report => "{report}")
+  @fire(now, wind, Caps(), atrium().walkways).map(report_line)
 }
 
 test "each jet is fired at its own time, and reported then" {

@@ -35,8 +35,6 @@ pub type Rejection =
   | unfinished_line
   | too_many_connections
 
-pub fn Rejection.reply(self) -> Text { "ERR {@name}" }
-
 pub fn parse(line: [u8]) -> Request {
   text = line.utf8() else fail Rejection.unknown_command
   match text.words().list() {

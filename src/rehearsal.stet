@@ -2,13 +2,14 @@
 // draft, so one that's rejected changes nothing.
 import shared_state { SharedState, Visitor }
 import tasks
-import ./account { Notice, in_take }
+import ./account { Notice }
 import ./caps { Cap }
 import ./clock { ShowClock, ShowTime }
 import ./forecasts { Forecasts }
-import ./jet { Cue, is_in_order }
+import ./jet { Cue, CueId, is_in_order }
 import ./layout { Height, Layout, Name, Nozzle }
 import ./protocol { Rejection, Request }
+import ./replies { Status }
 import ./sheet { Sheet }
 import ./show { Show }
 import ./spray { Wind }
@@ -220,7 +221,7 @@ fn Rehearsal.run(edit self, request: Request, now: MonotonicTime) -> Text {
     :cap(target, cap) => @cap_nozzles(target, cap)
     :wind(wind) => {
       @show.set_wind(wind)
-      "OK time={@show.stage.now}"
+      replies.done_at(@show.stage.now)
     }
     :forecast(wind, time) => @add_forecast(wind, time)
     :play => {
@@ -236,22 +237,18 @@ fn Rehearsal.run(edit self, request: Request, now: MonotonicTime) -> Text {
       @clock_reply(now)
     }
     :rewind => @rewind()
-    :status => {
-      wind = "wind={@show.stage.wind.east},{@show.stage.wind.north}"
-      totals = "cues={@cue_count()} reported={@show.reports.size()}"
-      in_take("{@clock_reply(now)} {wind} {totals}", @take_number())
+    :status => replies.status(@status(now))
+    :jets => replies.jets(@show.stage)
+    :basin => replies.basin(@show.stage)
+    :reports(after) => {
+      @check_position(after)
+      replies.page(@show.reports.page(after, reports_per_page), after)
     }
-    :jets => @jets_reply()
-    :basin => {
-      level = @show.stage.level()
-      "OK time={@show.stage.now} depth_mm={level.depth_mm} volume_ml={level.volume_ml}"
-    }
-    :reports(after) => @reports_reply(after)
     :watch(after) => {
       @check_position(after)
-      "OK next={after}"
+      replies.watching(after)
     }
-    :summary(take_number) => @summary_reply(take_number)
+    :summary(take_number) => @summarize(take_number)
   }
 }
 
@@ -290,7 +287,7 @@ fn Rehearsal.add_cues(edit self, target: Str, height_mm: Height, peak_at: ShowTi
   if nozzles.is_empty() { fail Rejection.unknown_nozzle }
   if nozzles.size > @room() { fail Rejection.too_many_cues }
 
-  var ids = List<Text>()
+  var ids = List<CueId>()
   for done, nozzle in nozzles {
     spec taken = @show.cues[old @show.cue_count..]
 
@@ -300,10 +297,10 @@ fn Rehearsal.add_cues(edit self, target: Str, height_mm: Height, peak_at: ShowTi
 
     cue = @sheet.add(nozzle, height_mm, peak_at)
     @show.add_cue(cue)
-    ids.push("{Int(cue.id)}")
+    ids.push(cue.id)
   }
 
-  "OK cue={ids.join(",")}"
+  replies.cued(ids)
 }
 
 fn Rehearsal.cut_cues(edit self, target: Str, peak_at: ShowTime) -> Text {
@@ -316,14 +313,14 @@ fn Rehearsal.cut_cues(edit self, target: Str, peak_at: ShowTime) -> Text {
 
   // allow(slow-guard): it's one more pass over the cues that were just gathered.
   @show.cut(cues[0].figure_id(), cues)
-  "OK cut={cues.map(cue => "{Int(cue.id)}").join(",")}"
+  replies.cut(cues.map(cue => cue.id))
 }
 
 fn Rehearsal.cap_nozzles(edit self, target: Str, cap: Cap) -> Text {
   nozzles = @show.stage.layout.nozzles_named(target)
   if nozzles.is_empty() { fail Rejection.unknown_nozzle }
   @show.set_cap(nozzles, cap)
-  "OK time={@show.stage.now}"
+  replies.done_at(@show.stage.now)
 }
 
 fn Rehearsal.add_forecast(edit self, wind: Wind, time: ShowTime) -> Text {
@@ -333,7 +330,7 @@ fn Rehearsal.add_forecast(edit self, wind: Wind, time: ShowTime) -> Text {
   if @forecasts.at(time) is none and @room() == 0 { fail Rejection.too_many_cues }
   @forecasts.put(time, wind)
   if time == @show.stage.now { @show.set_wind(wind) }
-  "OK forecasts={@forecasts.size()}"
+  replies.forecasts(@forecasts.size())
 }
 
 fn Rehearsal.rewind(edit self) -> Text {
@@ -344,7 +341,7 @@ fn Rehearsal.rewind(edit self) -> Text {
 
   // allow(slow-guard): it's one more pass over the cues that were just gathered.
   @begin_take(@sheet.cues())
-  "OK take={@take_number()} cues={@opening.size} next={@show.reports.earlier_count}"
+  replies.rewound(@take_number(), @opening.size, @show.reports.earlier_count)
 }
 
 // The sheet is only tested, so what the proofs need of its cues is checked here.
@@ -366,14 +363,18 @@ fn Rehearsal.begin_take(edit self, take opening: List<Cue>) {
 }
 
 fn Rehearsal.clock_reply(self, now: MonotonicTime) -> Text {
-  "OK time={@clock.time(now)} clock={if @clock.is_playing() { "playing" } else { "paused" }}"
+  replies.clock(@clock.time(now), @clock.is_playing())
 }
 
-fn Rehearsal.jets_reply(self) -> Text {
-  stage = @show.stage
-  var reply = "OK time={stage.now}"
-  for nozzle in stage.layout.nozzles { reply.add(" {nozzle.name}={stage.height_mm(nozzle.value)}") }
-  reply
+fn Rehearsal.status(self, now: MonotonicTime) -> Status {
+  Status {
+    time: @clock.time(now),
+    is_playing: @clock.is_playing(),
+    wind: @show.stage.wind,
+    cue_count: @cue_count(),
+    report_count: @show.reports.size(),
+    take_number: @take_number(),
+  }
 }
 
 // A caller who is ahead of the reports has kept its place from an earlier run, and would miss some.
@@ -381,16 +382,8 @@ fn Rehearsal.check_position(self, after: Size) {
   if after > @show.reports.size() { fail Rejection.out_of_range }
 }
 
-fn Rehearsal.reports_reply(self, after: Size) -> Text {
-  @check_position(after)
-  reports = @show.reports.page(after, reports_per_page)
-  var reply = "OK lines={reports.size} next={after + reports.size}"
-  for report in reports { reply.add("\n{report}") }
-  reply
-}
-
-fn Rehearsal.summary_reply(self, take_number: Size) -> Text {
+fn Rehearsal.summarize(self, take_number: Size) -> Text {
   tally = @show.reports.tally_of(take_number) else fail Rejection.out_of_range
   waiting = if take_number == @take_number() { @cue_count() - @show.reports.size() } else { 0 }
-  "OK take={take_number} {tally.summary(waiting)}"
+  replies.summary(take_number, tally, waiting)
 }

@@ -78,18 +78,3 @@ pub spec fn is_symmetrical(reports: [Report]) -> Bool {
 pub spec fn reported_demand(reports: [Report], resource: Resource) -> Int {
   reports.sum(report => if report.jet() is some(jet) { demand(jet, resource) } else { 0 })
 }
-
-pub Report is Shown {
-  fn text(self) -> Text {
-    Cue { id, nozzle, height_mm, peak_at } = @cue()
-    asked = "cue={Int(id)} nozzle={nozzle.name} peak_at={peak_at} asked_mm={height_mm}"
-    match self {
-      :performed(jet) => "performed {asked} fired_at={jet.fires_at()}"
-      :reduced(jet, cause) => {
-        given = "height_mm={jet.height_mm} percent={jet.scale}"
-        "reduced {asked} fired_at={jet.fires_at()} {given} cause={cause.name}"
-      }
-      :skipped(_, cause) => "skipped {asked} cause={cause.name}"
-    }
-  }
-}

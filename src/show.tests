@@ -5,6 +5,7 @@ import ./jet { CueId, Jet }
 import ./layout { Area, Drawing, Height, Nozzle }
 import ./model { Model, volume_at }
 import ./random_shows { Command, Timed, Venue, random_layout, random_script, show_length }
+import ./replies { report_line }
 import ./report { Cause }
 import ./samples { atrium }
 
@@ -366,7 +367,7 @@ test "every report, height and basin level is the same as the plain model's" (se
     }
 
     model.live_until(show.stage.now)
-    expect show.all_reports().sorted_by(report => Int(report.cue().id)).map(report => "{report}")
+    expect show.all_reports().sorted_by(report => Int(report.cue().id)).map(report_line)
       == model.reports.filter(report => report != "")
     expect fountain.nozzles.map(nozzle => show.stage.height_mm(nozzle.value))
       == fountain.nozzles.map(nozzle => model.height_mm(nozzle.value))
@@ -416,6 +417,6 @@ test "a show that's capped from the start is the same as one with shorter nozzle
   }
 
   capped.play(script, Show.carry_out)
-  expect capped.all_reports().map(report => "{report}")
-    == perform(Layout(drawing), script).all_reports().map(report => "{report}")
+  expect capped.all_reports().map(report_line)
+    == perform(Layout(drawing), script).all_reports().map(report_line)
 }

@@ -1,14 +1,13 @@
 import ./jet { Cue }
+import ./replies { report_line }
 import ./samples { atrium, cue }
 
-fn Stage.book_one(edit self, cues: [Cue]) -> List<Text> {
-  @book([Figure(cues)]).map(report => "{report}")
-}
+fn Stage.book_one(edit self, cues: [Cue]) -> List<Text> { @book([Figure(cues)]).map(report_line) }
 
 fn Stage.play_until(edit self, time: Int) -> List<Text> {
   var reports = List<Report>()
   while @wait_until(time) and @now < time { reports.append(@run_event()) }
-  reports.map(report => "{report}")
+  reports.map(report_line)
 }
 
 test "a jet borrows water from the basin, and the mains make up for its mist" {

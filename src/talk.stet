@@ -6,6 +6,7 @@ import ./caller { Caller, idle_timeout }
 import ./inbox { has_unfinished_line }
 import ./protocol { Rejection, Request }
 import ./rehearsal
+import ./replies
 
 // A connection has no memory limit of its own. Its buffers are bounded, and any request may have to
 // play the show forward, which takes as much as the stage needs, whoever is asking.
@@ -82,7 +83,7 @@ fn send_reports_until_command(
   var next = after
   loop {
     reports = rehearsal.next_reports(next)
-    for report in reports { caller.tell("{report}") }
+    for notice in reports { caller.tell(replies.notice_line(notice)) }
     next += reports.size
     if not reports.is_empty() {
       caller.flush(edit connection)
@@ -103,6 +104,6 @@ fn send_reports_until_command(
 // The listener calls this whenever a connection ends, unless handle_connection returned normally.
 pub fn turn_away_if_full(socket: net.Conn, reason: listener.EndReason) {
   if reason is :full {
-    _ = Net.write(socket, "{Rejection.too_many_connections.reply()}\n")
+    _ = Net.write(socket, "{replies.error(:too_many_connections)}\n")
   }
 }

@@ -25,7 +25,7 @@ pub spec fn Tally.is_of(self, reports: [Report]) -> Bool {
     }
 }
 
-fn Tally.caused_by(self, cause: Cause) -> Size { @by_cause[Int(cause)] }
+pub fn Tally.caused_by(self, cause: Cause) -> Size { @by_cause[Int(cause)] }
 
 pub fn Tally.add(edit self, report: Report) {
   claim @performed == old @performed + Int(report is :performed(_))
@@ -45,11 +45,3 @@ pub fn Tally.add(edit self, report: Report) {
 }
 
 pub fn Tally.add_lopsided(edit self) { @lopsided += 1 }
-
-// Words the counts for a take that has `waiting` cues still to report.
-pub fn Tally.summary(self, waiting: Int) -> Text {
-  cues = @performed + @reduced + @skipped + waiting
-  outcomes = "performed={@performed} reduced={@reduced} skipped={@skipped} waiting={waiting}"
-  causes = Cause.all.map(cause => "{cause.name}={@caused_by(cause)}")
-  "cues={cues} {outcomes} lopsided={@lopsided} {causes.join(" ")}"
-}
