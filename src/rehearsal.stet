@@ -263,6 +263,13 @@ spec fn are_cues_for(
     and every cue in cues { cue.height_mm == height_mm and cue.peak_at == peak_at }
 }
 
+// Returns the nozzle or the group that a command names.
+fn Rehearsal.find_nozzles(self, target: Str) -> List<Frozen<Nozzle>> {
+  nozzles = @show.stage.layout.nozzles_named(target)
+  if nozzles.is_empty() { fail Rejection.unknown_nozzle }
+  nozzles
+}
+
 // A group's name stands for one cue for each of its nozzles.
 fn Rehearsal.add_cues(edit self, target: Str, height_mm: Height, peak_at: ShowTime) -> Text {
   proved require @has_opened()
@@ -283,8 +290,7 @@ fn Rehearsal.add_cues(edit self, target: Str, height_mm: Height, peak_at: ShowTi
   spec named = (old @show.stage.layout.nozzles).filter(nozzle => nozzle.is_called(target))
   claim fails == (named.is_empty() or named.size > (old self).room())
 
-  nozzles = @show.stage.layout.nozzles_named(target)
-  if nozzles.is_empty() { fail Rejection.unknown_nozzle }
+  nozzles = @find_nozzles(target)
   if nozzles.size > @room() { fail Rejection.too_many_cues }
 
   var ids = List<CueId>()
@@ -306,8 +312,7 @@ fn Rehearsal.add_cues(edit self, target: Str, height_mm: Height, peak_at: ShowTi
 fn Rehearsal.cut_cues(edit self, target: Str, peak_at: ShowTime) -> Text {
   claim @show.cues == old @show.cues and @show.stage.wind == old @show.stage.wind
 
-  nozzles = @show.stage.layout.nozzles_named(target)
-  if nozzles.is_empty() { fail Rejection.unknown_nozzle }
+  nozzles = @find_nozzles(target)
   cues = @sheet.cut(nozzles, peak_at)
   if cues.is_empty() { fail Rejection.unknown_cue }
 
@@ -317,9 +322,7 @@ fn Rehearsal.cut_cues(edit self, target: Str, peak_at: ShowTime) -> Text {
 }
 
 fn Rehearsal.cap_nozzles(edit self, target: Str, cap: Cap) -> Text {
-  nozzles = @show.stage.layout.nozzles_named(target)
-  if nozzles.is_empty() { fail Rejection.unknown_nozzle }
-  @show.set_cap(nozzles, cap)
+  @show.set_cap(@find_nozzles(target), cap)
   replies.done_at(@show.stage.now)
 }
 
