@@ -12,7 +12,7 @@ import ./budget
 import ./departure { CommandCounts, Counts }
 import ./held_lines { HeldInput, Room }
 import ./layout { Drawing, Layout }
-import ./rehearsal { Shared }
+import ./shared_rehearsal { Shared }
 import ./talk
 
 data Options is cli.Cli {
@@ -34,7 +34,7 @@ fn load_layout(file: cli.File?) -> Layout {
 fn main() {
   Options { listen: address, layout: file } = cli.read<Options>("fountain")
   limits = budget.for_this_process()
-  with Shared = rehearsal.new(load_layout(file), limits.cues),
+  with Shared = shared_rehearsal.new(load_layout(file), limits.cues),
       HeldInput = Room(limits.held_bytes),
       CommandCounts = Counts() {
     has_listened = listener.serve(
@@ -44,7 +44,7 @@ fn main() {
       port => Console.line("listening on {address.line_with_port(port)}"),
       connection => talk.handle_connection(edit connection),
       talk.turn_away_if_full,
-      background: rehearsal.keep_up,
+      background: shared_rehearsal.keep_up,
     )
     if not has_listened { tasks.quit(1) }
   }

@@ -1,8 +1,5 @@
-// The state that all connections share, and what each request does to it. A request runs on a
-// draft, so one that's rejected changes nothing.
-import shared_state { SharedState, Visitor }
-import tasks
-import ./account { Notice }
+// The sheet, the take that's being played, and what each request does to them.
+import shared_state { Visitor }
 import ./caps { Cap }
 import ./clock { ShowClock, ShowTime }
 import ./forecasts { Forecasts }
@@ -15,19 +12,13 @@ import ./show { Show }
 import ./spray { Wind }
 
 const reports_per_page = 100
-const reports_per_batch = 20  // Every watcher may be holding this many at once.
-const events_per_change = 8   // Other connections have to wait while these run.
-const keep_up_interval = 20ms
-
-pub const report_added = tasks.Notify.new()
-
-pub shared port Shared = SharedState<Rehearsal>
+const events_per_change = 8  // Other connections have to wait while these run.
 
 pub type Rehearsal {
   sheet: Sheet = Sheet(),
   forecasts: Forecasts = Forecasts(),
   clock: ShowClock = ShowClock(),
-  show: Show,
+  pub readonly show: Show,
 
   // The sheet's cues as this take began. They arrive a few at a time, before any other request is
   // carried out, since one draft with all of them would need more memory than is set aside.
@@ -51,7 +42,7 @@ pub type Rehearsal {
       and (@take_number() > (old self).take_number() or (old @show.cues).is_prefix_of(@show.cues))
   }
 
-spec fn Rehearsal.has_opened(self) -> Bool { @show.cue_count >= @opening.size }
+pub spec fn Rehearsal.has_opened(self) -> Bool { @show.cue_count >= @opening.size }
 
 fn Rehearsal.take_number(self) -> Size { @show.reports.take_number }
 
@@ -65,55 +56,18 @@ fn Rehearsal.room(self) -> Int {
   @cue_limit - @cue_count() - (@take_number() - 1) - @forecasts.size()
 }
 
-fn Rehearsal.visit_tables(edit self, edit visitor: Visitor) {
+pub fn Rehearsal.visit_tables(edit self, edit visitor: Visitor) {
   @sheet.visit_tables(edit visitor)
   @forecasts.visit_tables(edit visitor)
   @show.visit_tables(edit visitor)
 }
 
-pub fn new(layout: Layout, cue_limit: Size) -> SharedState<Rehearsal> {
-  shared_state.new(Rehearsal { show: Show(layout), cue_limit }, Rehearsal.visit_tables)
-}
-
-// Carries out a request, and returns its reply, or none if the task was canceled first.
-pub fn answer(request: Request) -> Text? {
-  once_caught_up((rehearsal, now) => rehearsal.run(request, now))
-}
-
-pub fn report_count() -> Size {
-  shared_state.read(Shared, rehearsal => rehearsal.show.reports.size())
-}
-
-// Returns the next few of the reports that follow the first `after`.
-pub fn next_reports(after: Size) -> List<Notice> {
-  shared_state.read(Shared, rehearsal => rehearsal.show.reports.page(after, reports_per_batch))
-}
-
-// Plays the show while nobody is asking. Otherwise the next request would have all of that to do
-// first, and would take effect late, since the clock runs on meanwhile. A panic here ends the
-// server, which is better than every request meeting it from then on.
-pub fn keep_up() {
-  while tasks.sleep(keep_up_interval) is :woke { _ = once_caught_up((_, _) => true) }
-}
-
-// The show is played up to the clock before anything looks at it or changes it.
-fn once_caught_up<R: Owned, E>(action: pure fn(edit Rehearsal, MonotonicTime) -> R fails E) -> R?
-    fails E {
-  loop {
-    result = shared_state.change(Shared, (rehearsal, tx) => {
-      now = Clock.monotonic()
-      reported = rehearsal.show.reports.size()
-      outcome = if rehearsal.catch_up(now) { some(action(edit rehearsal, now)) } else { none }
-      if rehearsal.show.reports.size() > reported { tx.wake_all(report_added) }
-      outcome
-    })
-
-    if result is not none or not tasks.yield_now() { return result }
-  }
+pub fn Rehearsal.new(layout: Layout, cue_limit: Size) -> Rehearsal {
+  Rehearsal { show: Show(layout), cue_limit }
 }
 
 // Returns false if the show is still behind the clock.
-fn Rehearsal.catch_up(edit self, now: MonotonicTime) -> Bool {
+pub fn Rehearsal.catch_up(edit self, now: MonotonicTime) -> Bool {
   claim not result or @show.stage.now == @clock.time(now)
 
   // It takes no cues but the opening's, and the clock only moves the show once they're all in.
@@ -166,7 +120,7 @@ fn Rehearsal.step_toward(edit self, time: Int) -> Bool {
   @show.stage.now < time
 }
 
-fn Rehearsal.run(edit self, request: Request, now: MonotonicTime) -> Text {
+pub fn Rehearsal.run(edit self, request: Request, now: MonotonicTime) -> Text {
   proved require @has_opened()
 
   // **Polling** changes nothing.

@@ -1,7 +1,7 @@
 import ./protocol
 import ./samples { atrium }
 
-fn with_room_for(cue_limit: Size) -> Rehearsal { Rehearsal { show: Show(atrium()), cue_limit } }
+fn with_room_for(cue_limit: Size) -> Rehearsal { Rehearsal(atrium(), cue_limit) }
 
 // There's no draft here, so a request that's rejected has to change nothing by itself.
 fn Rehearsal.ask(edit self, line: Str) -> Text {

@@ -5,8 +5,8 @@ import server/listener { Connection }
 import ./caller { Caller, idle_timeout }
 import ./inbox { has_unfinished_line }
 import ./protocol { Rejection, Request }
-import ./rehearsal
 import ./replies
+import ./shared_rehearsal
 
 // A connection has no memory limit of its own. Its buffers are bounded, and any request may have to
 // play the show forward, which takes as much as the stage needs, whoever is asking.
@@ -67,7 +67,7 @@ fn answer_commands(edit caller: Caller, edit connection: Connection) {
 
 // Sends the reply. For a WATCH, it returns the number of reports to leave out.
 fn handle_request(edit caller: Caller, request: Request) -> Size? {
-  reply = rehearsal.answer(request) else fail listener.EndReason.draining
+  reply = shared_rehearsal.answer(request) else fail listener.EndReason.draining
   caller.reply(reply)
   if request is :watch(after) { after } else { none }
 }
@@ -82,7 +82,7 @@ fn send_reports_until_command(
   caller.begin_watch(edit connection)
   var next = after
   loop {
-    reports = rehearsal.next_reports(next)
+    reports = shared_rehearsal.next_reports(next)
     for notice in reports { caller.tell(replies.notice_line(notice)) }
     next += reports.size
     if not reports.is_empty() {
@@ -93,8 +93,8 @@ fn send_reports_until_command(
 
     if caller.read_command_or(
       edit connection,
-      rehearsal.report_added,
-      () => rehearsal.report_count() > next,
+      shared_rehearsal.report_added,
+      () => shared_rehearsal.report_count() > next,
     ) is some(line) {
       return line
     }
