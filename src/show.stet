@@ -9,7 +9,7 @@ import ./caps { Cap }
 import ./demand { Resource, can_drive }
 import ./figure { Figure, is_timely_and_dry, keeps_to_caps }
 import ./jet { Cue, FigureId, Jet, is_in_order }
-import ./layout { Layout, Nozzle }
+import ./layout { Layout, Name, Nozzle }
 import ./report {
   Cause, Report, are_skips_in_order, was_cut, has_jet_of, has_skip_of, is_symmetrical,
   reported_demand, times_reported,
@@ -472,66 +472,10 @@ fn gather(cues: [Cue]) -> List<Figure> {
   }
 
   groups = cues.group_by(cue => cue.nozzle.group_name())
-  spec entries = groups.entry_list()
-  prove every entry in entries {
-    every cue in entry.value {
-      cue.figure_id() == FigureId { group: entry.key, peak_at: cues[0].peak_at }
-    }
-  }
-
   var figures = List<Figure>()
   for _, members in groups { figures.push(Figure(members)) }
-  prove figures.size == entries.size
-    and every index, figure in figures { figure == Figure(entries[index].value) }
-  prove every resource: Resource {
-    if resource is :nozzle(name, _) {
-      pending_demand(figures, resource) <= cues.count(cue => cue.nozzle.name == name)
-    }
-  } by {
-    if resource is :nozzle(name, _) {
-      sum_by_groups(
-        cues,
-        cue => cue.nozzle.group_name(),
-        groups,
-        cue => Int(cue.nozzle.name == name),
-      )
-      prove pending_demand(figures, resource)
-        <= entries.sum(entry => entry.value.count(cue => cue.nozzle.name == name))
-      prove every entry in entries {
-        entry.value.count(cue => cue.nozzle.name == name)
-          == entry.value.sum(cue => Int(cue.nozzle.name == name))
-      }
-
-      prove cues.count(cue => cue.nozzle.name == name)
-        == cues.sum(cue => Int(cue.nozzle.name == name))
-    }
-  }
-
-  prove every cue: Cue { owed(figures, cue) == cues.count_of(cue) } by {
-    sum_by_groups(cues, each => each.nozzle.group_name(), groups, each => Int(each == cue))
-    prove owed(figures, cue) == entries.sum(entry => entry.value.count_of(cue))
-    prove every entry in entries {
-      entry.value.count_of(cue) == entry.value.sum(each => Int(each == cue))
-    }
-
-    prove cues.count_of(cue) == cues.sum(each => Int(each == cue))
-  }
-
-  prove every index, figure in figures {
-    every id: FigureId {
-      if figure.plays(id) {
-        entries[index].key == id.group and any cue in cues { cue.figure_id() == id }
-      }
-    }
-  }
-
-  prove every id: FigureId { playing(figures, id) <= 1 } by {
-    prove every i, a in figures {
-      every j, b in figures {
-        if a.plays(id) and b.plays(id) { i == j }
-      }
-    }
-  }
-
+  proof gathered_demand(cues, groups, figures)
+  proof gathered_cues_are_owed(cues, groups, figures)
+  proof gathered_figures_are_whole(cues, groups, figures)
   figures
 }

@@ -1,4 +1,4 @@
-// The lemmas that the proofs of show.stet use.
+// The terms and lemmas that the proofs of show.stet use.
 part of show
 
 // A planned figure is on the stage and unfired, unless the reports say otherwise.
@@ -95,5 +95,104 @@ proof fn planned_cues_are_pending(show: Show, id: FigureId) {
     }
   } by {
     holds_nothing_planned(show.backlog, cue)
+  }
+}
+
+// ## Gathering
+
+// The groups are the cues of one moment, split by group, and each has been made into a figure.
+spec fn are_gathered(cues: [Cue], groups: Map<Name, List<Cue>>, figures: [Figure]) -> Bool {
+  entries = groups.entry_list()
+  figures.size == entries.size
+    and every cue in cues {
+      cue.peak_at == cues[0].peak_at and groups.has(cue.nozzle.group_name())
+    }
+    and every name, members in groups {
+      identical(members, cues.filter(cue => cue.nozzle.group_name() == name))
+    }
+    and every index, figure in figures { is_made_of(figure, entries[index].value) }
+}
+
+spec fn is_made_of(figure: Figure, cues: [Cue]) -> Bool {
+  every cue: Cue { figure.owed(cue) == cues.count_of(cue) }
+    and every id: FigureId {
+      figure.plays(id) == any cue in cues { cue.figure_id() == id }
+    }
+    and every resource: Resource {
+      if resource is :nozzle(name, _) {
+        figure.pending_demand(resource) <= cues.count(cue => cue.nozzle.name == name)
+      }
+    }
+}
+
+proof fn gathered_demand(cues: [Cue], groups: Map<Name, List<Cue>>, figures: [Figure]) {
+  require are_gathered(cues, groups, figures)
+  claim every resource: Resource {
+    if resource is :nozzle(name, _) {
+      pending_demand(figures, resource) <= cues.count(cue => cue.nozzle.name == name)
+    }
+  } by {
+    if resource is :nozzle(name, _) {
+      spec entries = groups.entry_list()
+      sum_by_groups(
+        cues,
+        cue => cue.nozzle.group_name(),
+        groups,
+        cue => Int(cue.nozzle.name == name),
+      )
+      prove pending_demand(figures, resource)
+        <= entries.sum(entry => entry.value.count(cue => cue.nozzle.name == name))
+      prove every entry in entries {
+        entry.value.count(cue => cue.nozzle.name == name)
+          == entry.value.sum(cue => Int(cue.nozzle.name == name))
+      }
+
+      prove cues.count(cue => cue.nozzle.name == name)
+        == cues.sum(cue => Int(cue.nozzle.name == name))
+    }
+  }
+}
+
+proof fn gathered_cues_are_owed(cues: [Cue], groups: Map<Name, List<Cue>>, figures: [Figure]) {
+  require are_gathered(cues, groups, figures)
+  claim every cue: Cue { owed(figures, cue) == cues.count_of(cue) } by {
+    spec entries = groups.entry_list()
+    sum_by_groups(cues, each => each.nozzle.group_name(), groups, each => Int(each == cue))
+    prove owed(figures, cue) == entries.sum(entry => entry.value.count_of(cue))
+    prove every entry in entries {
+      entry.value.count_of(cue) == entry.value.sum(each => Int(each == cue))
+    }
+
+    prove cues.count_of(cue) == cues.sum(each => Int(each == cue))
+  }
+}
+
+proof fn gathered_figures_are_whole(cues: [Cue], groups: Map<Name, List<Cue>>, figures: [Figure]) {
+  require are_gathered(cues, groups, figures)
+  claim every id: FigureId {
+    playing(figures, id) <= Int(any cue in cues { cue.figure_id() == id })
+  }
+
+  spec entries = groups.entry_list()
+  prove every entry in entries {
+    every cue in entry.value {
+      cue.figure_id() == FigureId { group: entry.key, peak_at: cues[0].peak_at }
+    }
+  }
+
+  prove every index, figure in figures {
+    every id: FigureId {
+      if figure.plays(id) {
+        entries[index].key == id.group and any cue in cues { cue.figure_id() == id }
+      }
+    }
+  }
+
+  prove every id: FigureId { playing(figures, id) <= 1 } by {
+    prove every i, a in figures {
+      every j, b in figures {
+        if a.plays(id) and b.plays(id) { i == j }
+      }
+    }
   }
 }
