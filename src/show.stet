@@ -244,23 +244,10 @@ pub fn Show.cut(edit self, id: FigureId, cues: [Cue]) {
 
   if not @reopen(id, cues) { return }
   released = @backlog.release(id.peak_at, cues, @stage.now)
-  made: List<Report> = released.map(cue => :skipped(cue, :cut))
-  prove every cue: Cue { times_reported(made, cue) == released.count_of(cue) }
-  prove every resource: Resource { reported_demand(made, resource) == 0 }
-  prove every cue in released { cue.figure_id() == id and released.count_of(cue) > 0 }
-  prove if has_jet_of(@reports.items, id) { released.is_empty() } by {
-    if released.first() is some(first) { prove released.count_of(first) > 0 and cues.has(first) }
-  }
-
-  prove every cue: Cue {
-    if was_cut(made, cue) { cue.figure_id() == id }
-  }
-
-  @reports.append(made)
-  prove @reports_since(old self) == made
-  prove every cue in cues { owed(@stage.figures, cue) == 0 } by {
-    prove every figure in @stage.figures { figure.owed(cue) == 0 }
-  }
+  skips: List<Report> = released.map(cue => :skipped(cue, :cut))
+  proof skips_stand_for_cut_cues(skips, released, cues, id)
+  proof unplayed_figure_owes_nothing(@stage.figures, id)
+  @reports.append(skips)
 }
 
 // Holds a planned figure again if it's unfired and has any of these cues. Returns false if it

@@ -98,6 +98,33 @@ proof fn planned_cues_are_pending(show: Show, id: FigureId) {
   }
 }
 
+// ## Cutting
+
+// The cues that are released are some of those that were named, and each gets one skip.
+proof fn skips_stand_for_cut_cues(skips: [Report], released: [Cue], named: [Cue], id: FigureId) {
+  require skips == released.map(cue => Report.skipped(cue, :cut))
+  require every cue in named { cue.figure_id() == id } and every cue in released { named.has(cue) }
+  claim every cue: Cue { times_reported(skips, cue) == released.count_of(cue) }
+  claim every resource: Resource { reported_demand(skips, resource) == 0 }
+  claim every cue: Cue {
+    if was_cut(skips, cue) { cue.figure_id() == id }
+  }
+
+  claim every cue in released { cue.figure_id() == id and released.count_of(cue) > 0 }
+  claim if released.first() is some(first) { released.count_of(first) > 0 and named.has(first) }
+}
+
+proof fn unplayed_figure_owes_nothing(figures: [Figure], id: FigureId) {
+  require playing(figures, id) == 0
+  claim every cue: Cue {
+    if cue.figure_id() == id { owed(figures, cue) == 0 }
+  } by {
+    if cue.figure_id() == id {
+      prove every figure in figures { figure.owed(cue) == 0 }
+    }
+  }
+}
+
 // ## Gathering
 
 // The groups are the cues of one moment, split by group, and each has been made into a figure.
