@@ -75,7 +75,7 @@ pub type Show {
     @reports.take_number == old @reports.take_number
       and @reports.earlier_count == old @reports.earlier_count
       and (old @reports.items).is_prefix_of(@reports.items)
-      and every report in @reports.items[old @reports.items.size..] {
+      and every report in @reports_since(old self) {
         is_timely_and_dry(report, @stage.now, @stage.wind, @stage.layout.walkways)
           and keeps_to_caps(report, @stage.caps)
       }
@@ -83,6 +83,12 @@ pub type Show {
 
   claim every pub method { @stage.layout == old @stage.layout }
   claim every pub method except [set_cap, rewind] { identical(@stage.caps, old @stage.caps) }
+
+// The reports that this take has made since it was `earlier`. The type's claims say that those from
+// before are unchanged.
+spec fn Show.reports_since(self, earlier: Show) -> [Report] {
+  @reports.items[min(earlier.reports.items.size, @reports.items.size)..]
+}
 
 // **Exactly once.** No cue has two reports, none is without one once its moment has come, and there
 // are no other reports.
@@ -146,21 +152,20 @@ pub fn Show.add_cue(edit self, new: Cue) {
 
   // **Together.** It's only skipped at once if its moment has come, it's a repeat, or its figure
   // has been fired or skipped.
-  claim @reports.items.size == old @reports.items.size
+  claim @reports_since(old self).is_empty()
     or new.peak_at <= @stage.now
     or (old self).awaits_rival_of(new)
     or has_jet_of(old @reports.items, new.figure_id())
     or (old self).has_finished(new.figure_id())
 
-  claim @reports.items == old @reports.items or any cause: Cause {
-    @reports.items == old @reports.items + [Report.skipped(new, cause)]
-  }
+  claim @reports_since(old self).is_empty()
+    or any cause: Cause { @reports_since(old self) == [Report.skipped(new, cause)] }
 
   // A cue that's skipped leaves the stage alone. Any other takes off its own figure, and no other.
-  claim if @reports.items.size > old @reports.items.size {
-    @stage == old @stage
-  } else {
+  claim if @reports_since(old self).is_empty() {
     @stage.has_withdrawn(new.figure_id(), old @stage)
+  } else {
+    @stage == old @stage
   }
 
   refusal = @make_way_for(new)
@@ -230,13 +235,13 @@ pub fn Show.cut(edit self, id: FigureId, cues: [Cue]) {
   claim are_skips_in_order(@reports_since(old self), :cut)
   claim every report in @reports_since(old self) { cues.has(report.cue()) }
   claim if has_jet_of(old @reports.items, id) {
-    @reports.items == old @reports.items
+    @reports_since(old self).is_empty()
   } else {
     every cue in cues { not @awaits(cue) }
   }
 
   // It takes off its own figure and no other, and that can be cued again.
-  claim if @reports.items.size == old @reports.items.size {
+  claim if @reports_since(old self).is_empty() {
     @stage == old @stage
   } else {
     @stage.has_withdrawn(id, old @stage) and not @backlog.has_planned(id)
@@ -303,6 +308,11 @@ spec fn Show.has_finished(self, id: FigureId) -> Bool {
 // The reports of the take before this one.
 spec fn Show.last_take(self) -> [Report] { reports_of(@reports.notices, @reports.take_number - 1) }
 
+// A take's reports are those that it had `earlier`, and then skips for the rewind, in order.
+spec fn ends_rewound(reports: [Report], earlier: [Report]) -> Bool {
+  earlier.is_prefix_of(reports) and are_skips_in_order(reports[earlier.size..], :rewound)
+}
+
 // Ends this take, and begins the next one, which has no cues yet.
 pub fn Show.rewind(edit self) {
   // **Exactly once.** Each cue of the take that ends has had one report in it, and no other cue
@@ -311,8 +321,7 @@ pub fn Show.rewind(edit self) {
     times_reported(@last_take(), cue) == (old @cues).count_of(cue)
   }
 
-  claim (old @reports.items).is_prefix_of(@last_take())
-    and are_skips_in_order(@last_take()[old @reports.items.size..], :rewound)
+  claim ends_rewound(@last_take(), old @reports.items)
 
   // **A fresh start.** Apart from the earlier takes' reports, it's just as a new show is.
   claim identical(self, Show { stage: Stage(old @stage.layout), reports: @reports })
@@ -332,8 +341,7 @@ fn skip_as_rewound(edit account: Account, cues: [Cue]) {
   proved require every index in 1..cues.size { Int(cues[index - 1].id) <= Int(cues[index].id) }
   claim account.continues(old account) and account.take_number == (old account).take_number
   claim account.earlier_count == (old account).earlier_count
-  claim (old account.items).is_prefix_of(account.items)
-    and are_skips_in_order(account.items[old account.items.size..], :rewound)
+  claim ends_rewound(account.items, old account.items)
   claim every cue: Cue {
     times_reported(account.items, cue)
       == times_reported(old account.items, cue) + cues.count_of(cue)
@@ -376,10 +384,6 @@ pub fn Show.step_toward(edit self, time: Int) -> Bool {
   true
 }
 
-spec fn Show.reports_since(self, earlier: Show) -> [Report] {
-  @reports.items[min(earlier.reports.items.size, @reports.items.size)..]
-}
-
 // Each figure that's skipped in these reports has left the stage, and they fire none of it.
 spec fn Show.has_dropped_skipped(self, made: [Report]) -> Bool {
   every id: FigureId {
@@ -394,7 +398,7 @@ spec fn Show.has_dropped_skipped(self, made: [Report]) -> Bool {
 
 fn Show.play_event(edit self) {
   claim (old @reports.items).is_prefix_of(@reports.items)
-    and every report in @reports.items[old @reports.items.size..] {
+    and every report in @reports_since(old self) {
       is_timely_and_dry(report, @stage.now, @stage.wind, @stage.layout.walkways)
         and keeps_to_caps(report, @stage.caps)
     }
