@@ -29,6 +29,12 @@ pub spec fn Trim.explains(self, report: Report) -> Bool {
 // A jet that has been fired, and the wind that it was fired in.
 pub type Shot { pub readonly jet: Jet, pub readonly wind: Wind }
 
+// What came of a figure's turn on the stage.
+pub data Event {
+  reports: List<Report> = [],
+  is_lopsided: Bool = false,  // The figure was stopped half fired.
+}
+
 pub type Figure {
   pub readonly trim: Trim,
   pub readonly pending: List<Jet>,
@@ -280,14 +286,15 @@ pub spec fn Figure.only_yields_to_wind_or_cap(
 // Fires the jets whose time has come. The wind or a cap may have changed since the figure was
 // planned, so this checks them again. A lower jet is fired later, so there's still time to lower a
 // figure that hasn't begun.
-pub fn Figure.fire(edit self, now: Int, wind: Wind, caps: Caps, walkways: [Area]) -> List<Report> {
+pub fn Figure.fire(edit self, now: Int, wind: Wind, caps: Caps, walkways: [Area]) -> Event {
   proved require @is_in_time(now)
 
   // **On time.** No jet is left behind, and the ones that are reported are just those fired now.
   claim @is_in_time(now + 1)
-  claim every report in result { is_timely_and_dry(report, now, wind, walkways) }
+  claim every report in result.reports { is_timely_and_dry(report, now, wind, walkways) }
   claim every jet: Jet {
-    @times_fired(jet) == (old self).times_fired(jet) + result.count(report => report.jet() == jet)
+    @times_fired(jet)
+      == (old self).times_fired(jet) + result.reports.count(report => report.jet() == jet)
   }
 
   // **Dry walkways.** A jet is only fired if its spray misses every walkway in this wind.
@@ -296,56 +303,57 @@ pub fn Figure.fire(edit self, now: Int, wind: Wind, caps: Caps, walkways: [Area]
   }
 
   // **Caps.** No jet is fired above its cap, so no water leaves a nozzle that's shut off.
-  claim every report in result { keeps_to_caps(report, caps) }
+  claim every report in result.reports { keeps_to_caps(report, caps) }
   claim every shot in @fired {
     (old @fired).has(shot) or caps.at(shot.jet.cue.nozzle.name) != 0
   }
 
   // **Reports.** A cue stops being pending exactly when it's reported.
   claim every cue: Cue {
-    @owed(cue) + times_reported(result, cue) == (old self).owed(cue)
+    @owed(cue) + times_reported(result.reports, cue) == (old self).owed(cue)
   }
 
   // **Symmetry.** What's reported is at the figure's scale, which is fixed once a jet has been
   // fired.
   claim every id: FigureId { (old self).plays(id) or not @plays(id) }
   claim (old @fired).is_empty() or (not @fired.is_empty() and @trim == old @trim)
-  claim @fired.size == old @fired.size or any report in result { report.jet() is not none }
-  claim every report in result {
+  claim @fired.size == old @fired.size or any report in result.reports { report.jet() is not none }
+  claim every report in result.reports {
     if report.jet() is some(jet) {
       jet.scale == @trim.scale() and not @fired.is_empty() and (old self).plays(jet.cue.figure_id())
     }
   }
 
   // **Together.** If one cue is skipped, so are all that were waiting.
-  claim every report in result {
+  claim every report in result.reports {
     if report is :skipped(cue, _) {
       @pending.is_empty()
         and (old self).plays(cue.figure_id())
-        and every other in result { other is :skipped(_, _) }
+        and every other in result.reports { other is :skipped(_, _) }
     }
   }
 
   // **Limits.** Firing takes no more than was booked.
   claim every resource: Resource {
-    @fired_demand(resource) == (old self).fired_demand(resource) + reported_demand(result, resource)
-      and @pending_demand(resource) + reported_demand(result, resource)
+    @fired_demand(resource)
+        == (old self).fired_demand(resource) + reported_demand(result.reports, resource)
+      and @pending_demand(resource) + reported_demand(result.reports, resource)
         <= (old self).pending_demand(resource)
   }
 
   // **No lower than it has to be.**
-  claim @only_yields_to_wind_or_cap(old self, result, wind, caps, walkways)
+  claim @only_yields_to_wind_or_cap(old self, result.reports, wind, caps, walkways)
 
   prove every jet in @pending { Jet(jet.cue, @trim.scale()) == jet } by { is_made_anew(jet) }
   if @fired.is_empty() {
     self = @lowered_past(jet => firing_obstacle(jet, wind, caps, walkways)) catch cause {
-      return @skip(cause)
+      return Event { reports: @skip(cause) }
     }
   } else if @first_obstacle(jet => firing_obstacle(jet, wind, caps, walkways)) is some(cause) {
-    return @skip(cause)
+    return Event { reports: @skip(cause), is_lopsided: true }
   }
 
-  @open_valves(now, wind)
+  Event { reports: @open_valves(now, wind) }
 }
 
 fn Figure.open_valves(edit self, now: Int, wind: Wind) -> List<Report> {

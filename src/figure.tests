@@ -7,7 +7,7 @@ fn wings() -> Figure {
 }
 
 fn Figure.fire_in(edit self, now: Int, wind: Wind) -> List<Text> {
-  @fire(now, wind, Caps(), atrium().walkways).map(report_line)
+  @fire(now, wind, Caps(), atrium().walkways).reports.map(report_line)
 }
 
 test "each jet is fired at its own time, and reported then" {

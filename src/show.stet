@@ -7,7 +7,7 @@ import ./account { Account, reports_of }
 import ./backlog { Backlog, has_no_nozzle_twice, holds_nothing_overdue, holds_nothing_planned }
 import ./caps { Cap }
 import ./demand { Resource, can_drive }
-import ./figure { Figure, is_timely_and_dry, keeps_to_caps }
+import ./figure { Event, Figure, is_timely_and_dry, keeps_to_caps }
 import ./jet { Cue, FigureId, Jet, is_in_order }
 import ./layout { Layout, Name, Nozzle }
 import ./report {
@@ -406,17 +406,13 @@ fn Show.play_event(edit self) {
   claim @has_dropped_skipped(@reports_since(old self))
 
   proof plays_nothing_overdue(@stage)
-  made = @stage.run_event()
+  Event { reports: made, is_lopsided } = @stage.run_event()
   prove every resource: Resource {
     resource is :water or resource.is_ahead_of(@stage.now) or reported_demand(made, resource) == 0
   }
 
   @reports.append(made)
-
-  // One event's reports are all of one figure, which is lopsided if it's stopped half fired.
-  if made.first() is some(:skipped(cue, _)) and @stage.has_shot_of(cue.figure_id()) {
-    @reports.add_lopsided()
-  }
+  if is_lopsided { @reports.add_lopsided() }
 }
 
 fn Show.plan_beat(edit self) {

@@ -5,7 +5,7 @@ part proofs/stage
 import ./basin { Level, Water }
 import ./caps { Caps, is_within_reach }
 import ./demand { Resource, can_drive, demand, demand_at, total_demand }
-import ./figure { Figure, Shot, is_timely_and_dry, keeps_to_caps, wind_obstacle }
+import ./figure { Event, Figure, Shot, is_timely_and_dry, keeps_to_caps, wind_obstacle }
 import ./jet { Cue, FigureId, Jet, Scale, min_scale }
 import ./layout { Layout, Name, Nozzle }
 import ./report {
@@ -447,21 +447,21 @@ pub fn Stage.wait_until(edit self, limit: Int) -> Bool {
   event_at == time
 }
 
-// Runs one of the events that are due now, and returns the reports that it gives rise to.
-pub fn Stage.run_event(edit self) -> List<Report> {
+// Runs one of the events that are due now.
+pub fn Stage.run_event(edit self) -> Event {
   // **On time.** Each jet that's reported is fired at the time that its report gives, and is dry.
-  claim every report in result { is_timely_and_dry(report, @now, @wind, @layout.walkways) }
+  claim every report in result.reports { is_timely_and_dry(report, @now, @wind, @layout.walkways) }
 
   // **Caps.** None is above the cap that its nozzle has now.
-  claim every report in result { keeps_to_caps(report, @caps) }
+  claim every report in result.reports { keeps_to_caps(report, @caps) }
 
-  claim every report in result { report is not :skipped(_, :cut) }
+  claim every report in result.reports { report is not :skipped(_, :cut) }
 
   // Those are just the jets that go up, and none leaves the stage before it has landed.
   claim every jet: Jet {
     if jet.lands_at() > @now {
       times_fired(@figures, jet)
-        == times_fired(old @figures, jet) + result.count(report => report.jet() == jet)
+        == times_fired(old @figures, jet) + result.reports.count(report => report.jet() == jet)
     }
   }
 
@@ -474,14 +474,14 @@ pub fn Stage.run_event(edit self) -> List<Report> {
 
   // **Reports.** A booked cue only stops being owed a report by getting one.
   claim every cue: Cue {
-    owed(@figures, cue) + times_reported(result, cue) == owed(old @figures, cue)
+    owed(@figures, cue) + times_reported(result.reports, cue) == owed(old @figures, cue)
   }
 
   // **Limits.** The jets that are reported count against their pumps and nozzles until they land.
   claim every resource: Resource {
     if resource.is_ahead_of(@now) {
       fired_demand(@figures, resource)
-        == fired_demand(old @figures, resource) + reported_demand(result, resource)
+        == fired_demand(old @figures, resource) + reported_demand(result.reports, resource)
     }
   }
 
@@ -492,7 +492,7 @@ pub fn Stage.run_event(edit self) -> List<Report> {
     if is_held_to(old @figures, jet) { is_held_to(@figures, jet) }
   }
 
-  claim every report in result {
+  claim every report in result.reports {
     if report.jet() is some(jet) {
       is_held_to(@figures, jet)
         and playing(old @figures, jet.cue.figure_id()) > 0
@@ -504,31 +504,37 @@ pub fn Stage.run_event(edit self) -> List<Report> {
     }
   }
 
-  claim is_symmetrical(result)
+  claim is_symmetrical(result.reports)
   claim every id: FigureId {
-    if is_half_fired(@figures, id) { is_half_fired(old @figures, id) or has_jet_of(result, id) }
+    if is_half_fired(@figures, id) {
+      is_half_fired(old @figures, id) or has_jet_of(result.reports, id)
+    }
   }
 
   // **Together.** Nothing is left of a figure that's skipped, and none of it is fired then.
   claim every id: FigureId {
-    if has_skip_of(result, id) {
-      playing(@figures, id) == 0 and playing(old @figures, id) > 0 and not has_jet_of(result, id)
+    if has_skip_of(result.reports, id) {
+      playing(@figures, id) == 0
+        and playing(old @figures, id) > 0
+        and not has_jet_of(result.reports, id)
     }
   }
 
   // **No lower than it has to be.** Just one figure changes, and only the current wind or caps
   // lower it.
-  claim (result.is_empty() and @figures == old @figures) or any index, was in old @figures {
+  claim (result.reports.is_empty() and @figures == old @figures) or any index, was in old @figures {
     if @figures.size == (old @figures).size {
       @figures == (old @figures).with_item_at(index, @figures[index])
-        and @figures[index].only_yields_to_wind_or_cap(was, result, @wind, @caps, @layout.walkways)
+        and @figures[index].only_yields_to_wind_or_cap(
+          was, result.reports, @wind, @caps, @layout.walkways,
+        )
     } else {
       @figures == (old @figures).without(index)
-        and was.only_yields_to_wind_or_cap(was, result, @wind, @caps, @layout.walkways)
+        and was.only_yields_to_wind_or_cap(was, result.reports, @wind, @caps, @layout.walkways)
     }
   }
 
-  index = @figures.find_where(figure => next_event_of(figure) <= @now) else return []
+  index = @figures.find_where(figure => next_event_of(figure) <= @now) else return Event {}
   if @figures[index].pending.is_empty() {
     ended = @figures.remove(index)
     lost_ul = ended.fired.sum(shot => @lost_ul(shot))
@@ -544,10 +550,10 @@ pub fn Stage.run_event(edit self) -> List<Report> {
     }
 
     @water.lose(lost_ul)
-    return []
+    return Event {}
   }
 
-  reports = @figures[index].fire(@now, @wind, @caps, @layout.walkways)
+  event = @figures[index].fire(@now, @wind, @caps, @layout.walkways)
   prove every at, figure in old @figures {
     every id: FigureId {
       if figure.plays(id) and (old @figures)[index].plays(id) { at == index }
@@ -559,7 +565,7 @@ pub fn Stage.run_event(edit self) -> List<Report> {
     _ = @figures.remove(index)
   }
 
-  reports
+  event
 }
 
 spec fn has_fired(figures: [Figure], shot: Shot) -> Bool {
@@ -567,13 +573,6 @@ spec fn has_fired(figures: [Figure], shot: Shot) -> Bool {
 }
 
 // ## Looking
-
-// Whether this figure is on the stage, and has had a jet fired.
-pub fn Stage.has_shot_of(self, id: FigureId) -> Bool {
-  @figures.any(figure => figure.fired.any(shot => {
-    shot.jet.cue.peak_at == id.peak_at and shot.jet.cue.figure_id() == id
-  }))
-}
 
 pub fn Stage.pending_cues(self) -> List<Cue> {
   claim every cue: Cue { result.count_of(cue) == owed(@figures, cue) }

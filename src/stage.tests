@@ -6,7 +6,7 @@ fn Stage.book_one(edit self, cues: [Cue]) -> List<Text> { @book([Figure(cues)]).
 
 fn Stage.play_until(edit self, time: Int) -> List<Text> {
   var reports = List<Report>()
-  while @wait_until(time) and @now < time { reports.append(@run_event()) }
+  while @wait_until(time) and @now < time { reports.append(@run_event().reports) }
   reports.map(report_line)
 }
 
