@@ -1,48 +1,48 @@
-// A binary heap of the times at which to look at a beat. It does the work of shared_state's
-// PriorityQueue, which has no claims, so that a proof can show that no beat is passed over.
+// A binary heap of things to do, each at its own time. It does the work of shared_state's
+// PriorityQueue, which has no claims, so that a proof can show that nothing is passed over.
 import shared_state { Visitor }
 import ./column { Column }
 
-pub data Entry { time: Int, peak_at: Int }
+pub data Entry<T> { time: Int, subject: T }
 
-// Of two entries for the same time, the one whose beat peaks first is taken first.
-fn Entry.is_before(self, other: Entry) -> Bool {
-  @time < other.time or (@time == other.time and @peak_at < other.peak_at)
+// Of two entries for the same time, the one with the lower subject is taken first.
+fn Entry.is_before<T: Ordered>(self, other: Entry<T>) -> Bool {
+  @time < other.time or (@time == other.time and @subject < other.subject)
 }
 
-pub type Agenda { heap: Column<Entry> = Column() }
+pub type Agenda<T: Plain + Ordered + Key> { heap: Column<Entry<T>> = Column() }
   claim is_heap(@heap.items)
 
 fn parent(index: Int) -> Int { (index - 1) / 2 }
 
-spec fn is_heap(entries: [Entry]) -> Bool {
+spec fn is_heap<T>(entries: [Entry<T>]) -> Bool {
   every index in 1..entries.size { entries[(index - 1) / 2].time <= entries[index].time }
 }
 
-proof fn root_is_earliest(entries: [Entry], index: Int) {
+proof fn root_is_earliest<T>(entries: [Entry<T>], index: Int) {
   require is_heap(entries) and 0 <= index < entries.size
   claim entries[0].time <= entries[index].time
 
   if index > 0 { root_is_earliest(entries, (index - 1) / 2) }
 }
 
-pub spec fn Agenda.count_of(self, entry: Entry) -> Int { @heap.items.count_of(entry) }
+pub spec fn Agenda.count_of(self, entry: Entry<T>) -> Int { @heap.items.count_of(entry) }
 
-pub fn Agenda.new() -> Agenda {
-  claim every entry: Entry { result.count_of(entry) == 0 }
+pub fn Agenda.new<T: Plain + Ordered + Key>() -> Agenda<T> {
+  claim every entry: Entry<T> { result.count_of(entry) == 0 }
 
   Agenda {}
 }
 
 pub fn Agenda.visit(edit self, edit visitor: Visitor) {
-  claim every entry: Entry { @count_of(entry) == (old self).count_of(entry) }
+  claim every entry: Entry<T> { @count_of(entry) == (old self).count_of(entry) }
 
   @heap.visit(edit visitor)
 }
 
-pub fn Agenda.first(self) -> Entry? {
+pub fn Agenda.first(self) -> Entry<T>? {
   claim if result is some(first) { @count_of(first) > 0 }
-  claim every entry: Entry {
+  claim every entry: Entry<T> {
     if @count_of(entry) > 0 { result is some(first) and first.time <= entry.time }
   }
 
@@ -53,17 +53,16 @@ pub fn Agenda.first(self) -> Entry? {
   if @heap.size == 0 { none } else { @heap.at(0) }
 }
 
-// The moments that are on the agenda.
-pub fn Agenda.peaks(self) -> Set<Int> {
-  claim every entry: Entry { @count_of(entry) == 0 or result.has(entry.peak_at) }
+pub fn Agenda.subjects(self) -> Set<T> {
+  claim every entry: Entry<T> { @count_of(entry) == 0 or result.has(entry.subject) }
 
-  var peaks = Set<Int>()
-  for index in 0..@heap.size { _ = peaks.add(@heap.at(index).peak_at) }
-  peaks
+  var subjects = Set<T>()
+  for index in 0..@heap.size { _ = subjects.add(@heap.at(index).subject) }
+  subjects
 }
 
-pub fn Agenda.push(edit self, new: Entry) {
-  claim every entry: Entry {
+pub fn Agenda.push(edit self, new: Entry<T>) {
+  claim every entry: Entry<T> {
     @count_of(entry) == (old self).count_of(entry) + Int(entry == new)
   }
 
@@ -88,9 +87,9 @@ pub fn Agenda.push(edit self, new: Entry) {
   }
 }
 
-pub fn Agenda.pop(edit self) -> Entry? {
+pub fn Agenda.pop(edit self) -> Entry<T>? {
   claim result == (old self).first()
-  claim every entry: Entry {
+  claim every entry: Entry<T> {
     @count_of(entry) == (old self).count_of(entry) - Int(result == entry)
   }
 
@@ -105,7 +104,7 @@ pub fn Agenda.pop(edit self) -> Entry? {
   spec whole = @heap.items.with_item_at(0, last)
   while 2 * hole + 1 < @heap.size {
     invariant 0 <= hole < @heap.size
-    invariant every entry: Entry {
+    invariant every entry: Entry<T> {
       @heap.items.count_of(entry) - Int(@heap.items[hole] == entry) + Int(last == entry)
         == whole.count_of(entry)
     }

@@ -22,16 +22,16 @@ pub spec fn has_no_nozzle_twice(cues: [Cue]) -> Bool {
 pub type Backlog {
   beats: Table<Int, Beat> = Table(),
 
-  // When to look at each beat. A beat is listed for each plan_at that it has had, and for its peak,
-  // when it's forgotten.
-  agenda: Agenda = Agenda(),
+  // When to look at each beat, which goes by the time of its peak. A beat is listed for each
+  // plan_at that it has had, and for its peak, when it's forgotten.
+  agenda: Agenda<Int> = Agenda(),
 }
   // A cue waits in its own beat, which is on the agenda for some time before it peaks.
   claim every peak_at: Int {
     if @beats.get(peak_at) is some(beat) and not beat.waiting.is_empty() {
       beat.plan_at is some(time)
         and time < peak_at
-        and @agenda.count_of(Entry { time, peak_at }) > 0
+        and @agenda.count_of(Entry { time, subject: peak_at }) > 0
         and every cue in beat.waiting { cue.peak_at == peak_at }
     }
   }
@@ -51,7 +51,7 @@ pub fn Backlog.has_planned(self, id: FigureId) -> Bool {
 
 // Nothing should have been looked at before `now`.
 pub spec fn Backlog.is_in_time(self, now: Int) -> Bool {
-  every entry: Entry { @agenda.count_of(entry) == 0 or entry.time >= now }
+  every entry: Entry<Int> { @agenda.count_of(entry) == 0 or entry.time >= now }
 }
 
 // Each cue will be planned by the time that it has to be fired at its full height, or else at once.
@@ -106,7 +106,7 @@ pub fn Backlog.held_cues(self) -> List<Cue> {
   claim every cue: Cue { result.count_of(cue) == @owed(cue) }
 
   var cues = List<Cue>()
-  peaks = @agenda.peaks()
+  peaks = @agenda.subjects()
   for peak_at in peaks {
     invariant every cue: Cue {
       cues.count_of(cue)
@@ -131,7 +131,7 @@ pub fn Backlog.hold(edit self, cue: Cue, now: Int) {
   }
 
   if not @beats.has(cue.peak_at) {
-    @agenda.push(Entry { time: cue.peak_at, peak_at: cue.peak_at })
+    @agenda.push(Entry { time: cue.peak_at, subject: cue.peak_at })
   }
 
   edit beat = @beats.get_or_insert(cue.peak_at, Beat {})
@@ -140,7 +140,7 @@ pub fn Backlog.hold(edit self, cue: Cue, now: Int) {
   plan_at = max(Jet(cue, 100).fires_at(), now)
   if beat.plan_at is some(earlier) and earlier <= plan_at { return }
   beat.plan_at = plan_at
-  @agenda.push(Entry { time: plan_at, peak_at: cue.peak_at })
+  @agenda.push(Entry { time: plan_at, subject: cue.peak_at })
 }
 
 // Holds a planned figure's cues again, as if they had just arrived.
@@ -206,7 +206,10 @@ pub fn Backlog.release(edit self, peak_at: Int, cues: [Cue], now: Int) -> List<C
   prove kept.is_empty() or now < peak_at
 
   plan_at = planning_time(kept, now)
-  if plan_at != beat.plan_at and plan_at is some(time) { @agenda.push(Entry { time, peak_at }) }
+  if plan_at != beat.plan_at and plan_at is some(time) {
+    @agenda.push(Entry { time, subject: peak_at })
+  }
+
   @beats.put(peak_at, Beat { ..beat, waiting: kept, plan_at })
 
   released.sorted_by(cue => Int(cue.id))
@@ -240,7 +243,7 @@ pub fn Backlog.take_due(edit self, now: Int) -> List<Cue> {
     }
   }
 
-  Entry { peak_at, .. } = @agenda.pop() else panic("a beat is due")
+  Entry { subject: peak_at, .. } = @agenda.pop() else panic("a beat is due")
   if now == peak_at {
     @beats.remove(peak_at)
     return []

@@ -9,11 +9,11 @@ import ./spray { Wind }
 pub type Forecasts {
   winds: Table<Int, Wind> = Table(),
   pub readonly now: Int = 0,
-  ahead: Agenda = Agenda(),
+  ahead: Agenda<()> = Agenda(),  // An entry needs only its time, by which its wind is found.
   passed: Column<Int> = Column(),
 }
   // Each forecast's time is listed once, on its own side of `now`.
-  claim every entry: Entry {
+  claim every entry: Entry<()> {
     @ahead.count_of(entry)
       == Int(entry == entry_for(entry.time) and @winds.has(entry.time) and entry.time > @now)
   }
@@ -26,8 +26,7 @@ pub type Forecasts {
     @size() == (old self).size() and every time: Int { @at(time) == (old self).at(time) }
   }
 
-// A forecast is of no moment but its own.
-fn entry_for(time: Int) -> Entry { Entry { time, peak_at: time } }
+fn entry_for(time: Int) -> Entry<()> { Entry { time, subject: () } }
 
 pub fn Forecasts.new() -> Forecasts {
   claim result.now == 0 and result.size() == 0
@@ -86,7 +85,7 @@ pub fn Forecasts.rewind(edit self) -> Wind? {
 
   passed = replace(edit @passed, Column())
   for index in 0..passed.size {
-    invariant every entry: Entry {
+    invariant every entry: Entry<()> {
       @ahead.count_of(entry)
         == (old @ahead).count_of(entry)
           + if entry == entry_for(entry.time) {
