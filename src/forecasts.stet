@@ -14,13 +14,12 @@ pub type Forecasts {
 }
   // Each forecast's time is listed once, on its own side of `now`.
   claim every entry: Entry<()> {
-    @ahead.count_of(entry)
-      == Int(entry == entry_for(entry.time) and @winds.has(entry.time) and entry.time > @now)
+    @ahead.count_of(entry) == Int(@winds.has(entry.time) and entry.time > @now)
   }
   claim every time: Int {
     @passed.items.count_of(time) == Int(@winds.has(time) and time <= @now)
   }
-  claim every time: Int { time >= 0 or not @winds.has(time) }
+  claim @now >= 0 and every time: Int { time >= 0 or not @winds.has(time) }
 
   claim every pub method except [put] {
     @size() == (old self).size() and every time: Int { @at(time) == (old self).at(time) }
@@ -79,25 +78,27 @@ pub fn Forecasts.reach(edit self, time: Int) -> Wind? {
   @winds.get(time)
 }
 
-// Goes back to 0, and returns the wind that begins then.
+// Goes back to 0, and returns the wind that begins then. Each later forecast is ahead again.
 pub fn Forecasts.rewind(edit self) -> Wind? {
   claim @now == 0 and result == @at(0)
 
   passed = replace(edit @passed, Column())
   for index in 0..passed.size {
+    spec done = passed.items[..index]
+
     invariant every entry: Entry<()> {
       @ahead.count_of(entry)
-        == (old @ahead).count_of(entry)
-          + if entry == entry_for(entry.time) {
-            passed.items[..index].count_of(entry.time)
-          } else {
-            0
-          }
+        == (old @ahead).count_of(entry) + if entry.time > 0 { done.count_of(entry.time) } else { 0 }
     }
 
-    @ahead.push(entry_for(passed.at(index)))
+    invariant every time: Int {
+      @passed.items.count_of(time) == if time > 0 { 0 } else { done.count_of(time) }
+    }
+
+    time = passed.at(index)
+    if time > 0 { @ahead.push(entry_for(time)) } else { @passed.push(time) }
   }
 
-  @now = -1
-  @reach(0)
+  @now = 0
+  @at(0)
 }
