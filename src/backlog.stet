@@ -3,7 +3,6 @@ import shared_state { Table, Visitor }
 import ./agenda { Agenda, Entry }
 import ./jet { Cue, FigureId, Jet }
 import ./layout { Name }
-import ./report { Cause }
 
 // The cues that peak at one moment.
 type Beat {

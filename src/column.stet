@@ -45,12 +45,6 @@ pub fn Column.push(edit self, take item: T) {
   @size += 1
 }
 
-pub fn Column.append(edit self, take items: List<T>) {
-  claim identical(@items, old @items + items)
-
-  for item in take items { @push(item) }
-}
-
 pub fn Column.remove_last(edit self) {
   proved require @size > 0
   claim identical(@items, (old @items)[..old @size - 1])

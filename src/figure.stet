@@ -111,6 +111,8 @@ pub fn Figure.new(cues: [Cue]) -> Figure {
 pub fn Figure.is_unfired(self, id: FigureId) -> Bool {
   claim result == (@fired.is_empty() and @plays(id))
 
+  // The time is compared first only for speed. Making an id copies a name, and a crowded stage has
+  // thousands of jets for other moments.
   @fired.is_empty()
     and @pending.any(jet => jet.cue.peak_at == id.peak_at and jet.cue.figure_id() == id)
 }

@@ -27,7 +27,7 @@ pub spec fn is_in_order(cues: [Cue]) -> Bool {
 pub data FigureId { group: Name, peak_at: ShowTime }
 
 pub fn Cue.figure_id(self) -> FigureId {
-  FigureId { group: @nozzle.group else @nozzle.name, peak_at: @peak_at }
+  FigureId { group: @nozzle.group_name(), peak_at: @peak_at }
 }
 
 // The two cues ask for the same nozzle at the same moment, so only one can stand.

@@ -4,7 +4,7 @@ part proofs/show
 
 import shared_state { Visitor }
 import ./account { Account, reports_of }
-import ./backlog { Backlog, has_no_nozzle_twice, holds_nothing_overdue, holds_nothing_planned }
+import ./backlog { Backlog, holds_nothing_overdue, holds_nothing_planned }
 import ./caps { Cap }
 import ./demand { Resource, can_drive }
 import ./figure { Event, Figure, is_timely_and_dry, keeps_to_caps }
