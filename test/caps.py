@@ -2,10 +2,9 @@
 """Caps on the built server: all 64 nozzles at once, on a full sheet, and more often than the limit."""
 import time
 
-from harness import fountain, server
+from harness import MAX_CUES, fountain, server
 
-LIMIT = 1_000_000
-BEATS = LIMIT // 64
+BEATS = MAX_CUES // 64
 
 
 def one_group():
@@ -25,7 +24,7 @@ def a_million_cues_are_capped(caller):
     caller.ask(f"STEP {5000 * BEATS}")
     assert caller.ask("JETS").count("=2000") == 64
     summary = caller.ask("SUMMARY 1")
-    assert f" reduced={LIMIT} " in summary and f" reach={LIMIT} " in summary
+    assert f" reduced={MAX_CUES} " in summary and f" reach={MAX_CUES} " in summary
 
 
 def caps_take_no_room(caller):

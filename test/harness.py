@@ -13,6 +13,14 @@ import time
 ATRIUM = json.loads((pathlib.Path(__file__).parent.parent / "layouts/atrium.json").read_text())
 LOG = pathlib.Path("server.log")
 
+MAX_CUES = 1_000_000
+END = 1_000_000_000_000  # The last millisecond of the show's clock.
+
+
+def cue_limit(memory_mb):
+    """How many cues README.md says that a server takes in that much memory."""
+    return min((memory_mb - 8) * 2048, MAX_CUES)
+
 
 class Caller:
     def __init__(self):
@@ -47,6 +55,13 @@ class Caller:
 
     def count(self, field):
         return int(re.search(rf" {field}=(\d+)", self.ask("STATUS"))[1])
+
+    def play_to_the_end(self, cues, take=1):
+        """Steps a show that's at time 0 to its end, and checks that all the cues were reported."""
+        assert self.ask(f"STEP {END}") == f"OK time={END} clock=paused"
+        status = self.ask("STATUS")
+        suffix = f" take={take}" if take > 1 else ""
+        assert status.endswith(f" cues={cues} reported={cues}{suffix}"), status
 
     def close(self):
         self.replies.close()

@@ -3,39 +3,18 @@
 import collections
 import time
 
-from harness import crowded_cues, cue_lines, server
+from harness import MAX_CUES, crowded_cues, cue_lines, fountain, server
 
 NOZZLES = 64
-MAX_CUES = 1_000_000
 
 
 def largest_layout():
     """Two of the pumps do all the work, and can't run their nozzles at much more than 4 m."""
-    return {
-        "basin": {
-            "area": {"west": -100_000, "east": 100_000, "south": -100_000, "north": 100_000},
-            "full_depth_mm": 5000,
-            "min_depth_mm": 0,
-            "refill_ml_per_s": 1_000_000,
-        },
-        "walkways": [
-            {"west": 90_000 + i, "east": 100_000, "south": -100_000, "north": 100_000}
-            for i in range(64)
-        ],
-        "pumps": [{"name": f"pump-{i}", "capacity_ml_per_s": 23_000} for i in range(64)],
-        "nozzles": [
-            {
-                "name": f"nozzle-{i}",
-                "pump": f"pump-{i % 2}",
-                "x": 1000 * i,
-                "y": 0,
-                "bore_mm": 10,
-                "max_height_mm": 50_000,
-                "valve_delay_ms": 1000 - i,
-            }
-            for i in range(NOZZLES)
-        ],
-    }
+    layout = fountain(pumps=64, capacity_ml_per_s=23_000)
+    layout["walkways"] = [layout["basin"]["area"] | {"west": 90_000 + i} for i in range(64)]
+    for i, nozzle in enumerate(layout["nozzles"]):
+        nozzle.update(pump=f"pump-{i % 2}", x=1000 * i, valve_delay_ms=1000 - i)
+    return layout
 
 
 def rehearse(caller, title, cues):
@@ -45,8 +24,7 @@ def rehearse(caller, title, cues):
     assert replies == [f"OK cue={i + 1}" for i in range(len(cues))]
     loaded = time.monotonic()
 
-    assert caller.ask("STEP 1000000000000").startswith("OK")
-    assert caller.ask("STATUS").endswith(f"cues={len(cues)} reported={len(cues)}")
+    caller.play_to_the_end(len(cues))
     played = time.monotonic()
 
     assert caller.ask("WATCH 0") == "OK next=0"

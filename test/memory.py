@@ -6,15 +6,10 @@ import random
 from harness import crowded_cues, cue_lines, fountain, server
 
 
-def play_to_the_end(caller, taken):
-    assert caller.ask("STEP 1000000000000").startswith("OK")
-    assert caller.ask("STATUS").endswith(f"cues={taken} reported={taken}")
-
-
 def rehearse(layout, cues):
     with server(layout) as caller:
         assert caller.ask_all(cue_lines(cues))[-1] == f"OK cue={len(cues)}"
-        play_to_the_end(caller, len(cues))
+        caller.play_to_the_end(len(cues))
 
 
 def fullest_stage(rng):

@@ -2,7 +2,7 @@
 """A server that's short of memory only takes the cues that it has room to report."""
 import itertools
 
-from harness import cue_lines, fountain, server
+from harness import END, cue_limit, cue_lines, fountain, server
 
 
 def fill_and_play(memory_mb, cue):
@@ -16,19 +16,16 @@ def fill_and_play(memory_mb, cue):
                 break
             assert taken == start + 5000, replies[-1]
 
-        assert caller.ask("STEP 1000000000000").startswith("OK")
-        assert caller.ask("STATUS").endswith(f"cues={taken} reported={taken}")
+        caller.play_to_the_end(taken)
         return taken
 
 
 def fill_with_takes(memory_mb, fill):
     """Sends the lines that `fill` gives for the server's limit, which they have to use up."""
-    limit = (memory_mb - 8) * 2048
     with server(fountain(pumps=1, capacity_ml_per_s=1_000_000), memory_mb) as caller:
-        assert all(reply.startswith("OK") for reply in caller.ask_all(fill(limit)))
+        assert all(reply.startswith("OK") for reply in caller.ask_all(fill(cue_limit(memory_mb))))
         assert caller.ask_all(["REWIND", "REWIND"])[-1] == "ERR too_many_cues"
-        status = dict(field.split("=") for field in caller.ask_all([PLAY_ALL, "STATUS"])[1].split()[1:])
-        assert status["cues"] == status["reported"]
+        caller.play_to_the_end(caller.count("cues"), caller.count("take"))
 
 
 def cut_lines(cues):
@@ -47,7 +44,7 @@ SHEETS = {
     "all too late": lambda i: (i % 64, 1000, 0),
 }
 
-PLAY_ALL = "STEP 100000000000"
+PLAY_ALL = f"STEP {END}"
 TAKES = {
     "rewound unplayed": lambda n: cue_lines(beats(n // 2 - 1)) + ["REWIND"],
     "rewound after playing": lambda n: cue_lines(beats(n // 2 - 1)) + [PLAY_ALL, "REWIND"],

@@ -2,11 +2,9 @@
 """Rewinds, cuts and forecasts on the built server, as far as the limit allows."""
 import time
 
-from harness import ATRIUM, server
+from harness import ATRIUM, END, MAX_CUES, server
 
-LIMIT = 1_000_000
-HALF = LIMIT // 2
-END = 1_000_000_000_000
+HALF = MAX_CUES // 2
 
 
 def half_the_limit_is_rewound(caller):
@@ -16,19 +14,18 @@ def half_the_limit_is_rewound(caller):
     assert caller.ask("CUT ring-n 2000") == "OK cut=1"
     assert caller.ask("REWIND") == "OK take=2 cues=499999 next=500000"
     assert caller.ask("FORECAST 0 0 1000") == "ERR too_many_cues"
-    caller.ask(f"STEP {END}")
+    caller.play_to_the_end(cues=999_999, take=2)
     assert " cues=500000 performed=0 reduced=0 skipped=500000 " in caller.ask("SUMMARY 1")
-    assert caller.ask("STATUS").endswith(" cues=999999 reported=999999 take=2")
 
 
 def one_cut_takes_every_cue(caller):
-    caller.ask_all(["CUE ring 3000 5000"] * (LIMIT // 4))
-    assert caller.ask("CUT ring 5000") == "OK cut=" + ",".join(str(i + 1) for i in range(LIMIT))
-    assert caller.ask("SUMMARY 1").endswith(f" busy={LIMIT - 4} late=0 cut=4 rewound=0")
+    caller.ask_all(["CUE ring 3000 5000"] * (MAX_CUES // 4))
+    assert caller.ask("CUT ring 5000") == "OK cut=" + ",".join(str(i + 1) for i in range(MAX_CUES))
+    assert caller.ask("SUMMARY 1").endswith(f" busy={MAX_CUES - 4} late=0 cut=4 rewound=0")
 
 
 def rewinds_do_not_revisit_cuts_or_forecasts(caller):
-    count = LIMIT // 4
+    count = MAX_CUES // 4
     caller.ask_all([f"CUE geyser 1000 {5000 * (i + 1)}" for i in range(count)])
     assert caller.ask_all([f"CUT geyser {5000 * (i + 1)}" for i in range(count)])[-1] == f"OK cut={count}"
     caller.ask_all([f"FORECAST {i % 1000} 0 {i}" for i in reversed(range(count))] + [f"STEP {END}"])

@@ -7,7 +7,8 @@ import resource
 import selectors
 import zlib
 
-from harness import ATRIUM, Caller, crowded_cues, every_two_seconds, fountain, server, soon, warnings
+from harness import ATRIUM, END, Caller, crowded_cues, cue_limit, every_two_seconds, fountain
+from harness import server, soon, warnings
 
 TURNED_AWAY = "ERR too_many_connections"
 
@@ -82,12 +83,13 @@ def a_place_is_only_free_once_its_caller_has_gone():
 
 
 def a_crowd_watches_a_full_sheet(count):
+    limit = cue_limit(16)
     with server(ATRIUM, memory_mb=16) as designer:
-        assert designer.ask_all(every_two_seconds("geyser", 16_384))[-1] == "OK cue=16384"
+        assert designer.ask_all(every_two_seconds("geyser", limit))[-1] == f"OK cue={limit}"
         watchers = let_in(count)
         assert len(watchers) >= 100
         assert designer.ask("STEP 40000000") == "OK time=40000000 clock=paused"
-        assert set(read_reports(watchers, 16_384)) == {checksum_of_pages(designer, 16_384)}
+        assert set(read_reports(watchers, limit)) == {checksum_of_pages(designer, limit)}
 
 
 def long_name(nozzle):
@@ -97,7 +99,7 @@ def long_name(nozzle):
 def any_crowd_leaves_room_for_the_show(rng):
     """Fills the sheet and every connection, with the longest reports, and callers who don't read."""
     memory_mb = rng.choice([16, 16, 17, 21, 25, 33])
-    limit = (memory_mb - 8) * 2048
+    limit = cue_limit(memory_mb)
     layout = fountain(pumps=1, capacity_ml_per_s=3150)
     for index, nozzle in enumerate(layout["nozzles"]):
         nozzle["name"] = long_name(index)
@@ -116,7 +118,7 @@ def any_crowd_leaves_room_for_the_show(rng):
         with concurrent.futures.ThreadPoolExecutor(200) as pool:
             list(pool.map(lambda caller: caller.flood(flood), deaf))
 
-        assert designer.ask("STEP 1000000000000").startswith("OK")
+        assert designer.ask(f"STEP {END}").startswith("OK")
         watchers += others[len(deaf) :][: rng.choice([0, len(others)])]
         assert set(read_reports(watchers, limit)) == {checksum_of_pages(designer, limit)}
         assert warnings() == []
