@@ -1,8 +1,6 @@
 #!/usr/bin/env python3
 """Caps on the built server: all 64 nozzles at once, on a full sheet, and more often than the limit."""
-import time
-
-from harness import MAX_CUES, fountain, server
+from harness import MAX_CUES, fountain, run, server
 
 BEATS = MAX_CUES // 64
 
@@ -15,28 +13,27 @@ def one_group():
     return layout
 
 
-def a_million_cues_are_capped(caller):
-    caller.ask_all([f"CUE all 10000 {5000 * (beat + 1)}" for beat in range(BEATS)])
-    assert caller.ask("CUE all 10000 5000") == "ERR too_many_cues"
+def a_million_cues_are_capped():
+    with server(one_group(), memory_mb=512) as caller:
+        caller.ask_all([f"CUE all 10000 {5000 * (beat + 1)}" for beat in range(BEATS)])
+        assert caller.ask("CUE all 10000 5000") == "ERR too_many_cues"
 
-    # Only the last jet of each figure is too high, at every step down to 20%.
-    assert caller.ask_all(["CAP all 50000", "CAP nozzle-63 2000"]) == ["OK time=0"] * 2
-    caller.ask(f"STEP {5000 * BEATS}")
-    assert caller.ask("JETS").count("=2000") == 64
-    summary = caller.ask("SUMMARY 1")
-    assert f" reduced={MAX_CUES} " in summary and f" reach={MAX_CUES} " in summary
+        # Only the last jet of each figure is too high, at every step down to 20%.
+        assert caller.ask_all(["CAP all 50000", "CAP nozzle-63 2000"]) == ["OK time=0"] * 2
+        caller.ask(f"STEP {5000 * BEATS}")
+        assert caller.ask("JETS").count("=2000") == 64
+        summary = caller.ask("SUMMARY 1")
+        assert f" reduced={MAX_CUES} " in summary and f" reach={MAX_CUES} " in summary
 
 
-def caps_take_no_room(caller):
+def caps_take_no_room():
     """In 16 MB, the limit is 16,384 cues."""
-    lines = [f"CAP all {i % 50_001}" for i in range(50_000)] + ["CAP nozzle-0 500"]
-    assert set(caller.ask_all(lines)) == {"OK time=0"}
-    replies = caller.ask_all(["CUE all 1000 5000", "STEP 5000", "JETS"])
-    assert replies[2].split()[2:] == [f"nozzle-{i}=500" for i in range(64)]
+    with server(one_group(), memory_mb=16) as caller:
+        lines = [f"CAP all {i % 50_001}" for i in range(50_000)] + ["CAP nozzle-0 500"]
+        assert set(caller.ask_all(lines)) == {"OK time=0"}
+        replies = caller.ask_all(["CUE all 1000 5000", "STEP 5000", "JETS"])
+        assert replies[2].split()[2:] == [f"nozzle-{i}=500" for i in range(64)]
 
 
-for check, memory_mb in [(a_million_cues_are_capped, 512), (caps_take_no_room, 16)]:
-    began = time.monotonic()
-    with server(one_group(), memory_mb) as caller:
-        check(caller)
-    print(f"{check.__name__}: {time.monotonic() - began:.1f} s", flush=True)
+run(a_million_cues_are_capped)
+run(caps_take_no_room)

@@ -7,7 +7,7 @@ import random
 import socket
 import time
 
-from harness import ATRIUM, Caller, encode, every_two_seconds, server, soon, warnings
+from harness import ATRIUM, Caller, encode, every_two_seconds, run, server, soon, warnings
 
 
 def a_sheet_is_sent_and_left(times):
@@ -48,7 +48,8 @@ def random_sheet(rng):
             return encode(lines)[:-1], len(lines), True
 
 
-def any_sheet_is_left_unread(rng):
+def any_sheet_is_left_unread(seed):
+    rng = random.Random(seed)
     sheet, _, has_error = random_sheet(rng)
     with server(ATRIUM) as viewer:
         sender = Caller()
@@ -63,7 +64,8 @@ def any_sheet_is_left_unread(rng):
     assert warnings() == [carried_out] or (warnings() == [] and not has_error)
 
 
-def any_sheet_is_heard_out(rng):
+def any_sheet_is_heard_out(seed):
+    rng = random.Random(seed)
     sheet, replies, has_error = random_sheet(rng)
     with server(ATRIUM) as viewer:
         sender = Caller()
@@ -90,13 +92,12 @@ def a_watcher_leaves(reports, last_lines):
     assert (loaded == last_lines and warnings() == []) or (last_lines and warnings() == [1 + loaded])
 
 
-a_sheet_is_sent_and_left(1000)
-a_sheet_is_sent_and_left(100_000)
-a_sheet_is_sent_and_its_replies_read()
+run(a_sheet_is_sent_and_left, 1000)
+run(a_sheet_is_sent_and_left, 100_000)
+run(a_sheet_is_sent_and_its_replies_read)
 for seed in range(100):
-    print(f"seed {seed}", flush=True)
-    any_sheet_is_left_unread(random.Random(seed))
-    any_sheet_is_heard_out(random.Random(seed))
+    run(any_sheet_is_left_unread, seed)
+    run(any_sheet_is_heard_out, seed)
 for reports in [0, 1000, 100_000]:
     for last_lines in [0, 1, 1000]:
-        a_watcher_leaves(reports, last_lines)
+        run(a_watcher_leaves, reports, last_lines)

@@ -87,6 +87,14 @@ def soon(test, seconds=20):
     return True
 
 
+def run(check, *arguments):
+    """Runs one check. It's named first, so that a failure can be run again."""
+    print(check.__name__, *arguments, flush=True)
+    began = time.monotonic()
+    check(*arguments)
+    print(f"  passed in {time.monotonic() - began:.1f} s", flush=True)
+
+
 @contextlib.contextmanager
 def server(layout, memory_mb=None):
     with open("layout.json", "w") as file:

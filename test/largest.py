@@ -3,7 +3,7 @@
 import collections
 import time
 
-from harness import MAX_CUES, crowded_cues, cue_lines, fountain, server
+from harness import MAX_CUES, crowded_cues, cue_lines, fountain, run, server
 
 NOZZLES = 64
 
@@ -17,7 +17,7 @@ def largest_layout():
     return layout
 
 
-def rehearse(caller, title, cues):
+def rehearse(caller, cues):
     """Plays all the cues in one step, and checks that each is reported once."""
     began = time.monotonic()
     replies = caller.ask_all(cue_lines(cues))
@@ -36,21 +36,31 @@ def rehearse(caller, title, cues):
     assert ids == {f"cue={i + 1}" for i in range(len(cues))}
     assert caller.ask("JETS").count("=0") == NOZZLES
     assert " depth_mm=5000.000 " in caller.ask("BASIN")
-    print(f"{title}: loaded in {loaded - began:.1f} s, played in {played - loaded:.1f} s, {outcomes}")
+    print(f"  loaded in {loaded - began:.1f} s, played in {played - loaded:.1f} s, {outcomes}")
     return outcomes
 
 
-with server(largest_layout()) as caller:
-    # Every nozzle is cued on every beat, and on one beat in 50 the pumps can't keep up.
+def a_long_show():
+    """Every nozzle is cued on every beat, and on one beat in 50 the pumps can't keep up."""
     beats = range(MAX_CUES // NOZZLES)
     cues = [(n, 3000 if b % 50 else 8000, 5000 * (b + 1)) for b in beats for n in range(NOZZLES)]
-    outcomes = rehearse(caller, "a long show", cues)
-    assert outcomes["reduced"] == NOZZLES * len(beats[::50]) and outcomes["skipped"] == 0
-    assert caller.ask("CUE nozzle-0 1000 5000") == "ERR too_many_cues"
+    with server(largest_layout()) as caller:
+        outcomes = rehearse(caller, cues)
+        assert outcomes["reduced"] == NOZZLES * len(beats[::50]) and outcomes["skipped"] == 0
+        assert caller.ask("CUE nozzle-0 1000 5000") == "ERR too_many_cues"
 
-with server(largest_layout()) as caller:
-    rehearse(caller, "a crowded stage", crowded_cues(150, gap_ms=130))
 
-with server(largest_layout()) as caller:
+def a_crowded_stage():
+    with server(largest_layout()) as caller:
+        rehearse(caller, crowded_cues(150, gap_ms=130))
+
+
+def a_beat_for_each_cue():
     cues = [(i % NOZZLES, 1000, 5000 + 40 * i) for i in range(MAX_CUES)]
-    assert rehearse(caller, "a beat for each cue", cues) == {"performed": MAX_CUES}
+    with server(largest_layout()) as caller:
+        assert rehearse(caller, cues) == {"performed": MAX_CUES}
+
+
+run(a_long_show)
+run(a_crowded_stage)
+run(a_beat_for_each_cue)

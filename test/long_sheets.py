@@ -2,7 +2,7 @@
 """A caller may send a long sheet before it reads any reply."""
 import concurrent.futures
 
-from harness import ATRIUM, MAX_CUES, Caller, cue_limit, every_two_seconds, server, soon, warnings
+from harness import ATRIUM, MAX_CUES, Caller, cue_limit, every_two_seconds, run, server, soon, warnings
 
 
 def a_sheet_of_four_megabytes():
@@ -53,11 +53,7 @@ def callers_who_do_not_read_leave_room_for_the_show():
             assert len(Caller().ask_all_at_once(lines)) == len(lines)
 
 
-for check in [
-    a_sheet_of_four_megabytes,
-    a_sheet_of_a_million_cues,
-    the_limit_holds_beside_a_full_sheet,
-    callers_who_do_not_read_leave_room_for_the_show,
-]:
-    print(check.__name__, flush=True)
-    check()
+run(a_sheet_of_four_megabytes)
+run(a_sheet_of_a_million_cues)
+run(the_limit_holds_beside_a_full_sheet)
+run(callers_who_do_not_read_leave_room_for_the_show)

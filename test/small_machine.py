@@ -2,30 +2,7 @@
 """A server that's short of memory only takes the cues that it has room to report."""
 import itertools
 
-from harness import END, cue_limit, cue_lines, fountain, server
-
-
-def fill_and_play(memory_mb, cue):
-    """Sends cue(0), cue(1) and so on until they're rejected, and returns how many were taken."""
-    with server(fountain(pumps=1, capacity_ml_per_s=1_000_000), memory_mb) as caller:
-        taken = 0
-        for start in itertools.count(step=5000):
-            replies = caller.ask_all(cue_lines(map(cue, range(start, start + 5000))))
-            taken += sum(reply.startswith("OK cue=") for reply in replies)
-            if replies[-1] == "ERR too_many_cues":
-                break
-            assert taken == start + 5000, replies[-1]
-
-        caller.play_to_the_end(taken)
-        return taken
-
-
-def fill_with_takes(memory_mb, fill):
-    """Sends the lines that `fill` gives for the server's limit, which they have to use up."""
-    with server(fountain(pumps=1, capacity_ml_per_s=1_000_000), memory_mb) as caller:
-        assert all(reply.startswith("OK") for reply in caller.ask_all(fill(cue_limit(memory_mb))))
-        assert caller.ask_all(["REWIND", "REWIND"])[-1] == "ERR too_many_cues"
-        caller.play_to_the_end(caller.count("cues"), caller.count("take"))
+from harness import END, cue_limit, cue_lines, fountain, run, server
 
 
 def cut_lines(cues):
@@ -53,11 +30,35 @@ TAKES = {
     "only rewinds": lambda n: ["REWIND"] * n,
 }
 
+
+def fill_with_cues(memory_mb, title):
+    """Sends that sheet's cues until they're rejected."""
+    cue = SHEETS[title]
+    with server(fountain(pumps=1, capacity_ml_per_s=1_000_000), memory_mb) as caller:
+        taken = 0
+        for start in itertools.count(step=5000):
+            replies = caller.ask_all(cue_lines(map(cue, range(start, start + 5000))))
+            taken += sum(reply.startswith("OK cue=") for reply in replies)
+            if replies[-1] == "ERR too_many_cues":
+                break
+            assert taken == start + 5000, replies[-1]
+
+        caller.play_to_the_end(taken)
+        assert taken >= 1000 * memory_mb
+
+
+def fill_with_takes(memory_mb, title):
+    """Sends those takes' lines for the server's limit, which they have to use up."""
+    lines = TAKES[title](cue_limit(memory_mb))
+    with server(fountain(pumps=1, capacity_ml_per_s=1_000_000), memory_mb) as caller:
+        assert all(reply.startswith("OK") for reply in caller.ask_all(lines))
+        assert caller.ask_all(["REWIND", "REWIND"])[-1] == "ERR too_many_cues"
+        caller.play_to_the_end(caller.count("cues"), caller.count("take"))
+
+
 # A table grows by doubling, so these are spread over more than a factor of two.
 for memory_mb in [16, 21, 27, 32, 34, 42]:
-    for title, cue in SHEETS.items():
-        print(f"{title}, in {memory_mb} MB", flush=True)
-        assert fill_and_play(memory_mb, cue) >= 1000 * memory_mb
-    for title, fill in TAKES.items():
-        print(f"{title}, in {memory_mb} MB", flush=True)
-        fill_with_takes(memory_mb, fill)
+    for title in SHEETS:
+        run(fill_with_cues, memory_mb, title)
+    for title in TAKES:
+        run(fill_with_takes, memory_mb, title)

@@ -8,7 +8,7 @@ import selectors
 import zlib
 
 from harness import ATRIUM, END, Caller, crowded_cues, cue_limit, every_two_seconds, fountain
-from harness import server, soon, warnings
+from harness import run, server, soon, warnings
 
 TURNED_AWAY = "ERR too_many_connections"
 
@@ -96,8 +96,9 @@ def long_name(nozzle):
     return f"nozzle-{nozzle}-".ljust(32, "x")
 
 
-def any_crowd_leaves_room_for_the_show(rng):
+def any_crowd_leaves_room_for_the_show(seed):
     """Fills the sheet and every connection, with the longest reports, and callers who don't read."""
+    rng = random.Random(seed)
     memory_mb = rng.choice([16, 16, 17, 21, 25, 33])
     limit = cue_limit(memory_mb)
     layout = fountain(pumps=1, capacity_ml_per_s=3150)
@@ -126,9 +127,8 @@ def any_crowd_leaves_room_for_the_show(rng):
             caller.close()
 
 
-a_place_is_only_free_once_its_caller_has_gone()
-a_crowd_watches_a_full_sheet(300)
-a_crowd_watches_a_full_sheet(500)
+run(a_place_is_only_free_once_its_caller_has_gone)
+run(a_crowd_watches_a_full_sheet, 300)
+run(a_crowd_watches_a_full_sheet, 500)
 for seed in range(8):
-    print(f"seed {seed}", flush=True)
-    any_crowd_leaves_room_for_the_show(random.Random(seed))
+    run(any_crowd_leaves_room_for_the_show, seed)
