@@ -1,13 +1,17 @@
 # Mall Fountain Controller
 
-A simulated show fountain, for rehearsing without soaking anyone. You send it cues over TCP, each asking a nozzle to reach a height at a given moment. It fires each valve early enough to peak on cue, lowers or drops what the pumps or the wind won't allow, and gives an account of every cue.
+This is a simulated show fountain, on which a designer can rehearse a show without soaking anyone. You send it *cues* over TCP, and each cue asks a nozzle to reach a height at a given moment. It fires each valve early enough for the jet to peak on cue, and it lowers or drops whatever the pumps or the wind won't allow. It then reports what became of every cue.
 
-## Running it
+## Rehearsing a show
+
+Build the server, and start it:
 
     stet build
     tmp/main --listen 127.0.0.1:9000
 
-That runs the built-in fountain, which has a `geyser`, a `ring` of four jets on the same pump, and two `wings` near the walkways. For your own, copy layouts/atrium.json and add `--layout FILE`. Connect with any line client, such as `nc 127.0.0.1 9000`. What you type is marked `>` here:
+That runs the built-in fountain, which has a `geyser`, a `ring` of four jets on the same pump, and two `wings` near the walkways. To rehearse on your own fountain, edit a copy of layouts/atrium.json and add `--layout FILE`. The server exits with 2 if an option or the layout is bad, and with 1 if it can't listen.
+
+Connect with any line client, such as `nc 127.0.0.1 9000`. Lengths are in millimeters, and times are in milliseconds on the show's clock. That clock starts paused at 0, so you can send your cues first. What you type is marked `>` here. This example cues the geyser and the wings for five seconds in, sets a breeze, and steps to that moment on a fresh server:
 
     > CUE geyser 10000 5000
     OK cue=1
@@ -27,56 +31,22 @@ That runs the built-in fountain, which has a `geyser`, a `ring` of four jets on 
     reduced cue=3 nozzle=wing-w peak_at=5000 asked_mm=3000 fired_at=4216 height_mm=2160 percent=72 cause=wind
     reduced cue=2 nozzle=wing-e peak_at=5000 asked_mm=3000 fired_at=4286 height_mm=2160 percent=72 cause=wind
 
-Only the east wing was near to wetting anyone, but its twin is lowered with it.
+Only the east wing was near to wetting anyone, but its twin was lowered with it.
 
 All callers share one fountain. There's no sign-in, so listen only where you trust everyone. Nothing is saved when the server stops.
 
-### Loading a sheet
+## What happens to a cue
 
-**A sender has to read its replies.** They say which lines were rejected, and a caller that hangs up with any unread can't always be heard to the end. This loads a file that has a command on each line, and prints the replies:
+A group's cues for exactly the same millisecond are a *figure*, and a nozzle with no group makes a figure by itself. A figure's jets are all lowered by the same proportion. Cues for different moments, as in a chase around the ring, are separate figures, even if they're in the air at once.
 
-    nc -N 127.0.0.1 9000 < sheet.txt
+1. **It waits.** Nothing is set aside for a cue when it's accepted.
+2. **It's planned.** The cues that are waiting for one moment are planned together, at the time when the first of their valves would have to be fired for its full height, or at once if that time has passed. In the example above, the geyser has the wings planned at 3372. Planning lowers each figure in steps of 1% until it fits the wind, the caps, the time and the water that there are then, and sets aside what it needs. A figure that would have to go under 20% of its cued height is skipped.
+3. **It's checked again when a valve is due.** A wind or a cap that has come since can lower or skip the figure, but a lull or a lifted cap doesn't by itself raise it. A valve that has been fired can't be called back, even before its water leaves, so a half-fired figure can't be lowered. If any of the rest no longer fits, all of the rest is skipped, and the figure counts as *lopsided*.
+4. **It's reported** as `performed` or `reduced` when its valve is fired, or as `skipped` when it's given up.
 
-So does this, in bash, if your `nc` has no `-N`:
+You can add a cue to a figure until one of its jets has been fired or it has been skipped, and the whole figure is then planned afresh.
 
-    { grep . sheet.txt >&3 & head -n "$(grep -c . sheet.txt)" <&3; } 3<>/dev/tcp/127.0.0.1/9000
-
-If a caller hangs up without reading, either all of its lines are carried out, or the server logs one warning on standard error:
-
-    warn: a caller went away with 358 of its commands carried out
-
-A caller that reads all of its replies and then closes causes no warning.
-
-You can send a whole sheet before you read, up to **a sixteenth of the memory that the server may use**. That's 32 MB if it may use 512 MB, and callers who do it at the same time share it. Past that, the server takes no more until you read. A caller that has left its replies to pile up is dropped, with that warning, once a minute passes in which it reads nothing and no more of its lines are taken. There's no limit if you read as you send.
-
-## Commands
-
-Numbers are whole. Lengths are in millimeters, and times are in milliseconds on the show's clock, which **starts paused at 0** so that you can load a cue sheet first.
-
-| Command | What it does |
-|-|-|
-| `CUE name height time` | Asks a nozzle, or each nozzle of a group, to peak at that height (100 to 50,000) and time. Returns the cues' numbers. |
-| `CUT name time` | Takes every cue of a nozzle or a group for that moment off the sheet. Returns their numbers. |
-| `CAP name height` | Holds a nozzle, or each nozzle of a group, down to that height (0 to 50,000) from now on. Returns the time. |
-| `WIND east north` | Sets the wind from now on, in mm/s toward the east and the north (each within ±50,000). |
-| `FORECAST east north time` | Puts a wind on the sheet, to begin at that time in every take. Returns how many there are. |
-| `REWIND` | Ends the take, and starts the next. Returns its number, how many cues it has, and how many reports earlier takes made. |
-| `PLAY`, `PAUSE` | Runs the clock in real time, or stops it. |
-| `STEP ms` | Moves the clock forward, and plays all that falls in between. |
-| `JETS` | Gives each jet's height. |
-| `BASIN` | Gives the basin's depth and volume. |
-| `STATUS` | Gives the clock, the wind, and how many cues have been taken and reported in all takes. |
-| `SUMMARY take` | Counts what has become of one take's cues so far. |
-| `REPORTS n` | Lists up to 100 reports, after the first n. Pass its `next` to get the following ones. |
-| `WATCH n` | Sends every report after the first n, and then each new one as it's made, until your next command. |
-
-A reply begins with `OK`, or is `ERR` and one of `bad_arguments`, `out_of_range`, `unknown_nozzle`, `unknown_cue` and `too_many_cues`. A whole number outside its range is `out_of_range`, at any length that fits on a line. A run takes a million cues if it may use 512 MB. If its machine, its container or `STET_MEMORY` allows less, it takes 2,048 for each MB after the first 8, which is 16,384 in 16 MB. That counts every take's cues, cut or not, and one for each rewind and each forecast. A rejected command changes nothing, and a rejected cue gets no number and no report. The connection is closed after `ERR unknown_command`, `ERR line_too_long` (256 bytes), `ERR unfinished_line` and `ERR too_many_connections`, and after a minute's silence unless it's watching.
-
-The server lets in 80 callers, and two more for each MB that it may use, if it can open that many files. That's 112 in 16 MB, and 1,104 in 512 MB. Any more get `ERR too_many_connections` as they connect. A watcher that's let in gets every report, however slowly it reads.
-
-Every command needs its newline. If you close your sending half after a last line that has none, it may have been cut short, so it isn't carried out. It gets `ERR unfinished_line`, unless it's blank.
-
-A cue is reported when its valve is fired, or when it's given up. A `reduced` or `skipped` report has a cause:
+A `reduced` or `skipped` report has a cause, which is what ruled out the next step up, or what ruled out 20%. It may lie with another jet of the figure.
 
 | Cause | Meaning |
 |-|-|
@@ -89,11 +59,9 @@ A cue is reported when its valve is fired, or when it's given up. A `reduced` or
 | `cut` | You cut it. |
 | `rewound` | Its take was rewound first. |
 
-A group's cues for one moment are a *figure*. They're lowered as one, so the cause may lie with another of its jets. You can add a cue to a figure until one of its jets has been fired or it has been skipped, and the whole figure is then planned afresh.
+## Correcting a show, and playing it again
 
-## Takes
-
-The *sheet* has every cue that was accepted and hasn't been cut, whatever became of it, and every forecast. A *take* is one playing of it, and the server starts in take 1. To carry on from the example above:
+The *sheet* has every cue that was accepted and hasn't been cut, whatever became of it, and every forecast of the wind. A *take* is one playing of the sheet, and the server starts in take 1. This carries on from the first example. It lowers the wings, puts the breeze on the sheet, and plays a second take:
 
     > CUT wings 5000
     OK cut=2,3
@@ -113,9 +81,9 @@ The *sheet* has every cue that was accepted and hasn't been cut, whatever became
 - **A `FORECAST`** begins as the clock reaches its time, before anything that's due then, and lasts until the next forecast or `WIND`. One for the present applies at once, and one for the past only in later takes. Another for the same time replaces it. A `WIND` never goes on the sheet.
 - **In a `SUMMARY`,** `waiting` counts unreported cues, each cause counts reduced and skipped cues together, and `lopsided` counts the figures that the wind or a cap stopped half fired.
 
-## Caps
+## Capping a nozzle
 
-To rehearse a fouled nozzle, cap it. On a fresh server:
+To rehearse with a fouled nozzle, cap its height. This example starts on a fresh server:
 
     > CUE geyser 10000 5000
     OK cue=1
@@ -129,10 +97,88 @@ To rehearse a fouled nozzle, cap it. On a fresh server:
     OK lines=1 next=1
     reduced cue=1 nozzle=geyser peak_at=5000 asked_mm=10000 fired_at=3693 height_mm=6000 percent=60 cause=reach
 
-- **A cap counts as a shorter reach does.** A figure that would go above it is lowered, or skipped if even 20% is too high. A jet may be exactly at the cap, and a cap of 0 shuts the nozzle off.
-- **It applies to earlier cues too.** It's looked at when a cue is planned, and again when its valve is due. A jet whose valve has been fired plays on, and if the rest of its figure no longer fits, that's skipped and the figure counts as `lopsided`.
-- **Another cap replaces it.** One at or above the nozzle's reach lifts it, and never adds reach. That doesn't by itself raise a cue that has been lowered.
-- **It never goes on the sheet,** so `REWIND` lifts them all, and it doesn't count toward the limit.
+- **A cap counts as a shorter reach does.** A jet may be exactly at its cap, and a cap of 0 shuts the nozzle off.
+- **It applies to earlier cues too,** unless their valves have been fired. So a cap on a nozzle that has been fired doesn't stop the rest of its figure.
+- **It holds down the whole of any figure that its nozzle is cued in.** To play a group without that nozzle, cut the nozzle's cues.
+- **Another cap replaces it.** One at or above the nozzle's reach lifts it, and never adds reach.
+- **It never goes on the sheet,** so `REWIND` lifts every cap.
+
+## Loading a sheet from a file
+
+This sends a file that has a command on each line, and prints all the replies:
+
+    nc -N 127.0.0.1 9000 < sheet.txt
+
+If you have no `nc`, or yours has no `-N`, this does the same:
+
+```sh
+python3 -c 'import socket, sys
+server = socket.create_connection(("127.0.0.1", 9000))
+server.sendall(sys.stdin.buffer.read())
+server.shutdown(socket.SHUT_WR)
+sys.stdout.writelines(server.makefile())' < sheet.txt
+```
+
+The file may have blank lines, CRLF line endings and any command, but its last line needs a newline. The Python command sends the whole file before it reads, so it's for files up to the size given under [Limits](#limits).
+
+**A sender has to read its replies.** They say which lines were rejected, and a caller that hangs up with any unread can't always be heard to the end. If a caller does that, either all of its lines are carried out, or the server logs one warning on standard error:
+
+    warn: a caller went away with 358 of its commands carried out
+
+A caller that reads all of its replies and then closes causes no warning.
+
+## Commands
+
+Each command is one line, and its numbers are whole.
+
+| Command | What it does |
+|-|-|
+| `CUE name height time` | Asks a nozzle, or each nozzle of a group, to peak at that height (100 to 50,000) and time. Returns the cues' numbers. |
+| `CUT name time` | Takes every cue of a nozzle or a group for that moment off the sheet. Returns their numbers. |
+| `CAP name height` | Holds a nozzle, or each nozzle of a group, down to that height (0 to 50,000) from now on. Returns the time. |
+| `WIND east north` | Sets the wind from now on, in mm/s toward the east and the north (each within ±50,000). |
+| `FORECAST east north time` | Puts a wind on the sheet, to begin at that time in every take. Returns how many there are. |
+| `REWIND` | Ends the take, and starts the next. Returns its number, how many cues it has, and how many reports earlier takes made. |
+| `PLAY`, `PAUSE` | Runs the clock in real time, or stops it. |
+| `STEP ms` | Moves the clock forward, and plays all that falls in between. |
+| `JETS` | Gives each jet's height. |
+| `BASIN` | Gives the basin's depth and volume. |
+| `STATUS` | Gives the clock, the wind, and how many cues have been taken and reported in all takes. |
+| `SUMMARY take` | Counts what has become of one take's cues so far. |
+| `REPORTS n` | Lists up to 100 reports, after the first n. Pass its `next` to get the following ones. |
+| `WATCH n` | Sends every report after the first n, and then each new one as it's made, until your next command. |
+
+### Errors
+
+A reply begins with `OK`, or else it's `ERR` and one of these names. A rejected command changes nothing, and a rejected cue gets no number and no report.
+
+| Error | Meaning | The connection |
+|-|-|-|
+| `bad_arguments` | The command has too few or too many words, or a number that isn't whole. | carries on |
+| `out_of_range` | A whole number is outside its range, at any length that fits on a line. | carries on |
+| `unknown_nozzle` | No nozzle or group has that name. | carries on |
+| `unknown_cue` | The sheet has no such cue to cut. | carries on |
+| `too_many_cues` | The command would go past the limit on cues. | carries on |
+| `unknown_command` | The line isn't a command. | is closed |
+| `line_too_long` | The line is past the limit on its length. | is closed |
+| `unfinished_line` | You closed your sending half after a line that isn't blank and has no newline. It may have been cut short, so it isn't carried out. | is closed |
+| `too_many_connections` | The server was full as you connected. | is closed |
+
+### Limits
+
+Three of the limits depend on how much memory the server may use, which is set by its machine, its container or `STET_MEMORY`.
+
+| What's limited | The limit | In 16 MB | In 512 MB |
+|-|-|-|-|
+| Cues in one run | 2,048 for each MB after the first 8, up to a million | 16,384 | 1,000,000 |
+| Callers at once | 80, and two more for each MB, if the server can open that many files | 112 | 1,104 |
+| Lines that are sent before reading | A sixteenth of the memory, shared among all callers | 1 MB | 32 MB |
+
+- **The limit on cues** counts every take's cues, cut or not, and one for each rewind and each forecast. Caps don't count.
+- **Past the limit on sending before reading,** the server takes no more until you read. There's no limit if you read as you send.
+- **A line** can have up to 256 bytes.
+- **A caller that's silent for a minute** is closed, unless it's watching.
+- **A caller that has left its replies to pile up** is dropped, with the warning above, once a minute passes in which it reads nothing and no more of its lines are taken. But a watcher that's let in gets every report, however slowly it reads.
 
 ## The model
 
@@ -146,7 +192,7 @@ NOTES.md has the finer rules.
 
 ## What's proved
 
-These hold in every take, for any layout and any sequence of commands. Most are claims on `Show` in src/show.stet, or on `Stage` in src/stage.stet.
+The compiler proves that these rules hold in every take, for any layout and any sequence of commands. Most are claims on `Show` in src/show.stet, or on `Stage` in src/stage.stet.
 
 - **Dry walkways.** No jet is fired, or reported as `performed` or `reduced`, unless all of its predicted spray misses every walkway in the wind at the moment that it's fired. A wind that begins after that isn't allowed for, even if it was forecast.
 - **Caps.** No jet is fired, or reported as `performed` or `reduced`, above its nozzle's reach or the cap that its nozzle has at that moment. A well-formed `CAP` for a nozzle or a group is always accepted, caps just those nozzles, and doesn't count toward the cue limit. A `REWIND` lifts all caps, and nothing else changes one.
@@ -174,19 +220,49 @@ The proofs start at a parsed request and stop at a report or a level, before it'
 
 ## What's only tested
 
-- Reading commands and layout files, wording replies, and sending them, including a watcher's place in the reports.
-- The warning when a caller goes away, and how much a caller can send before it reads.
-- Keeping cues and forecasts on the sheet from take to take, and handing the show the cues that a `CUT` names or a take begins with. It's checked on every call that a cut's cues are of one figure, and that a take's are in order of number and within the limit.
-- That a take gives the same outcomes, heights and levels as a fresh server that's given its sheet.
-- A summary's `cues`, `waiting` and `lopsided`, the totals in `STATUS`, and when a rewind is rejected.
-- The clock, playing the show up to it before each request, and that it makes no difference how often that's done.
-- That a command takes effect when it's sent, even if nobody has been polling.
-- That there's enough memory to plan and report every cue that's taken, however many callers are watching or have stopped reading.
-- The heights that `JETS` gives.
-- That a show that's capped from the start is the same as one with shorter nozzles.
-- The basin's exact level, from the water that was thrown, lost and refilled.
-- That a figure stays skipped when a further cue comes for it.
-- That a figure isn't planned sooner than NOTES.md says, even after a cut, or looked at again before one of its valves is due.
-- Which figures come first when there's too little for all to start, and which cause is named when several apply.
+These jobs have tests, and no proof.
 
-Random shows are played on the atrium and on random fountains of up to 12 nozzles. Every report, height and level has to match a separately written model (src/model.tests), both directly and through the server on a simulated network, and the rules are checked again with physics in floating point. Random takes, with cuts, forecasts and caps, are played through the server, and the model plays each on a fresh fountain. Scripts run the built server on 64 nozzles: with a million cues, with as many jets booked as there's room for, with figures that are joined a nozzle at a time, with little memory, and in real time. They also use up the limit with cuts, forecasts and rewinds, and cap a million cues. Others hang up on random sheets, send 32 MB before reading, and fill every connection beside a full sheet. slow/never_reading.py takes a minute, and is run by hand.
+**Talking to callers**
+- The server reads commands and layout files, words its replies and sends them, and keeps each watcher's place in the reports.
+- It warns when a caller goes away, and limits how much a caller can send before it reads.
+- It has enough memory to plan and report every cue that's taken, however many callers are watching or have stopped reading.
+
+**The clock**
+- The show is played up to the clock before each request, and it makes no difference how often that's done.
+- A command takes effect when it's sent, even if nobody has been polling.
+
+**The sheet and its takes**
+- Cues and forecasts stay on the sheet from take to take, and the show is handed the cues that a `CUT` names or a take begins with. It's checked on every call that a cut's cues are of one figure, and that a take's are in order of number and within the limit.
+- A take gives the same outcomes, heights and levels as a fresh server that's given its sheet.
+- A rewind is only rejected if there's no room for it.
+- A summary's `cues`, `waiting` and `lopsided` are right, and so are the totals in `STATUS`.
+
+**The show**
+- `JETS` gives the right heights, and the basin's exact level follows from the water that was thrown, lost and refilled.
+- A show that's capped from the start is the same as one with shorter nozzles.
+- A figure stays skipped when a further cue comes for it.
+- A figure isn't planned sooner than is said above, even after a cut, or looked at again before one of its valves is due.
+- When there's too little for all figures to start, the right ones come first, and when several causes apply, the right one is named.
+
+### How they're tested
+
+`stet test` plays random shows on the built-in fountain and on random ones of up to 12 nozzles. Every report, height and level has to match a separately written model (src/model.tests), both directly and through the server on a simulated network. The rules are then checked again with physics in floating point. Random takes, with cuts, forecasts and caps, are played through the server, and the model plays each on a fresh fountain.
+
+`stet test --scripts` also runs the built server on real sockets, with the scripts in test/.
+
+| Subject | Script | What it tries |
+|-|-|-|
+| Large shows | largest.py | It plays a million cues on the largest layout. |
+| | joining.py | It joins a figure of 64 nozzles one at a time. |
+| | takes.py | It uses up the limit with cuts, forecasts and rewinds. |
+| | caps.py | It caps a million cues. |
+| Memory | crowded_stage.py | It books as many jets at once as there can be. |
+| | small_machine.py | It fills servers that have 16 to 42 MB. |
+| Callers | run.stet | It has a hundred callers step the clock at once. |
+| | watchers.py | It fills every connection beside a full sheet. |
+| | long_sheets.py | It sends 32 MB before it reads. |
+| | hanging_up.py | It hangs up on random sheets, and looks for the warning. |
+| Real time | unwatched.py | It sends commands after long silences in a playing show. |
+| This page | readme.py | It runs the examples and the Python command as they're shown. |
+
+slow/never_reading.py waits for a caller that never reads to be dropped. That takes a minute, so it's run by hand.
