@@ -14,13 +14,8 @@ These hold in every take.
 9. Callers who don't read can't take the memory that the show needs.
 
 ## Other rules
-- A figure is a group's cues for exactly the same millisecond, with no wider window. Cues for different moments, as in a chase around a ring, are trimmed separately, even if they're in the air at once.
-- A moment's cues are planned together, in the wind and under the caps of the time when the first of them would be fired at full height, however early the tallest makes that. A later wind or cap can lower or skip them, but a lull or a lifted cap alone doesn't raise them again.
-- A cap on a nozzle that has already been fired doesn't stop the rest of its figure.
-- A cap on one nozzle lowers or skips the whole of any figure that it's cued in. To play a group without it, cut its cues.
-- When both a cap and the wind rule out a height, the cause comes from the first-cued jet that either one stops, and is `reach` if both stop that jet.
-- A valve that has been fired can't be called back, even if the wind or its cap changes before its water leaves.
-- Figures are lowered in steps of 1%, and one that would have to go under 20% of its cued height is skipped. A report's cause is what ruled out the next step up, or for a skipped figure, what ruled out 20%.
+
+### Planning
 - A cue that's too late for its full height is lowered so that it peaks on time, and its figure is lowered with it.
 - A figure that's joined, or has a cue cut, starts again from full height, as if all of its cues had just arrived, so it can end up higher, lower or skipped. They keep their numbers, which still say what was cued first. A cue that's cut no longer bears on when its moment is planned.
 - A further cue for a figure that has had a jet fired, or has been skipped, is skipped as `late`. Until then, a second cue for the same nozzle and moment is skipped as `busy`.
@@ -28,19 +23,25 @@ These hold in every take.
 - If a pump or the basin can't give all of a moment's figures 20%, those that were cued first get it.
 - Figures that share a pump or the basin try each step together, and all those that it would overdraw stop there, even if one of them could have had the step alone. So a small jet stops at the same step as a large one on its pump.
 - The basin sets aside all the water that a figure throws, from when it's planned until its last jet lands. The mains only start to replace what it lost after that.
+- When both a cap and the wind rule out a height, the cause comes from the first-cued jet that either one stops, and is `reach` if both stop that jet.
+
+### The clock and the sheet
 - What's due at a millisecond happens as the clock moves past it, so a cue, a wind or a cap that's sent at that very time still counts.
+- A `WIND` that's sent at the very time of a forecast overrides it. A forecast for time 0 is already blowing when a take starts.
+- The clock can't be stepped, and a cue or a forecast can't be set, past 10¹² ms.
+- If a show takes the machine longer to work out than to play, no command is carried out until it has caught up, not even `PAUSE`.
 - A new cue's number is one more than the highest so far, whatever has been cut or rewound.
 - The sheet's repeats, and its cues for time 0, are skipped as each take starts. Those reports are the new take's, so they come after the `next` that `REWIND` gives.
-- A forecast's wind begins as the clock reaches its time, so a `WIND` that's sent at that very time overrides it. One for time 0 is already blowing when a take starts.
 - Replacing a forecast takes no more room, so it can be done at the limit.
-- The clock can't be stepped, and a cue or a forecast can't be set, past 10¹² ms.
-- If a show takes the machine longer to work out than to play, no command is carried out until it has caught up, not even `PAUSE`. It's been seen on 64 pumps, with 200 moments a second that were short of flow and planned seconds ahead.
-- The warning that a caller went away counts the commands that got `OK`. It's also logged if the caller left an `ERR` unread, or its connection ended partway through a line. A reset can hide lines that never arrived, so it may be logged although all were carried out.
-- A watcher that hangs up with only reports unread causes no warning. Nor does a caller that's closed for a minute's silence after a whole line.
-- After an error that closes the connection, the server waits up to a minute for the caller to close too, and drops whatever it sends.
+
+### Callers
+- Blank lines are ignored.
+- `REPORTS` and `WATCH` reject an n that's above the number of reports.
+- The line limit comes first, so a number that takes its line past 256 bytes gets `ERR line_too_long`, and not `ERR out_of_range`.
 - While a caller's replies are waiting to be read, its later lines are held, and not carried out.
-- A watcher isn't dropped for not reading, since TCP can't tell that from reading slowly, unless it has sent 4 KB or more since its `WATCH`.
+- After an error that closes the connection, the server waits up to a minute for the caller to close too, and drops whatever it sends.
 - A caller that has been let in never loses its place to a newcomer, even if it has sent nothing yet.
 - A watch ends if the caller closes its sending half.
-- The line limit comes first, so a number that takes its line past 256 bytes gets `ERR line_too_long`, and not `ERR out_of_range`.
-- Blank lines are ignored. `REPORTS` and `WATCH` reject an n that's above the number of reports.
+- A watcher isn't dropped for not reading, since TCP can't tell that from reading slowly, unless it has sent 4 KB or more since its `WATCH`.
+- The warning that a caller went away counts the commands that got `OK`. It's also logged if the caller left an `ERR` unread, or its connection ended partway through a line. A reset can hide lines that never arrived, so it may be logged although all were carried out.
+- A watcher that hangs up with only reports unread causes no warning. Nor does a caller that's closed for a minute's silence after a whole line.
