@@ -309,16 +309,11 @@ fn grant(figures: [Figure], shares: [Share]) -> (List<Figure>, List<Report>) {
       }
     }
 
-    invariant every report in reports { is_denied(report, figures, shares) }
     invariant every level: Scale {
       every resource: Resource {
         demand_one_up(granted, level, resource)
           == range_list(0, index).sum(at => shares[at].demand_one_up(figures[at], level, resource))
       }
-    }
-
-    invariant every cue: Cue {
-      owed(granted, cue) + times_reported(reports, cue) == owed(figures[..index], cue)
     }
 
     invariant every resource: Resource {

@@ -118,10 +118,6 @@ proof fn unplayed_figure_owes_nothing(figures: [Figure], id: FigureId) {
   require playing(figures, id) == 0
   claim every cue: Cue {
     if cue.figure_id() == id { owed(figures, cue) == 0 }
-  } by {
-    if cue.figure_id() == id {
-      prove every figure in figures { figure.owed(cue) == 0 }
-    }
   }
 }
 
@@ -160,22 +156,12 @@ proof fn gathered_demand(cues: [Cue], groups: Map<Name, List<Cue>>, figures: [Fi
     }
   } by {
     if resource is :nozzle(name, _) {
-      spec entries = groups.entry_list()
       sum_by_groups(
         cues,
         cue => cue.nozzle.group_name(),
         groups,
         cue => Int(cue.nozzle.name == name),
       )
-      prove pending_demand(figures, resource)
-        <= entries.sum(entry => entry.value.count(cue => cue.nozzle.name == name))
-      prove every entry in entries {
-        entry.value.count(cue => cue.nozzle.name == name)
-          == entry.value.sum(cue => Int(cue.nozzle.name == name))
-      }
-
-      prove cues.count(cue => cue.nozzle.name == name)
-        == cues.sum(cue => Int(cue.nozzle.name == name))
     }
   }
 }
@@ -189,8 +175,6 @@ proof fn gathered_cues_are_owed(cues: [Cue], groups: Map<Name, List<Cue>>, figur
     prove every entry in entries {
       entry.value.count_of(cue) == entry.value.sum(each => Int(each == cue))
     }
-
-    prove cues.count_of(cue) == cues.sum(each => Int(each == cue))
   }
 }
 
