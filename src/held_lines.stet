@@ -23,6 +23,7 @@ unique type Reservation { size: Size } cleanup HeldInput.release(size)
 
 // ## One caller's lines
 
+// Nothing reads the reservation. It only has to be dropped along with the bytes.
 type Piece { bytes: List<u8>, reservation: Reservation }
 
 pub type HeldLines {
